@@ -1,0 +1,3 @@
+# postsplit
+
+Divides a chapter in bracket-tag forum markup into posts that fit a size limit.

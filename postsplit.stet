@@ -1,0 +1,1 @@
+// Divides a chapter in bracket-tag forum markup into posts that fit a size limit.
