@@ -1,0 +1,84 @@
+// How one bracketed tag is spelled, whatever its name means.
+
+const name_punctuation = ascii_set("_-*")
+const quote_marks = ascii_set("\"'")
+
+// These are `[b]`, `[url=…]` or `[quote name=…]`, and `[/b]`.
+pub type Form = bare | with_value | closing
+
+pub type Shape =
+  | tag(form: Form, size: Size)
+  | unfinished  // It starts a value, as in `[url=`, and doesn't end it.
+  | prose       // Anything else, such as `[I can hear you]`.
+
+pub data Bracket { name: Str, shape: Shape }
+
+// Reads whatever the `[` at the start of the text begins.
+pub fn read_bracket(text: Str) -> Bracket {
+  require text.starts_with("[")
+
+  is_closing = text.starts_with("[/")
+  name_start = if is_closing { 2 } else { 1 }
+  after = name_end(text, name_start)
+  name = text[name_start..after]
+  if name.is_empty() { return Bracket { name, shape: :prose } }
+
+  if text.get(after) == ']' {
+    form: Form = if is_closing { :closing } else { :bare }
+    return Bracket { name, shape: :tag(form, after + 1) }
+  }
+
+  has_value = text.get(after) == '=' or starts_attribute(text, after)
+  if is_closing or not has_value { return Bracket { name, shape: :prose } }
+
+  size = values_end(text, after) else return Bracket { name, shape: :unfinished }
+  Bracket { name, shape: :tag(:with_value, size) }
+}
+
+pub fn is_name(text: Str) -> Bool { not text.is_empty() and name_end(text, 0) == text.size }
+
+// A forum's own tags may be named in any script.
+fn is_name_byte(byte: u8) -> Bool {
+  byte.is_letter() or byte.is_digit() or name_punctuation.has(byte) or byte >= 0x80
+}
+
+fn name_end(text: [u8], from: Size) -> Size {
+  var at = from
+  while at < text.size and is_name_byte(text[at]) { at += 1 }
+  at
+}
+
+// An attribute begins with a space, a name and `=`.
+fn starts_attribute(text: [u8], at: Size) -> Bool {
+  if text.get(at) != ' ' { return false }
+  key_start = text.skip(at, " ")
+  key_end = name_end(text, key_start)
+  key_end > key_start and text.get(key_end) == '='
+}
+
+// Returns the position after the tag's `]`. Forums disagree about where a tag ends if it has a
+// line break or an unquoted `[`, so such a tag has no end here.
+fn values_end(text: [u8], from: Size) -> Size? {
+  var at = from
+  while at < text.size {
+    match text[at] {
+      ']' => return at + 1
+      '[' | '\n' | '\r' => return none
+      '=' => at = quoted_end(text, at + 1) else (at + 1)
+      else => at += 1
+    }
+  }
+
+  none
+}
+
+// Returns the position after a quoted value. The quotes have to surround the whole value, so that
+// the apostrophe in `[spoiler='Tis the season]` doesn't swallow the story.
+fn quoted_end(text: [u8], from: Size) -> Size? {
+  mark = try text.get(from)
+  if not quote_marks.has(mark) { return none }
+
+  last = from + 1 + (try text[from + 1..].find_where(byte => byte == mark or byte is '\n' | '\r'))
+  ends_value = text.get(last + 1) == ']' or starts_attribute(text, last + 1)
+  if text[last] == mark and ends_value { last + 1 } else { none }
+}

@@ -1,0 +1,29 @@
+expect read_bracket("[b]x") == Bracket { name: "b", shape: :tag(:bare, 3) }
+expect read_bracket("[/URL]") == Bracket { name: "URL", shape: :tag(:closing, 6) }
+expect read_bracket("[спойлер]").name == "спойлер"
+
+test "a tag with values ends at its own bracket" {
+  tag = each(
+    "[url=https://example.org/?a=1&b=2]",
+    "[spoiler=Mara's fate]",
+    "[spoiler='Tis the season]",
+    `[spoiler="No," she said]`,
+    `[spoiler="Chapter [3]"]`,
+    `[quote name='[Mod] Ann' post="4]"]`,
+    "[img width=40]",
+  )
+  text = tag + `the twins' day[/spoiler] [url="x"]`
+  expect read_bracket(text).shape == :tag(:with_value, tag.size)
+}
+
+test "brackets in prose aren't tags" {
+  text = each("[", "[]", "[/]", "[ b]", "[b", "[I can hear you]", "[I think x=1]", "[/b=1]")
+  expect read_bracket(text).shape == :prose
+}
+
+test "a value has to end on its line, before another bracket" {
+  text = each("[url=", "[url=a\n]", "[spoiler=Chapter [3]]", "[quote=\"a\nb\"]", "[quote by=a")
+  expect read_bracket(text).shape == :unfinished
+}
+
+expect is_name("h1") and not is_name("") and not is_name("[blur]")
