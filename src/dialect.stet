@@ -1,0 +1,57 @@
+// Which names are tags on a forum, and what each does to the text inside it.
+
+import unicode
+import ./syntax
+
+// How a tag treats its contents.
+pub type TagKind =
+  | span        // It styles or hides a run of text, as `[i]` and `[spoiler]` do.
+  | block       // It also sets that text apart as a paragraph, as `[quote]` does.
+  | literal     // Tags inside it are shown as they're typed, as in `[code]`.
+  | embed       // It holds an address, as `[img]` does, so it's never divided.
+  | plain_text  // It isn't a tag on this forum.
+
+// A tag to add to the standard ones, or to override one of them. The name has no brackets.
+pub data TagRule { name: Text, kind: TagKind }
+
+pub type InvalidTagName { pub name: Text }
+
+pub type Dialect { overrides: Map<Text, TagKind> }
+
+table standard_kind(name: Str) -> TagKind? {
+  "spoiler" or "spoilers" or "ispoiler" or "hide" => :span
+  "b" or "i" or "u" or "s" or "strike" or "sub" or "sup" => :span
+  "color" or "size" or "font" or "highlight" or "url" or "email" => :span
+  "quote" or "list" or "table" or "heading" or "indent" => :block
+  "center" or "left" or "right" or "justify" or "align" => :block
+  "code" or "icode" or "noparse" or "plain" => :literal
+  "img"                                     => :embed
+  else                                      => none
+}
+
+// If two rules have the same name, the later one wins.
+pub fn Dialect.new(rules: [TagRule]) -> Dialect {
+  var overrides = Map<Text, TagKind>()
+  for rule in rules {
+    if not syntax.is_name(rule.name) { fail InvalidTagName { name: rule.name } }
+    overrides[name_key(rule.name)] = rule.kind
+  }
+
+  Dialect { overrides }
+}
+
+// Returns none if nobody has said whether the name is a tag.
+pub fn Dialect.kind_of(self, name: Str) -> TagKind? {
+  key = name_key(name)
+  if @overrides.get(key) is some(kind) { return kind }
+  standard_kind(key)
+}
+
+// A link that has no value, as in `[url]https://…[/url]`, holds its address.
+pub fn is_link(name: Str) -> Bool { name_key(name) is "url" | "email" }
+
+// A horizontal rule and a list's item are closed on some forums, and not on others.
+pub fn needs_no_closing(name: Str) -> Bool { name_key(name) is "hr" | "*" }
+
+// Two names are the same tag if they have the same key.
+pub fn name_key(name: Str) -> Text { unicode.fold_simple(name) }
