@@ -1,0 +1,50 @@
+// Judges the point that's marked with a `¦`, which comes before any whitespace there.
+fn judge(marked: Str) -> Boundary {
+  (before, some(rest)) = marked.cut_text("¦") else panic("there's no mark")
+  (gap, after) = unicode.split_prefix_where(rest, c => c.is_space())
+  boundary_between(before, gap, after)
+}
+
+test "both sides of a divider are a scene change" {
+  divider = each("***", "* * *", "---", "~*~", "#", "⁂", "◇ ◇", "oOo", "-x-x-", "[hr]", "[HR][/HR]")
+  expect judge("End.¦\n{divider}\nNext") == :scene
+  expect judge("End.\r\n\r\n{divider}¦\r\n\r\nNext") == :scene
+}
+
+test "a short line of speech isn't a divider" {
+  line = each("...", "…", "\"—\"", "?!", "Ooo.", "xoxo", "* sighs *")
+  expect judge("End.¦\n\n{line}\n\nNext") == :paragraph
+}
+
+expect judge("End.[hr]¦Next") == :scene
+expect judge("End¦\n \u{a0}\nNext") == :paragraph
+expect judge("End.¦\r\nNext") == :line
+expect judge("a wrapped¦\nline") == :clause
+expect judge("[*]one¦[*]two") == :line
+expect judge("[*]¦ one") == :character
+
+test "sentences end after their punctuation and quotes" {
+  text = each(
+    "End.¦ Next",
+    "“Go!”¦ “No.”",
+    "(So did I.)¦ Next",
+    "I don't.¦ Next",
+    "Well…¦ Élan",
+    "«\u{a0}Oui.\u{a0}»¦ Non",
+    "「行く。」¦彼は",
+  )
+  expect judge(text) == :sentence
+}
+
+test "a pause inside a sentence is a clause" {
+  expect judge(each("one,¦ two", "one—¦two", "\"Why?\"¦ she asked", "雨、¦風")) == :clause
+}
+
+test "a period doesn't always end a sentence" {
+  expect judge(each("one¦ two", "Mr.¦ Darcy", "J.¦ Smith", "e.g.¦ Ann", "so .¦ . .")) == :word
+}
+
+test "a word isn't divided at its punctuation" {
+  text = each("o¦ne", "3.¦14", "x.org/?¦Q", "End.¦”", "行く。¦」", "10¦\u{a0}km")
+  expect judge(text) == :character
+}
