@@ -1,1 +1,127 @@
 // Divides a chapter in bracket-tag forum markup into posts that fit a size limit.
+
+import ./src/breaks { find_breaks }
+import ./src/dialect { Dialect, TagRule }
+import ./src/layout { Excerpt }
+import ./src/length { Unit, length_of }
+import ./src/markup { Markup, MarkupError, parse }
+import ./src/place { Place, place_of }
+import ./src/prose { Boundary }
+
+// What the forum allows, and what goes at the top of each post.
+pub data Options {
+  // The longest post that the forum accepts.
+  limit: Size,
+  // What the limit counts.
+  unit: Unit = :characters,
+  // The author's content note, which may have tags. It's left out if it's empty.
+  note: Text = "",
+  // The line that numbers a post, which may have tags. It needs `{part}`, and may have `{total}`.
+  label: Text = `Part {part}/{total}`,
+  // How this forum's tags differ from the standard ones.
+  tags: List<TagRule> = [],
+}
+
+// One part of a chapter.
+pub data Post {
+  // The first post is number 1.
+  number: Size,
+  // All that should be sent to the forum.
+  text: Text,
+  // The post has the chapter's bytes from here up to `end`.
+  start: Size,
+  end: Size,
+  // What kind of break ends the post, so that a tool can warn of an awkward one.
+  ends_at: Boundary,
+}
+
+// Why a chapter couldn't be split.
+pub type Problem =
+  | broken_chapter(MarkupError)
+  | broken_note(MarkupError)
+  | broken_label(MarkupError)
+  | label_without_part
+  | invalid_tag_name(Text)
+  // The note and the label are this long, which leaves no room for the story.
+  | heading_too_long(length: Int)
+  // What's at this place can't be divided, and a post with only that would be this long.
+  | no_room(place: Place, length: Int)
+
+pub Problem is Shown {
+  fn text(self) -> Text {
+    match self {
+      :broken_chapter(error) => "in the chapter, {error}"
+      :broken_note(error) => "in the note, {error}"
+      :broken_label(error) => "in the label, {error}"
+      :label_without_part => `the label has no {part}`
+      :invalid_tag_name(name) => "\"{name}\" isn't a tag's name"
+      :heading_too_long(length) => "the note and the label are {length} long, and fill the post"
+      :no_room(place, length) => "what's at {place} can't be divided, and needs a post of {length}"
+    }
+  }
+}
+
+// Divides a chapter into numbered posts that each stand alone. An empty chapter has no posts.
+export fn split(chapter: Str, options: Options) -> List<Post> fails Problem {
+  dialect = Dialect(options.tags) catch error { fail :invalid_tag_name(error.name) }
+  if not options.label.contains(`{part}`) { fail :label_without_part }
+  _ = parse(options.note, dialect) catch error { fail :broken_note(error) }
+  markup = parse(chapter, dialect) catch error { fail :broken_chapter(error) }
+
+  excerpts = excerpts_under_headings(markup, options)
+  check_labels(options, excerpts.size, dialect)
+  List.filled_by(excerpts.size, index => {
+    excerpt = excerpts[index]
+    Post {
+      number: index + 1,
+      text: heading(options, index + 1, excerpts.size) + excerpt.text,
+      start: excerpt.start,
+      end: excerpt.end,
+      ends_at: excerpt.ends_at,
+    }
+  })
+}
+
+// The headings' lengths depend on the number of posts, and that depends on the room that they
+// leave. So this starts by assuming one post, and tries again whenever the numbers need more
+// digits.
+fn excerpts_under_headings(markup: Markup, options: Options) -> List<Excerpt> fails Problem {
+  breaks = find_breaks(markup)
+  var reserved = longest_heading(options, 1)
+  loop {
+    if reserved >= options.limit { fail :heading_too_long(reserved) }
+    excerpts = layout.divide(markup, breaks, options.limit - reserved, options.unit) catch error {
+      fail :no_room(place_of(markup.text, error.start), reserved + error.length)
+    }
+
+    needed = longest_heading(options, excerpts.size)
+    if needed <= reserved { return excerpts }
+    reserved = needed
+  }
+}
+
+fn longest_heading(options: Options, total: Size) -> Int {
+  var longest = 0
+  for index in 0..total {
+    longest = max(longest, length_of(heading(options, index + 1, total), options.unit))
+  }
+
+  longest
+}
+
+// A label is checked with its numbers in it, since those could be part of a tag.
+fn check_labels(options: Options, total: Size, dialect: Dialect) fails Problem {
+  for part in 1..=total {
+    _ = parse(label(options, part, total), dialect) catch error { fail :broken_label(error) }
+  }
+}
+
+fn heading(options: Options, part: Int, total: Int) -> Text {
+  note = options.note.trim()
+  note_line = if note.is_empty() { "" } else { "{note}\n" }
+  "{note_line}{label(options, part, total)}\n\n"
+}
+
+fn label(options: Options, part: Int, total: Int) -> Text {
+  options.label.replace(`{part}`, "{part}").replace(`{total}`, "{total}")
+}

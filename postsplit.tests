@@ -1,0 +1,62 @@
+fn texts(chapter: Str, options: Options) -> List<Text> {
+  split(chapter, options).map(post => post.text)
+}
+
+fn refusal(chapter: Str, options: Options) -> Text {
+  _ = split(chapter, options) catch problem { return "{problem}" }
+  "not refused"
+}
+
+expect texts("Hello.\n", Options { limit: 16 }) == ["Part 1/1\n\nHello."]
+expect texts(" \n", Options { limit: 16 }) == []
+
+test "each post has the note, its number and the spoiler" {
+  chapter = "[spoiler=End]The key turned. [i]Nobody was home.[/i][/spoiler]"
+  expect texts(chapter, Options { limit: 75, note: "[b]CW:[/b] grief\n" }) == [
+    "[b]CW:[/b] grief\nPart 1/2\n\n[spoiler=End]The key turned.[/spoiler]",
+    "[b]CW:[/b] grief\nPart 2/2\n\n[spoiler=End][i]Nobody was home.[/i][/spoiler]",
+  ]
+}
+
+test "a post says which bytes it has, and how it ends" {
+  expect split("Été. Hiver.", Options { limit: 9, label: `{part}` }) == [
+    Post { number: 1, text: "1\n\nÉté.", start: 0, end: 6, ends_at: :sentence },
+    Post { number: 2, text: "2\n\nHiver.", start: 7, end: 13, ends_at: :chapter },
+  ]
+}
+
+test "the limit is in the forum's unit" {
+  counts = Unit.all.map(unit => split("🦊🦊🦊🦊", Options { limit: 7, unit, label: `{part}` }).size)
+  expect counts == [1, 2, 4]
+}
+
+test "posts make room when their numbers gain a digit" {
+  options = Options { limit: 15 }
+  expect texts("a".repeat(45), options).last() == "Part 9/9\n\naaaaa"
+  expect texts("a".repeat(48), options).last() == "Part 16/16\n\naaa"
+  expect texts("a".repeat(298), options).last() == "Part 298/298\n\na"
+  expect split("a".repeat(1_000), options) fails :heading_too_long(16)
+}
+
+test "a forum's own spoiler is kept whole until it's declared" {
+  chapter = "[blur]He lied. She knew.[/blur]"
+  expect split(chapter, Options { limit: 35 }) fails :no_room(Place { line: 1, column: 1 }, 41)
+  expect texts(chapter, Options { limit: 35, tags: [TagRule { name: "blur", kind: :span }] })
+    == ["Part 1/2\n\n[blur]He lied.[/blur]", "Part 2/2\n\n[blur]She knew.[/blur]"]
+}
+
+test "a refusal says what to mend" {
+  options = Options { limit: 30 }
+  expect refusal("[i]a", options) == "in the chapter, line 1, column 1: [i] is never closed"
+  expect refusal("a[/code]", Options { ..options, note: "[code]" })
+    == "in the note, line 1, column 1: [code] is never closed"
+  expect refusal("a", Options { ..options, label: `[b]{part}` })
+    == "in the label, line 1, column 1: [b] is never closed"
+  expect refusal("a", Options { ..options, label: "Part" }) == `the label has no {part}`
+  expect refusal("a", Options { ..options, tags: [TagRule { name: "a b", kind: :span }] })
+    == `"a b" isn't a tag's name`
+  expect refusal("a", Options { limit: 10 })
+    == "the note and the label are 10 long, and fill the post"
+  expect refusal("Map:\n[img]the-long-road.png[/img]", options)
+    == "what's at line 2, column 1 can't be divided, and needs a post of 38"
+}
