@@ -60,3 +60,11 @@ test "a refusal says what to mend" {
   expect refusal("Map:\n[img]the-long-road.png[/img]", options)
     == "what's at line 2, column 1 can't be divided, and needs a post of 38"
 }
+
+test "a tag that would swallow text if it were reopened is refused" {
+  chapter = "[spoiler='Tis]Snow fell.\nIt was [the twins'] sled.[/spoiler]"
+  expect split(chapter, Options { limit: 60 }) fails :broken_chapter(MarkupError {
+    flaw: :unfinished,
+    ..,
+  })
+}

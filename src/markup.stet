@@ -32,7 +32,7 @@ pub data MarkupError { flaw: Flaw, tag: Text, place: Place }
 pub MarkupError is Shown {
   fn text(self) -> Text {
     match @flaw {
-      :unfinished => "{@place}: [{@tag} needs a ] on the same line, and quotes around any ["
+      :unfinished => "{@place}: [{@tag} needs a ] on its line, or quotes around its value"
       :never_closed => "{@place}: [{@tag}] is never closed"
       :never_opened => "{@place}: [/{@tag}] has nothing to close"
       :crosses(inner) => "{@place}: [/{inner}] has to come before [/{@tag}]"

@@ -1,7 +1,6 @@
 // How one bracketed tag is spelled, whatever its name means.
 
 const name_punctuation = ascii_set("_-*")
-const quote_marks = ascii_set("\"'")
 
 // These are `[b]`, `[url=…]` or `[quote name=…]`, and `[/b]`.
 pub type Form = bare | with_value | closing
@@ -64,7 +63,7 @@ fn values_end(text: [u8], from: Size) -> Size? {
     match text[at] {
       ']' => return at + 1
       '[' | '\n' | '\r' => return none
-      '=' => at = quoted_end(text, at + 1) else (at + 1)
+      '=' if text.get(at + 1) is some('"' | '\'') => at = try quoted_end(text, at + 1)
       else => at += 1
     }
   }
@@ -72,13 +71,15 @@ fn values_end(text: [u8], from: Size) -> Size? {
   none
 }
 
-// Returns the position after a quoted value. The quotes have to surround the whole value, so that
-// the apostrophe in `[spoiler='Tis the season]` doesn't swallow the story.
+// Returns the position after the quote mark that closes the one at `from`. A stray mark can't be
+// ignored, since it could find a partner in the story when its tag is reopened in a later post.
 fn quoted_end(text: [u8], from: Size) -> Size? {
-  mark = try text.get(from)
-  if not quote_marks.has(mark) { return none }
-
+  mark = text[from]
   last = from + 1 + (try text[from + 1..].find_where(byte => byte == mark or byte is '\n' | '\r'))
+  if text[last] != mark { return none }
+
+  // Quotes only protect a bracket if they surround the whole value.
+  has_bracket = text[from..last].any(byte => byte is '[' | ']')
   ends_value = text.get(last + 1) == ']' or starts_attribute(text, last + 1)
-  if text[last] == mark and ends_value { last + 1 } else { none }
+  if has_bracket and not ends_value { none } else { last + 1 }
 }

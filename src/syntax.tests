@@ -6,7 +6,7 @@ test "a tag with values ends at its own bracket" {
   tag = each(
     "[url=https://example.org/?a=1&b=2]",
     "[spoiler=Mara's fate]",
-    "[spoiler='Tis the season]",
+    `[spoiler="'Tis the season"]`,
     `[spoiler="No," she said]`,
     `[spoiler="Chapter [3]"]`,
     `[quote name='[Mod] Ann' post="4]"]`,
@@ -23,6 +23,11 @@ test "brackets in prose aren't tags" {
 
 test "a value has to end on its line, before another bracket" {
   text = each("[url=", "[url=a\n]", "[spoiler=Chapter [3]]", "[quote=\"a\nb\"]", "[quote by=a")
+  expect read_bracket(text).shape == :unfinished
+}
+
+test "a quote that starts a value has to be closed" {
+  text = each("[spoiler='Tis the season]\n[the twins']", "[spoiler='Tis]It's", `[i="]`)
   expect read_bracket(text).shape == :unfinished
 }
 
