@@ -8,6 +8,8 @@ pub Place is Shown {
 }
 
 pub fn place_of(text: Str, offset: Size) -> Place {
+  require text.is_boundary(offset)
+
   (_, last_line) = text[..offset].cut_last('\n')
   Place {
     line: text[..offset].count("\n") + 1,
