@@ -2,8 +2,8 @@
 
 import ./src/breaks { find_breaks }
 import ./src/dialect { Dialect, TagRule }
-import ./src/layout { Excerpt }
-import ./src/length { Unit, length_of }
+import ./src/layout { Excerpt, between, joined, standalone, without_whitespace }
+import ./src/length { Unit, counted, length_of }
 import ./src/markup { Markup, MarkupError, parse }
 import ./src/place { Place, place_of }
 import ./src/prose { Boundary }
@@ -63,6 +63,28 @@ pub Problem is Shown {
 
 // Divides a chapter into numbered posts that each stand alone. An empty chapter has no posts.
 export fn split(chapter: Str, options: Options) -> List<Post> fails Problem {
+  // No post is over the limit.
+  claim if succeeds {
+    every post in result { counted(post.text, options.unit) <= options.limit }
+  }
+
+  // The posts' parts of the chapter add up to all of it, in order, apart from whitespace.
+  claim if succeeds {
+    without_whitespace(story_in(chapter, result)) == without_whitespace(chapter)
+  }
+
+  // A post is just its heading and its part, inside all of the tags that the parser found around
+  // it.
+  claim if succeeds and parse(chapter, Dialect(options.tags)) returns parsed {
+    every index, post in result {
+      post.number == index + 1
+        and post.start <= post.end <= chapter.size
+        and post.text
+          == heading_of(options, post.number, result.size)
+            + standalone(chapter, parsed.tags, post.start, post.end)
+    }
+  }
+
   dialect = Dialect(options.tags) catch error { fail :invalid_tag_name(error.name) }
   if not options.label.contains(`{part}`) { fail :label_without_part }
   _ = parse(options.note, dialect) catch error { fail :broken_note(error) }
@@ -70,22 +92,50 @@ export fn split(chapter: Str, options: Options) -> List<Post> fails Problem {
 
   excerpts = excerpts_under_headings(markup, options)
   check_labels(options, excerpts.size, dialect)
-  List.filled_by(excerpts.size, index => {
-    excerpt = excerpts[index]
-    Post {
+
+  var posts = List<Post>()
+  for index, excerpt in excerpts {
+    invariant story_in(chapter, posts) == joined(chapter, excerpts[..index])
+    invariant posts.size == index
+    invariant every done, post in posts {
+      post.number == done + 1
+        and post.start == excerpts[done].start
+        and post.end == excerpts[done].end
+        and post.text == heading_of(options, done + 1, excerpts.size) + excerpts[done].text
+    }
+
+    posts.push(Post {
       number: index + 1,
       text: heading(options, index + 1, excerpts.size) + excerpt.text,
       start: excerpt.start,
       end: excerpt.end,
       ends_at: excerpt.ends_at,
-    }
-  })
+    })
+  }
+
+  posts
+}
+
+spec fn story_in(chapter: [u8], posts: [Post]) -> [u8] {
+  posts.flat_map(post => between(chapter, post.start, post.end))
 }
 
 // The headings' lengths depend on the number of posts, and that depends on the room that they
 // leave. So this starts by assuming one post, and tries again whenever the numbers need more
 // digits.
 fn excerpts_under_headings(markup: Markup, options: Options) -> List<Excerpt> fails Problem {
+  claim if succeeds {
+    every index, excerpt in result {
+      excerpt.is_cut_from(markup)
+        and heading_length(options, index + 1, result.size) + counted(excerpt.text, options.unit)
+          <= options.limit
+    }
+  }
+
+  claim if succeeds {
+    without_whitespace(joined(markup.text, result)) == without_whitespace(markup.text)
+  }
+
   breaks = find_breaks(markup)
   var reserved = longest_heading(options, 1)
   loop {
@@ -101,6 +151,8 @@ fn excerpts_under_headings(markup: Markup, options: Options) -> List<Excerpt> fa
 }
 
 fn longest_heading(options: Options, total: Size) -> Int {
+  claim every index in 0..total { heading_length(options, index + 1, total) <= result }
+
   var longest = 0
   for index in 0..total {
     longest = max(longest, length_of(heading(options, index + 1, total), options.unit))
@@ -116,7 +168,22 @@ fn check_labels(options: Options, total: Size, dialect: Dialect) fails Problem {
   }
 }
 
+spec fn heading_length(options: Options, part: Int, total: Int) -> Int {
+  counted(heading_of(options, part, total), options.unit)
+}
+
+// The note comes first, on a line of its own, and then the label and a blank line.
+spec fn heading_of(options: Options, part: Int, total: Int) -> [u8] {
+  note = options.note.bytes.trim()
+  numbered = options.label.bytes
+    .replace(`{part}`, signed_decimal(part))
+    .replace(`{total}`, signed_decimal(total))
+  (if note.is_empty() { [] } else { note + ['\n'] }) + numbered + ['\n', '\n']
+}
+
 fn heading(options: Options, part: Int, total: Int) -> Text {
+  claim result == heading_of(options, part, total)
+
   note = options.note.trim()
   note_line = if note.is_empty() { "" } else { "{note}\n" }
   "{note_line}{label(options, part, total)}\n\n"

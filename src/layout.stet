@@ -1,9 +1,9 @@
 // Chooses where each post ends, and cuts the chapter there.
 
 import ./breaks { Break, blank_lines_size }
-import ./length { Unit, length_of }
-import ./markup { Markup }
-import ./nesting { Nesting }
+import ./length { Unit, counted, length_of, lengths_add }
+import ./markup { Markup, Tag }
+import ./nesting { Nesting, closing, open_at, reopening }
 import ./prose { Boundary }
 
 // The chapter's bytes from `start` up to `end`. `text` has them with their tags reopened and
@@ -13,18 +13,59 @@ pub data Excerpt { start: Size, end: Size, ends_at: Boundary, text: Text }
 // Even the shortest excerpt from `start` has this length, which is too much.
 pub data NoRoom { start: Size, length: Int }
 
+// Part of a chapter, after the tags that are open at its start, and before those to close at its
+// end.
+pub spec fn standalone(chapter: [u8], tags: [Tag], start: Int, end: Int) -> [u8] {
+  require 0 <= start <= end <= chapter.size
+
+  reopening(open_at(tags, start)) + chapter[start..end] + closing(open_at(tags, end))
+}
+
+pub spec fn without_whitespace(text: [u8]) -> [u8] { text.filter(byte => not byte.is_space()) }
+
+pub spec fn Excerpt.is_cut_from(self, markup: Markup) -> Bool {
+  @start <= @end <= markup.text.size and @text == standalone(markup.text, markup.tags, @start, @end)
+}
+
+pub spec fn joined(chapter: [u8], excerpts: [Excerpt]) -> [u8] {
+  excerpts.flat_map(excerpt => between(chapter, excerpt.start, excerpt.end))
+}
+
+pub spec fn between(chapter: [u8], start: Int, end: Int) -> [u8] {
+  if 0 <= start <= end <= chapter.size { chapter[start..end] } else { [] }
+}
+
 // Divides the chapter into excerpts whose lengths are at most `room`.
 pub fn divide(markup: Markup, breaks: [Break], room: Int, unit: Unit) -> List<Excerpt>
     fails NoRoom {
+  claim if succeeds {
+    every excerpt in result {
+      excerpt.is_cut_from(markup) and counted(excerpt.text, unit) <= room
+    }
+  }
+
+  claim if succeeds {
+    without_whitespace(joined(markup.text, result)) == without_whitespace(markup.text)
+  }
+
   chapter = markup.text
   var excerpts = List<Excerpt>(), nesting = Nesting(markup.tags, unit)
   var start = first_start(chapter), next_break = 0
 
   while start < chapter.size {
+    invariant start <= chapter.size
+    invariant nesting.tags == markup.tags and nesting.unit == unit
+    invariant every excerpt in excerpts {
+      excerpt.is_cut_from(markup) and counted(excerpt.text, unit) <= room
+    }
+
+    invariant without_whitespace(joined(chapter, excerpts))
+      == without_whitespace(chapter.bytes[..start])
+
     nesting.advance_to(start)
-    next_break += choose_break(chapter, nesting, start, breaks[next_break..], room)
+    next_break += choose_break(chapter, nesting, breaks[next_break..], room)
     chosen = breaks[next_break]
-    excerpts.push(cut(chapter, edit nesting, start, chosen))
+    excerpts.push(cut(chapter, edit nesting, chosen))
     start = chosen.at
     next_break += 1
   }
@@ -39,18 +80,39 @@ fn first_start(chapter: Str) -> Size {
   blank_lines_size(chapter[..blank_size]) else 0
 }
 
+// The length of the excerpt that would end at this break.
+spec fn length_until(chapter: [u8], at_start: Nesting, chosen: Break) -> Int {
+  start = at_start.position
+  story = between(chapter, start, chosen.at).trim_end()
+  open_at_end = open_at(at_start.tags, start + story.size)
+  counted(reopening(at_start.open) + story + closing(open_at_end), at_start.unit)
+}
+
 // Returns the index of the best break that fits, or the latest of those if several are as good.
-fn choose_break(chapter: Str, at_start: Nesting, start: Size, breaks: [Break], room: Int) -> Size {
+fn choose_break(chapter: Str, at_start: Nesting, breaks: [Break], room: Int) -> Size {
+  claim if succeeds and not breaks.is_empty() {
+    result < breaks.size and length_until(chapter, at_start, breaks[result]) <= room
+  }
+
+  start = at_start.position
   var nesting = copy at_start
   var unclosed_length: Int = length_of(nesting.opening_tags(), nesting.unit), measured_to = start
   var best = 0, best_merit = 0
 
   for index, candidate in breaks {
+    invariant index == 0 or start <= measured_to <= chapter.size
+    invariant index > 0 or (measured_to == start and best_merit == 0)
+    invariant nesting.tags == at_start.tags and nesting.unit == at_start.unit
+    invariant unclosed_length
+      == counted(reopening(at_start.open) + between(chapter, start, measured_to), nesting.unit)
+    invariant index == 0 or (best < index and length_until(chapter, at_start, breaks[best]) <= room)
+
     end = trimmed_end(chapter, start, candidate)
     unclosed_length += length_of(chapter[measured_to..end], nesting.unit)
     measured_to = end
     nesting.advance_to(end)
     length = unclosed_length + nesting.closing_length
+    prove length == length_until(chapter, at_start, candidate)
 
     // No later break can fit either, since it needs the same closing tags or contains them.
     if length > room {
@@ -75,7 +137,15 @@ fn merit_of(boundary: Boundary, length: Int, room: Int) -> Int {
   }
 }
 
-fn cut(chapter: Str, edit nesting: Nesting, start: Size, chosen: Break) -> Excerpt {
+fn cut(chapter: Str, edit nesting: Nesting, chosen: Break) -> Excerpt {
+  claim result.start == old nesting.position
+    and result.start <= result.end <= chosen.at <= chapter.size
+  claim result.text == standalone(chapter, nesting.tags, result.start, result.end)
+  claim counted(result.text, nesting.unit) == length_until(chapter, old nesting, chosen)
+  claim without_whitespace(chapter.bytes[result.end..chosen.at]).is_empty()
+  claim nesting.tags == old nesting.tags and nesting.unit == old nesting.unit
+
+  start = nesting.position
   end = trimmed_end(chapter, start, chosen)
   var text = nesting.opening_tags()
   text.add(chapter[start..end])

@@ -43,6 +43,8 @@ pub MarkupError is Shown {
 // Broken markup is refused, since forums repair it in different ways, and a wrong guess about
 // where a spoiler ends would give it away.
 pub fn parse(text: Str, dialect: Dialect) -> Markup fails MarkupError {
+  claim if succeeds { result.text == text }
+
   var parser = Parser { text }, at = 0
   while text.bytes[at..].find('[') is some(distance) { at = parser.read(at + distance, dialect) }
 
