@@ -88,10 +88,40 @@ spec fn length_until(chapter: [u8], at_start: Nesting, chosen: Break) -> Int {
   counted(reopening(at_start.open) + story + closing(open_at_end), at_start.unit)
 }
 
+spec fn is_in_reach(
+  chapter: [u8],
+  at_start: Nesting,
+  breaks: [Break],
+  index: Int,
+  room: Int,
+) -> Bool {
+  every earlier, other in breaks {
+    earlier > index or length_until(chapter, at_start, other) <= room
+  }
+}
+
+// A sentence's end may stand in for a better break that uses under a third of the room.
+spec fn is_as_good(chosen: Break, other: Break, other_length: Int, room: Int) -> Bool {
+  Int(chosen.boundary) >= Int(other.boundary)
+    or (3 * other_length < room and Int(chosen.boundary) >= Int(Boundary.sentence))
+}
+
 // Returns the index of the best break that fits, or the latest of those if several are as good.
 fn choose_break(chapter: Str, at_start: Nesting, breaks: [Break], room: Int) -> Size {
   claim if succeeds and not breaks.is_empty() {
     result < breaks.size and length_until(chapter, at_start, breaks[result]) <= room
+  }
+
+  // It only gives up if the very first break doesn't fit.
+  claim fails == (not breaks.is_empty() and length_until(chapter, at_start, breaks[0]) > room)
+
+  // It never passes over a better break that's within reach.
+  claim if succeeds {
+    every index, other in breaks {
+      if is_in_reach(chapter, at_start, breaks, index, room) {
+        is_as_good(breaks[result], other, length_until(chapter, at_start, other), room)
+      }
+    }
   }
 
   start = at_start.position
@@ -106,6 +136,12 @@ fn choose_break(chapter: Str, at_start: Nesting, breaks: [Break], room: Int) -> 
     invariant unclosed_length
       == counted(reopening(at_start.open) + between(chapter, start, measured_to), nesting.unit)
     invariant index == 0 or (best < index and length_until(chapter, at_start, breaks[best]) <= room)
+    invariant index == 0 or best_merit <= Int(breaks[best].boundary)
+    invariant every other in breaks[..index] {
+      best_merit >= Int(other.boundary)
+        or (3 * length_until(chapter, at_start, other) < room
+          and best_merit >= Int(Boundary.sentence))
+    }
 
     end = trimmed_end(chapter, start, candidate)
     unclosed_length += length_of(chapter[measured_to..end], nesting.unit)
