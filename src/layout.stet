@@ -65,7 +65,15 @@ pub fn divide(markup: Markup, breaks: [Break], room: Int, unit: Unit) -> List<Ex
     nesting.advance_to(start)
     next_break += choose_break(chapter, nesting, breaks[next_break..], room)
     chosen = breaks[next_break]
-    excerpts.push(cut(chapter, edit nesting, chosen))
+    excerpt = cut(chapter, edit nesting, chosen)
+
+    // All that's behind the break is the earlier text, this excerpt and the whitespace after it.
+    prove chapter.bytes[..chosen.at]
+      == chapter.bytes[..start]
+        + chapter.bytes[start..excerpt.end]
+        + chapter.bytes[excerpt.end..chosen.at]
+
+    excerpts.push(excerpt)
     start = chosen.at
     next_break += 1
   }

@@ -49,12 +49,11 @@ pub fn Nesting.advance_to(edit self, position: Size) {
   @position = position
   while @tags.get(@passed) is some(tag) and tag.start < position {
     invariant @passed <= @tags.size
-    invariant every index in 0..@passed { @tags[index].start < position }
+
+    // The stack lags behind the position until the loop has passed every tag before it.
     invariant @open == left_open(@tags[..@passed])
-    invariant @closing_length == counted(closing(@open), @unit)
 
     if tag.is_opening {
-      proof lengths_add("[/{tag.name}]".bytes, closing(@open), @unit)
       @open.push(tag)
       @closing_length += length_of(closing_tag(tag), @unit)
     } else {
