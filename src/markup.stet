@@ -21,7 +21,7 @@ pub type Markup {
 
 // What's wrong with a tag.
 pub type Flaw =
-  | unfinished  // It has no `]`.
+  | unfinished  // Its `]` is missing or out of place, or its value has a stray quote or `[`.
   | never_closed
   | never_opened
   | crosses(Text)  // It closes while this other tag, which was opened inside it, is still open.
@@ -32,7 +32,8 @@ pub data MarkupError { flaw: Flaw, tag: Text, place: Place }
 pub MarkupError is Shown {
   fn text(self) -> Text {
     match @flaw {
-      :unfinished => "{@place}: [{@tag} needs a ] on its line, or quotes around its value"
+      :unfinished =>
+        "{@place}: this {@tag} tag doesn't end properly, so check its brackets and quotes"
       :never_closed => "{@place}: [{@tag}] is never closed"
       :never_opened => "{@place}: [/{@tag}] has nothing to close"
       :crosses(inner) => "{@place}: [/{inner}] has to come before [/{@tag}]"

@@ -46,5 +46,6 @@ test "broken markup is refused with its place" {
   expect error_in("[spoiler ]a[/spoiler]") == "line 1, column 12: [/spoiler] has nothing to close"
   expect error_in("[b][i]a[/b][/i]") == "line 1, column 8: [/i] has to come before [/b]"
   expect error_in("[url=a[1]]b[/url]")
-    == "line 1, column 1: [url needs a ] on its line, or quotes around its value"
+    == "line 1, column 1: this url tag doesn't end properly, so check its brackets and quotes"
+  expect error_in("[spoiler ]a[/spoiler ]").starts_with("line 1, column 12: this spoiler tag")
 }

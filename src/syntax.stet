@@ -7,7 +7,7 @@ pub type Form = bare | with_value | closing
 
 pub type Shape =
   | tag(form: Form, size: Size)
-  | unfinished  // It starts a value, as in `[url=`, and doesn't end it.
+  | unfinished  // It starts as only a tag would, like `[url=` or `[/b`, and doesn't end as one.
   | prose       // Anything else, such as `[I can hear you]`.
 
 pub data Bracket { name: Str, shape: Shape }
@@ -27,8 +27,10 @@ pub fn read_bracket(text: Str) -> Bracket {
     return Bracket { name, shape: :tag(form, after + 1) }
   }
 
+  if is_closing { return Bracket { name, shape: :unfinished } }
+
   has_value = text.get(after) == '=' or starts_attribute(text, after)
-  if is_closing or not has_value { return Bracket { name, shape: :prose } }
+  if not has_value { return Bracket { name, shape: :prose } }
 
   size = values_end(text, after) else return Bracket { name, shape: :unfinished }
   Bracket { name, shape: :tag(:with_value, size) }

@@ -17,7 +17,7 @@ test "a tag with values ends at its own bracket" {
 }
 
 test "brackets in prose aren't tags" {
-  text = each("[", "[]", "[/]", "[ b]", "[b", "[I can hear you]", "[I think x=1]", "[/b=1]")
+  text = each("[", "[]", "[/]", "[ b]", "[b", "[I can hear you]", "[I think x=1]")
   expect read_bracket(text).shape == :prose
 }
 
@@ -29,6 +29,10 @@ test "a value has to end on its line, before another bracket" {
 test "a quote that starts a value has to be closed" {
   text = each("[spoiler='Tis the season]\n[the twins']", "[spoiler='Tis]It's", `[i="]`)
   expect read_bracket(text).shape == :unfinished
+}
+
+test "a closing tag has nothing after its name" {
+  expect read_bracket(each("[/b=1]", "[/spoiler ]", "[/i")).shape == :unfinished
 }
 
 expect is_name("h1") and not is_name("") and not is_name("[blur]")
