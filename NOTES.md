@@ -12,3 +12,19 @@
 4. Every post stands alone: it begins with my content note and its part number, outside any of the story's tags, and closes every tag that it opens.
 5. A post ends at a scene change if it can, or else at a paragraph, or else at a sentence.
 6. My chapter is only refused for a reason that I can find and mend.
+
+## Other rules
+- From best to worst, a break is at a scene change, a paragraph, a line that ends a sentence or a list's item, a sentence, a clause, a word or a character. The latest of the best kind wins.
+- In the first third of a post's room, no break counts for more than a sentence's end.
+- A scene change is `[hr]`, or a line of ornaments such as `* * *`, `---`, `#` or `oOo`. The divider ends the earlier post if it fits, and otherwise starts the next.
+- A paragraph ends at a blank line, or at the edge of a block tag.
+- A period after an initial or a common English title doesn't end a sentence, and nor does any stop before a lower-case letter.
+- A letter keeps its accents, and an emoji stays whole.
+- Whitespace is dropped at a break and at the chapter's ends, but a line keeps its indentation. A chapter of only such whitespace has no posts.
+- A break has visible text on both sides. So a run of empty tags, or of whitespace just inside a tag, is refused if it's longer than a post.
+- A lone post is still labeled "Part 1/1". Every post leaves room for the longest label.
+- Tags' names ignore case. A tag is reopened as it was typed, so a spoiler's title and a quote's author are repeated.
+- A divided numbered list starts counting again, and the rest of a divided item has no bullet.
+- A tag has to end on its line. A value needs quotes around it if it has a bracket or starts with a stray quote, as in `[spoiler="'Tis the season"]`.
+- An unknown tag that's never closed hides nothing, since it can't be told from `[sic]`.
+- The note and the label each have to close their own tags.

@@ -1,7 +1,7 @@
 // Chooses where each post ends, and cuts the chapter there.
 
 import ./breaks { Break, blank_lines_size }
-import ./length { Unit, counted, length_of, lengths_add }
+import ./length { Unit, counted, length_of }
 import ./markup { Markup, Tag }
 import ./nesting { Nesting, closing, open_at, reopening }
 import ./prose { Boundary }
