@@ -68,3 +68,9 @@ test "a tag that would swallow text if it were reopened is refused" {
     ..,
   })
 }
+
+test "a label's markup is checked with each number in it" {
+  options = Options { limit: 13, label: `[h{part}]`, tags: [TagRule { name: "h2", kind: :block }] }
+  expect texts("One.", options) == ["[h1]\n\nOne."]
+  expect refusal("One. Two.", options) == "in the label, line 1, column 1: [h2] is never closed"
+}

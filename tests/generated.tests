@@ -1,112 +1,55 @@
 // Splits generated chapters, and looks at each post as a forum would show it.
 
-import ../postsplit { Options, Post, split }
+import ../postsplit { Options, split }
 import ../src/dialect { Dialect }
 import ../src/length { Unit }
 import ../src/markup { parse }
+import ./forum { Sight, Step, chapter_of, forum_length, own_tags, shown, split_raising_limit }
 
-table Style       | opening: Str          | closing: Str {
-  spoiler         | "[spoiler]"           | "[/spoiler]"
-  titled_spoiler  | `[SPOILER="Act [2]"]` | "[/SPOILER]"
-  unknown_spoiler | "[blur]"              | "[/blur]"
-  italic          | "[i]"                 | "[/i]"
-  quote           | "[quote=Zoë]"         | "[/quote]"
-  link            | "[url=a.org]"         | "[/url]"
+table Note  | typed: Str                             | posted: Str {
+  absent    | ""                                     | ""
+  blank     | " \n"                                  | ""
+  spoiler   | "CW: [spoiler]mort é[/spoiler]"        | "CW: [spoiler]mort é[/spoiler]\n"
+  two_lines | "\n[secret]🦊[/secret]\n\nBe kind. \n" | "[secret]🦊[/secret]\n\nBe kind.\n"
+  code      | `[raw][spoiler]{part}[/raw]`           | `[raw][spoiler]{part}[/raw]` + "\n"
 }
 
-table Phrase | words: Str {
-  word       | "rain"
-  sentence   | "It was late, and cold. "
-  speech     | "“Go!” "
-  unspaced   | "雨が降る。"
-  emoji      | "🦊e\u{301}"
-  bracketed  | "[I know] [sic]"
-  space      | " "
-  line       | "\r\n"
-  paragraph  | "\n\n  "
-  scene      | "\n* * *\n"
+table Label | typed: Str {
+  usual     | `Part {part}/{total}`
+  bare      | `{part}`
+  reversed  | `[i]全{total}話の{part}[/i]`
+  linked    | `[url=a.org]{part} 🦊 {part}[/url]`
 }
 
-type Step = write(Phrase) | open(Style) | close
-
-fn chapter_of(steps: [Step]) -> Text {
-  var text = "", styles = List<Style>()
-  for step in steps {
-    match step {
-      :write(phrase) => text.add(phrase.words)
-      :open(style) => {
-        text.add(style.opening)
-        styles.push(style)
-      }
-      :close => if styles.pop() is some(style) { text.add(style.closing) }
-    }
-  }
-
-  for style in reverse styles { text.add(style.closing) }
-  text
-}
-
-// A model forum, which shares nothing with the library. It returns each visible character with the
-// styles around it, and panics if the text doesn't stand alone.
-fn shown(text: Str) -> List<(Char, List<Style>)> {
-  var rest = text, styles = List<Style>(), characters = List<(Char, List<Style>)>()
-  while not rest.is_empty() {
-    if Style.all.first_where(style => rest.starts_with(style.opening)) is some(opened) {
-      styles.push(opened)
-      rest = rest[opened.opening.size..]
-    } else if Style.all.first_where(style => rest.starts_with(style.closing)) is some(closed) {
-      if styles.pop() != closed { panic("a tag closes out of order") }
-      rest = rest[closed.closing.size..]
-    } else if rest.next_char() is some(c) and not c.is_space() {
-      characters.push((c, styles))
-    }
-  }
-
-  if not styles.is_empty() { panic("a tag is left open") }
-  characters
-}
-
-table forum_length(text: Str, unit: Unit) -> Int {
-  _ | :characters  => text.char_count()
-  _ | :utf16_units => text.utf16_size()
-  _ | :bytes       => text.size
-}
-
-// Raises the limit to what each refusal asks for, so that every chapter is split, often with no
-// room to spare.
-fn split_raising_limit(chapter: Str, edit options: Options) -> List<Post> {
-  loop {
-    return split(chapter, options) catch problem {
-      needed = match problem {
-        :no_room(_, length) => length
-        :heading_too_long(length) => length + 1
-        else => panic("a valid chapter was refused")
-      }
-
-      if needed <= options.limit { panic("a refusal asked for no more than it had") }
-      options.limit = needed
-      continue
-    }
-  }
+table posted_label(label: Label, part: Int, total: Int) -> Text {
+  :usual    | _ | _ => "Part {part}/{total}"
+  :bare     | _ | _ => "{part}"
+  :reversed | _ | _ => "[i]全{total}話の{part}[/i]"
+  :linked   | _ | _ => "[url=a.org]{part} 🦊 {part}[/url]"
 }
 
 test "posts fit, stand alone, and show the story once with all of its spoilers" (
   steps: List<Step>,
   limit: u8,
   unit: Unit,
+  note: Note,
+  label: Label,
 ) {
   chapter = chapter_of(steps)
-  var options = Options { limit, unit, note: "CW: [spoiler]mort é[/spoiler]" }
+  var options = Options { limit, unit, note: note.typed, label: label.typed, tags: own_tags }
   posts = split_raising_limit(chapter, edit options)
 
-  var story = List<(Char, List<Style>)>()
+  var story = List<Sight>()
   for index, post in posts {
     expect forum_length(post.text, unit) <= options.limit
-    heading = "{options.note}\nPart {index + 1}/{posts.size}\n\n"
+    heading = "{note.posted}{posted_label(label, index + 1, posts.size)}\n\n"
     expect post.text.starts_with(heading)
 
-    // No post is blank. The library hasn't been told of [blur], so it may be all that one shows.
+    // The heading has no effect on how the story is shown.
     body = shown(post.text[heading.size..])
+    expect shown(post.text) == shown(heading) + body
+
+    // No post is blank. The library hasn't been told of [blur], so it may be all that one shows.
     expect posts.size == 1 or not body.is_empty() or post.text.contains("[blur]")
     story.append(body)
   }
@@ -117,7 +60,8 @@ test "posts fit, stand alone, and show the story once with all of its spoilers" 
 test "a chapter that fits is one post" (steps: List<Step>) {
   chapter = "A{chapter_of(steps)}Z"
   limit = "Part 1/1\n\n".size + chapter.char_count()
-  expect split(chapter, Options { limit }).map(post => post.text) == ["Part 1/1\n\n{chapter}"]
+  posts = split(chapter, Options { limit, tags: own_tags })
+  expect posts.map(post => post.text) == ["Part 1/1\n\n{chapter}"]
 }
 
 const fragments: List<Text> = [
