@@ -74,3 +74,15 @@ test "a label's markup is checked with each number in it" {
   expect texts("One.", options) == ["[h1]\n\nOne."]
   expect refusal("One. Two.", options) == "in the label, line 1, column 1: [h2] is never closed"
 }
+
+test "a break doesn't make a broken closing tag out of a longer word" {
+  options = Options {
+    limit: 27,
+    label: `{part}`,
+    tags: [TagRule { name: "sub", kind: :plain_text }],
+  }
+
+  word = each("[/ix", "[/sub", "[/i雨")
+  expect texts("[spoiler]ab{word}[/spoiler]", options)
+    == ["1\n\n[spoiler]ab[/spoiler]", "2\n\n[spoiler]{word}[/spoiler]"]
+}

@@ -68,10 +68,18 @@ fn Parser.read(edit self, start: Size, dialect: Dialect) -> Size {
   name = bracket.name
   kind = dialect.kind_of(name) else {
     @keep_unknown_whole(start, bracket)
+    :plain_text
+  }
+
+  if kind is :plain_text {
+    // A post that ended in the `[/i` of `[/irony` would have a broken closing tag.
+    if @text[start..].starts_with("[/") and name.size > 1 {
+      @unbreakable.push(Span { start, end: start + 2 + name.size })
+    }
+
     return start + 1
   }
 
-  if kind is :plain_text { return start + 1 }
   match bracket.shape {
     :prose => start + 1
     :unfinished => fail error_at(@text, start, name, :unfinished)

@@ -27,12 +27,16 @@ test "addresses are unbreakable, but a link's words aren't" {
 }
 
 test "an unknown tag is unbreakable, up to its closing tag if it has one" {
-  expect unbreakable_in("a [hr] b [/sarcasm] [你好。]") == "[hr] [/sarcasm]"
-  expect unbreakable_in("[blur The end]a[/BLUR] b") == "[blur The end]a[/BLUR]"
+  expect unbreakable_in("a [hr] b [/sarcasm] [你好。]") == "[hr] [/sarcasm] [/sarcasm"
+  expect unbreakable_in("[blur The end]a[/BLUR] b") == "[blur The end]a[/BLUR] [/BLUR"
   expect unbreakable_in("[x]a[x]b[/x]c[/x]") == "[x] [x]a[x]b[/x] [x]a[x]b[/x]c[/x] [x]"
   expect unbreakable_in("[x]a [x marks it] b[/x]") == "[x] [x]a [x marks it] b[/x]"
-  expect unbreakable_in("[hr]a[hr][/hr]") == "[hr] [hr] [hr][/hr]"
-  expect unbreakable_in("[Спойлер]a[/спойлер]") == "[Спойлер]a[/спойлер]"
+  expect unbreakable_in("[hr]a[hr][/hr]") == "[hr] [hr] [hr][/hr] [/hr"
+  expect unbreakable_in("[Спойлер]a[/спойлер]") == "[Спойлер]a[/спойлер] [/спойлер"
+}
+
+test "a word that starts like a closing tag is unbreakable" {
+  expect unbreakable_in("[/irony is lost] [irony is lost]") == "[/irony"
 }
 
 test "a name that's declared as plain text is ignored" {

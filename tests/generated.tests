@@ -81,6 +81,7 @@ const fragments: List<Text> = [
   "[x=",
   "[i=\"]",
   "[/i]",
+  "[/ix",
   "[code]",
   "[/code]",
   "[url]",
