@@ -1,6 +1,7 @@
 // Which names are tags on a forum, and what each does to the text inside it.
 
 import unicode
+import ./spelling { is_valid_name }
 import ./syntax
 
 // How a tag treats its contents.
@@ -16,7 +17,33 @@ pub data TagRule { name: Text, kind: TagKind }
 
 pub type InvalidTagName { pub name: Text }
 
-pub type Dialect { overrides: Map<Text, TagKind> }
+pub type Dialect { overrides: Map<Text, TagKind>, pub readonly rules: ProofOnly<List<TagRule>> }
+  claim every key: Text { @overrides.get(key) == declared_kind(@rules, key) }
+
+// What a name means, for claims: what the caller's last rule for it says, or else README.md.
+pub spec fn meaning(rules: [TagRule], name: [u8]) -> TagKind? {
+  opaque
+  declared_kind(rules, unicode.folded(name)) else documented_kind(unicode.folded(name))
+}
+
+pub spec fn declared_kind(rules: [TagRule], key: [u8]) -> TagKind? {
+  last = rules.last() else return none
+  if unicode.folded(last.name) == key { return last.kind }
+  declared_kind(rules[..rules.size - 1], key)
+}
+
+// This repeats `standard_kind` on purpose, so that a name can't be dropped from that unnoticed.
+spec fn documented_kind(key: [u8]) -> TagKind? {
+  match key {
+    "spoiler" | "spoilers" | "ispoiler" | "hide" | "b" | "i" | "u" | "s" | "strike" => :span
+    "sub" | "sup" | "color" | "size" | "font" | "highlight" | "url" | "email" => :span
+    "quote" | "list" | "table" | "heading" | "indent" => :block
+    "center" | "left" | "right" | "justify" | "align" => :block
+    "code" | "icode" | "noparse" | "plain" => :literal
+    "img" => :embed
+    else => none
+  }
+}
 
 table standard_kind(name: Str) -> TagKind? {
   "spoiler" or "spoilers" or "ispoiler" or "hide" => :span
@@ -31,17 +58,28 @@ table standard_kind(name: Str) -> TagKind? {
 
 // If two rules have the same name, the later one wins.
 pub fn Dialect.new(rules: [TagRule]) -> Dialect {
+  claim fails == rules.any(rule => not is_valid_name(rule.name))
+  claim if fails error {
+    not is_valid_name(error.name) and rules.any(rule => rule.name == error.name)
+  }
+
+  claim if succeeds { result.rules == rules }
+
   var overrides = Map<Text, TagKind>()
-  for rule in rules {
+  for index, rule in rules {
+    invariant every key: Text { overrides.get(key) == declared_kind(rules[..index], key) }
+
     if not syntax.is_name(rule.name) { fail InvalidTagName { name: rule.name } }
     overrides[name_key(rule.name)] = rule.kind
   }
 
-  Dialect { overrides }
+  Dialect { overrides, rules: proof_only(rules) }
 }
 
 // Returns none if nobody has said whether the name is a tag.
 pub fn Dialect.kind_of(self, name: Str) -> TagKind? {
+  claim result == meaning(@rules, name)
+
   key = name_key(name)
   if @overrides.get(key) is some(kind) { return kind }
   standard_kind(key)

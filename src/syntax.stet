@@ -1,5 +1,7 @@
 // How one bracketed tag is spelled, whatever its name means.
 
+import ./spelling
+
 const name_punctuation = ascii_set("_-*")
 
 // These are `[b]`, `[url=…]` or `[quote name=…]`, and `[/b]`.
@@ -15,6 +17,14 @@ pub data Bracket { name: Str, shape: Shape }
 // Reads whatever the `[` at the start of the text begins.
 pub fn read_bracket(text: Str) -> Bracket {
   require text.starts_with("[")
+  claim result.name == spelling.name_in(text)
+  claim match result.shape {
+    :tag(form, size) => spelling.tag_size(text) == size
+      and (form is :closing) == spelling.is_closing(text)
+      and (form is :bare) == spelling.is_bare(text)
+    :unfinished => spelling.starts_like_tag(text) and spelling.tag_size(text) is none
+    :prose => not spelling.starts_like_tag(text)
+  }
 
   is_closing = text.starts_with("[/")
   name_start = if is_closing { 2 } else { 1 }
@@ -36,7 +46,11 @@ pub fn read_bracket(text: Str) -> Bracket {
   Bracket { name, shape: :tag(:with_value, size) }
 }
 
-pub fn is_name(text: Str) -> Bool { not text.is_empty() and name_end(text, 0) == text.size }
+pub fn is_name(text: Str) -> Bool {
+  claim result == spelling.is_valid_name(text)
+
+  not text.is_empty() and name_end(text, 0) == text.size
+}
 
 // A forum's own tags may be named in any script.
 fn is_name_byte(byte: u8) -> Bool {
@@ -44,6 +58,8 @@ fn is_name_byte(byte: u8) -> Bool {
 }
 
 fn name_end(text: [u8], from: Size) -> Size {
+  claim result == spelling.after_word(text, from)
+
   var at = from
   while at < text.size and is_name_byte(text[at]) { at += 1 }
   at
@@ -51,6 +67,8 @@ fn name_end(text: [u8], from: Size) -> Size {
 
 // An attribute begins with a space, a name and `=`.
 fn starts_attribute(text: [u8], at: Size) -> Bool {
+  claim result == spelling.has_attribute(text, at)
+
   if text.get(at) != ' ' { return false }
   key_start = text.skip(at, " ")
   key_end = name_end(text, key_start)
@@ -60,8 +78,12 @@ fn starts_attribute(text: [u8], at: Size) -> Bool {
 // Returns the position after the tag's `]`. Forums disagree about where a tag ends if it has a
 // line break or an unquoted `[`, so such a tag has no end here.
 fn values_end(text: [u8], from: Size) -> Size? {
+  claim result == spelling.after_values(text, from)
+
   var at = from
   while at < text.size {
+    invariant spelling.after_values(text, at) == spelling.after_values(text, from)
+
     match text[at] {
       ']' => return at + 1
       '[' | '\n' | '\r' => return none
@@ -76,6 +98,9 @@ fn values_end(text: [u8], from: Size) -> Size? {
 // Returns the position after the quote mark that closes the one at `from`. A stray mark can't be
 // ignored, since it could find a partner in the story when its tag is reopened in a later post.
 fn quoted_end(text: [u8], from: Size) -> Size? {
+  require from < text.size
+  claim result == spelling.after_quoted(text, from)
+
   mark = text[from]
   last = from + 1 + (try text[from + 1..].find_where(byte => byte == mark or byte is '\n' | '\r'))
   if text[last] != mark { return none }

@@ -1,0 +1,112 @@
+// Defines how a tag is spelled, for claims. It shares no code with syntax.stet, which is proved to
+// follow it. Each `text` starts at a `[`, and may go on past the tag.
+
+// Returns the size of the tag that the text starts with, if it starts with one.
+pub spec fn tag_size(text: [u8]) -> Int? {
+  claim if result is some(size) {
+    after_name(text) < size <= text.size and text[size - 1] == ']'
+  }
+
+  if not starts_like_tag(text) { return none }
+  if text.get(after_name(text)) == ']' { return after_name(text) + 1 }
+  if is_closing(text) { none } else { after_values(text, after_name(text)) }
+}
+
+// Only a tag would start like `[/b`, `[b]`, `[url=` or `[quote name=`.
+pub spec fn starts_like_tag(text: [u8]) -> Bool {
+  after = after_name(text)
+  text.get(0) == '['
+    and after > name_start(text)
+    and (is_closing(text) or text.get(after) is some(']' | '=') or has_attribute(text, after))
+}
+
+pub spec fn is_closing(text: [u8]) -> Bool { text.get(1) == '/' }
+
+// An opening tag like `[url]` has no value.
+pub spec fn is_bare(text: [u8]) -> Bool {
+  not is_closing(text) and text.get(after_name(text)) == ']'
+}
+
+pub spec fn name_in(text: [u8]) -> [u8] {
+  if text.is_empty() { [] } else { text[name_start(text)..after_name(text)] }
+}
+
+pub spec fn name_start(text: [u8]) -> Int {
+  if is_closing(text) { 2 } else { 1 }
+}
+
+pub spec fn after_name(text: [u8]) -> Int { after_word(text, name_start(text)) }
+
+pub spec fn is_valid_name(name: [u8]) -> Bool {
+  name.size > 0 and every byte in name { is_in_names(byte) }
+}
+
+pub spec fn is_in_names(byte: u8) -> Bool {
+  byte is 'a'..='z' | 'A'..='Z' | '0'..='9' | '_' | '-' | '*' | 0x80..=0xff
+}
+
+pub spec fn after_word(text: [u8], from: Int) -> Int {
+  require from >= 0
+  decreases text.size - from
+  claim from <= result <= max(from, text.size)
+  claim every at in from..result { is_in_names(text[at]) }
+  claim result >= text.size or not is_in_names(text[result])
+
+  if from < text.size and is_in_names(text[from]) { after_word(text, from + 1) } else { from }
+}
+
+// An attribute is one or more spaces, a name and `=`.
+pub spec fn has_attribute(text: [u8], at: Int) -> Bool {
+  if text.get(at) != ' ' { return false }
+  key = after_spaces(text, at)
+  after_word(text, key) > key and text.get(after_word(text, key)) == '='
+}
+
+pub spec fn after_spaces(text: [u8], from: Int) -> Int {
+  require from >= 0
+  decreases text.size - from
+  claim from <= result <= max(from, text.size)
+  claim every at in from..result { text[at] == ' ' }
+  claim text.get(result) != ' '
+
+  if text.get(from) == ' ' { after_spaces(text, from + 1) } else { from }
+}
+
+// Values run to the first `]` that isn't in quotes, and have no line break or unquoted `[`.
+pub spec fn after_values(text: [u8], at: Int) -> Int? {
+  require at >= 0
+  decreases text.size - at
+  claim if result is some(end) { at < end <= text.size and text[end - 1] == ']' }
+
+  if at >= text.size or text[at] is '[' | '\n' | '\r' { return none }
+  if text[at] == ']' { return at + 1 }
+  is_quoted = text[at] == '=' and text.get(at + 1) is some('"' | '\'')
+  after_values(text, if is_quoted { try after_quoted(text, at + 1) } else { at + 1 })
+}
+
+// Quotes close on their line, and may only hold a bracket if they surround the whole value.
+pub spec fn after_quoted(text: [u8], from: Int) -> Int? {
+  require 0 <= from < text.size
+  claim if result is some(end) { from < end <= text.size }
+
+  last = next_mark(text, from + 1, text[from])
+  if text.get(last) != text[from] { return none }
+  is_plain = every at in from..last { text[at] != '[' and text[at] != ']' }
+  if is_plain or text.get(last + 1) == ']' or has_attribute(text, last + 1) {
+    last + 1
+  } else {
+    none
+  }
+}
+
+// Returns where the mark comes next, or else where the line ends.
+pub spec fn next_mark(text: [u8], from: Int, mark: u8) -> Int {
+  require 0 <= from <= text.size
+  decreases text.size - from
+  claim from <= result <= text.size
+  claim every at in from..result { text[at] != mark and text[at] is not '\n' | '\r' }
+  claim result == text.size or text[result] == mark or text[result] is '\n' | '\r'
+
+  is_found = from == text.size or text[from] == mark or text[from] is '\n' | '\r'
+  if is_found { from } else { next_mark(text, from + 1, mark) }
+}
