@@ -1,7 +1,15 @@
 // Finds the tags in a text, and checks that they nest.
 
-import ./dialect { Dialect, TagKind, is_link, name_key, needs_no_closing }
+part proofs/markup
+
+import unicode
+import ./dialect { Dialect, TagKind, TagRule, is_link, name_key, needs_no_closing }
 import ./place { Place, place_of }
+import ./reader {
+  Reader, is_known, closes, first_token, is_unbroken, is_valid, is_verbatim, kind_of, passes_tag,
+  passes_text, reader_at, token_at,
+}
+import ./spelling { name_in, tag_ignores_what_follows }
 import ./syntax { Bracket }
 
 // The bytes from `start` up to `end`.
@@ -17,7 +25,50 @@ pub type Markup {
   pub readonly tags: List<Tag>,
   // What has to stay in one post. These are sorted by their starts, and may overlap.
   pub readonly unbreakable: List<Span>,
+  pub readonly rules: ProofOnly<List<TagRule>>,
 }
+  claim is_valid(@text, @rules)
+  // No spoiler is missed, and nothing else is taken for a tag.
+  claim are_all_tags(@tags, @text, @rules, @text.size)
+  claim is_in_order(@tags, @text.size)
+
+// These are just the tags that a forum meets before it gets to `until`.
+pub spec fn are_all_tags(tags: [Tag], text: [u8], rules: [TagRule], until: Int) -> Bool {
+  require 0 <= until <= text.size
+  decreases until
+
+  if until == 0 { return tags.is_empty() }
+  at = until - 1
+  if token_at(text, rules, at) is not :opening(_) | :closing(_) {
+    return are_all_tags(tags, text, rules, at)
+  }
+
+  last = tags.last() else return false
+  last.start == at
+    and last.is_read_from(text, rules)
+    and are_all_tags(tags[..tags.size - 1], text, rules, at)
+}
+
+pub spec fn Tag.is_read_from(self, text: [u8], rules: [TagRule]) -> Bool {
+  end = @start + @source.size
+  end <= text.size
+    and @source == text[@start..end]
+    and @name == name_in(@source)
+    and match token_at(text, rules, @start) {
+      :opening(size) => @is_opening and size == @source.size
+      :closing(size) => not @is_opening and size == @source.size
+      else => false
+    }
+}
+
+pub spec fn is_in_order(tags: [Tag], until: Int) -> Bool {
+  every index, tag in tags {
+    tag.start + tag.source.size <= until
+      and every earlier in 0..index { tags[earlier].start + tags[earlier].source.size <= tag.start }
+  }
+}
+
+pub spec fn sources(tags: [Tag]) -> [List<u8>] { tags.map(tag => tag.source.bytes) }
 
 // What's wrong with a tag.
 pub type Flaw =
@@ -44,13 +95,26 @@ pub MarkupError is Shown {
 // Broken markup is refused, since forums repair it in different ways, and a wrong guess about
 // where a spoiler ends would give it away.
 pub fn parse(text: Str, dialect: Dialect) -> Markup fails MarkupError {
-  claim if succeeds { result.text == text }
+  claim succeeds == is_valid(text, dialect.rules)
+  claim if succeeds { result.text == text and result.rules == dialect.rules }
 
   var parser = Parser { text }, at = 0
-  while text.bytes[at..].find('[') is some(distance) { at = parser.read(at + distance, dialect) }
+  while text.bytes[at..].find('[') is some(distance) {
+    invariant parser.text == text
+    invariant parser.is_at(dialect.rules, at) and parser.is_past_verbatim(dialect.rules, at)
 
+    proof skips_text(parser, dialect.rules, at, at + distance)
+    at = parser.read(at + distance, dialect)
+  }
+
+  proof skips_text(parser, dialect.rules, at, text.size)
   if parser.open.last() is some(tag) { fail error_at(text, tag.start, tag.name, :never_closed) }
-  Markup { text, tags: parser.tags, unbreakable: parser.unbreakable.sorted_by(span => span.start) }
+  Markup {
+    text,
+    tags: parser.tags,
+    unbreakable: parser.unbreakable.sorted_by(span => span.start),
+    rules: dialect.rules,
+  }
 }
 
 type Parser {
@@ -64,6 +128,13 @@ type Parser {
 
 // Reads the bracket at `start`, and returns where to look for the next one.
 fn Parser.read(edit self, start: Size, dialect: Dialect) -> Size {
+  proved require @is_at(dialect.rules, start) and @is_past_verbatim(dialect.rules, start)
+  claim @text == old @text
+  claim if fails { token_at(@text, dialect.rules, start) is :broken }
+  claim if succeeds {
+    result > start and @is_at(dialect.rules, result) and @is_past_verbatim(dialect.rules, result)
+  }
+
   bracket = syntax.read_bracket(@text[start..])
   name = bracket.name
   kind = dialect.kind_of(name) else {
@@ -72,16 +143,22 @@ fn Parser.read(edit self, start: Size, dialect: Dialect) -> Size {
   }
 
   if kind is :plain_text {
+    prove not is_verbatim(sources(@open), dialect.rules)
+
     // A post that ended in the `[/i` of `[/irony` would have a broken closing tag.
     if @text[start..].starts_with("[/") and name.size > 1 {
       @unbreakable.push(Span { start, end: start + 2 + name.size })
     }
 
+    proof skips_text(self, dialect.rules, start, start + 1)
     return start + 1
   }
 
   match bracket.shape {
-    :prose => start + 1
+    :prose => {
+      proof skips_text(self, dialect.rules, start, start + 1)
+      start + 1
+    }
     :unfinished => fail error_at(@text, start, name, :unfinished)
     :tag(form, size) => {
       tag = Tag {
@@ -92,21 +169,40 @@ fn Parser.read(edit self, start: Size, dialect: Dialect) -> Size {
         is_opening: form is not :closing,
       }
 
-      if tag.is_opening { @open_tag(tag) } else { @close_tag(tag) }
+      proof tag_ignores_what_follows(@text.bytes[start..], tag.source, size)
+      if tag.is_opening { @open_tag(tag, dialect.rules) } else { @close_tag(tag, dialect.rules) }
     }
   }
 }
 
-fn Parser.open_tag(edit self, tag: Tag) -> Size {
+fn Parser.open_tag(edit self, tag: Tag, rules: ProofOnly<List<TagRule>>) -> Size {
   from tag
+  proved require @is_at(rules, tag.start) and not is_verbatim(sources(@open), rules)
+  proved require tag.is_opening and tag.is_read_from(@text, rules) and tag.is_described(rules)
+  claim @text == old @text
+  claim result > tag.start and @is_at(rules, result) and @is_past_verbatim(rules, result)
 
   @tags.push(tag)
   @open.push(tag)
-  if tag.kind is :literal | :embed { raw_contents_end(@text, tag) } else { tag.end() }
+  proof takes_tag(old self, self, rules, tag)
+  if tag.kind is not :literal | :embed { return tag.end() }
+
+  end = raw_contents_end(@text, tag)
+  proof skips_text(self, rules, tag.start + tag.source.size, end)
+  end
 }
 
-fn Parser.close_tag(edit self, tag: Tag) -> Size {
+fn Parser.close_tag(edit self, tag: Tag, rules: ProofOnly<List<TagRule>>) -> Size {
   from tag
+  spec is_expected =
+    (old @open).last() is some(last) and unicode.folded(last.name) == unicode.folded(tag.name)
+  proved require @is_at(rules, tag.start) and not tag.is_opening
+  proved require if is_expected { tag.is_read_from(@text, rules) }
+  claim @text == old @text
+  claim succeeds == is_expected
+  claim if succeeds {
+    result > tag.start and @is_at(rules, result) and @is_past_verbatim(rules, result)
+  }
 
   depth = @open.find_last_where(opening => name_key(opening.name) == name_key(tag.name))
     else fail error_at(@text, tag.start, tag.name, :never_opened)
@@ -120,12 +216,15 @@ fn Parser.close_tag(edit self, tag: Tag) -> Size {
   }
 
   @tags.push(tag)
+  proof takes_tag(old self, self, rules, tag)
   tag.end()
 }
 
 // `[blur]…[/blur]` may be this forum's spoiler, which a break would expose, or it may be visible
 // text, which reopening would repeat. Keeping it in one post is right either way.
 fn Parser.keep_unknown_whole(edit self, start: Size, bracket: Bracket) {
+  claim @text == old @text and @tags == old @tags and @open == old @open
+
   edit starts = @unknown_starts.get_or_insert(name_key(bracket.name), [])
 
   // Any of them could be the one that this closes, so the earliest is the safe choice.
@@ -147,14 +246,34 @@ fn Parser.keep_unknown_whole(edit self, start: Size, bracket: Bracket) {
 
 // Returns where the tag's first closing tag starts, or the text's size if it has none.
 fn raw_contents_end(text: Str, opening: Tag) -> Size {
+  spec first = opening.start + opening.source.size
+  proved require opening.name == name_in(opening.source) and first <= text.size
+  claim first <= result <= text.size
+  claim every earlier in first..result { not closes(text.bytes[earlier..], opening.source) }
+  claim result == text.size or closes(text.bytes[result..], opening.source)
+
   var at = opening.end()
   while text.bytes[at..].find_bytes("[/") is some(distance) {
+    invariant first <= at <= text.size
+    invariant every earlier in first..at { not closes(text.bytes[earlier..], opening.source) }
+
+    prove every earlier in at..at + distance {
+      not closes(text.bytes[earlier..], opening.source)
+    } by {
+      prove not appears_at(text.bytes[at..], "[/", earlier - at)
+    }
+
     bracket = syntax.read_bracket(text[at + distance..])
     if bracket.shape is :tag(_, _) and name_key(bracket.name) == name_key(opening.name) {
       return at + distance
     }
 
+    prove not closes(text.bytes[at + distance..], opening.source)
     at += distance + 1
+  }
+
+  prove every earlier in at..text.size { not closes(text.bytes[earlier..], opening.source) } by {
+    prove not appears_at(text.bytes[at..], "[/", earlier - at)
   }
 
   text.size

@@ -110,3 +110,50 @@ pub spec fn next_mark(text: [u8], from: Int, mark: u8) -> Int {
   is_found = from == text.size or text[from] == mark or text[from] is '\n' | '\r'
   if is_found { from } else { next_mark(text, from + 1, mark) }
 }
+
+// Whether two texts have the same first `size` bytes.
+pub spec fn start_alike(one: [u8], other: [u8], size: Int) -> Bool {
+  size <= one.size and size <= other.size and every at in 0..size { one[at] == other[at] }
+}
+
+// A tag reads the same whatever follows it, so it can be reopened in front of any text.
+pub proof fn tag_ignores_what_follows(one: [u8], other: [u8], size: Int) {
+  require tag_size(one) == size, start_alike(one, other, size)
+  claim tag_size(other) == size and starts_like_tag(other)
+  claim name_in(other) == name_in(one)
+  claim is_closing(other) == is_closing(one) and is_bare(other) == is_bare(one)
+
+  after = after_name(one)
+  prove after_name(other) == after
+  if one[after] != ']' {
+    values_ignore_what_follows(one, other, after, size)
+    if has_attribute(one, after) { attribute_ignores_what_follows(one, other, after, size) }
+  }
+}
+
+proof fn values_ignore_what_follows(one: [u8], other: [u8], at: Int, size: Int) {
+  require at >= 0, after_values(one, at) == size, start_alike(one, other, size)
+  decreases size - at
+  claim after_values(other, at) == size
+
+  if one[at] == ']' { return }
+  if one[at] == '=' and one.get(at + 1) is some('"' | '\'') {
+    end = after_quoted(one, at + 1) else never
+    prove next_mark(other, at + 2, one[at + 1]) == end - 1
+    if has_attribute(one, end) { attribute_ignores_what_follows(one, other, end, size) }
+    prove after_quoted(other, at + 1) == end
+    values_ignore_what_follows(one, other, end, size)
+  } else {
+    values_ignore_what_follows(one, other, at + 1, size)
+  }
+}
+
+proof fn attribute_ignores_what_follows(one: [u8], other: [u8], at: Int, size: Int) {
+  require 0 <= at < size, start_alike(one, other, size), one[size - 1] == ']'
+  require has_attribute(one, at)
+  claim has_attribute(other, at)
+
+  key = after_spaces(one, at)
+  prove after_spaces(other, at) == key
+  prove after_word(other, key) == after_word(one, key)
+}
