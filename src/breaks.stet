@@ -4,7 +4,8 @@
 // break, so every post has something to show, and no break is ever inside a tag.
 
 import unicode
-import ./markup { Markup, Span }
+import ./markup { Markup, Span, Tag, can_break_between, is_between, is_outside }
+import ./reader { can_break_at, can_break_at_end }
 import ./prose { Boundary, boundary_between }
 
 // `at` is the byte where the next post would start.
@@ -16,9 +17,31 @@ data Run { text: Str, start: Size, visible_start: Size, depth: Int }
 // One way to divide a gap, at some whitespace that has `depth` tags around it.
 data Cut { at: Size, depth: Int, whitespace_size: Size }
 
-// The breaks are in order, and the last one is the chapter's end.
+pub spec fn are_in_order(breaks: [Break]) -> Bool {
+  every index, later in breaks {
+    every earlier in 0..index { breaks[earlier].at < later.at }
+  }
+}
+
+// The breaks are in order and safe, and the last one is the chapter's end.
+pub spec fn are_breaks_of(breaks: [Break], markup: Markup) -> Bool {
+  are_in_order(breaks)
+    and breaks.last() == Break { at: markup.text.size, boundary: :chapter }
+    and every found in breaks {
+      can_break_at(markup.text, markup.rules, found.at)
+        and (found.boundary is :chapter) == (found.at == markup.text.size)
+    }
+}
+
 pub fn find_breaks(markup: Markup) -> List<Break> {
+  claim are_breaks_of(result, markup)
+
   var breaks = outside_of(breaks_in_gaps(markup), markup.unbreakable)
+  prove every found in breaks { can_break_at(markup.text, markup.rules, found.at) } by {
+    can_break_between(markup, found.at)
+  }
+
+  proof can_break_at_end(markup.text, markup.rules)
   breaks.push(Break { at: markup.text.size, boundary: :chapter })
   breaks
 }
@@ -27,14 +50,31 @@ pub fn find_breaks(markup: Markup) -> List<Break> {
 pub fn blank_lines_size(whitespace: Str) -> Size? { (try whitespace.bytes.find_last('\n')) + 1 }
 
 fn breaks_in_gaps(markup: Markup) -> List<Break> {
+  claim are_in_order(result)
+  claim every found in result {
+    found.at < markup.text.size
+      and is_between(markup.tags, found.at)
+      and found.boundary is not :chapter
+  }
+
   (visible, runs) = strip_tags(markup)
   var breaks = List<Break>()
   var visible_gap_start: Size? = none  // This is none until the first visible character.
   var best_cut: Cut? = none
 
-  for run in runs {
+  for index, run in runs {
+    invariant index == 0 or are_before(breaks, best_cut, markup.tags, runs[index - 1].end())
+    invariant index > 0 or (breaks.is_empty() and best_cut is none)
+    invariant every found in breaks { found.at < markup.text.size }
+
+    prove run.end() <= markup.text.size
+    prove every position in run.start..=run.end() { is_between(markup.tags, position) }
     var gap_start = 0, at = 0
     for character in unicode.graphemes(run.text) {
+      invariant 0 <= gap_start <= at and at + _rest.rest.size == run.text.size
+      invariant are_before(breaks, best_cut, markup.tags, run.start + gap_start)
+      invariant every found in breaks { found.at < markup.text.size }
+
       if not character.is_blank() {
         here = run.visible_start + at
         if visible_gap_start is some(start) {
@@ -58,10 +98,29 @@ fn breaks_in_gaps(markup: Markup) -> List<Break> {
   breaks
 }
 
+// What has been found so far is between tags and in order, and ends by `until`.
+spec fn are_before(breaks: [Break], pending: Cut?, tags: [Tag], until: Int) -> Bool {
+  next = if pending is some(cut) { cut.at } else { until }
+  are_in_order(breaks)
+    and next <= until
+    and (pending is none or is_between(tags, next))
+    and every found in breaks {
+      found.at < next and is_between(tags, found.at) and found.boundary is not :chapter
+    }
+}
+
+spec fn Run.end(self) -> Int { @start + @text.size }
+
 // Returns the text as a reader sees it, where a block's tags are paragraph breaks.
 fn strip_tags(markup: Markup) -> (Text, List<Run>) {
+  claim result.1.size == markup.tags.size + 1
+  claim every index, run in result.1 { run.comes_before_tag(markup, index) }
+
   var visible = "", runs = List<Run>(), start = 0, depth = 0
-  for tag in markup.tags {
+  for index, tag in markup.tags {
+    invariant runs.size == index and start == after_tags(markup.tags, index)
+    invariant every done, run in runs { run.comes_before_tag(markup, done) }
+
     text = markup.text[start..tag.start]
     runs.push(Run { text, start, visible_start: visible.size, depth })
     visible.add(text)
@@ -75,7 +134,18 @@ fn strip_tags(markup: Markup) -> (Text, List<Run>) {
   (visible, runs)
 }
 
+spec fn Run.comes_before_tag(self, markup: Markup, index: Int) -> Bool {
+  @start == after_tags(markup.tags, index)
+    and @end() == (if markup.tags.get(index) is some(tag) { tag.start } else { markup.text.size })
+}
+
+spec fn after_tags(tags: [Tag], count: Int) -> Int {
+  if tags.get(count - 1) is some(tag) { tag.start + tag.source.size } else { 0 }
+}
+
 fn Run.cut(self, gap_start: Size, gap_end: Size) -> Cut {
+  claim @start + gap_start <= result.at <= @start + gap_end
+
   whitespace = @text[gap_start..gap_end]
   skipped = blank_lines_size(whitespace) else whitespace.size
   Cut { at: @start + gap_start + skipped, depth: @depth, whitespace_size: whitespace.size }
@@ -93,9 +163,31 @@ fn better_cut(earlier: Cut?, later: Cut) -> Cut {
 
 // Drops the breaks that are inside a span. Both lists are sorted.
 fn outside_of(breaks: [Break], spans: [Span]) -> List<Break> {
+  proved require are_in_order(breaks)
+  proved require every index in 1..spans.size { spans[index - 1].start <= spans[index].start }
+  claim result == breaks.filter(candidate => is_outside(spans, candidate.at))
+  claim are_in_order(result)
+
   var kept = List<Break>(), next_span = 0, covered_until = 0
-  for candidate in breaks {
+  for index, candidate in breaks {
+    invariant kept == breaks[..index].filter(candidate => is_outside(spans, candidate.at))
+    invariant are_in_order(kept)
+    invariant every found in kept { index > 0 and found.at <= breaks[index - 1].at }
+    invariant 0 <= next_span <= spans.size
+    invariant every span in spans[..next_span] {
+      span.end <= covered_until and index > 0 and span.start < breaks[index - 1].at
+    }
+
+    invariant covered_until == 0 or any span in spans[..next_span] { span.end == covered_until }
+
     while spans.get(next_span) is some(span) and span.start < candidate.at {
+      invariant 0 <= next_span <= spans.size
+      invariant every span in spans[..next_span] {
+        span.end <= covered_until and span.start < candidate.at
+      }
+
+      invariant covered_until == 0 or any span in spans[..next_span] { span.end == covered_until }
+
       covered_until = max(covered_until, span.end)
       next_span += 1
     }

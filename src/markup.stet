@@ -6,10 +6,10 @@ import unicode
 import ./dialect { Dialect, TagKind, TagRule, is_link, name_key, needs_no_closing }
 import ./place { Place, place_of }
 import ./reader {
-  Reader, is_known, closes, first_token, is_unbroken, is_valid, is_verbatim, kind_of, passes_tag,
-  passes_text, reader_at, token_at,
+  Reader, can_break_at, closes, divides_name, first_token, is_in_address, is_known, is_unbroken,
+  is_valid, is_verbatim, kind_of, passes_tag, passes_text, reader_at, token_at,
 }
-import ./spelling { name_in, tag_ignores_what_follows }
+import ./spelling { after_name, name_in, tag_ignores_what_follows }
 import ./syntax { Bracket }
 
 // The bytes from `start` up to `end`.
@@ -31,6 +31,33 @@ pub type Markup {
   // No spoiler is missed, and nothing else is taken for a tag.
   claim are_all_tags(@tags, @text, @rules, @text.size)
   claim is_in_order(@tags, @text.size)
+  claim every index in 1..@unbreakable.size {
+    @unbreakable[index - 1].start <= @unbreakable[index].start
+  }
+  claim keeps_names_whole(@unbreakable, @text, @rules, @text.size)
+  claim keeps_addresses_whole(@unbreakable, @text, @rules, @text.size)
+
+pub spec fn is_outside(spans: [Span], position: Int) -> Bool {
+  every span in spans { position <= span.start or position >= span.end }
+}
+
+pub spec fn keeps_names_whole(spans: [Span], text: [u8], rules: [TagRule], until: Int) -> Bool {
+  require 0 <= until <= text.size
+
+  every bracket in 0..until {
+    every position in 0..=text.size {
+      if divides_name(text, rules, bracket, position) { not is_outside(spans, position) }
+    }
+  }
+}
+
+pub spec fn keeps_addresses_whole(spans: [Span], text: [u8], rules: [TagRule], until: Int) -> Bool {
+  require 0 <= until <= text.size
+
+  every position in 0..=until {
+    if is_in_address(text, rules, position) { not is_outside(spans, position) }
+  }
+}
 
 // These are just the tags that a forum meets before it gets to `until`.
 pub spec fn are_all_tags(tags: [Tag], text: [u8], rules: [TagRule], until: Int) -> Bool {
@@ -65,6 +92,12 @@ pub spec fn is_in_order(tags: [Tag], until: Int) -> Bool {
   every index, tag in tags {
     tag.start + tag.source.size <= until
       and every earlier in 0..index { tags[earlier].start + tags[earlier].source.size <= tag.start }
+  }
+}
+
+pub spec fn is_between(tags: [Tag], position: Int) -> Bool {
+  every tag in tags {
+    position <= tag.start or position >= tag.start + tag.source.size
   }
 }
 
@@ -109,12 +142,11 @@ pub fn parse(text: Str, dialect: Dialect) -> Markup fails MarkupError {
 
   proof skips_text(parser, dialect.rules, at, text.size)
   if parser.open.last() is some(tag) { fail error_at(text, tag.start, tag.name, :never_closed) }
-  Markup {
-    text,
-    tags: parser.tags,
-    unbreakable: parser.unbreakable.sorted_by(span => span.start),
-    rules: dialect.rules,
-  }
+
+  spec unsorted = parser
+  parser.unbreakable.sort_by(span => span.start)
+  proof keeps_more_whole(unsorted, parser, dialect.rules, text.size)
+  Markup { text, tags: parser.tags, unbreakable: parser.unbreakable, rules: dialect.rules }
 }
 
 type Parser {
@@ -150,6 +182,7 @@ fn Parser.read(edit self, start: Size, dialect: Dialect) -> Size {
       @unbreakable.push(Span { start, end: start + 2 + name.size })
     }
 
+    proof keeps_more_whole(old self, self, dialect.rules, start)
     proof skips_text(self, dialect.rules, start, start + 1)
     return start + 1
   }
@@ -224,6 +257,7 @@ fn Parser.close_tag(edit self, tag: Tag, rules: ProofOnly<List<TagRule>>) -> Siz
 // text, which reopening would repeat. Keeping it in one post is right either way.
 fn Parser.keep_unknown_whole(edit self, start: Size, bracket: Bracket) {
   claim @text == old @text and @tags == old @tags and @open == old @open
+  claim every span in old @unbreakable { @unbreakable.has(span) }
 
   edit starts = @unknown_starts.get_or_insert(name_key(bracket.name), [])
 

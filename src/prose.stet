@@ -28,6 +28,8 @@ const abbreviations: List<Text> = [
 
 // `gap` is all of the whitespace at this point, and may be empty.
 pub fn boundary_between(before: Str, gap: Str, after: Str) -> Boundary {
+  claim result is not :chapter
+
   line_breaks = gap.count("\n")
 
   // A list's bullet belongs with its item.

@@ -3,7 +3,7 @@
 
 import unicode
 import ./dialect { TagKind, TagRule, meaning }
-import ./spelling { is_bare, is_closing, name_in, starts_like_tag, tag_size }
+import ./spelling { after_name, is_bare, is_closing, name_in, starts_like_tag, tag_size }
 
 pub spec data Reader {
   // Where it looks next, which is ahead of its position while it's inside a tag.
@@ -97,6 +97,32 @@ pub spec fn is_unbroken(text: [u8], rules: [TagRule], until: Int) -> Bool {
   every at in 0..until { token_at(text, rules, at) is not :broken }
 }
 
+// A post can end here without dividing a tag or an address, or making a tag of part of a word.
+pub spec fn can_break_at(text: [u8], rules: [TagRule], position: Int) -> Bool {
+  opaque
+
+  0 <= position <= text.size
+    and reader_at(text, rules, position).next == position
+    and not is_in_address(text, rules, position)
+    and every bracket in 0..position { not divides_name(text, rules, bracket, position) }
+}
+
+pub spec fn is_in_address(text: [u8], rules: [TagRule], position: Int) -> Bool {
+  require 0 <= position <= text.size
+
+  reader_at(text, rules, position).open.last() is some(tag) and kind_of(tag, rules) is some(:embed)
+}
+
+// Outside of code, `[/irony` is text, but the `[/i` that it starts with is a broken tag.
+pub spec fn divides_name(text: [u8], rules: [TagRule], bracket: Int, position: Int) -> Bool {
+  require 0 <= bracket <= text.size
+
+  token_at(text, rules, bracket) is :text
+    and not is_verbatim(reader_at(text, rules, bracket).open, rules)
+    and text[bracket..].starts_with("[/")
+    and bracket + 2 < position < bracket + after_name(text[bracket..])
+}
+
 // Nothing changes while a forum passes over text.
 pub proof fn passes_text(text: [u8], rules: [TagRule], from: Int, to: Int) {
   require 0 <= from <= to <= text.size, reader_at(text, rules, from).next == from
@@ -120,4 +146,9 @@ pub proof fn passes_tag(text: [u8], rules: [TagRule], from: Int, to: Int) {
   claim every at in from..to { token_at(text, rules, at) is :rest_of_tag }
 
   if from < to { passes_tag(text, rules, from, to - 1) }
+}
+
+pub proof fn can_break_at_end(text: [u8], rules: [TagRule]) {
+  require is_valid(text, rules)
+  claim can_break_at(text, rules, text.size)
 }

@@ -9,9 +9,17 @@ spec fn Parser.is_at(self, rules: [TagRule], at: Int) -> Bool {
     and is_unbroken(@text, rules, at)
     and are_all_tags(@tags, @text, rules, at)
     and is_in_order(@tags, at)
+    and keeps_names_whole(@unbreakable, @text, rules, at)
+    and @settled(at) <= at
+    and keeps_addresses_whole(@unbreakable, @text, rules, @settled(at))
     and every depth, tag in @open {
       tag.is_described(rules) and (depth == @open.size - 1 or tag.kind is not :literal | :embed)
     }
+}
+
+// An address only becomes unbreakable when its closing tag is read.
+spec fn Parser.settled(self, at: Int) -> Int {
+  if @open.last() is some(tag) and tag.kind is :embed { tag.start } else { at }
 }
 
 // Inside code or an address, the parser goes straight to the closing tag.
@@ -34,6 +42,14 @@ proof fn skips_text(parser: Parser, rules: [TagRule], from: Int, to: Int) {
     first_token(parser.text.bytes[at..], rules, sources(parser.open)) is :text
   }
 
+  require is_verbatim(sources(parser.open), rules) or every at in from..to {
+    if parser.text.bytes[at..].starts_with("[/") {
+      every position in at + 3..at + after_name(parser.text.bytes[at..]) {
+        not is_outside(parser.unbreakable, position)
+      }
+    }
+  }
+
   claim parser.is_at(rules, to)
 
   passes_text(parser.text, rules, from, to)
@@ -51,6 +67,14 @@ proof fn takes_tag(before: Parser, after: Parser, rules: [TagRule], tag: Tag) {
     after.open == before.open[..before.open.size - 1]
   }
 
+  require after.unbreakable
+    == before.unbreakable
+      + if before.open.last() is some(innermost) and innermost.kind is :embed {
+        [Span { start: innermost.start, end: tag.end() }]
+      } else {
+        []
+      }
+
   claim after.is_at(rules, tag.start + tag.source.size)
 
   end = tag.start + tag.source.size
@@ -59,6 +83,23 @@ proof fn takes_tag(before: Parser, after: Parser, rules: [TagRule], tag: Tag) {
   passes_tag(after.text, rules, tag.start + 1, end)
   prove are_all_tags(after.tags, after.text, rules, tag.start + 1)
   no_more_tags(after.tags, after.text, rules, tag.start + 1, end)
+  prove every position in 0..=after.text.size {
+    if is_outside(after.unbreakable, position) { is_outside(before.unbreakable, position) }
+  }
+
+  prove keeps_names_whole(after.unbreakable, after.text, rules, end)
+  prove keeps_addresses_whole(after.unbreakable, after.text, rules, after.settled(end))
+}
+
+proof fn keeps_more_whole(before: Parser, after: Parser, rules: [TagRule], at: Int) {
+  require before.is_at(rules, at)
+  require after.text == before.text, after.tags == before.tags, after.open == before.open
+  require every span in before.unbreakable { after.unbreakable.has(span) }
+  claim after.is_at(rules, at)
+
+  prove every position in 0..=after.text.size {
+    if is_outside(after.unbreakable, position) { is_outside(before.unbreakable, position) }
+  }
 }
 
 proof fn no_more_tags(tags: [Tag], text: [u8], rules: [TagRule], from: Int, to: Int) {
@@ -68,4 +109,27 @@ proof fn no_more_tags(tags: [Tag], text: [u8], rules: [TagRule], from: Int, to: 
   claim are_all_tags(tags, text, rules, to)
 
   if from < to { no_more_tags(tags, text, rules, from, to - 1) }
+}
+
+// The parser's two lists are all that's needed to tell where a post can end.
+pub proof fn can_break_between(markup: Markup, position: Int) {
+  require 0 <= position <= markup.text.size
+  require is_between(markup.tags, position), is_outside(markup.unbreakable, position)
+  claim can_break_at(markup.text, markup.rules, position)
+
+  is_in_a_listed_tag(markup.tags, markup.text, markup.rules, markup.text.size, position)
+}
+
+proof fn is_in_a_listed_tag(tags: [Tag], text: [u8], rules: [TagRule], until: Int, position: Int) {
+  require 0 <= position <= until <= text.size, are_all_tags(tags, text, rules, until)
+  decreases until
+
+  spec next = reader_at(text, rules, position).next
+  claim next == position
+    or any tag in tags { tag.start < position and tag.start + tag.source.size == next }
+
+  if until == 0 { return }
+  is_tag = token_at(text, rules, until - 1) is :opening(_) | :closing(_)
+  earlier = if is_tag { tags[..tags.size - 1] } else { tags }
+  is_in_a_listed_tag(earlier, text, rules, until - 1, min(position, until - 1))
 }
