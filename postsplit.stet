@@ -2,9 +2,13 @@
 
 import ./src/breaks { find_breaks }
 import ./src/dialect { Dialect, TagRule }
-import ./src/layout { Excerpt, between, joined, standalone, without_whitespace }
+import ./src/layout { Excerpt, between, joined, shown_in, without_whitespace }
 import ./src/length { Unit, counted, length_of }
 import ./src/markup { Markup, MarkupError, parse }
+import ./src/page {
+  Mark, lines_stand_alone, shown, shown_between, standalone, stands_alone, trims_alike,
+}
+import ./src/reader { can_break_at, is_valid }
 import ./src/place { Place, place_of }
 import ./src/prose { Boundary }
 
@@ -73,16 +77,34 @@ export fn split(chapter: Str, options: Options) -> List<Post> fails Problem {
     without_whitespace(story_in(chapter, result)) == without_whitespace(chapter)
   }
 
-  // A post is just its heading and its part, inside all of the tags that the parser found around
-  // it.
-  claim if succeeds and parse(chapter, Dialect(options.tags)) returns parsed {
+  // A post is just its heading and its part, inside all of the tags that a forum has open there.
+  claim if succeeds {
     every index, post in result {
       post.number == index + 1
         and post.start <= post.end <= chapter.size
+        and can_break_at(chapter, options.tags, post.start)
+        and can_break_at(chapter, options.tags, post.end)
         and post.text
           == heading_of(options, post.number, result.size)
-            + standalone(chapter, parsed.tags, post.start, post.end)
+            + standalone(chapter, options.tags, post.start, post.end)
     }
+  }
+
+  // Each post is valid markup. It shows the note, the label and its part, with every byte inside
+  // just the tags that its author put around it. So a spoiler hides all that it did, and no more.
+  claim if succeeds {
+    every post in result {
+      is_valid(post.text, options.tags)
+        and shown(post.text, options.tags)
+          == shown(options.note, options.tags)
+            + shown(label_of(options, post.number, result.size), options.tags)
+            + shown_between(chapter, options.tags, post.start, post.end)
+    }
+  }
+
+  // Together, those parts show all that the chapter would have.
+  claim if succeeds {
+    story_shown(chapter, options.tags, result) == shown(chapter, options.tags)
   }
 
   dialect = Dialect(options.tags) catch error { fail :invalid_tag_name(error.name) }
@@ -96,6 +118,7 @@ export fn split(chapter: Str, options: Options) -> List<Post> fails Problem {
   var posts = List<Post>()
   for index, excerpt in excerpts {
     invariant story_in(chapter, posts) == joined(chapter, excerpts[..index])
+    invariant story_shown(chapter, options.tags, posts) == shown_in(markup, excerpts[..index])
     invariant posts.size == index
     invariant every done, post in posts {
       post.number == done + 1
@@ -113,7 +136,27 @@ export fn split(chapter: Str, options: Options) -> List<Post> fails Problem {
     })
   }
 
+  prove every post in posts {
+    is_valid(post.text, options.tags)
+      and shown(post.text, options.tags)
+        == shown(options.note, options.tags)
+          + shown(label_of(options, post.number, posts.size), options.tags)
+          + shown_between(chapter, options.tags, post.start, post.end)
+  } by {
+    stands_alone(chapter, options.tags, post.start, post.end)
+    heading_stands_apart(
+      options,
+      post.number,
+      posts.size,
+      standalone(chapter, options.tags, post.start, post.end),
+    )
+  }
+
   posts
+}
+
+spec fn story_shown(chapter: [u8], rules: [TagRule], posts: [Post]) -> [Mark] {
+  posts.flat_map(post => shown_between(chapter, rules, post.start, post.end))
 }
 
 spec fn story_in(chapter: [u8], posts: [Post]) -> [u8] {
@@ -134,6 +177,7 @@ fn excerpts_under_headings(markup: Markup, options: Options) -> List<Excerpt> fa
 
   claim if succeeds {
     without_whitespace(joined(markup.text, result)) == without_whitespace(markup.text)
+      and shown_in(markup, result) == shown(markup.text, markup.rules)
   }
 
   breaks = find_breaks(markup)
@@ -163,6 +207,9 @@ fn longest_heading(options: Options, total: Size) -> Int {
 
 // A label is checked with its numbers in it, since those could be part of a tag.
 fn check_labels(options: Options, total: Size, dialect: Dialect) fails Problem {
+  claim succeeds
+    == every part in 1..=total { is_valid(label_of(options, part, total), dialect.rules) }
+
   for part in 1..=total {
     _ = parse(label(options, part, total), dialect) catch error { fail :broken_label(error) }
   }
@@ -175,10 +222,34 @@ spec fn heading_length(options: Options, part: Int, total: Int) -> Int {
 // The note comes first, on a line of its own, and then the label and a blank line.
 spec fn heading_of(options: Options, part: Int, total: Int) -> [u8] {
   note = options.note.bytes.trim()
-  numbered = options.label.bytes
+  (if note.is_empty() { [] } else { note + ['\n'] }) + label_of(options, part, total) + ['\n', '\n']
+}
+
+spec fn label_of(options: Options, part: Int, total: Int) -> [u8] {
+  options.label.bytes
     .replace(`{part}`, signed_decimal(part))
     .replace(`{total}`, signed_decimal(total))
-  (if note.is_empty() { [] } else { note + ['\n'] }) + numbered + ['\n', '\n']
+}
+
+// No tag reaches from the note or the label into what follows.
+proof fn heading_stands_apart(options: Options, part: Int, total: Int, body: [u8]) {
+  spec rules = options.tags
+  spec numbered = label_of(options, part, total)
+  spec post = heading_of(options, part, total) + body
+
+  require is_valid(options.note, rules), is_valid(numbered, rules), is_valid(body, rules)
+
+  claim is_valid(post, rules)
+  claim shown(post, rules)
+    == shown(options.note, rules) + shown(numbered, rules) + shown(body, rules)
+
+  note = options.note.bytes.trim()
+  trims_alike(options.note, rules)
+  lines_stand_alone([], body, rules)
+  lines_stand_alone(numbered, ['\n'] + body, rules)
+  rest = numbered + ['\n'] + (['\n'] + body)
+  lines_stand_alone(note, rest, rules)
+  prove post == if note.is_empty() { rest } else { note + ['\n'] + rest }
 }
 
 fn heading(options: Options, part: Int, total: Int) -> Text {
@@ -190,5 +261,7 @@ fn heading(options: Options, part: Int, total: Int) -> Text {
 }
 
 fn label(options: Options, part: Int, total: Int) -> Text {
+  claim result == label_of(options, part, total)
+
   options.label.replace(`{part}`, "{part}").replace(`{total}`, "{total}")
 }

@@ -5,7 +5,7 @@
 
 import unicode
 import ./markup { Markup, Span, Tag, can_break_between, is_between, is_outside }
-import ./reader { can_break_at, can_break_at_end }
+import ./reader { can_break_at, can_break_at_ends }
 import ./prose { Boundary, boundary_between }
 
 // `at` is the byte where the next post would start.
@@ -41,7 +41,7 @@ pub fn find_breaks(markup: Markup) -> List<Break> {
     can_break_between(markup, found.at)
   }
 
-  proof can_break_at_end(markup.text, markup.rules)
+  proof can_break_at_ends(markup.text, markup.rules)
   breaks.push(Break { at: markup.text.size, boundary: :chapter })
   breaks
 }

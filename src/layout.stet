@@ -1,9 +1,11 @@
 // Chooses where each post ends, and cuts the chapter there.
 
-import ./breaks { Break, blank_lines_size }
+import ./breaks { Break, are_breaks_of, blank_lines_size }
 import ./length { Unit, counted, length_of }
-import ./markup { Markup, Tag }
-import ./nesting { Nesting, closing, open_at, reopening }
+import ./markup { Markup }
+import ./nesting { Nesting, closing, nests_as_read, open_at, reopening }
+import ./page { Mark, shown, shown_adds_up, shown_between, skips_whitespace, standalone }
+import ./reader { can_break_at, can_break_at_ends }
 import ./prose { Boundary }
 
 // The chapter's bytes from `start` up to `end`. `text` has them with their tags reopened and
@@ -13,18 +15,17 @@ pub data Excerpt { start: Size, end: Size, ends_at: Boundary, text: Text }
 // Even the shortest excerpt from `start` has this length, which is too much.
 pub data NoRoom { start: Size, length: Int }
 
-// Part of a chapter, after the tags that are open at its start, and before those to close at its
-// end.
-pub spec fn standalone(chapter: [u8], tags: [Tag], start: Int, end: Int) -> [u8] {
-  require 0 <= start <= end <= chapter.size
-
-  reopening(open_at(tags, start)) + chapter[start..end] + closing(open_at(tags, end))
-}
-
 pub spec fn without_whitespace(text: [u8]) -> [u8] { text.filter(byte => not byte.is_space()) }
 
 pub spec fn Excerpt.is_cut_from(self, markup: Markup) -> Bool {
-  @start <= @end <= markup.text.size and @text == standalone(markup.text, markup.tags, @start, @end)
+  @start <= @end <= markup.text.size
+    and can_break_at(markup.text, markup.rules, @start)
+    and can_break_at(markup.text, markup.rules, @end)
+    and @text == standalone(markup.text, markup.rules, @start, @end)
+}
+
+pub spec fn shown_in(markup: Markup, excerpts: [Excerpt]) -> [Mark] {
+  excerpts.flat_map(excerpt => shown_between(markup.text, markup.rules, excerpt.start, excerpt.end))
 }
 
 pub spec fn joined(chapter: [u8], excerpts: [Excerpt]) -> [u8] {
@@ -38,6 +39,7 @@ pub spec fn between(chapter: [u8], start: Int, end: Int) -> [u8] {
 // Divides the chapter into excerpts whose lengths are at most `room`.
 pub fn divide(markup: Markup, breaks: [Break], room: Int, unit: Unit) -> List<Excerpt>
     fails NoRoom {
+  proved require are_breaks_of(breaks, markup)
   claim if succeeds {
     every excerpt in result {
       excerpt.is_cut_from(markup) and counted(excerpt.text, unit) <= room
@@ -46,14 +48,18 @@ pub fn divide(markup: Markup, breaks: [Break], room: Int, unit: Unit) -> List<Ex
 
   claim if succeeds {
     without_whitespace(joined(markup.text, result)) == without_whitespace(markup.text)
+      and shown_in(markup, result) == shown(markup.text, markup.rules)
   }
 
   chapter = markup.text
   var excerpts = List<Excerpt>(), nesting = Nesting(markup.tags, unit)
   var start = first_start(chapter), next_break = 0
 
+  proof can_break_at_ends(chapter, markup.rules)
+  proof skips_whitespace(chapter, markup.rules, 0, start)
   while start < chapter.size {
-    invariant start <= chapter.size
+    invariant start <= chapter.size and can_break_at(chapter, markup.rules, start)
+    invariant shown_in(markup, excerpts) == shown_between(chapter, markup.rules, 0, start)
     invariant nesting.tags == markup.tags and nesting.unit == unit
     invariant every excerpt in excerpts {
       excerpt.is_cut_from(markup) and counted(excerpt.text, unit) <= room
@@ -65,7 +71,7 @@ pub fn divide(markup: Markup, breaks: [Break], room: Int, unit: Unit) -> List<Ex
     nesting.advance_to(start)
     next_break += choose_break(chapter, nesting, breaks[next_break..], room)
     chosen = breaks[next_break]
-    excerpt = cut(chapter, edit nesting, chosen)
+    excerpt = cut(markup, edit nesting, chosen)
 
     // All that's behind the break is the earlier text, this excerpt and the whitespace after it.
     prove chapter.bytes[..chosen.at]
@@ -73,6 +79,9 @@ pub fn divide(markup: Markup, breaks: [Break], room: Int, unit: Unit) -> List<Ex
         + chapter.bytes[start..excerpt.end]
         + chapter.bytes[excerpt.end..chosen.at]
 
+    proof skips_whitespace(chapter, markup.rules, excerpt.end, chosen.at)
+    proof shown_adds_up(chapter, markup.rules, 0, start, excerpt.end)
+    proof shown_adds_up(chapter, markup.rules, 0, excerpt.end, chosen.at)
     excerpts.push(excerpt)
     start = chosen.at
     next_break += 1
@@ -181,18 +190,23 @@ fn merit_of(boundary: Boundary, length: Int, room: Int) -> Int {
   }
 }
 
-fn cut(chapter: Str, edit nesting: Nesting, chosen: Break) -> Excerpt {
+fn cut(markup: Markup, edit nesting: Nesting, chosen: Break) -> Excerpt {
+  spec chapter = markup.text
+  proved require nesting.tags == markup.tags
   claim result.start == old nesting.position
     and result.start <= result.end <= chosen.at <= chapter.size
-  claim result.text == standalone(chapter, nesting.tags, result.start, result.end)
+  claim result.text == standalone(chapter, markup.rules, result.start, result.end)
   claim counted(result.text, nesting.unit) == length_until(chapter, old nesting, chosen)
+  claim every at in result.end..chosen.at { chapter.bytes[at].is_space() }
   claim without_whitespace(chapter.bytes[result.end..chosen.at]).is_empty()
   claim nesting.tags == old nesting.tags and nesting.unit == old nesting.unit
 
   start = nesting.position
-  end = trimmed_end(chapter, start, chosen)
+  end = trimmed_end(markup.text, start, chosen)
+  proof nests_as_read(markup, start)
+  proof nests_as_read(markup, end)
   var text = nesting.opening_tags()
-  text.add(chapter[start..end])
+  text.add(markup.text[start..end])
   nesting.advance_to(end)
   text.add(nesting.closing_tags())
   Excerpt { start, end, ends_at: chosen.boundary, text }

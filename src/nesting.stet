@@ -1,7 +1,13 @@
 // Tracks which tags are open, while moving forward through a chapter.
 
+part proofs/nesting
+
 import ./length { Unit, counted, length_of, lengths_add }
-import ./markup { Tag }
+import ./dialect { TagRule }
+import ./markup { Markup, Tag, are_all_tags, sources }
+import ./page { closing_all, opening_all }
+import ./reader { reader_at, token_at }
+import ./spelling { name_in }
 
 // The tags that are open at a position in the chapter, with the outermost first.
 pub spec fn open_at(tags: [Tag], position: Int) -> [Tag] {

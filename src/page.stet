@@ -2,10 +2,11 @@
 
 part proofs/page
 
-import ./dialect { TagRule }
+import unicode
+import ./dialect { TagRule, declared_kind, meaning }
 import ./reader {
   Reader, can_break_at, closes, divides_name, first_token, is_known, is_unbroken, is_valid,
-  is_verbatim, passes_tag, passes_text, reader_at, token_at, can_break_at_end,
+  is_verbatim, passes_tag, passes_text, reader_at, token_at, can_break_at_ends,
 }
 import ./spelling {
   after_name, after_spaces, after_word, has_attribute, is_closing, is_valid_name, name_in,
@@ -53,3 +54,29 @@ pub spec fn closing_all(open: [List<u8>]) -> [u8] {
 }
 
 pub spec fn closing_of(tag: [u8]) -> [u8] { ['[', '/'] + name_in(tag) + [']'] }
+
+// These definitions do hide things. Outside of code, nothing after a `[spoiler]` is shown in the
+// open before a closing tag could have come, unless the caller has redefined it.
+pub proof fn spoiler_hides(text: [u8], rules: [TagRule], start: Int, end: Int) {
+  require 0 <= start < end <= text.size, text[start..].starts_with("[spoiler]")
+  require declared_kind(rules, "spoiler") is none
+
+  spec before = reader_at(text, rules, start)
+
+  require before.next == start, not is_verbatim(before.open, rules)
+  require every at in start..end { not text[at..].starts_with("[/") }
+  decreases end
+
+  claim reader_at(text, rules, end).open.has("[spoiler]")
+  claim every mark in shown_between(text, rules, start, end) { mark.inside.has("[spoiler]") }
+
+  if end > start + 1 {
+    spoiler_hides(text, rules, start, end - 1)
+  } else {
+    prove after_name(text[start..]) == 8 and name_in(text[start..]) == "spoiler"
+    prove unicode.folded("spoiler") == "spoiler"
+    prove meaning(rules, "spoiler") is some(:span)
+    prove token_at(text, rules, start) == :opening(9)
+    prove text[start..start + 9] == "[spoiler]"
+  }
+}

@@ -20,6 +20,7 @@ pub spec fn reader_at(text: [u8], rules: [TagRule], position: Int) -> Reader {
   require 0 <= position <= text.size
   decreases position
   claim position <= result.next <= text.size
+  claim result.next == position or text[result.next - 1] == ']'
 
   if position == 0 { return Reader { next: 0, open: [] } }
   at = position - 1
@@ -45,7 +46,9 @@ pub spec fn first_token(rest: [u8], rules: [TagRule], open: [List<u8>]) -> Token
   claim result is not :rest_of_tag
   claim if result is not :text { starts_like_tag(rest) }
   claim if result is :opening(size) { tag_size(rest) == size }
-  claim if result is :closing(size) { tag_size(rest) == size and open.size > 0 }
+  claim if result is :closing(size) {
+    tag_size(rest) == size and is_closing(rest) and open.size > 0
+  }
 
   closes_innermost = open.last() is some(innermost) and closes(rest, innermost)
   if is_verbatim(open, rules) and not closes_innermost { return :text }
@@ -148,7 +151,7 @@ pub proof fn passes_tag(text: [u8], rules: [TagRule], from: Int, to: Int) {
   if from < to { passes_tag(text, rules, from, to - 1) }
 }
 
-pub proof fn can_break_at_end(text: [u8], rules: [TagRule]) {
+pub proof fn can_break_at_ends(text: [u8], rules: [TagRule]) {
   require is_valid(text, rules)
-  claim can_break_at(text, rules, text.size)
+  claim can_break_at(text, rules, 0) and can_break_at(text, rules, text.size)
 }

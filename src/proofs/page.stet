@@ -32,13 +32,46 @@ pub proof fn lines_stand_alone(first: [u8], second: [u8], rules: [TagRule]) {
   claim is_valid(both, rules)
   claim shown(both, rules) == shown(first, rules) + shown(second, rules)
 
-  can_break_at_end(first, rules)
-  can_break_at_end(second, rules)
+  can_break_at_ends(first, rules)
+  can_break_at_ends(second, rules)
   reads_alike(first, 0, both, 0, first.size, first.size, rules)
   prove token_at(both, rules, first.size) is :text
   prove reader_at(both, rules, first.size + 1) == Reader { next: first.size + 1, open: [] }
   reads_alike(second, 0, both, first.size + 1, second.size, second.size, rules)
   shown_adds_up(both, rules, 0, first.size + 1, both.size)
+}
+
+// Dropping whitespace from the edge of a post changes nothing else.
+pub proof fn skips_whitespace(text: [u8], rules: [TagRule], start: Int, end: Int) {
+  require 0 <= start <= end <= text.size, every at in start..end { text[at].is_space() }
+  require can_break_at(text, rules, start) or can_break_at(text, rules, end)
+  claim can_break_at(text, rules, start) and can_break_at(text, rules, end)
+  claim reader_at(text, rules, start).open == reader_at(text, rules, end).open
+  claim shown_between(text, rules, start, end).is_empty()
+
+  ends_by(text, rules, start, end)
+  passes_text(text, rules, start, end)
+  shows_nothing(text, rules, start, end)
+  if start < end {
+    prove every bracket in 0..end {
+      not divides_name(text, rules, bracket, start) and not divides_name(text, rules, bracket, end)
+    }
+  }
+}
+
+pub proof fn trims_alike(text: [u8], rules: [TagRule]) {
+  require is_valid(text, rules)
+  claim is_valid(text.trim(), rules) and shown(text.trim(), rules) == shown(text, rules)
+
+  start = text.size - text.trim_start().size
+  end = start + text.trim().size
+  can_break_at_ends(text, rules)
+  skips_whitespace(text, rules, 0, start)
+  skips_whitespace(text, rules, end, text.size)
+  stands_alone(text, rules, start, end)
+  prove standalone(text, rules, start, end) == text.trim()
+  shown_adds_up(text, rules, 0, start, end)
+  shown_adds_up(text, rules, 0, end, text.size)
 }
 
 pub proof fn shown_adds_up(text: [u8], rules: [TagRule], start: Int, middle: Int, end: Int) {
