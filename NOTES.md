@@ -15,7 +15,7 @@
 
 ## Other rules
 - From best to worst, a break is at a scene change, a paragraph, a line that ends a sentence or a list's item, a sentence, a clause, a word or a character. The latest of the best kind wins.
-- In the first third of a post's room, no break counts for more than a sentence's end.
+- If the rest of the chapter fits, it all goes in one post. Otherwise, in the first third of a post's room, no break counts for more than a sentence's end.
 - A scene change is `[hr]`, or a line of ornaments such as `* * *`, `---`, `#` or `oOo`. The divider ends the earlier post if it fits, and otherwise starts the next.
 - A paragraph ends at a blank line, or at the edge of a block tag.
 - A period after an initial or a common English title doesn't end a sentence, and nor does any stop before a lower-case letter.

@@ -3,6 +3,8 @@
 // Between two visible characters there's a gap, of any whitespace and tags. A gap has at most one
 // break, so every post has something to show, and no break is ever inside a tag.
 
+part proofs/breaks
+
 import unicode
 import ./markup { Markup, Span, Tag, can_break_between, is_between, is_outside }
 import ./reader { can_break_at, can_break_at_ends }
@@ -30,8 +32,12 @@ pub spec fn are_breaks_of(breaks: [Break], markup: Markup) -> Bool {
     and every found in breaks {
       can_break_at(markup.text, markup.rules, found.at)
         and (found.boundary is :chapter) == (found.at == markup.text.size)
+        and (found.boundary is :chapter or found.at > margin_of(markup.text))
     }
 }
+
+// How much whitespace a text starts with.
+pub spec fn margin_of(text: [u8]) -> Int { text.size - text.trim_start().size }
 
 pub fn find_breaks(markup: Markup) -> List<Break> {
   claim are_breaks_of(result, markup)
@@ -49,13 +55,15 @@ pub fn find_breaks(markup: Markup) -> List<Break> {
 // Returns how much of some whitespace to skip at the top of a post, which keeps its indentation.
 pub fn blank_lines_size(whitespace: Str) -> Size? { (try whitespace.bytes.find_last('\n')) + 1 }
 
+spec fn Break.is_in_gap_of(self, markup: Markup) -> Bool {
+  margin_of(markup.text) < @at < markup.text.size
+    and is_between(markup.tags, @at)
+    and @boundary is not :chapter
+}
+
 fn breaks_in_gaps(markup: Markup) -> List<Break> {
   claim are_in_order(result)
-  claim every found in result {
-    found.at < markup.text.size
-      and is_between(markup.tags, found.at)
-      and found.boundary is not :chapter
-  }
+  claim every found in result { found.is_in_gap_of(markup) }
 
   (visible, runs) = strip_tags(markup)
   var breaks = List<Break>()
@@ -63,19 +71,28 @@ fn breaks_in_gaps(markup: Markup) -> List<Break> {
   var best_cut: Cut? = none
 
   for index, run in runs {
-    invariant index == 0 or are_before(breaks, best_cut, markup.tags, runs[index - 1].end())
-    invariant index > 0 or (breaks.is_empty() and best_cut is none)
-    invariant every found in breaks { found.at < markup.text.size }
+    invariant are_before(
+      breaks,
+      best_cut,
+      markup,
+      if index == 0 { 0 } else { runs[index - 1].end() },
+    )
+    invariant if visible_gap_start is not none {
+      best_cut is some(cut) and margin_of(markup.text) < cut.at
+    }
 
     prove run.end() <= markup.text.size
     prove every position in run.start..=run.end() { is_between(markup.tags, position) }
     var gap_start = 0, at = 0
     for character in unicode.graphemes(run.text) {
-      invariant 0 <= gap_start <= at and at + _rest.rest.size == run.text.size
-      invariant are_before(breaks, best_cut, markup.tags, run.start + gap_start)
-      invariant every found in breaks { found.at < markup.text.size }
+      invariant 0 <= gap_start <= at and run.text.bytes[at..] == _rest.rest
+      invariant are_before(breaks, best_cut, markup, run.start + gap_start)
+      invariant if visible_gap_start is not none {
+        margin_of(markup.text) < earliest(best_cut, run.start + gap_start)
+      }
 
       if not character.is_blank() {
+        proof is_past_margin(markup.text, run.start + at, character)
         here = run.visible_start + at
         if visible_gap_start is some(start) {
           breaks.push(Break {
@@ -97,19 +114,6 @@ fn breaks_in_gaps(markup: Markup) -> List<Break> {
 
   breaks
 }
-
-// What has been found so far is between tags and in order, and ends by `until`.
-spec fn are_before(breaks: [Break], pending: Cut?, tags: [Tag], until: Int) -> Bool {
-  next = if pending is some(cut) { cut.at } else { until }
-  are_in_order(breaks)
-    and next <= until
-    and (pending is none or is_between(tags, next))
-    and every found in breaks {
-      found.at < next and is_between(tags, found.at) and found.boundary is not :chapter
-    }
-}
-
-spec fn Run.end(self) -> Int { @start + @text.size }
 
 // Returns the text as a reader sees it, where a block's tags are paragraph breaks.
 fn strip_tags(markup: Markup) -> (Text, List<Run>) {
@@ -136,6 +140,8 @@ fn strip_tags(markup: Markup) -> (Text, List<Run>) {
 
 spec fn Run.comes_before_tag(self, markup: Markup, index: Int) -> Bool {
   @start == after_tags(markup.tags, index)
+    and @end() <= markup.text.size
+    and @text == markup.text.bytes[@start..@end()]
     and @end() == (if markup.tags.get(index) is some(tag) { tag.start } else { markup.text.size })
 }
 

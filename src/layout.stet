@@ -1,5 +1,8 @@
 // Chooses where each post ends, and cuts the chapter there.
 
+part proofs/layout
+
+import ./choice { Task }
 import ./breaks { Break, are_breaks_of, blank_lines_size }
 import ./length { Unit, counted, length_of }
 import ./markup { Markup }
@@ -60,7 +63,8 @@ pub fn divide(markup: Markup, breaks: [Break], room: Int, unit: Unit) -> List<Ex
   while start < chapter.size {
     invariant start <= chapter.size and can_break_at(chapter, markup.rules, start)
     invariant shown_in(markup, excerpts) == shown_between(chapter, markup.rules, 0, start)
-    invariant nesting.tags == markup.tags and nesting.unit == unit
+    invariant start == chapter.size or is_nearest(breaks, next_break, start)
+    invariant nesting.tags == markup.tags and nesting.unit == unit and nesting.position <= start
     invariant every excerpt in excerpts {
       excerpt.is_cut_from(markup) and counted(excerpt.text, unit) <= room
     }
@@ -69,7 +73,7 @@ pub fn divide(markup: Markup, breaks: [Break], room: Int, unit: Unit) -> List<Ex
       == without_whitespace(chapter.bytes[..start])
 
     nesting.advance_to(start)
-    next_break += choose_break(chapter, nesting, breaks[next_break..], room)
+    next_break = choose_break(markup, nesting, breaks, next_break, room)
     chosen = breaks[next_break]
     excerpt = cut(markup, edit nesting, chosen)
 
@@ -97,93 +101,75 @@ fn first_start(chapter: Str) -> Size {
   blank_lines_size(chapter[..blank_size]) else 0
 }
 
-// The length of the excerpt that would end at this break.
-spec fn length_until(chapter: [u8], at_start: Nesting, chosen: Break) -> Int {
-  start = at_start.position
-  story = between(chapter, start, chosen.at).trim_end()
-  open_at_end = open_at(at_start.tags, start + story.size)
-  counted(reopening(at_start.open) + story + closing(open_at_end), at_start.unit)
-}
-
-spec fn is_in_reach(
-  chapter: [u8],
-  at_start: Nesting,
-  breaks: [Break],
-  index: Int,
-  room: Int,
-) -> Bool {
-  every earlier, other in breaks {
-    earlier > index or length_until(chapter, at_start, other) <= room
-  }
-}
-
-// A sentence's end may stand in for a better break that uses under a third of the room.
-spec fn is_as_good(chosen: Break, other: Break, other_length: Int, room: Int) -> Bool {
-  Int(chosen.boundary) >= Int(other.boundary)
-    or (3 * other_length < room and Int(chosen.boundary) >= Int(Boundary.sentence))
+pub spec fn task_of(markup: Markup, breaks: [Break], unit: Unit, room: Int) -> Task {
+  Task { chapter: markup.text.bytes, rules: markup.rules, breaks, unit, room }
 }
 
 // Returns the index of the best break that fits, or the latest of those if several are as good.
-fn choose_break(chapter: Str, at_start: Nesting, breaks: [Break], room: Int) -> Size {
-  claim if succeeds and not breaks.is_empty() {
-    result < breaks.size and length_until(chapter, at_start, breaks[result]) <= room
+// `first` is the index of the nearest break.
+fn choose_break(markup: Markup, at_start: Nesting, breaks: [Break], first: Size, room: Int) -> Size
+    fails NoRoom {
+  spec task = task_of(markup, breaks, at_start.unit, room)
+  proved require are_breaks_of(breaks, markup) and at_start.tags == markup.tags
+  proved require is_nearest(breaks, first, at_start.position)
+  claim if succeeds {
+    first <= result < breaks.size and task.is_best(at_start.position, breaks[result])
   }
 
-  // It only gives up if the very first break doesn't fit.
-  claim fails == (not breaks.is_empty() and length_until(chapter, at_start, breaks[0]) > room)
-
-  // It never passes over a better break that's within reach.
-  claim if succeeds {
-    every index, other in breaks {
-      if is_in_reach(chapter, at_start, breaks, index, room) {
-        is_as_good(breaks[result], other, length_until(chapter, at_start, other), room)
-      }
-    }
+  claim if fails error {
+    error.start == at_start.position and task.is_stuck(error.start, error.length)
   }
 
   start = at_start.position
   var nesting = copy at_start
   var unclosed_length: Int = length_of(nesting.opening_tags(), nesting.unit), measured_to = start
-  var best = 0, best_merit = 0
+  var best: Size? = none, best_merit = 0, nearest_length = 0
 
-  for index, candidate in breaks {
-    invariant index == 0 or start <= measured_to <= chapter.size
-    invariant index > 0 or (measured_to == start and best_merit == 0)
+  for index in first..breaks.size {
+    invariant measured_to
+      == if index == first { start } else { task.end_before(start, breaks[index - 1].at) }
+    invariant nesting.position == measured_to
     invariant nesting.tags == at_start.tags and nesting.unit == at_start.unit
     invariant unclosed_length
-      == counted(reopening(at_start.open) + between(chapter, start, measured_to), nesting.unit)
-    invariant index == 0 or (best < index and length_until(chapter, at_start, breaks[best]) <= room)
-    invariant index == 0 or best_merit <= Int(breaks[best].boundary)
-    invariant every other in breaks[..index] {
-      best_merit >= Int(other.boundary)
-        or (3 * length_until(chapter, at_start, other) < room
-          and best_merit >= Int(Boundary.sentence))
-    }
+      == counted(reopening(at_start.open) + markup.text.bytes[start..measured_to], nesting.unit)
+    invariant index == first or nearest_length == task.length(start, breaks[first].at)
+    invariant is_best_before(task, start, index, best, best_merit)
 
-    end = trimmed_end(chapter, start, candidate)
-    unclosed_length += length_of(chapter[measured_to..end], nesting.unit)
+    candidate = breaks[index]
+    end = trimmed_end(markup.text, start, candidate)
+    prove end == task.end_before(start, candidate.at)
+    unclosed_length += length_of(markup.text[measured_to..end], nesting.unit)
     measured_to = end
     nesting.advance_to(end)
     length = unclosed_length + nesting.closing_length
-    prove length == length_until(chapter, at_start, candidate)
+    prove unclosed_length == unclosed(markup, task.unit, start, end)
+    prove length == task.length(start, candidate.at) by {
+      measures(markup, task, start, candidate.at)
+    }
 
-    // No later break can fit either, since it needs the same closing tags or contains them.
-    if length > room {
-      if index == 0 { fail NoRoom { start, length } }
-      return best
+    if index == first { nearest_length = length }
+
+    // The author's closing tags may be shorter than ours, so only this rules out the later breaks.
+    if unclosed_length > room {
+      prove every later in index..breaks.size { not task.fits(start, breaks[later].at) } by {
+        only_grows(markup, task, start, candidate.at, breaks[later].at)
+      }
+
+      prove is_best_before(task, start, breaks.size, best, best_merit)
+      break
     }
 
     merit = merit_of(candidate.boundary, length, room)
-    if merit >= best_merit { (best, best_merit) = (index, merit) }
+    if length <= room and merit >= best_merit { (best, best_merit) = (index, merit) }
   }
 
-  best
+  best else fail NoRoom { start, length: nearest_length }
 }
 
 // Until a third of the room is used, nothing counts for more than a sentence's end. Otherwise a
 // chapter's title could get a post to itself.
 fn merit_of(boundary: Boundary, length: Int, room: Int) -> Int {
-  if length >= room.ceil_div(3) {
+  if boundary is :chapter or length >= room.ceil_div(3) {
     Int(boundary)
   } else {
     min(Int(boundary), Int(Boundary.sentence))
@@ -196,7 +182,8 @@ fn cut(markup: Markup, edit nesting: Nesting, chosen: Break) -> Excerpt {
   claim result.start == old nesting.position
     and result.start <= result.end <= chosen.at <= chapter.size
   claim result.text == standalone(chapter, markup.rules, result.start, result.end)
-  claim counted(result.text, nesting.unit) == length_until(chapter, old nesting, chosen)
+  claim result.end == result.start + chapter.bytes[result.start..chosen.at].trim_end().size
+  claim result.ends_at == chosen.boundary and nesting.position == result.end
   claim every at in result.end..chosen.at { chapter.bytes[at].is_space() }
   claim without_whitespace(chapter.bytes[result.end..chosen.at]).is_empty()
   claim nesting.tags == old nesting.tags and nesting.unit == old nesting.unit
@@ -214,5 +201,9 @@ fn cut(markup: Markup, edit nesting: Nesting, chosen: Break) -> Excerpt {
 
 // The whitespace before a break isn't in either post.
 fn trimmed_end(chapter: Str, start: Size, chosen: Break) -> Size {
+  claim start <= result <= chosen.at <= chapter.size
+  claim result == start or not chapter.bytes[result - 1].is_space()
+  claim every dropped in result..chosen.at { chapter.bytes[dropped].is_space() }
+
   start + chapter[start..chosen.at].trim_end().size
 }

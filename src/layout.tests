@@ -55,3 +55,9 @@ test "what can't be divided and doesn't fit is refused" {
   expect divided("See [b][img]map.png[/img][/b]", 24) fails NoRoom { start: 4, length: 25 }
   expect divided("See [b][img]map.png[/img][/b]", 25) == "See¦[b][img]map.png[/img][/b]"
 }
+
+// `ſ` is a form of `s` that takes two bytes, so the author's closing tags are shorter than ours.
+test "a later break may fit where an earlier one doesn't" {
+  markup = parse("[ſ][ſ]ab[/s][/s]", Dialect([]))
+  expect divide(markup, find_breaks(markup), 18, :bytes).map(excerpt => excerpt.end) == [18]
+}

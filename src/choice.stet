@@ -1,0 +1,88 @@
+// Defines where a post should end, for claims. It shares no code with layout.stet.
+
+import ./breaks { Break }
+import ./dialect { TagRule }
+import ./length { Unit, counted }
+import ./page { standalone }
+import ./prose { Boundary }
+
+// A chapter, the places where it could be divided, and the room that a post has for the story.
+pub spec data Task {
+  chapter: List<u8>,
+  rules: List<TagRule>,
+  breaks: List<Break>,
+  unit: Unit,
+  room: Int,
+}
+
+// The whitespace before a break isn't in either post.
+pub spec fn Task.end_before(self, start: Int, at: Int) -> Int {
+  require 0 <= start <= at <= @chapter.size
+  decreases at
+  claim start <= result <= at and (result == start or not @chapter[result - 1].is_space())
+  claim every dropped in result..at { @chapter[dropped].is_space() }
+
+  if at > start and @chapter[at - 1].is_space() { @end_before(start, at - 1) } else { at }
+}
+
+// The length of the story from `start` to a break, with its tags reopened and closed.
+pub spec fn Task.length(self, start: Int, at: Int) -> Int {
+  opaque
+
+  if not 0 <= start <= at <= @chapter.size { return 0 }
+  counted(standalone(@chapter, @rules, start, @end_before(start, at)), @unit)
+}
+
+pub spec fn Task.fits(self, start: Int, at: Int) -> Bool {
+  0 <= start < at <= @chapter.size and @length(start, at) <= @room
+}
+
+// Of all the breaks that fit, this is the latest of the best kind.
+pub spec fn Task.is_best(self, start: Int, chosen: Break) -> Bool {
+  @breaks.has(chosen) and @fits(start, chosen.at) and every other in @breaks {
+    if @fits(start, other.at) {
+      (@worth(start, other), other.at) <= (@worth(start, chosen), chosen.at)
+    }
+  }
+}
+
+// A break that uses under a third of the room counts for no more than a sentence's end.
+pub spec fn Task.worth(self, start: Int, found: Break) -> Int {
+  is_early = 3 * @length(start, found.at) < @room
+  rank(
+    if is_early and found.boundary is :line | :paragraph | :scene {
+      :sentence
+    } else {
+      found.boundary
+    }
+  )
+}
+
+// This repeats the order of Boundary on purpose, so that it can't be changed unnoticed.
+pub spec fn rank(boundary: Boundary) -> Int {
+  match boundary {
+    :chapter => 7
+    :scene => 6
+    :paragraph => 5
+    :line => 4
+    :sentence => 3
+    :clause => 2
+    :word => 1
+    :character => 0
+  }
+}
+
+// No post can start here, and the shortest has this length.
+pub spec fn Task.is_stuck(self, start: Int, length: Int) -> Bool {
+  (every found in @breaks { not @fits(start, found.at) })
+    and @breaks.first_where(found => found.at > start) is some(nearest)
+    and length == @length(start, nearest.at)
+    and length > @room
+}
+
+// A reader is never cut off in the middle of a sentence if the end of one would have fit.
+pub proof fn finishes_the_sentence(task: Task, start: Int, chosen: Break, other: Break) {
+  require task.is_best(start, chosen), task.breaks.has(other), task.fits(start, other.at)
+  require other.boundary is not :character | :word | :clause
+  claim chosen.boundary is not :character | :word | :clause
+}

@@ -1,0 +1,37 @@
+// Describes the search for breaks.
+
+part of breaks
+
+// What has been found so far is between tags and in order, and ends by `until`.
+spec fn are_before(breaks: [Break], pending: Cut?, markup: Markup, until: Int) -> Bool {
+  next = earliest(pending, until)
+  are_in_order(breaks)
+    and next <= until
+    and (pending is none or is_between(markup.tags, next))
+    and every found in breaks { found.at < next and found.is_in_gap_of(markup) }
+}
+
+// Where the next break could be.
+spec fn earliest(pending: Cut?, gap_start: Int) -> Int {
+  if pending is some(cut) { cut.at } else { gap_start }
+}
+
+spec fn Run.end(self) -> Int { @start + @text.size }
+
+proof fn is_past_margin(text: [u8], start: Int, character: Str) {
+  spec end = start + character.size
+
+  require 0 <= start, end <= text.size, text[start..end] == character, not character.is_blank()
+
+  claim margin_of(text) < end
+
+  if margin_of(text) >= end { whitespace_is_blank(character) }
+}
+
+proof fn whitespace_is_blank(text: [u8]) {
+  require every byte in text { byte.is_space() }
+  decreases text.size
+  claim every point in utf8_chars(text) { is_blank_char(point) }
+
+  if not text.is_empty() { whitespace_is_blank(text[1..]) }
+}
