@@ -1,8 +1,9 @@
 // Divides a chapter in bracket-tag forum markup into posts that fit a size limit.
 
-import ./src/breaks { find_breaks }
+import ./src/breaks { Break, find_breaks }
+import ./src/choice { Part, Task }
 import ./src/dialect { Dialect, TagRule }
-import ./src/layout { Excerpt, between, joined, shown_in, without_whitespace }
+import ./src/layout { Excerpt, between, joined, parts_in, shown_in, without_whitespace }
 import ./src/length { Unit, counted, length_of }
 import ./src/markup { Markup, MarkupError, parse }
 import ./src/page {
@@ -107,6 +108,13 @@ export fn split(chapter: Str, options: Options) -> List<Post> fails Problem {
     story_shown(chapter, options.tags, result) == shown(chapter, options.tags)
   }
 
+  // Each post ends at the latest of the best breaks that fit, and `ends_at` is that break's kind.
+  claim if succeeds
+      and parse(chapter, Dialect(options.tags)) returns parsed
+      and find_breaks(parsed) returns breaks {
+    is_well_divided(chapter, options, breaks, parts_of(result))
+  }
+
   dialect = Dialect(options.tags) catch error { fail :invalid_tag_name(error.name) }
   if not options.label.contains(`{part}`) { fail :label_without_part }
   _ = parse(options.note, dialect) catch error { fail :broken_note(error) }
@@ -119,7 +127,7 @@ export fn split(chapter: Str, options: Options) -> List<Post> fails Problem {
   for index, excerpt in excerpts {
     invariant story_in(chapter, posts) == joined(chapter, excerpts[..index])
     invariant story_shown(chapter, options.tags, posts) == shown_in(markup, excerpts[..index])
-    invariant posts.size == index
+    invariant posts.size == index and parts_of(posts) == parts_in(excerpts[..index])
     invariant every done, post in posts {
       post.number == done + 1
         and post.start == excerpts[done].start
@@ -159,6 +167,22 @@ spec fn story_shown(chapter: [u8], rules: [TagRule], posts: [Post]) -> [Mark] {
   posts.flat_map(post => shown_between(chapter, rules, post.start, post.end))
 }
 
+spec fn parts_of(posts: [Post]) -> [Part] {
+  posts.map(post => Part { start: post.start, end: post.end, ends_at: post.ends_at })
+}
+
+// The room is what's left by the longest heading of as many posts as were planned.
+spec fn task_for(chapter: [u8], options: Options, breaks: [Break], planned: Int) -> Task {
+  room = options.limit - longest_of(options, planned, planned)
+  Task { chapter, rules: options.tags, breaks, unit: options.unit, room }
+}
+
+spec fn is_well_divided(chapter: [u8], options: Options, breaks: [Break], parts: [Part]) -> Bool {
+  any planned in 1..=breaks.size {
+    task_for(chapter, options, breaks, planned).is_followed(parts, chapter.size)
+  }
+}
+
 spec fn story_in(chapter: [u8], posts: [Post]) -> [u8] {
   posts.flat_map(post => between(chapter, post.start, post.end))
 }
@@ -167,6 +191,11 @@ spec fn story_in(chapter: [u8], posts: [Post]) -> [u8] {
 // leave. So this starts by assuming one post, and tries again whenever the numbers need more
 // digits.
 fn excerpts_under_headings(markup: Markup, options: Options) -> List<Excerpt> fails Problem {
+  proved require markup.rules == options.tags
+  claim if succeeds and find_breaks(markup) returns breaks {
+    is_well_divided(markup.text, options, breaks, parts_in(result))
+  }
+
   claim if succeeds {
     every index, excerpt in result {
       excerpt.is_cut_from(markup)
@@ -182,23 +211,32 @@ fn excerpts_under_headings(markup: Markup, options: Options) -> List<Excerpt> fa
 
   breaks = find_breaks(markup)
   var reserved = longest_heading(options, 1)
+  spec var planned = 1
   loop {
+    invariant 1 <= planned <= breaks.size and reserved == longest_of(options, planned, planned)
+
     if reserved >= options.limit { fail :heading_too_long(reserved) }
     excerpts = layout.divide(markup, breaks, options.limit - reserved, options.unit) catch error {
       fail :no_room(place_of(markup.text, error.start), reserved + error.length)
     }
 
+    prove task_for(markup.text, options, breaks, planned)
+      .is_followed(parts_in(excerpts), markup.text.size)
     needed = longest_heading(options, excerpts.size)
     if needed <= reserved { return excerpts }
     reserved = needed
+    spec planned = excerpts.size
   }
 }
 
 fn longest_heading(options: Options, total: Size) -> Int {
   claim every index in 0..total { heading_length(options, index + 1, total) <= result }
+  claim result == longest_of(options, total, total)
 
   var longest = 0
   for index in 0..total {
+    invariant longest == longest_of(options, index, total)
+
     longest = max(longest, length_of(heading(options, index + 1, total), options.unit))
   }
 
@@ -213,6 +251,15 @@ fn check_labels(options: Options, total: Size, dialect: Dialect) fails Problem {
   for part in 1..=total {
     _ = parse(label(options, part, total), dialect) catch error { fail :broken_label(error) }
   }
+}
+
+// The length of the longest among the first `count` headings.
+spec fn longest_of(options: Options, count: Int, total: Int) -> Int {
+  decreases max(count, 0)
+  claim result >= 0
+
+  if count <= 0 { return 0 }
+  max(longest_of(options, count - 1, total), heading_length(options, count, total))
 }
 
 spec fn heading_length(options: Options, part: Int, total: Int) -> Int {

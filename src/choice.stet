@@ -46,6 +46,22 @@ pub spec fn Task.is_best(self, start: Int, chosen: Break) -> Bool {
   }
 }
 
+// What a post has of the chapter.
+pub spec data Part { start: Int, end: Int, ends_at: Boundary }
+
+// Each part ends at its best break, which is where the next one starts, or else is `until`.
+pub spec fn Task.is_followed(self, parts: [Part], until: Int) -> Bool {
+  every index, part in parts {
+    next = if parts.get(index + 1) is some(following) { following.start } else { until }
+    any found in @breaks {
+      found.at == next
+        and found.boundary == part.ends_at
+        and @is_best(part.start, found)
+        and part.end == @end_before(part.start, next)
+    }
+  }
+}
+
 // A break that uses under a third of the room counts for no more than a sentence's end.
 pub spec fn Task.worth(self, start: Int, found: Break) -> Int {
   is_early = 3 * @length(start, found.at) < @room

@@ -2,7 +2,7 @@
 
 part proofs/layout
 
-import ./choice { Task }
+import ./choice { Part, Task }
 import ./breaks { Break, are_breaks_of, blank_lines_size }
 import ./length { Unit, counted, length_of }
 import ./markup { Markup }
@@ -31,6 +31,10 @@ pub spec fn shown_in(markup: Markup, excerpts: [Excerpt]) -> [Mark] {
   excerpts.flat_map(excerpt => shown_between(markup.text, markup.rules, excerpt.start, excerpt.end))
 }
 
+pub spec fn parts_in(excerpts: [Excerpt]) -> [Part] {
+  excerpts.map(excerpt => Part { start: excerpt.start, end: excerpt.end, ends_at: excerpt.ends_at })
+}
+
 pub spec fn joined(chapter: [u8], excerpts: [Excerpt]) -> [u8] {
   excerpts.flat_map(excerpt => between(chapter, excerpt.start, excerpt.end))
 }
@@ -42,7 +46,12 @@ pub spec fn between(chapter: [u8], start: Int, end: Int) -> [u8] {
 // Divides the chapter into excerpts whose lengths are at most `room`.
 pub fn divide(markup: Markup, breaks: [Break], room: Int, unit: Unit) -> List<Excerpt>
     fails NoRoom {
+  spec task = task_of(markup, breaks, unit, room)
   proved require are_breaks_of(breaks, markup)
+  claim if succeeds {
+    task.is_followed(parts_in(result), markup.text.size) and result.size <= breaks.size
+  }
+
   claim if succeeds {
     every excerpt in result {
       excerpt.is_cut_from(markup) and counted(excerpt.text, unit) <= room
@@ -63,6 +72,8 @@ pub fn divide(markup: Markup, breaks: [Break], room: Int, unit: Unit) -> List<Ex
   while start < chapter.size {
     invariant start <= chapter.size and can_break_at(chapter, markup.rules, start)
     invariant shown_in(markup, excerpts) == shown_between(chapter, markup.rules, 0, start)
+    invariant task.is_followed(parts_in(excerpts), start)
+      and excerpts.size <= next_break <= breaks.size
     invariant start == chapter.size or is_nearest(breaks, next_break, start)
     invariant nesting.tags == markup.tags and nesting.unit == unit and nesting.position <= start
     invariant every excerpt in excerpts {
@@ -86,6 +97,8 @@ pub fn divide(markup: Markup, breaks: [Break], room: Int, unit: Unit) -> List<Ex
     proof skips_whitespace(chapter, markup.rules, excerpt.end, chosen.at)
     proof shown_adds_up(chapter, markup.rules, 0, start, excerpt.end)
     proof shown_adds_up(chapter, markup.rules, 0, excerpt.end, chosen.at)
+    prove excerpt.end == task.end_before(start, chosen.at)
+    prove task.is_followed(parts_in(excerpts + [excerpt]), chosen.at)
     excerpts.push(excerpt)
     start = chosen.at
     next_break += 1
