@@ -113,6 +113,24 @@ pub type Flaw =
 // A mistake in the markup, with the name of the tag and where that is.
 pub data MarkupError { flaw: Flaw, tag: Text, place: Place }
 
+// The error points to a broken tag, or else to one that's still open at the end.
+pub spec fn MarkupError.is_true_of(self, text: [u8], rules: [TagRule]) -> Bool {
+  any at in 0..text.size { @points_to(text, rules, at) }
+}
+
+pub spec fn MarkupError.points_to(self, text: [u8], rules: [TagRule], at: Int) -> Bool {
+  require 0 <= at <= text.size
+
+  @place.is_of(text, at)
+    and @tag == name_in(text[at..])
+    and if @flaw is :never_closed {
+      token_at(text, rules, at) is :opening(size)
+        and reader_at(text, rules, text.size).open.last() == text[at..at + size]
+    } else {
+      token_at(text, rules, at) is :broken
+    }
+}
+
 pub MarkupError is Shown {
   fn text(self) -> Text {
     match @flaw {
@@ -130,6 +148,7 @@ pub MarkupError is Shown {
 pub fn parse(text: Str, dialect: Dialect) -> Markup fails MarkupError {
   claim succeeds == is_valid(text, dialect.rules)
   claim if succeeds { result.text == text and result.rules == dialect.rules }
+  claim if fails error { error.is_true_of(text, dialect.rules) }
 
   var parser = Parser { text }, at = 0
   while text.bytes[at..].find('[') is some(distance) {
@@ -141,7 +160,10 @@ pub fn parse(text: Str, dialect: Dialect) -> Markup fails MarkupError {
   }
 
   proof skips_text(parser, dialect.rules, at, text.size)
-  if parser.open.last() is some(tag) { fail error_at(text, tag.start, tag.name, :never_closed) }
+  if parser.open.last() is some(tag) {
+    proof tag_ignores_what_follows(text.bytes[tag.start..], tag.source, tag.source.size)
+    fail error_at(text, tag.start, tag.name, :never_closed)
+  }
 
   spec unsorted = parser
   parser.unbreakable.sort_by(span => span.start)
@@ -162,7 +184,10 @@ type Parser {
 fn Parser.read(edit self, start: Size, dialect: Dialect) -> Size {
   proved require @is_at(dialect.rules, start) and @is_past_verbatim(dialect.rules, start)
   claim @text == old @text
-  claim if fails { token_at(@text, dialect.rules, start) is :broken }
+  claim if fails error {
+    error.flaw is not :never_closed and error.points_to(@text, dialect.rules, start)
+  }
+
   claim if succeeds {
     result > start and @is_at(dialect.rules, result) and @is_past_verbatim(dialect.rules, result)
   }
@@ -233,6 +258,12 @@ fn Parser.close_tag(edit self, tag: Tag, rules: ProofOnly<List<TagRule>>) -> Siz
   proved require if is_expected { tag.is_read_from(@text, rules) }
   claim @text == old @text
   claim succeeds == is_expected
+  claim if fails error {
+    error.flaw is not :never_closed
+      and error.tag == tag.name
+      and error.place.is_of(@text, tag.start)
+  }
+
   claim if succeeds {
     result > tag.start and @is_at(rules, result) and @is_past_verbatim(rules, result)
   }

@@ -13,7 +13,10 @@ spec fn Parser.is_at(self, rules: [TagRule], at: Int) -> Bool {
     and @settled(at) <= at
     and keeps_addresses_whole(@unbreakable, @text, rules, @settled(at))
     and every depth, tag in @open {
-      tag.is_described(rules) and (depth == @open.size - 1 or tag.kind is not :literal | :embed)
+      tag.is_opening
+        and tag.is_read_from(@text, rules)
+        and tag.is_described(rules)
+        and (depth == @open.size - 1 or tag.kind is not :literal | :embed)
     }
 }
 
