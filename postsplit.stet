@@ -1,6 +1,6 @@
 // Divides a chapter in bracket-tag forum markup into posts that fit a size limit.
 
-import ./src/breaks { Break, find_breaks }
+import ./src/breaks { Break, find_breaks, spreads_out }
 import ./src/choice { Part, Task }
 import ./src/dialect { Dialect, TagRule }
 import ./src/layout { Excerpt, between, joined, parts_in, shown_in, without_whitespace }
@@ -12,6 +12,7 @@ import ./src/page {
 import ./src/reader { can_break_at, is_valid }
 import ./src/place { Place, place_of }
 import ./src/prose { Boundary }
+import ./src/spelling { is_valid_name }
 
 // What the forum allows, and what goes at the top of each post.
 pub data Options {
@@ -115,6 +116,31 @@ export fn split(chapter: Str, options: Options) -> List<Post> fails Problem {
     is_well_divided(chapter, options, breaks, parts_of(result))
   }
 
+  // Broken markup is always refused, and every refusal is true of what was given.
+  claim if succeeds { is_well_formed(chapter, options) }
+  claim if fails problem { problem.is_true_of(chapter, options) }
+
+  // A valid chapter that fits in one post is accepted, and isn't divided.
+  claim if is_well_formed(chapter, options)
+      and has_valid_labels(options, 1)
+      and heading_length(options, 1, 1) + max(counted(chapter, options.unit), 1) <= options.limit {
+    succeeds and result.size <= 1
+  }
+
+  // A longer one is accepted if there's room to get from each of its breaks to another.
+  claim if is_well_formed(chapter, options)
+      and parse(chapter, Dialect(options.tags)) returns parsed
+      and find_breaks(parsed) returns breaks {
+    if has_room(chapter, options, breaks) { succeeds }
+  }
+
+  // It's only said that there's no room at a place from which no break fits.
+  claim if fails :no_room(place, length)
+      and parse(chapter, Dialect(options.tags)) returns parsed
+      and find_breaks(parsed) returns breaks {
+    is_stuck_at(chapter, options, breaks, place, length)
+  }
+
   dialect = Dialect(options.tags) catch error { fail :invalid_tag_name(error.name) }
   if not options.label.contains(`{part}`) { fail :label_without_part }
   _ = parse(options.note, dialect) catch error { fail :broken_note(error) }
@@ -183,6 +209,55 @@ spec fn is_well_divided(chapter: [u8], options: Options, breaks: [Break], parts:
   }
 }
 
+spec fn is_well_formed(chapter: [u8], options: Options) -> Bool {
+  (every rule in options.tags { is_valid_name(rule.name) })
+    and options.label.contains(`{part}`)
+    and is_valid(options.note, options.tags)
+    and is_valid(chapter, options.tags)
+}
+
+spec fn has_valid_labels(options: Options, total: Int) -> Bool {
+  every part in 1..=total { is_valid(label_of(options, part, total), options.tags) }
+}
+
+// There can't be more posts than there are breaks.
+spec fn has_room(chapter: [u8], options: Options, breaks: [Break]) -> Bool {
+  every total in 1..=breaks.size {
+    has_valid_labels(options, total) and task_for(chapter, options, breaks, total).has_room()
+  }
+}
+
+spec fn is_stuck_at(
+  chapter: [u8],
+  options: Options,
+  breaks: [Break],
+  place: Place,
+  length: Int,
+) -> Bool {
+  any planned in 1..=breaks.size {
+    any start in 0..chapter.size {
+      place.is_of(chapter, start)
+        and task_for(chapter, options, breaks, planned)
+          .is_stuck(start, length - longest_of(options, planned, planned))
+    }
+  }
+}
+
+spec fn Problem.is_true_of(self, chapter: [u8], options: Options) -> Bool {
+  rules = options.tags
+  match self {
+    :broken_chapter(error) => not is_valid(chapter, rules) and error.is_true_of(chapter, rules)
+    :broken_note(error) =>
+      not is_valid(options.note, rules) and error.is_true_of(options.note, rules)
+    :broken_label(_) => any total in 1..=chapter.size + 1 { not has_valid_labels(options, total) }
+    :label_without_part => not options.label.contains(`{part}`)
+    :invalid_tag_name(name) => not is_valid_name(name) and rules.any(rule => rule.name == name)
+    :heading_too_long(length) => length >= options.limit
+      and any total in 1..=chapter.size + 1 { length == longest_of(options, total, total) }
+    :no_room(_, length) => length > options.limit
+  }
+}
+
 spec fn story_in(chapter: [u8], posts: [Post]) -> [u8] {
   posts.flat_map(post => between(chapter, post.start, post.end))
 }
@@ -193,7 +268,23 @@ spec fn story_in(chapter: [u8], posts: [Post]) -> [u8] {
 fn excerpts_under_headings(markup: Markup, options: Options) -> List<Excerpt> fails Problem {
   proved require markup.rules == options.tags
   claim if succeeds and find_breaks(markup) returns breaks {
-    is_well_divided(markup.text, options, breaks, parts_in(result))
+    is_well_divided(markup.text, options, breaks, parts_in(result)) and result.size <= breaks.size
+  }
+
+  claim if succeeds { result.size <= markup.text.size + 1 }
+  claim if fails problem { problem.is_true_of(markup.text, options) }
+  claim if fails problem and find_breaks(markup) returns breaks {
+    not has_room(markup.text, options, breaks)
+      and if problem is :no_room(place, length) {
+        is_stuck_at(markup.text, options, breaks, place, length)
+      } else {
+        true
+      }
+  }
+
+  claim if heading_length(options, 1, 1) + max(counted(markup.text, options.unit), 1)
+      <= options.limit {
+    succeeds and result.size <= 1
   }
 
   claim if succeeds {
@@ -212,8 +303,15 @@ fn excerpts_under_headings(markup: Markup, options: Options) -> List<Excerpt> fa
   breaks = find_breaks(markup)
   var reserved = longest_heading(options, 1)
   spec var planned = 1
+  proof spreads_out(breaks, breaks.size - 1)
   loop {
     invariant 1 <= planned <= breaks.size and reserved == longest_of(options, planned, planned)
+    invariant planned == 1
+      or heading_length(options, 1, 1) + counted(markup.text, options.unit) > options.limit
+
+    prove if has_room(markup.text, options, breaks) {
+      task_for(markup.text, options, breaks, planned).has_room()
+    }
 
     if reserved >= options.limit { fail :heading_too_long(reserved) }
     excerpts = layout.divide(markup, breaks, options.limit - reserved, options.unit) catch error {
@@ -245,8 +343,9 @@ fn longest_heading(options: Options, total: Size) -> Int {
 
 // A label is checked with its numbers in it, since those could be part of a tag.
 fn check_labels(options: Options, total: Size, dialect: Dialect) fails Problem {
-  claim succeeds
-    == every part in 1..=total { is_valid(label_of(options, part, total), dialect.rules) }
+  proved require dialect.rules == options.tags
+  claim succeeds == has_valid_labels(options, total)
+  claim if fails problem { problem is :broken_label(_) }
 
   for part in 1..=total {
     _ = parse(label(options, part, total), dialect) catch error { fail :broken_label(error) }

@@ -1,6 +1,6 @@
 // Defines where a post should end, for claims. It shares no code with layout.stet.
 
-import ./breaks { Break }
+import ./breaks { Break, margin_of }
 import ./dialect { TagRule }
 import ./length { Unit, counted }
 import ./page { standalone }
@@ -88,9 +88,25 @@ pub spec fn rank(boundary: Boundary) -> Int {
   }
 }
 
-// No post can start here, and the shortest has this length.
+// A post starts at the top of the chapter, or at a break.
+pub spec fn Task.could_start_at(self, start: Int) -> Bool {
+  0 <= start < @chapter.size
+    and (start <= margin_of(@chapter) or any found in @breaks { found.at == start })
+}
+
+// Wherever a post starts, there's a break that fits.
+pub spec fn Task.has_room(self) -> Bool {
+  @room > 0 and every start in 0..@chapter.size {
+    if @could_start_at(start) {
+      any found in @breaks { @fits(start, found.at) }
+    }
+  }
+}
+
+// No post that starts here fits, and the one that ends at the nearest break has this length.
 pub spec fn Task.is_stuck(self, start: Int, length: Int) -> Bool {
-  (every found in @breaks { not @fits(start, found.at) })
+  @could_start_at(start)
+    and (every found in @breaks { not @fits(start, found.at) })
     and @breaks.first_where(found => found.at > start) is some(nearest)
     and length == @length(start, nearest.at)
     and length > @room

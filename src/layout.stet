@@ -3,7 +3,7 @@
 part proofs/layout
 
 import ./choice { Part, Task }
-import ./breaks { Break, are_breaks_of, blank_lines_size }
+import ./breaks { Break, are_breaks_of, blank_lines_size, margin_of }
 import ./length { Unit, counted, length_of }
 import ./markup { Markup }
 import ./nesting { Nesting, closing, nests_as_read, open_at, reopening }
@@ -63,18 +63,31 @@ pub fn divide(markup: Markup, breaks: [Break], room: Int, unit: Unit) -> List<Ex
       and shown_in(markup, result) == shown(markup.text, markup.rules)
   }
 
+  claim if fails error { task.is_stuck(error.start, error.length) }
+  claim if counted(markup.text, unit) <= room { succeeds and result.size <= 1 }
+
   chapter = markup.text
   var excerpts = List<Excerpt>(), nesting = Nesting(markup.tags, unit)
   var start = first_start(chapter), next_break = 0
 
   proof can_break_at_ends(chapter, markup.rules)
   proof skips_whitespace(chapter, markup.rules, 0, start)
+  proof whole_is_no_longer(markup, task, start)
   while start < chapter.size {
     invariant start <= chapter.size and can_break_at(chapter, markup.rules, start)
     invariant shown_in(markup, excerpts) == shown_between(chapter, markup.rules, 0, start)
     invariant task.is_followed(parts_in(excerpts), start)
       and excerpts.size <= next_break <= breaks.size
-    invariant start == chapter.size or is_nearest(breaks, next_break, start)
+    invariant start == chapter.size
+      or (is_nearest(breaks, next_break, start) and task.could_start_at(start))
+    invariant if counted(chapter, unit) <= room {
+      if start == chapter.size {
+        excerpts.size <= 1
+      } else {
+        excerpts.is_empty() and task.fits(start, chapter.size)
+      }
+    }
+
     invariant nesting.tags == markup.tags and nesting.unit == unit and nesting.position <= start
     invariant every excerpt in excerpts {
       excerpt.is_cut_from(markup) and counted(excerpt.text, unit) <= room
@@ -125,6 +138,7 @@ fn choose_break(markup: Markup, at_start: Nesting, breaks: [Break], first: Size,
   spec task = task_of(markup, breaks, at_start.unit, room)
   proved require are_breaks_of(breaks, markup) and at_start.tags == markup.tags
   proved require is_nearest(breaks, first, at_start.position)
+    and task.could_start_at(at_start.position)
   claim if succeeds {
     first <= result < breaks.size and task.is_best(at_start.position, breaks[result])
   }

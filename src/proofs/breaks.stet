@@ -35,3 +35,12 @@ proof fn whitespace_is_blank(text: [u8]) {
 
   if not text.is_empty() { whitespace_is_blank(text[1..]) }
 }
+
+// So there's at most one break for each position.
+pub proof fn spreads_out(breaks: [Break], index: Int) {
+  require are_in_order(breaks), 0 <= index < breaks.size
+  decreases index
+  claim index <= breaks[index].at
+
+  if index > 0 { spreads_out(breaks, index - 1) }
+}

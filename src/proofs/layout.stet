@@ -60,3 +60,19 @@ proof fn only_grows(markup: Markup, task: Task, start: Int, earlier: Int, later:
   prove end <= later_end
   prove task.chapter[start..later_end] == task.chapter[start..end] + task.chapter[end..later_end]
 }
+
+// A chapter that's left whole needs no tags reopened or closed.
+proof fn whole_is_no_longer(markup: Markup, task: Task, start: Int) {
+  require task.chapter == markup.text,
+    task.rules == markup.rules,
+    0 <= start <= margin_of(markup.text)
+  claim task.length(start, markup.text.size) <= counted(markup.text, task.unit)
+
+  chapter = task.chapter
+  end = task.end_before(start, chapter.size)
+  can_break_at_ends(chapter, task.rules)
+  skips_whitespace(chapter, task.rules, 0, start)
+  skips_whitespace(chapter, task.rules, end, chapter.size)
+  prove standalone(chapter, task.rules, start, end) == chapter[start..end]
+  prove chapter == chapter[..start] + chapter[start..end] + chapter[end..]
+}
