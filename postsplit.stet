@@ -69,6 +69,8 @@ pub Problem is Shown {
 
 // Divides a chapter into numbered posts that each stand alone. An empty chapter has no posts.
 export fn split(chapter: Str, options: Options) -> List<Post> fails Problem {
+  claim terminates
+
   // No post is over the limit.
   claim if succeeds {
     every post in result { counted(post.text, options.unit) <= options.limit }
