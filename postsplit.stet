@@ -70,6 +70,7 @@ pub Problem is Shown {
 // Divides a chapter into numbered posts that each stand alone. An empty chapter has no posts.
 export fn split(chapter: Str, options: Options) -> List<Post> fails Problem {
   claim terminates
+  claim never panics
 
   // No post is over the limit.
   claim if succeeds {

@@ -31,6 +31,7 @@ pub spec fn are_breaks_of(breaks: [Break], markup: Markup) -> Bool {
     and breaks.last() == Break { at: markup.text.size, boundary: :chapter }
     and every found in breaks {
       can_break_at(markup.text, markup.rules, found.at)
+        and markup.text.is_boundary(found.at)
         and (found.boundary is :chapter) == (found.at == markup.text.size)
         and (found.boundary is :chapter or found.at > margin_of(markup.text))
     }
@@ -40,6 +41,7 @@ pub spec fn are_breaks_of(breaks: [Break], markup: Markup) -> Bool {
 pub spec fn margin_of(text: [u8]) -> Int { text.size - text.trim_start().size }
 
 pub fn find_breaks(markup: Markup) -> List<Break> {
+  claim never panics
   claim are_breaks_of(result, markup)
 
   var breaks = outside_of(breaks_in_gaps(markup), markup.unbreakable)
@@ -58,6 +60,7 @@ pub fn blank_lines_size(whitespace: Str) -> Size? { (try whitespace.bytes.find_l
 spec fn Break.is_in_gap_of(self, markup: Markup) -> Bool {
   margin_of(markup.text) < @at < markup.text.size
     and is_between(markup.tags, @at)
+    and markup.text.is_boundary(@at)
     and @boundary is not :chapter
 }
 
@@ -81,12 +84,28 @@ fn breaks_in_gaps(markup: Markup) -> List<Break> {
       best_cut is some(cut) and margin_of(markup.text) < cut.at
     }
 
+    invariant if visible_gap_start is some(start) {
+      index > 0 and start <= runs[index - 1].visible_end() and visible.is_boundary(start)
+    }
+
+    prove every offset in 0..=run.text.size {
+      if run.text.is_boundary(offset) {
+        markup.text.is_boundary(run.start + offset)
+          and visible.is_boundary(run.visible_start + offset)
+      }
+    }
+
     prove run.end() <= markup.text.size
     prove every position in run.start..=run.end() { is_between(markup.tags, position) }
     var gap_start = 0, at = 0
     for character in unicode.graphemes(run.text) {
       invariant 0 <= gap_start <= at and run.text.bytes[at..] == _rest.rest
       invariant are_before(breaks, best_cut, markup, run.start + gap_start)
+      invariant run.text.is_boundary(gap_start) and run.text.is_boundary(at)
+      invariant if visible_gap_start is some(start) {
+        start <= run.visible_start + at and visible.is_boundary(start)
+      }
+
       invariant if visible_gap_start is not none {
         margin_of(markup.text) < earliest(best_cut, run.start + gap_start)
       }
@@ -118,12 +137,20 @@ fn breaks_in_gaps(markup: Markup) -> List<Break> {
 // Returns the text as a reader sees it, where a block's tags are paragraph breaks.
 fn strip_tags(markup: Markup) -> (Text, List<Run>) {
   claim result.1.size == markup.tags.size + 1
-  claim every index, run in result.1 { run.comes_before_tag(markup, index) }
+  claim every index, run in result.1 { run.comes_before_tag(markup, index) and run.is_in(result.0) }
+  claim every index in 1..result.1.size {
+    result.1[index - 1].visible_end() <= result.1[index].visible_start
+  }
 
   var visible = "", runs = List<Run>(), start = 0, depth = 0
   for index, tag in markup.tags {
     invariant runs.size == index and start == after_tags(markup.tags, index)
-    invariant every done, run in runs { run.comes_before_tag(markup, done) }
+    invariant every done, run in runs { run.comes_before_tag(markup, done) and run.is_in(visible) }
+    invariant every done in 1..runs.size {
+      runs[done - 1].visible_end() <= runs[done].visible_start
+    }
+
+    invariant -index <= depth <= index
 
     text = markup.text[start..tag.start]
     runs.push(Run { text, start, visible_start: visible.size, depth })
@@ -145,12 +172,25 @@ spec fn Run.comes_before_tag(self, markup: Markup, index: Int) -> Bool {
     and @end() == (if markup.tags.get(index) is some(tag) { tag.start } else { markup.text.size })
 }
 
+spec fn Run.visible_end(self) -> Int { @visible_start + @text.size }
+
+spec fn Run.is_in(self, visible: Str) -> Bool {
+  @visible_end() <= visible.size
+    and @text == visible.bytes[@visible_start..@visible_end()]
+    and visible.is_boundary(@visible_start)
+    and visible.is_boundary(@visible_end())
+}
+
 spec fn after_tags(tags: [Tag], count: Int) -> Int {
   if tags.get(count - 1) is some(tag) { tag.start + tag.source.size } else { 0 }
 }
 
 fn Run.cut(self, gap_start: Size, gap_end: Size) -> Cut {
+  proved require gap_start <= gap_end
+    and @text.is_boundary(gap_start)
+    and @text.is_boundary(gap_end)
   claim @start + gap_start <= result.at <= @start + gap_end
+    and @text.is_boundary(result.at - @start)
 
   whitespace = @text[gap_start..gap_end]
   skipped = blank_lines_size(whitespace) else whitespace.size

@@ -4,9 +4,9 @@ part proofs/layout
 
 import ./choice { Part, Task }
 import ./breaks { Break, are_breaks_of, blank_lines_size, margin_of }
-import ./length { Unit, counted, length_of }
+import ./length { Unit, counted, counted_is_bounded, length_of }
 import ./markup { Markup }
-import ./nesting { Nesting, closing, nests_as_read, open_at, reopening }
+import ./nesting { Nesting, closing, nests_as_read, open_at, parsed_tags_nest, reopening }
 import ./page { Mark, shown, shown_adds_up, shown_between, skips_whitespace, standalone }
 import ./reader { can_break_at, can_break_at_ends }
 import ./prose { Boundary }
@@ -17,6 +17,11 @@ pub data Excerpt { start: Size, end: Size, ends_at: Boundary, text: Text }
 
 // Even the shortest excerpt from `start` has this length, which is too much.
 pub data NoRoom { start: Size, length: Int }
+
+// It can be turned into a place and a post's length without a panic.
+pub spec fn NoRoom.is_sound_in(self, chapter: Str) -> Bool {
+  chapter.is_boundary(@start) and @length <= 16 * Size.max_items()
+}
 
 pub spec fn without_whitespace(text: [u8]) -> [u8] { text.filter(byte => not byte.is_space()) }
 
@@ -48,6 +53,7 @@ pub fn divide(markup: Markup, breaks: [Break], room: Int, unit: Unit) -> List<Ex
     fails NoRoom {
   spec task = task_of(markup, breaks, unit, room)
   proved require are_breaks_of(breaks, markup)
+  claim never panics
   claim if succeeds {
     task.is_followed(parts_in(result), markup.text.size) and result.size <= breaks.size
   }
@@ -63,10 +69,14 @@ pub fn divide(markup: Markup, breaks: [Break], room: Int, unit: Unit) -> List<Ex
       and shown_in(markup, result) == shown(markup.text, markup.rules)
   }
 
-  claim if fails error { task.is_stuck(error.start, error.length) }
+  claim if fails error {
+    task.is_stuck(error.start, error.length) and error.is_sound_in(markup.text)
+  }
+
   claim if counted(markup.text, unit) <= room { succeeds and result.size <= 1 }
 
   chapter = markup.text
+  proof parsed_tags_nest(markup.tags, chapter, markup.rules, chapter.size)
   var excerpts = List<Excerpt>(), nesting = Nesting(markup.tags, unit)
   var start = first_start(chapter), next_break = 0
 
@@ -74,7 +84,7 @@ pub fn divide(markup: Markup, breaks: [Break], room: Int, unit: Unit) -> List<Ex
   proof skips_whitespace(chapter, markup.rules, 0, start)
   proof whole_is_no_longer(markup, task, start)
   while start < chapter.size {
-    invariant start <= chapter.size and can_break_at(chapter, markup.rules, start)
+    invariant chapter.is_boundary(start) and can_break_at(chapter, markup.rules, start)
     invariant shown_in(markup, excerpts) == shown_between(chapter, markup.rules, 0, start)
     invariant task.is_followed(parts_in(excerpts), start)
       and excerpts.size <= next_break <= breaks.size
@@ -137,6 +147,7 @@ fn choose_break(markup: Markup, at_start: Nesting, breaks: [Break], first: Size,
     fails NoRoom {
   spec task = task_of(markup, breaks, at_start.unit, room)
   proved require are_breaks_of(breaks, markup) and at_start.tags == markup.tags
+  proved require markup.text.is_boundary(at_start.position)
   proved require is_nearest(breaks, first, at_start.position)
     and task.could_start_at(at_start.position)
   claim if succeeds {
@@ -144,7 +155,9 @@ fn choose_break(markup: Markup, at_start: Nesting, breaks: [Break], first: Size,
   }
 
   claim if fails error {
-    error.start == at_start.position and task.is_stuck(error.start, error.length)
+    error.start == at_start.position
+      and error.is_sound_in(markup.text)
+      and task.is_stuck(error.start, error.length)
   }
 
   start = at_start.position
@@ -155,10 +168,12 @@ fn choose_break(markup: Markup, at_start: Nesting, breaks: [Break], first: Size,
   for index in first..breaks.size {
     invariant measured_to
       == if index == first { start } else { task.end_before(start, breaks[index - 1].at) }
-    invariant nesting.position == measured_to
+    invariant nesting.position == measured_to and markup.text.is_boundary(measured_to)
     invariant nesting.tags == at_start.tags and nesting.unit == at_start.unit
     invariant unclosed_length
       == counted(reopening(at_start.open) + markup.text.bytes[start..measured_to], nesting.unit)
+    invariant reopening(at_start.open).size <= Size.max_items()
+    invariant nearest_length <= 16 * Size.max_items()
     invariant index == first or nearest_length == task.length(start, breaks[first].at)
     invariant is_best_before(task, start, index, best, best_merit)
 
@@ -168,6 +183,7 @@ fn choose_break(markup: Markup, at_start: Nesting, breaks: [Break], first: Size,
     unclosed_length += length_of(markup.text[measured_to..end], nesting.unit)
     measured_to = end
     nesting.advance_to(end)
+    proof counted_is_bounded(reopening(at_start.open) + markup.text.bytes[start..end], nesting.unit)
     length = unclosed_length + nesting.closing_length
     prove unclosed_length == unclosed(markup, task.unit, start, end)
     prove length == task.length(start, candidate.at) by {
@@ -205,7 +221,8 @@ fn merit_of(boundary: Boundary, length: Int, room: Int) -> Int {
 
 fn cut(markup: Markup, edit nesting: Nesting, chosen: Break) -> Excerpt {
   spec chapter = markup.text
-  proved require nesting.tags == markup.tags
+  proved require nesting.tags == markup.tags and nesting.position <= chosen.at
+  proved require chapter.is_boundary(nesting.position) and chapter.is_boundary(chosen.at)
   claim result.start == old nesting.position
     and result.start <= result.end <= chosen.at <= chapter.size
   claim result.text == standalone(chapter, markup.rules, result.start, result.end)
@@ -228,7 +245,10 @@ fn cut(markup: Markup, edit nesting: Nesting, chosen: Break) -> Excerpt {
 
 // The whitespace before a break isn't in either post.
 fn trimmed_end(chapter: Str, start: Size, chosen: Break) -> Size {
-  claim start <= result <= chosen.at <= chapter.size
+  proved require start <= chosen.at
+    and chapter.is_boundary(start)
+    and chapter.is_boundary(chosen.at)
+  claim start <= result <= chosen.at <= chapter.size and chapter.is_boundary(result)
   claim result == start or not chapter.bytes[result - 1].is_space()
   claim every dropped in result..chosen.at { chapter.bytes[dropped].is_space() }
 

@@ -19,6 +19,10 @@ pub proof fn lengths_add(first: [u8], second: [u8], unit: Unit) {
   claim counted(first + second, unit) == counted(first, unit) + counted(second, unit)
 }
 
+pub proof fn counted_is_bounded(text: [u8], unit: Unit) {
+  claim 0 <= counted(text, unit) <= 2 * text.size
+}
+
 pub fn length_of(text: Str, unit: Unit) -> Size {
   claim result == counted(text, unit)
 

@@ -31,6 +31,9 @@ pub type Markup {
   // No spoiler is missed, and nothing else is taken for a tag.
   claim are_all_tags(@tags, @text, @rules, @text.size)
   claim is_in_order(@tags, @text.size)
+  claim every tag in @tags {
+    @text.is_boundary(tag.start) and @text.is_boundary(tag.start + tag.source.size)
+  }
   claim every index in 1..@unbreakable.size {
     @unbreakable[index - 1].start <= @unbreakable[index].start
   }
@@ -146,6 +149,7 @@ pub MarkupError is Shown {
 // Broken markup is refused, since forums repair it in different ways, and a wrong guess about
 // where a spoiler ends would give it away.
 pub fn parse(text: Str, dialect: Dialect) -> Markup fails MarkupError {
+  claim never panics
   claim succeeds == is_valid(text, dialect.rules)
   claim if succeeds { result.text == text and result.rules == dialect.rules }
   claim if fails error { error.is_true_of(text, dialect.rules) }
@@ -254,7 +258,7 @@ fn Parser.close_tag(edit self, tag: Tag, rules: ProofOnly<List<TagRule>>) -> Siz
   from tag
   spec is_expected =
     (old @open).last() is some(last) and unicode.folded(last.name) == unicode.folded(tag.name)
-  proved require @is_at(rules, tag.start) and not tag.is_opening
+  proved require @is_at(rules, tag.start) and not tag.is_opening and @text.is_boundary(tag.start)
   proved require if is_expected { tag.is_read_from(@text, rules) }
   claim @text == old @text
   claim succeeds == is_expected
@@ -287,6 +291,8 @@ fn Parser.close_tag(edit self, tag: Tag, rules: ProofOnly<List<TagRule>>) -> Siz
 // `[blur]…[/blur]` may be this forum's spoiler, which a break would expose, or it may be visible
 // text, which reopening would repeat. Keeping it in one post is right either way.
 fn Parser.keep_unknown_whole(edit self, start: Size, bracket: Bracket) {
+  proved require @text.is_boundary(start)
+  proved require if bracket.shape is :tag(_, size) { start + size <= @text.size }
   claim @text == old @text and @tags == old @tags and @open == old @open
   claim every span in old @unbreakable { @unbreakable.has(span) }
 
@@ -345,5 +351,7 @@ fn raw_contents_end(text: Str, opening: Tag) -> Size {
 }
 
 fn error_at(text: Str, offset: Size, name: Str, take flaw: Flaw) -> MarkupError {
+  proved require text.is_boundary(offset)
+
   MarkupError { flaw, tag: name, place: place_of(text, offset) }
 }

@@ -2,7 +2,7 @@
 
 part proofs/nesting
 
-import ./length { Unit, counted, length_of, lengths_add }
+import ./length { Unit, counted, counted_is_bounded, length_of, lengths_add }
 import ./dialect { TagRule }
 import ./markup { Markup, Tag, are_all_tags, sources }
 import ./page { closing_all, opening_all }
@@ -31,6 +31,14 @@ pub spec fn closing(open: [Tag]) -> [u8] {
   "[/{innermost.name}]".bytes + closing(open[..open.size - 1])
 }
 
+// Every closing tag closes something, and what's open can be measured without overflow.
+pub spec fn are_nested(tags: [Tag]) -> Bool {
+  every index, tag in tags {
+    (tag.is_opening or not left_open(tags[..index]).is_empty())
+      and closing(left_open(tags[..index + 1])).size <= 2 * Size.max_items()
+  }
+}
+
 pub type Nesting {
   pub readonly tags: [Tag],
   pub readonly unit: Unit,
@@ -42,14 +50,21 @@ pub type Nesting {
   // The length of `closing_tags()`, which is needed at every possible break.
   pub readonly closing_length: Int = 0,
 }
+  claim are_nested(@tags)
+  claim 0 <= @closing_length <= 4 * Size.max_items()
   claim @passed == count_before(@tags, @position)
   claim @open == open_at(@tags, @position)
   claim @closing_length == counted(closing(@open), @unit)
 
-pub fn Nesting.new(tags: [Tag], unit: Unit) -> Nesting { Nesting { tags, unit } }
+pub fn Nesting.new(tags: [Tag], unit: Unit) -> Nesting {
+  proved require are_nested(tags)
+
+  Nesting { tags, unit }
+}
 
 pub fn Nesting.advance_to(edit self, position: Size) {
   require position >= @position
+  claim never panics
   claim @position == position and @tags == old @tags and @unit == old @unit
 
   @position = position
@@ -58,7 +73,10 @@ pub fn Nesting.advance_to(edit self, position: Size) {
 
     // The stack lags behind the position until the loop has passed every tag before it.
     invariant @open == left_open(@tags[..@passed])
+    invariant @closing_length == counted(closing(@open), @unit)
+    invariant 0 <= @closing_length <= 4 * Size.max_items()
 
+    proof counted_is_bounded(closing(left_open(@tags[..@passed + 1])), @unit)
     if tag.is_opening {
       @open.push(tag)
       @closing_length += length_of(closing_tag(tag), @unit)
@@ -68,6 +86,8 @@ pub fn Nesting.advance_to(edit self, position: Size) {
       @closing_length -= length_of(closing_tag(closed), @unit)
     }
 
+    prove @open == left_open(@tags[..@passed + 1])
+      and @closing_length == counted(closing(@open), @unit)
     @passed += 1
   }
 }

@@ -7,7 +7,7 @@ spec fn are_before(breaks: [Break], pending: Cut?, markup: Markup, until: Int) -
   next = earliest(pending, until)
   are_in_order(breaks)
     and next <= until
-    and (pending is none or is_between(markup.tags, next))
+    and (pending is none or (is_between(markup.tags, next) and markup.text.is_boundary(next)))
     and every found in breaks { found.at < next and found.is_in_gap_of(markup) }
 }
 

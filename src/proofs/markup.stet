@@ -9,6 +9,9 @@ spec fn Parser.is_at(self, rules: [TagRule], at: Int) -> Bool {
     and is_unbroken(@text, rules, at)
     and are_all_tags(@tags, @text, rules, at)
     and is_in_order(@tags, at)
+    and (every tag in @tags {
+      @text.is_boundary(tag.start) and @text.is_boundary(tag.start + tag.source.size)
+    })
     and keeps_names_whole(@unbreakable, @text, rules, at)
     and @settled(at) <= at
     and keeps_addresses_whole(@unbreakable, @text, rules, @settled(at))

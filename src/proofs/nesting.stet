@@ -51,3 +51,18 @@ proof fn spells_as_read(open: [Tag]) {
   spells_as_read(open[..open.size - 1])
   prove sources(open)[..open.size - 1] == sources(open[..open.size - 1])
 }
+
+pub proof fn parsed_tags_nest(tags: [Tag], text: [u8], rules: [TagRule], until: Int) {
+  require 0 <= until <= text.size <= Size.max_items(), are_all_tags(tags, text, rules, until)
+  decreases until
+  claim are_nested(tags)
+  claim closing(left_open(tags)).size <= 2 * reader_at(text, rules, until).next
+
+  if until == 0 { return }
+  is_tag = token_at(text, rules, until - 1) is :opening(_) | :closing(_)
+  earlier = if is_tag { tags[..tags.size - 1] } else { tags }
+  parsed_tags_nest(earlier, text, rules, until - 1)
+  leaves_open_as_read(earlier, text, rules, until - 1)
+  prove closing(left_open(tags)).size <= 2 * reader_at(text, rules, until).next
+  prove every count in 0..=earlier.size { tags[..count] == earlier[..count] }
+}
