@@ -1,5 +1,7 @@
 // Divides a chapter in bracket-tag forum markup into posts that fit a size limit.
 
+part src/proofs/postsplit
+
 import ./src/breaks { Break, find_breaks, spreads_out }
 import ./src/choice { Part, Task }
 import ./src/dialect { Dialect, TagRule }
@@ -9,9 +11,9 @@ import ./src/markup { Markup, MarkupError, parse }
 import ./src/page {
   Mark, lines_stand_alone, shown, shown_between, standalone, stands_alone, trims_alike,
 }
-import ./src/reader { can_break_at, is_valid }
 import ./src/place { Place, place_of }
 import ./src/prose { Boundary }
+import ./src/reader { can_break_at, is_valid }
 import ./src/spelling { is_valid_name }
 
 // What the forum allows, and what goes at the top of each post.
@@ -98,13 +100,7 @@ export fn split(chapter: Str, options: Options) -> List<Post> fails Problem {
   // Each post is valid markup. It shows the note, the label and its part, with every byte inside
   // just the tags that its author put around it. So a spoiler hides all that it did, and no more.
   claim if succeeds {
-    every post in result {
-      is_valid(post.text, options.tags)
-        and shown(post.text, options.tags)
-          == shown(options.note, options.tags)
-            + shown(label_of(options, post.number, result.size), options.tags)
-            + shown_between(chapter, options.tags, post.start, post.end)
-    }
+    every post in result { post.shows_its_part(chapter, options, result.size) }
   }
 
   // Together, those parts show all that the chapter would have.
@@ -173,96 +169,11 @@ export fn split(chapter: Str, options: Options) -> List<Post> fails Problem {
     })
   }
 
-  prove every post in posts {
-    is_valid(post.text, options.tags)
-      and shown(post.text, options.tags)
-        == shown(options.note, options.tags)
-          + shown(label_of(options, post.number, posts.size), options.tags)
-          + shown_between(chapter, options.tags, post.start, post.end)
-  } by {
-    stands_alone(chapter, options.tags, post.start, post.end)
-    heading_stands_apart(
-      options,
-      post.number,
-      posts.size,
-      standalone(chapter, options.tags, post.start, post.end),
-    )
+  prove every post in posts { post.shows_its_part(chapter, options, posts.size) } by {
+    post_stands_alone(post, chapter, options, posts.size)
   }
 
   posts
-}
-
-spec fn story_shown(chapter: [u8], rules: [TagRule], posts: [Post]) -> [Mark] {
-  posts.flat_map(post => shown_between(chapter, rules, post.start, post.end))
-}
-
-spec fn parts_of(posts: [Post]) -> [Part] {
-  posts.map(post => Part { start: post.start, end: post.end, ends_at: post.ends_at })
-}
-
-// The room is what's left by the longest heading of as many posts as were planned.
-spec fn task_for(chapter: [u8], options: Options, breaks: [Break], planned: Int) -> Task {
-  room = options.limit - longest_of(options, planned, planned)
-  Task { chapter, rules: options.tags, breaks, unit: options.unit, room }
-}
-
-spec fn is_well_divided(chapter: [u8], options: Options, breaks: [Break], parts: [Part]) -> Bool {
-  any planned in 1..=breaks.size {
-    task_for(chapter, options, breaks, planned).is_followed(parts, chapter.size)
-  }
-}
-
-spec fn is_well_formed(chapter: [u8], options: Options) -> Bool {
-  (every rule in options.tags { is_valid_name(rule.name) })
-    and options.label.contains(`{part}`)
-    and is_valid(options.note, options.tags)
-    and is_valid(chapter, options.tags)
-}
-
-spec fn has_valid_labels(options: Options, total: Int) -> Bool {
-  every part in 1..=total { is_valid(label_of(options, part, total), options.tags) }
-}
-
-// There can't be more posts than there are breaks.
-spec fn has_room(chapter: [u8], options: Options, breaks: [Break]) -> Bool {
-  every total in 1..=breaks.size {
-    has_valid_labels(options, total) and task_for(chapter, options, breaks, total).has_room()
-  }
-}
-
-spec fn is_stuck_at(
-  chapter: [u8],
-  options: Options,
-  breaks: [Break],
-  place: Place,
-  length: Int,
-) -> Bool {
-  any planned in 1..=breaks.size {
-    any start in 0..chapter.size {
-      place.is_of(chapter, start)
-        and task_for(chapter, options, breaks, planned)
-          .is_stuck(start, length - longest_of(options, planned, planned))
-    }
-  }
-}
-
-spec fn Problem.is_true_of(self, chapter: [u8], options: Options) -> Bool {
-  rules = options.tags
-  match self {
-    :broken_chapter(error) => not is_valid(chapter, rules) and error.is_true_of(chapter, rules)
-    :broken_note(error) =>
-      not is_valid(options.note, rules) and error.is_true_of(options.note, rules)
-    :broken_label(_) => any total in 1..=chapter.size + 1 { not has_valid_labels(options, total) }
-    :label_without_part => not options.label.contains(`{part}`)
-    :invalid_tag_name(name) => not is_valid_name(name) and rules.any(rule => rule.name == name)
-    :heading_too_long(length) => length >= options.limit
-      and any total in 1..=chapter.size + 1 { length == longest_of(options, total, total) }
-    :no_room(_, length) => length > options.limit
-  }
-}
-
-spec fn story_in(chapter: [u8], posts: [Post]) -> [u8] {
-  posts.flat_map(post => between(chapter, post.start, post.end))
 }
 
 // The headings' lengths depend on the number of posts, and that depends on the room that they
@@ -355,6 +266,104 @@ fn check_labels(options: Options, total: Size, dialect: Dialect) fails Problem {
   }
 }
 
+fn heading(options: Options, part: Int, total: Int) -> Text {
+  claim result == heading_of(options, part, total)
+
+  note = options.note.trim()
+  note_line = if note.is_empty() { "" } else { "{note}\n" }
+  "{note_line}{label(options, part, total)}\n\n"
+}
+
+fn label(options: Options, part: Int, total: Int) -> Text {
+  claim result == label_of(options, part, total)
+
+  options.label.replace(`{part}`, "{part}").replace(`{total}`, "{total}")
+}
+
+// The rest of this file defines the words that the claims use.
+
+spec fn Post.shows_its_part(self, chapter: [u8], options: Options, total: Int) -> Bool {
+  rules = options.tags
+  is_valid(@text, rules)
+    and shown(@text, rules)
+      == shown(options.note, rules)
+        + shown(label_of(options, @number, total), rules)
+        + shown_between(chapter, rules, @start, @end)
+}
+
+spec fn story_shown(chapter: [u8], rules: [TagRule], posts: [Post]) -> [Mark] {
+  posts.flat_map(post => shown_between(chapter, rules, post.start, post.end))
+}
+
+spec fn parts_of(posts: [Post]) -> [Part] {
+  posts.map(post => Part { start: post.start, end: post.end, ends_at: post.ends_at })
+}
+
+// The room is what's left by the longest heading of as many posts as were planned.
+spec fn task_for(chapter: [u8], options: Options, breaks: [Break], planned: Int) -> Task {
+  room = options.limit - longest_of(options, planned, planned)
+  Task { chapter, rules: options.tags, breaks, unit: options.unit, room }
+}
+
+spec fn is_well_divided(chapter: [u8], options: Options, breaks: [Break], parts: [Part]) -> Bool {
+  any planned in 1..=breaks.size {
+    task_for(chapter, options, breaks, planned).is_followed(parts, chapter.size)
+  }
+}
+
+spec fn is_well_formed(chapter: [u8], options: Options) -> Bool {
+  (every rule in options.tags { is_valid_name(rule.name) })
+    and options.label.contains(`{part}`)
+    and is_valid(options.note, options.tags)
+    and is_valid(chapter, options.tags)
+}
+
+spec fn has_valid_labels(options: Options, total: Int) -> Bool {
+  every part in 1..=total { is_valid(label_of(options, part, total), options.tags) }
+}
+
+// There can't be more posts than there are breaks.
+spec fn has_room(chapter: [u8], options: Options, breaks: [Break]) -> Bool {
+  every total in 1..=breaks.size {
+    has_valid_labels(options, total) and task_for(chapter, options, breaks, total).has_room()
+  }
+}
+
+spec fn is_stuck_at(
+  chapter: [u8],
+  options: Options,
+  breaks: [Break],
+  place: Place,
+  length: Int,
+) -> Bool {
+  any planned in 1..=breaks.size {
+    any start in 0..chapter.size {
+      place.is_of(chapter, start)
+        and task_for(chapter, options, breaks, planned)
+          .is_stuck(start, length - longest_of(options, planned, planned))
+    }
+  }
+}
+
+spec fn Problem.is_true_of(self, chapter: [u8], options: Options) -> Bool {
+  rules = options.tags
+  match self {
+    :broken_chapter(error) => not is_valid(chapter, rules) and error.is_true_of(chapter, rules)
+    :broken_note(error) =>
+      not is_valid(options.note, rules) and error.is_true_of(options.note, rules)
+    :broken_label(_) => any total in 1..=chapter.size + 1 { not has_valid_labels(options, total) }
+    :label_without_part => not options.label.contains(`{part}`)
+    :invalid_tag_name(name) => not is_valid_name(name) and rules.any(rule => rule.name == name)
+    :heading_too_long(length) => length >= options.limit
+      and any total in 1..=chapter.size + 1 { length == longest_of(options, total, total) }
+    :no_room(_, length) => length > options.limit
+  }
+}
+
+spec fn story_in(chapter: [u8], posts: [Post]) -> [u8] {
+  posts.flat_map(post => between(chapter, post.start, post.end))
+}
+
 // The length of the longest among the first `count` headings.
 spec fn longest_of(options: Options, count: Int, total: Int) -> Int {
   decreases max(count, 0)
@@ -378,39 +387,4 @@ spec fn label_of(options: Options, part: Int, total: Int) -> [u8] {
   options.label.bytes
     .replace(`{part}`, signed_decimal(part))
     .replace(`{total}`, signed_decimal(total))
-}
-
-// No tag reaches from the note or the label into what follows.
-proof fn heading_stands_apart(options: Options, part: Int, total: Int, body: [u8]) {
-  spec rules = options.tags
-  spec numbered = label_of(options, part, total)
-  spec post = heading_of(options, part, total) + body
-
-  require is_valid(options.note, rules), is_valid(numbered, rules), is_valid(body, rules)
-
-  claim is_valid(post, rules)
-  claim shown(post, rules)
-    == shown(options.note, rules) + shown(numbered, rules) + shown(body, rules)
-
-  note = options.note.bytes.trim()
-  trims_alike(options.note, rules)
-  lines_stand_alone([], body, rules)
-  lines_stand_alone(numbered, ['\n'] + body, rules)
-  rest = numbered + ['\n'] + (['\n'] + body)
-  lines_stand_alone(note, rest, rules)
-  prove post == if note.is_empty() { rest } else { note + ['\n'] + rest }
-}
-
-fn heading(options: Options, part: Int, total: Int) -> Text {
-  claim result == heading_of(options, part, total)
-
-  note = options.note.trim()
-  note_line = if note.is_empty() { "" } else { "{note}\n" }
-  "{note_line}{label(options, part, total)}\n\n"
-}
-
-fn label(options: Options, part: Int, total: Int) -> Text {
-  claim result == label_of(options, part, total)
-
-  options.label.replace(`{part}`, "{part}").replace(`{total}`, "{total}")
 }

@@ -7,8 +7,8 @@ part proofs/breaks
 
 import unicode
 import ./markup { Markup, Span, Tag, can_break_between, is_between, is_outside }
-import ./reader { can_break_at, can_break_at_ends }
 import ./prose { Boundary, boundary_between }
+import ./reader { can_break_at, can_break_at_ends }
 
 // `at` is the byte where the next post would start.
 pub data Break { at: Size, boundary: Boundary }

@@ -2,14 +2,14 @@
 
 part proofs/layout
 
-import ./choice { Part, Task }
 import ./breaks { Break, are_breaks_of, blank_lines_size, margin_of }
+import ./choice { Part, Task }
 import ./length { Unit, counted, counted_is_bounded, length_of }
 import ./markup { Markup }
 import ./nesting { Nesting, closing, nests_as_read, open_at, parsed_tags_nest, reopening }
 import ./page { Mark, shown, shown_adds_up, shown_between, skips_whitespace, standalone }
-import ./reader { can_break_at, can_break_at_ends }
 import ./prose { Boundary }
+import ./reader { can_break_at, can_break_at_ends }
 
 // The chapter's bytes from `start` up to `end`. `text` has them with their tags reopened and
 // closed.

@@ -2,8 +2,8 @@
 
 part proofs/nesting
 
-import ./length { Unit, counted, counted_is_bounded, length_of, lengths_add }
 import ./dialect { TagRule }
+import ./length { Unit, counted, counted_is_bounded, length_of, lengths_add }
 import ./markup { Markup, Tag, are_all_tags, sources }
 import ./page { closing_all, opening_all }
 import ./reader { reader_at, token_at }

@@ -5,8 +5,8 @@ part proofs/page
 import unicode
 import ./dialect { TagRule, declared_kind, meaning }
 import ./reader {
-  Reader, can_break_at, closes, divides_name, first_token, is_known, is_unbroken, is_valid,
-  is_verbatim, passes_tag, passes_text, reader_at, token_at, can_break_at_ends,
+  Reader, can_break_at, can_break_at_ends, closes, divides_name, first_token, is_known, is_unbroken,
+  is_valid, is_verbatim, passes_tag, passes_text, reader_at, token_at,
 }
 import ./spelling {
   after_name, after_spaces, after_word, has_attribute, is_closing, is_valid_name, name_in,
