@@ -170,9 +170,8 @@ fn choose_break(markup: Markup, at_start: Nesting, breaks: [Break], first: Size,
       == if index == first { start } else { task.end_before(start, breaks[index - 1].at) }
     invariant nesting.position == measured_to and markup.text.is_boundary(measured_to)
     invariant nesting.tags == at_start.tags and nesting.unit == at_start.unit
-    invariant unclosed_length
-      == counted(reopening(at_start.open) + markup.text.bytes[start..measured_to], nesting.unit)
-    invariant reopening(at_start.open).size <= Size.max_items()
+    invariant unclosed_length == unclosed(markup, task.unit, start, measured_to)
+    invariant unclosed_length <= 2 * (Size.max_items() + measured_to)
     invariant nearest_length <= 16 * Size.max_items()
     invariant index == first or nearest_length == task.length(start, breaks[first].at)
     invariant is_best_before(task, start, index, best, best_merit)
@@ -180,12 +179,11 @@ fn choose_break(markup: Markup, at_start: Nesting, breaks: [Break], first: Size,
     candidate = breaks[index]
     end = trimmed_end(markup.text, start, candidate)
     prove end == task.end_before(start, candidate.at)
+    proof unclosed_adds_up(markup, task.unit, start, measured_to, end)
     unclosed_length += length_of(markup.text[measured_to..end], nesting.unit)
     measured_to = end
     nesting.advance_to(end)
-    proof counted_is_bounded(reopening(at_start.open) + markup.text.bytes[start..end], nesting.unit)
     length = unclosed_length + nesting.closing_length
-    prove unclosed_length == unclosed(markup, task.unit, start, end)
     prove length == task.length(start, candidate.at) by {
       measures(markup, task, start, candidate.at)
     }

@@ -33,6 +33,18 @@ spec fn unclosed(markup: Markup, unit: Unit, start: Int, end: Int) -> Int {
     + counted(between(markup.text, start, end), unit)
 }
 
+proof fn unclosed_adds_up(markup: Markup, unit: Unit, start: Int, middle: Int, end: Int) {
+  require 0 <= start <= middle <= end <= markup.text.size
+
+  spec added = counted(markup.text.bytes[middle..end], unit)
+  claim unclosed(markup, unit, start, end) == unclosed(markup, unit, start, middle) + added
+  claim 0 <= added <= 2 * (end - middle)
+
+  text = markup.text.bytes
+  prove text[start..end] == text[start..middle] + text[middle..end]
+  counted_is_bounded(text[middle..end], unit)
+}
+
 proof fn measures(markup: Markup, task: Task, start: Int, at: Int) {
   require task.chapter == markup.text,
     task.rules == markup.rules,
