@@ -8,7 +8,7 @@ part proofs/breaks
 import unicode
 import ./markup { Markup, Span, Tag, can_break_between, is_between, is_outside }
 import ./prose { Boundary, boundary_between }
-import ./reader { can_break_at, can_break_at_ends }
+import ./reader { can_break_at }
 
 // `at` is the byte where the next post would start.
 pub data Break { at: Size, boundary: Boundary }
@@ -49,7 +49,6 @@ pub fn find_breaks(markup: Markup) -> List<Break> {
     can_break_between(markup, found.at)
   }
 
-  proof can_break_at_ends(markup.text, markup.rules)
   breaks.push(Break { at: markup.text.size, boundary: :chapter })
   breaks
 }
@@ -146,11 +145,6 @@ fn strip_tags(markup: Markup) -> (Text, List<Run>) {
   for index, tag in markup.tags {
     invariant runs.size == index and start == after_tags(markup.tags, index)
     invariant every done, run in runs { run.comes_before_tag(markup, done) and run.is_in(visible) }
-    invariant every done in 1..runs.size {
-      runs[done - 1].visible_end() <= runs[done].visible_start
-    }
-
-    invariant -index <= depth <= index
 
     text = markup.text[start..tag.start]
     runs.push(Run { text, start, visible_start: visible.size, depth })
@@ -215,19 +209,8 @@ fn outside_of(breaks: [Break], spans: [Span]) -> List<Break> {
   claim are_in_order(result)
 
   var kept = List<Break>(), next_span = 0, covered_until = 0
-  for index, candidate in breaks {
-    invariant kept == breaks[..index].filter(candidate => is_outside(spans, candidate.at))
-    invariant are_in_order(kept)
-    invariant every found in kept { index > 0 and found.at <= breaks[index - 1].at }
-    invariant 0 <= next_span <= spans.size
-    invariant every span in spans[..next_span] {
-      span.end <= covered_until and index > 0 and span.start < breaks[index - 1].at
-    }
-
-    invariant covered_until == 0 or any span in spans[..next_span] { span.end == covered_until }
-
+  for candidate in breaks {
     while spans.get(next_span) is some(span) and span.start < candidate.at {
-      invariant 0 <= next_span <= spans.size
       invariant every span in spans[..next_span] {
         span.end <= covered_until and span.start < candidate.at
       }

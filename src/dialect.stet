@@ -66,9 +66,7 @@ pub fn Dialect.new(rules: [TagRule]) -> Dialect {
   claim if succeeds { result.rules == rules }
 
   var overrides = Map<Text, TagKind>()
-  for index, rule in rules {
-    invariant every key: Text { overrides.get(key) == declared_kind(rules[..index], key) }
-
+  for rule in rules {
     if not syntax.is_name(rule.name) { fail InvalidTagName { name: rule.name } }
     overrides[name_key(rule.name)] = rule.kind
   }

@@ -4,7 +4,7 @@ part proofs/layout
 
 import ./breaks { Break, are_breaks_of, blank_lines_size, margin_of }
 import ./choice { Part, Task }
-import ./length { Unit, counted, counted_is_bounded, length_of }
+import ./length { Unit, counted, length_of }
 import ./markup { Markup }
 import ./nesting { Nesting, closing, nests_as_read, open_at, parsed_tags_nest, reopening }
 import ./page { Mark, shown, shown_adds_up, shown_between, skips_whitespace, standalone }
@@ -168,7 +168,6 @@ fn choose_break(markup: Markup, at_start: Nesting, breaks: [Break], first: Size,
   for index in first..breaks.size {
     invariant measured_to
       == if index == first { start } else { task.end_before(start, breaks[index - 1].at) }
-    invariant nesting.position == measured_to and markup.text.is_boundary(measured_to)
     invariant nesting.tags == at_start.tags and nesting.unit == at_start.unit
     invariant unclosed_length == unclosed(markup, task.unit, start, measured_to)
     invariant unclosed_length <= 2 * (Size.max_items() + measured_to)

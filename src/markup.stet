@@ -7,7 +7,7 @@ import ./dialect { Dialect, TagKind, TagRule, is_link, name_key, needs_no_closin
 import ./place { Place, place_of }
 import ./reader {
   Reader, can_break_at, closes, divides_name, first_token, is_in_address, is_known, is_unbroken,
-  is_valid, is_verbatim, kind_of, passes_tag, passes_text, reader_at, token_at,
+  is_valid, is_verbatim, kind_of, passes_tag, reader_at, token_at,
 }
 import ./spelling { after_name, name_in, tag_ignores_what_follows }
 import ./syntax { Bracket }
@@ -156,7 +156,6 @@ pub fn parse(text: Str, dialect: Dialect) -> Markup fails MarkupError {
 
   var parser = Parser { text }, at = 0
   while text.bytes[at..].find('[') is some(distance) {
-    invariant parser.text == text
     invariant parser.is_at(dialect.rules, at) and parser.is_past_verbatim(dialect.rules, at)
 
     proof skips_text(parser, dialect.rules, at, at + distance)
@@ -339,7 +338,6 @@ fn raw_contents_end(text: Str, opening: Tag) -> Size {
       return at + distance
     }
 
-    prove not closes(text.bytes[at + distance..], opening.source)
     at += distance + 1
   }
 

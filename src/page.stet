@@ -5,12 +5,11 @@ part proofs/page
 import unicode
 import ./dialect { TagRule, declared_kind, meaning }
 import ./reader {
-  Reader, can_break_at, can_break_at_ends, closes, divides_name, first_token, is_known, is_unbroken,
-  is_valid, is_verbatim, passes_tag, passes_text, reader_at, token_at,
+  Reader, can_break_at, divides_name, first_token, is_known, is_unbroken, is_valid, is_verbatim,
+  passes_tag, reader_at, token_at,
 }
 import ./spelling {
-  after_name, after_spaces, after_word, has_attribute, is_closing, is_valid_name, name_in,
-  start_alike, starts_like_tag, tag_ignores_what_follows, tag_size,
+  after_name, is_closing, name_in, start_alike, starts_like_tag, tag_ignores_what_follows, tag_size,
 }
 
 // A visible byte, and the tags around it as they were typed, with the outermost first.

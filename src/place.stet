@@ -30,7 +30,6 @@ pub fn place_of(text: Str, offset: Size) -> Place {
   claim result.is_of(text, offset)
 
   (_, last_line) = text[..offset].cut_last('\n')
-  prove (last_line else text[..offset]) == text.bytes[line_start(text, offset)..offset]
   Place {
     line: text[..offset].count("\n") + 1,
     column: (last_line else text[..offset]).char_count() + 1,

@@ -125,10 +125,7 @@ pub proof fn tag_ignores_what_follows(one: [u8], other: [u8], size: Int) {
 
   after = after_name(one)
   prove after_name(other) == after
-  if one[after] != ']' {
-    values_ignore_what_follows(one, other, after, size)
-    if has_attribute(one, after) { attribute_ignores_what_follows(one, other, after, size) }
-  }
+  if one[after] != ']' { values_ignore_what_follows(one, other, after, size) }
 }
 
 proof fn values_ignore_what_follows(one: [u8], other: [u8], at: Int, size: Int) {
@@ -139,21 +136,8 @@ proof fn values_ignore_what_follows(one: [u8], other: [u8], at: Int, size: Int) 
   if one[at] == ']' { return }
   if one[at] == '=' and one.get(at + 1) is some('"' | '\'') {
     end = after_quoted(one, at + 1) else never
-    prove next_mark(other, at + 2, one[at + 1]) == end - 1
-    if has_attribute(one, end) { attribute_ignores_what_follows(one, other, end, size) }
-    prove after_quoted(other, at + 1) == end
     values_ignore_what_follows(one, other, end, size)
   } else {
     values_ignore_what_follows(one, other, at + 1, size)
   }
-}
-
-proof fn attribute_ignores_what_follows(one: [u8], other: [u8], at: Int, size: Int) {
-  require 0 <= at < size, start_alike(one, other, size), one[size - 1] == ']'
-  require has_attribute(one, at)
-  claim has_attribute(other, at)
-
-  key = after_spaces(one, at)
-  prove after_spaces(other, at) == key
-  prove after_word(other, key) == after_word(one, key)
 }

@@ -39,10 +39,6 @@ proof fn unclosed_adds_up(markup: Markup, unit: Unit, start: Int, middle: Int, e
   spec added = counted(markup.text.bytes[middle..end], unit)
   claim unclosed(markup, unit, start, end) == unclosed(markup, unit, start, middle) + added
   claim 0 <= added <= 2 * (end - middle)
-
-  text = markup.text.bytes
-  prove text[start..end] == text[start..middle] + text[middle..end]
-  counted_is_bounded(text[middle..end], unit)
 }
 
 proof fn measures(markup: Markup, task: Task, start: Int, at: Int) {
@@ -82,9 +78,7 @@ proof fn whole_is_no_longer(markup: Markup, task: Task, start: Int) {
 
   chapter = task.chapter
   end = task.end_before(start, chapter.size)
-  can_break_at_ends(chapter, task.rules)
   skips_whitespace(chapter, task.rules, 0, start)
   skips_whitespace(chapter, task.rules, end, chapter.size)
   prove standalone(chapter, task.rules, start, end) == chapter[start..end]
-  prove chapter == chapter[..start] + chapter[start..end] + chapter[end..]
 }

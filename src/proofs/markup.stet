@@ -57,9 +57,6 @@ proof fn skips_text(parser: Parser, rules: [TagRule], from: Int, to: Int) {
   }
 
   claim parser.is_at(rules, to)
-
-  passes_text(parser.text, rules, from, to)
-  no_more_tags(parser.tags, parser.text, rules, from, to)
 }
 
 proof fn takes_tag(before: Parser, after: Parser, rules: [TagRule], tag: Tag) {

@@ -25,9 +25,6 @@ proof fn lists_earlier_tags(tags: [Tag], text: [u8], rules: [TagRule], until: In
   is_tag = token_at(text, rules, until - 1) is :opening(_) | :closing(_)
   earlier = if is_tag { tags[..tags.size - 1] } else { tags }
   lists_earlier_tags(earlier, text, rules, until - 1, min(position, until - 1))
-  if position < until {
-    prove tags[..count_before(tags, position)] == earlier[..count_before(earlier, position)]
-  }
 }
 
 proof fn leaves_open_as_read(tags: [Tag], text: [u8], rules: [TagRule], until: Int) {
@@ -49,7 +46,6 @@ proof fn spells_as_read(open: [Tag]) {
 
   if open.is_empty() { return }
   spells_as_read(open[..open.size - 1])
-  prove sources(open)[..open.size - 1] == sources(open[..open.size - 1])
 }
 
 pub proof fn parsed_tags_nest(tags: [Tag], text: [u8], rules: [TagRule], until: Int) {
@@ -63,6 +59,4 @@ pub proof fn parsed_tags_nest(tags: [Tag], text: [u8], rules: [TagRule], until: 
   earlier = if is_tag { tags[..tags.size - 1] } else { tags }
   parsed_tags_nest(earlier, text, rules, until - 1)
   leaves_open_as_read(earlier, text, rules, until - 1)
-  prove closing(left_open(tags)).size <= 2 * reader_at(text, rules, until).next
-  prove every count in 0..=earlier.size { tags[..count] == earlier[..count] }
 }

@@ -16,7 +16,6 @@ pub proof fn stands_alone(chapter: [u8], rules: [TagRule], start: Int, end: Int)
   first = opening_all(open).size
   last = first + end - start
   opens_only_tags(chapter, rules, start)
-  opens_only_tags(chapter, rules, end)
   reads_openings(post, rules, open)
   reads_alike(chapter, start, post, first, end - start, end - start, rules)
   reads_closings(post, rules, last, left_open)
@@ -32,11 +31,7 @@ pub proof fn lines_stand_alone(first: [u8], second: [u8], rules: [TagRule]) {
   claim is_valid(both, rules)
   claim shown(both, rules) == shown(first, rules) + shown(second, rules)
 
-  can_break_at_ends(first, rules)
-  can_break_at_ends(second, rules)
   reads_alike(first, 0, both, 0, first.size, first.size, rules)
-  prove token_at(both, rules, first.size) is :text
-  prove reader_at(both, rules, first.size + 1) == Reader { next: first.size + 1, open: [] }
   reads_alike(second, 0, both, first.size + 1, second.size, second.size, rules)
   shown_adds_up(both, rules, 0, first.size + 1, both.size)
 }
@@ -48,15 +43,6 @@ pub proof fn skips_whitespace(text: [u8], rules: [TagRule], start: Int, end: Int
   claim can_break_at(text, rules, start) and can_break_at(text, rules, end)
   claim reader_at(text, rules, start).open == reader_at(text, rules, end).open
   claim shown_between(text, rules, start, end).is_empty()
-
-  ends_by(text, rules, start, end)
-  passes_text(text, rules, start, end)
-  shows_nothing(text, rules, start, end)
-  if start < end {
-    prove every bracket in 0..end {
-      not divides_name(text, rules, bracket, start) and not divides_name(text, rules, bracket, end)
-    }
-  }
 }
 
 pub proof fn trims_alike(text: [u8], rules: [TagRule]) {
@@ -65,7 +51,6 @@ pub proof fn trims_alike(text: [u8], rules: [TagRule]) {
 
   start = text.size - text.trim_start().size
   end = start + text.trim().size
-  can_break_at_ends(text, rules)
   skips_whitespace(text, rules, 0, start)
   skips_whitespace(text, rules, end, text.size)
   stands_alone(text, rules, start, end)
@@ -116,18 +101,11 @@ proof fn reads_alike(
   at = done - 1
   reads_alike(one, from, other, to, size, at, rules)
   reader = reader_at(one, rules, from + at)
-  prove one[from + at] == other[to + at]
   if reader.next == from + at {
     ends_by(one, rules, from + done, from + size)
     prove not divides_name(one, rules, from + at, from + size)
-    prove token_at(one, rules, from + at) is not :broken
     same_token(one[from + at..], other[to + at..], size - at, rules, reader.open)
-    if original.next > from + done {
-      prove one[from + at..original.next] == other[to + at..original.next - from + to]
-    }
   }
-
-  prove token_at(other, rules, to + at) == token_at(one, rules, from + at)
 }
 
 proof fn ends_by(text: [u8], rules: [TagRule], earlier: Int, later: Int) {
@@ -149,7 +127,6 @@ proof fn same_token(one: [u8], other: [u8], size: Int, rules: [TagRule], open: [
 
   claim first_token(other, rules, open) == first_token(one, rules, open) by {
     unfold first_token(other, rules, open)
-    unfold first_token(one, rules, open)
   }
 
   if first_token(one, rules, open) is :opening(tag) | :closing(tag) {
@@ -159,19 +136,6 @@ proof fn same_token(one: [u8], other: [u8], size: Int, rules: [TagRule], open: [
     prove after <= size
     if is_closing(other) {
       if tag_size(other) is some(tag) { tag_ignores_what_follows(other, one, tag) }
-      if not is_verbatim(open, rules) {
-        prove after_name(one) == after
-        prove name_in(one) == name_in(other) and starts_like_tag(one)
-      }
-    } else {
-      prove after_name(one) == after
-      if has_attribute(other, after) {
-        key = after_spaces(other, after)
-        prove after_spaces(one, after) == key
-        prove after_word(one, key) == after_word(other, key)
-      }
-
-      prove name_in(one) == name_in(other) and starts_like_tag(one)
     }
   }
 }
@@ -213,9 +177,7 @@ proof fn reads_openings(text: [u8], rules: [TagRule], open: [List<u8>]) {
   outer = open[..open.size - 1]
   start = end - tag.size
   reads_openings(text, rules, outer)
-  prove text[start..end] == tag
   tag_ignores_what_follows(tag, text[start..], tag.size)
-  prove token_at(text, rules, start) == :opening(tag.size)
   passes_tag(text, rules, start + 1, end)
   shows_nothing(text, rules, start, end)
   shown_adds_up(text, rules, 0, start, end)
@@ -231,26 +193,11 @@ proof fn reads_closings(text: [u8], rules: [TagRule], start: Int, open: [List<u8
   tag = open.last() else return
   size = closing_of(tag).size
   end = start + size
-  prove text[start..end] == closing_of(tag)
-  closes_its_tag(tag)
   tag_ignores_what_follows(closing_of(tag), text[start..], size)
-  prove token_at(text, rules, start) == :closing(size)
   passes_tag(text, rules, start + 1, end)
   reads_closings(text, rules, end, open[..open.size - 1])
   shows_nothing(text, rules, start, end)
   shown_adds_up(text, rules, start, end, text.size)
-}
-
-proof fn closes_its_tag(tag: [u8]) {
-  require starts_like_tag(tag)
-
-  spec closing = closing_of(tag)
-  claim is_closing(closing)
-    and tag_size(closing) == closing.size
-    and name_in(closing) == name_in(tag)
-
-  prove is_valid_name(name_in(tag))
-  prove after_name(closing) == closing.size - 1
 }
 
 pub proof fn shows_nothing(text: [u8], rules: [TagRule], start: Int, end: Int) {

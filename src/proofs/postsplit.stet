@@ -36,5 +36,4 @@ proof fn heading_stands_apart(options: Options, part: Int, total: Int, body: [u8
   lines_stand_alone(numbered, ['\n'] + body, rules)
   rest = numbered + ['\n'] + (['\n'] + body)
   lines_stand_alone(note, rest, rules)
-  prove post == if note.is_empty() { rest } else { note + ['\n'] + rest }
 }
