@@ -58,17 +58,30 @@ hosts/rust is a small caller that previews a chapter's posts:
 Other brackets, such as `[sic]` or `[I can hear you]`, are story text. An unknown pair such as `[blur]…[/blur]` might be a spoiler, so it's kept in one post until you declare it.
 
 ## What's proved
-Whenever `split` returns posts:
-- None is over the limit, counting its note, part number and reopened tags.
-- Their parts of the chapter add up to the whole chapter, once and in order. Only whitespace is left out.
-- They're numbered from 1, and each is exactly the note, the label, the tags that are open where its part starts, that part, and closing tags for those that are open where it ends. A tag that the parser found, such as a spoiler, counts as open until its own closing tag.
+These are claims on `split`, in postsplit.stet. They speak of a forum that's defined apart from the parser, by src/spelling.stet, src/reader.stet and src/page.stet.
 
-It's also proved that the function that picks a break never passes over a better one before the post overflows, except that a sentence's end may stand in for a break in the first third of a post.
+Whenever `split` returns posts:
+- **They fit.** None is over the limit, counting its note, part number and reopened tags.
+- **The story is told once.** Their parts add up to the whole chapter, in order. Only whitespace is left out.
+- **Spoilers stay hidden.** That forum shows each visible byte of the story inside just the tags that it had in the chapter, with the same titles and values. No tag or address is divided, and no break makes a tag out of stray brackets.
+- **Each stands alone.** They're numbered from 1, and each is exactly the note, the label, the tags that are open where its part starts, that part, and closing tags for those that are open where it ends. It's valid markup, and its note and label are outside the story's tags.
+- **Each ends at its best break.** Of all the breaks that were found and would fit, it's the latest of the best kind, as NOTES.md ranks them, and `ends_at` is that kind. So a post doesn't end in mid-sentence if a sentence's end that was found would fit.
+
+For any chapter and options:
+- **Valid chapters are accepted.** With valid options, a valid chapter that fits in one post is never refused or divided. A longer one is accepted if there's room to get from its top, and from each break that was found, to a later break.
+- **Refusals are true.** Broken markup is always refused. A mistake in the chapter or the note gives the name, line and column of a tag that's broken or left open. `NoRoom` gives a place from which no break that was found fits, and the length of the post that ends at the nearest one.
+- **Every call ends, without a panic,** unless it runs out of memory.
+
+## Where the proofs stop
+- **At the definition of a forum.** It knows the standard tags and those that you declare, and takes any others for text. No real forum has been tried.
+- **At the list of breaks.** It's proved that they're in order, that each is safe, and that the last is the chapter's end. That none is missing, and what kind each is, are only tested.
+- **At the number of posts that was planned for.** A post's room is the limit less the longest heading, which depends on that number. The claims about the best break, acceptance and refusals allow any number up to one for each break, or for `HeadingTooLong` and `BrokenLabel`, one more than the chapter has bytes. That it's no more than was needed is only tested.
 
 ## What's only tested
-- That the parser finds the right tags, and that no break falls inside a tag, an address or an unknown pair. Spoilers rely on these too, so generated chapters are split and shown on a model forum, where every character has to keep the tags that it had. No real forum has been tried.
-- Recognizing scene changes, paragraphs and sentences.
-- That valid chapters are accepted, that refusals point to the right place, and that a call ends without a panic. Indexes are checked at run time, and a panic would reach Rust as an error.
+- Finding breaks, and recognizing scene changes, paragraphs and sentences. A slow model, which knows every break in its chapters, has to give exactly the same posts and refusals.
+- That an unknown pair stays in one post, and that no post is blank. Generated chapters are split and shown on a second model forum. They have code, images, links, lists and declared tags, under various notes and labels.
+- That a letter keeps its accents, an emoji stays whole, and a line keeps its indentation.
+- How a mistake in the markup is described, and where one in the label is.
 - The Rust caller.
 
-A 57 KB chapter took 5 ms. An 11 MB one took 0.6 s and 165 MB of memory.
+A 57 KB chapter took 5 ms. An 11 MB one took 0.6 s and 165 MB of memory. Time isn't proved: one 400 KB line, made of thousands of unfinished unknown tags, took 6 s.
