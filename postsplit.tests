@@ -86,3 +86,11 @@ test "a break doesn't make a broken closing tag out of a longer word" {
   expect texts("[spoiler]ab{word}[/spoiler]", options)
     == ["1\n\n[spoiler]ab[/spoiler]", "2\n\n[spoiler]{word}[/spoiler]"]
 }
+
+test "a link that has attributes or an empty value keeps its address whole" {
+  opening = each(`[url unfurl="true"]`, "[url=]", `[url=""]`, "[url='']")
+  link = "{opening}a.org/chapter-8[/url]"
+  options = Options { limit: link.size + 3, label: `{part}` }
+  expect texts("See:{link}", options) == ["1\n\nSee:", "2\n\n{link}"]
+  expect split(link, Options { ..options, limit: link.size + 2 }) fails :no_room(_, _)
+}
