@@ -22,9 +22,12 @@ pub spec fn starts_like_tag(text: [u8]) -> Bool {
 
 pub spec fn is_closing(text: [u8]) -> Bool { text.get(1) == '/' }
 
-// An opening tag like `[url]` has no value.
+// An opening tag like `[url]`, `[url=""]` or `[url unfurl="true"]` has no value of its own.
 pub spec fn is_bare(text: [u8]) -> Bool {
-  not is_closing(text) and text.get(after_name(text)) == ']'
+  after = after_name(text)
+  first = text.get(after + 1)
+  is_empty = first == ']' or (first is some('"' | '\'') and text.get(after + 2) == first)
+  not is_closing(text) and (text.get(after) != '=' or is_empty)
 }
 
 pub spec fn name_in(text: [u8]) -> [u8] {

@@ -32,6 +32,8 @@ pub table Style   | opening: Str          | closing: Str | shows_tags: Bool {
 table Widget | source: Str {
   image      | "[img]a b. C[i].png[/img]"
   bare_link  | "[url]a.org/?q[b]=1[/url]"
+  unfurled   | `[url unfurl="true"]a.org/b, c[/url]`
+  email      | "[email='']a@b.org[/email]"
   video      | "[video=640]x1, y2[/video]"
   bullet     | "[*]"
   rule       | "[hr]"
