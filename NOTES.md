@@ -26,6 +26,7 @@
 - Tags' names ignore case. A tag is reopened as it was typed, so a spoiler's title and a quote's author are repeated.
 - A divided numbered list starts counting again, and the rest of a divided item has no bullet.
 - A tag has to end on its line. A value needs quotes around it if it has a bracket or starts with a stray quote, as in `[spoiler="'Tis the season"]`.
+- A link with only attributes or an empty value, such as `[url unfurl="true"]` or `[url=""]`, has no value, so its text is its address.
 - An unknown tag that's never closed hides nothing, since it can't be told from `[sic]`.
 - A word that follows `[/` stays whole, since part of it could read as a broken closing tag.
 - The note and the label each have to close their own tags.

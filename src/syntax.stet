@@ -4,7 +4,7 @@ import ./spelling
 
 const name_punctuation = ascii_set("_-*")
 
-// These are `[b]`, `[url=…]` or `[quote name=…]`, and `[/b]`.
+// These are `[b]` or `[quote name=…]`, `[url=…]`, and `[/b]`. An empty value counts as none.
 pub type Form = bare | with_value | closing
 
 pub type Shape =
@@ -43,7 +43,8 @@ pub fn read_bracket(text: Str) -> Bracket {
   if not has_value { return Bracket { name, shape: :prose } }
 
   size = values_end(text, after) else return Bracket { name, shape: :unfinished }
-  Bracket { name, shape: :tag(:with_value, size) }
+  form: Form = if starts_value(text, after) { :with_value } else { :bare }
+  Bracket { name, shape: :tag(form, size) }
 }
 
 pub fn is_name(text: Str) -> Bool {
@@ -63,6 +64,10 @@ fn name_end(text: [u8], from: Size) -> Size {
   var at = from
   while at < text.size and is_name_byte(text[at]) { at += 1 }
   at
+}
+
+fn starts_value(text: [u8], at: Size) -> Bool {
+  text[at..] is ['=', ..] and text[at + 1..] is not [']', ..] | ['"', '"', ..] | ['\'', '\'', ..]
 }
 
 // An attribute begins with a space, a name and `=`.

@@ -9,11 +9,15 @@ test "a tag with values ends at its own bracket" {
     `[spoiler="'Tis the season"]`,
     `[spoiler="No," she said]`,
     `[spoiler="Chapter [3]"]`,
-    `[quote name='[Mod] Ann' post="4]"]`,
-    "[img width=40]",
   )
   text = tag + `the twins' day[/spoiler] [url="x"]`
   expect read_bracket(text).shape == :tag(:with_value, tag.size)
+}
+
+test "a tag with only attributes, or an empty value, is bare" {
+  tag = each(`[quote name='[Mod] Ann' post="4]"]`, "[img width=40]", "[url=]", `[url=""]`)
+  text = tag + `the twins' day[/spoiler] [url="x"]`
+  expect read_bracket(text).shape == :tag(:bare, tag.size)
 }
 
 test "brackets in prose aren't tags" {
