@@ -1,5 +1,7 @@
 //! Splits chapters of a few megabytes, in shapes that would take hours if a step were quadratic.
 
+use std::time::{Duration, Instant};
+
 use stet_postsplit::{split, Options};
 
 const SIZE: usize = 2_000_000;
@@ -42,4 +44,11 @@ fn deep_nesting() {
     let depth = 100_000;
     let chapter = "[i]".repeat(depth) + &filled_with("Down. ") + &"[/i]".repeat(depth);
     check(&chapter, 1_000_000);
+}
+
+#[test]
+fn unknown_tags_inside_each_others_values() {
+    let started = Instant::now();
+    check(&filled_with(" a=\"[x=b\""), 20_000);
+    assert!(started.elapsed() < Duration::from_secs(30));
 }
