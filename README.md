@@ -82,6 +82,7 @@ For any chapter and options:
 - That an unknown pair stays in one post, and that no post is blank. Generated chapters are split and shown on a second model forum. They have code, images, links, lists and declared tags, under various notes and labels.
 - That a letter keeps its accents, an emoji stays whole, and a line keeps its indentation.
 - How a mistake in the markup is described, and where one in the label is.
+- That time grows in proportion to the chapter, for thousands of repeated pieces of markup.
 - The Rust caller.
 
-A 57 KB chapter took 5 ms. An 11 MB one took 0.6 s and 165 MB of memory. Time isn't proved: one 400 KB line, made of thousands of unfinished unknown tags, took 6 s.
+A 57 KB chapter took 5 ms. An 11 MB one took 0.6 s and 165 MB of memory.

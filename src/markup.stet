@@ -181,6 +181,8 @@ type Parser {
   open: List<Tag> = [],
   // For each unknown name, where it has appeared without being closed.
   unknown_starts: Map<Text, List<Size>> = Map(),
+  // How far the values of unknown tags may have been read.
+  values_read_to: Size = 0,
 }
 
 // Reads the bracket at `start`, and returns where to look for the next one.
@@ -195,9 +197,9 @@ fn Parser.read(edit self, start: Size, dialect: Dialect) -> Size {
     result > start and @is_at(dialect.rules, result) and @is_past_verbatim(dialect.rules, result)
   }
 
-  bracket = syntax.read_bracket(@text[start..])
-  name = bracket.name
+  name = syntax.read_name(@text[start..])
   kind = dialect.kind_of(name) else {
+    bracket = @read_unknown(start)
     @keep_unknown_whole(start, bracket)
     :plain_text
   }
@@ -215,7 +217,7 @@ fn Parser.read(edit self, start: Size, dialect: Dialect) -> Size {
     return start + 1
   }
 
-  match bracket.shape {
+  match syntax.read_bracket(@text[start..]).shape {
     :prose => {
       proof skips_text(self, dialect.rules, start, start + 1)
       start + 1
@@ -285,6 +287,28 @@ fn Parser.close_tag(edit self, tag: Tag, rules: ProofOnly<List<TagRule>>) -> Siz
   @tags.push(tag)
   proof takes_tag(old self, self, rules, tag)
   tag.end()
+}
+
+// The parser goes on from inside an unknown tag, whose quoted values may hold many more. Reading
+// each of those to its end would take quadratic time, so they're only read up to the next `[`.
+fn Parser.read_unknown(edit self, start: Size) -> Bracket {
+  proved require @text.is_boundary(start) and @text[start..].starts_with("[")
+  claim identical(self, Parser { ..old self, values_read_to: @values_read_to })
+  claim if result.shape is :tag(_, size) { start + size <= @text.size }
+
+  rest = @text[start..]
+  if start < @values_read_to {
+    return syntax.read_bracket(rest[..1 + rest.bytes[1..].find_or_end('[')])
+  }
+
+  bracket = syntax.read_bracket(rest)
+  @values_read_to = start + match bracket.shape {
+    :tag(_, size) => size
+    :unfinished if not rest.starts_with("[/") => rest.bytes.find_or_end('\n')
+    else => 0
+  }
+
+  bracket
 }
 
 // `[blur]…[/blur]` may be this forum's spoiler, which a break would expose, or it may be visible

@@ -35,6 +35,11 @@ test "an unknown tag is unbreakable, up to its closing tag if it has one" {
   expect unbreakable_in("[Спойлер]a[/спойлер]") == "[Спойлер]a[/спойлер] [/спойлер"
 }
 
+test "an unknown tag may have a bracket in a quoted value" {
+  expect unbreakable_in(`[x a="[1 2"] [x=[y=1]` + "\n" + `[x="[ "]`)
+    == `[x a="[1 2"] [y=1] [x="[ "]`
+}
+
 test "a word that starts like a closing tag is unbreakable" {
   expect unbreakable_in("[/irony is lost] [irony is lost]") == "[/irony"
 }

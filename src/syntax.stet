@@ -27,9 +27,8 @@ pub fn read_bracket(text: Str) -> Bracket {
   }
 
   is_closing = text.starts_with("[/")
-  name_start = if is_closing { 2 } else { 1 }
-  after = name_end(text, name_start)
-  name = text[name_start..after]
+  name = read_name(text)
+  after = name.size + if is_closing { 2 } else { 1 }
   if name.is_empty() { return Bracket { name, shape: :prose } }
 
   if text.get(after) == ']' {
@@ -45,6 +44,15 @@ pub fn read_bracket(text: Str) -> Bracket {
   size = values_end(text, after) else return Bracket { name, shape: :unfinished }
   form: Form = if starts_value(text, after) { :with_value } else { :bare }
   Bracket { name, shape: :tag(form, size) }
+}
+
+// Reads just the name, which unlike a tag's values never goes past another `[`.
+pub fn read_name(text: Str) -> Str {
+  require text.starts_with("[")
+  claim result == spelling.name_in(text)
+
+  start = if text.starts_with("[/") { 2 } else { 1 }
+  text[start..name_end(text, start)]
 }
 
 pub fn is_name(text: Str) -> Bool {
