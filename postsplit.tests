@@ -94,3 +94,14 @@ test "a link that has attributes or an empty value keeps its address whole" {
   expect texts("See:{link}", options) == ["1\n\nSee:", "2\n\n{link}"]
   expect split(link, Options { ..options, limit: link.size + 2 }) fails :no_room(_, _)
 }
+
+test "an unknown pair stays in one post, even if it's unclear what closes it" {
+  chapter = each(
+    "[blur]He lied. She knew.[/blur ]",
+    "[blur=End]He lied. She knew.[/blur=End]",
+    `[blur="[/blur]"]He lied. She knew.[/blur]`,
+    "[*]He lied. [*]She knew.[/*] He left.[/*]",
+  )
+  options = Options { limit: chapter.size + 2, label: `{part}` }
+  expect split(chapter, options) fails :no_room(Place { line: 1, column: 1 }, _)
+}
