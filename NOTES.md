@@ -28,5 +28,6 @@
 - A tag has to end on its line. A value needs quotes around it if it has a bracket or starts with a stray quote, as in `[spoiler="'Tis the season"]`.
 - A link with only attributes or an empty value, such as `[url unfurl="true"]` or `[url=""]`, has no value, so its text is its address.
 - An unknown tag that's never closed hides nothing, since it can't be told from `[sic]`.
+- An unknown pair reaches from the earliest bracket that could open it to the latest that could close it. That includes a mistyped one, such as `[/blur ]`, and so a later pair of that name is kept in the same post. `[/*]` and `[/hr]` close the nearest `[*]` or `[hr]`.
 - A word that follows `[/` stays whole, since part of it could read as a broken closing tag.
 - The note and the label each have to close their own tags.

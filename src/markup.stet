@@ -181,7 +181,7 @@ type Parser {
   open: List<Tag> = [],
   // For each unknown name, where it has appeared without being closed.
   unknown_starts: Map<Text, List<Size>> = Map(),
-  // How far the values of unknown tags may have been read.
+  // How far the quoted values of unknown tags may reach.
   values_read_to: Size = 0,
 }
 
@@ -297,15 +297,15 @@ fn Parser.read_unknown(edit self, start: Size) -> Bracket {
   claim if result.shape is :tag(_, size) { start + size <= @text.size }
 
   rest = @text[start..]
-  if start < @values_read_to {
-    return syntax.read_bracket(rest[..1 + rest.bytes[1..].find_or_end('[')])
-  }
+  until_next = rest[..1 + rest.bytes[1..].find_or_end('[')]
+  may_go_further = not rest.starts_with("[/") and (until_next.has('"') or until_next.has('\''))
+  if start < @values_read_to or not may_go_further { return syntax.read_bracket(until_next) }
 
   bracket = syntax.read_bracket(rest)
   @values_read_to = start + match bracket.shape {
+    :prose => 0
     :tag(_, size) => size
-    :unfinished if not rest.starts_with("[/") => rest.bytes.find_or_end('\n')
-    else => 0
+    :unfinished => rest.bytes.find_or_end('\n')
   }
 
   bracket
@@ -321,14 +321,17 @@ fn Parser.keep_unknown_whole(edit self, start: Size, bracket: Bracket) {
 
   edit starts = @unknown_starts.get_or_insert(name_key(bracket.name), [])
 
-  // Any of them could be the one that this closes, so the earliest is the safe choice.
-  if bracket.shape is :tag(:closing, size) and starts.first() is some(earliest) {
-    @unbreakable.push(Span { start: earliest, end: start + size })
-    _ = starts.pop()
+  // Any of them could be the one that this closes, so the earliest is the safe choice. But that
+  // would join all of a list's items if only the last was closed.
+  opening = if needs_no_closing(bracket.name) { starts.last() } else { starts.first() }
+  if syntax.loose_closing_size(@text[start..]) is some(size) and opening is some(first) {
+    @unbreakable.push(Span { start: first, end: start + size })
+
+    // If a forum might take this for text, a later tag could still close the pair.
+    if bracket.shape is :tag(_, _) and start >= @values_read_to { _ = starts.pop() }
     return
   }
 
-  if needs_no_closing(bracket.name) { starts.clear() }
   if not @text[start..].starts_with("[/") { starts.push(start) }
 
   // This may be a tag by itself, like `[hr]`. But in a script without spaces, a whole bracketed

@@ -35,6 +35,12 @@ test "an unknown tag is unbreakable, up to its closing tag if it has one" {
   expect unbreakable_in("[Спойлер]a[/спойлер]") == "[Спойлер]a[/спойлер] [/спойлер"
 }
 
+test "a pair that's clearly closed isn't joined to a later one" {
+  expect unbreakable_in("[x=[y]a[/y]] [y]b[/y]") == "[y] [y]a[/y] [y] [y]b[/y]"
+  expect unbreakable_in(`[y="a"]b[/y] "c" [y]d[/y]`) == `[y="a"] [y="a"]b[/y] [y] [y]d[/y]`
+  expect unbreakable_in("[*]a[*]b[/*]") == "[*] [*] [*]b[/*]"
+}
+
 test "an unknown tag may have a bracket in a quoted value" {
   expect unbreakable_in(`[x a="[1 2"] [x=[y=1]` + "\n" + `[x="[ "]`)
     == `[x a="[1 2"] [y=1] [x="[ "]`

@@ -55,6 +55,14 @@ pub fn read_name(text: Str) -> Str {
   text[start..name_end(text, start)]
 }
 
+// Returns the size of anything that a forum might take for a closing tag, such as `[/b ]` or
+// `[/b=1]`, if the text starts with one.
+pub fn loose_closing_size(text: Str) -> Size? {
+  if not text.starts_with("[/") or read_name(text).is_empty() { return none }
+  last = 1 + (try text.bytes[1..].find_where(byte => byte is '[' | ']' | '\n'))
+  if text[last] == ']' { last + 1 } else { none }
+}
+
 pub fn is_name(text: Str) -> Bool {
   claim result == spelling.is_valid_name(text)
 
