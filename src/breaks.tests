@@ -40,3 +40,9 @@ test "boundaries are seen through tags" {
   expect marked("A.\n\nB.[center][b]* * *[/b][/center]C.", :scene)
     == "A.\n\nB.¦[center][b]* * *[/b][/center]¦C.¦"
 }
+
+test "a tag doesn't part a letter from its accent, or divide an emoji" {
+  expect marked("a[b]e[/b]\u{301}z") == "a¦[b]e[/b]\u{301}¦z¦"
+  expect marked("[i]👩[/i]\u{200d}🚀z") == "[i]👩[/i]\u{200d}🚀¦z¦"
+  expect marked("[i]🇳[/i]🇿🇯🇵") == "[i]🇳[/i]🇿¦🇯🇵¦"
+}
