@@ -46,3 +46,43 @@ test "a tag doesn't part a letter from its accent, or divide an emoji" {
   expect marked("[i]👩[/i]\u{200d}🚀z") == "[i]👩[/i]\u{200d}🚀¦z¦"
   expect marked("[i]🇳[/i]🇿🇯🇵") == "[i]🇳[/i]🇿¦🇯🇵¦"
 }
+
+// These make accented letters, joined emoji, flags and syllables, in many ways.
+table Atom | typed: Str {
+  letter   | "e"
+  accent   | "\u{301}"
+  joiner   | "\u{200d}"
+  emoji    | "👩"
+  flag     | "🇳"
+  jamo     | "\u{1100}"
+  space    | " "
+  line     | "\n"
+  indent   | "\u{3000}"
+}
+
+// Each atom may have a tag before it, which opens or closes italics.
+fn in_italics(atoms: [(Bool, Atom)]) -> Text {
+  var text = "", is_open = false
+  for (has_tag, atom) in atoms {
+    if has_tag {
+      text.add(if is_open { "[/i]" } else { "[i]" })
+      is_open = not is_open
+    }
+
+    text.add(atom.typed)
+  }
+
+  if is_open { text + "[/i]" } else { text }
+}
+
+fn without_tags(text: Str) -> Text { text.replace("[i]", "").replace("[/i]", "") }
+
+fn without_blanks(text: Str) -> List<Char> { text.char_list().filter(c => not "{c}".is_blank()) }
+
+test "each part between breaks has one character that a reader sees" (atoms: List<(Bool, Atom)>) {
+  text = in_italics(atoms)
+  seen = unicode.graphemes(without_tags(text)).list().filter(c => not c.is_blank())
+  parts = without_tags(marked(text)).split_text("¦").list().filter(part => not part.is_blank())
+  expect parts.size == seen.size
+  for index, part in parts { expect without_blanks(part) == without_blanks(seen[index]) }
+}
