@@ -68,6 +68,7 @@ fn breaks_in_gaps(markup: Markup) -> List<Break> {
   claim every found in result { found.is_in_gap_of(markup) }
 
   (visible, runs) = strip_tags(markup)
+  starts = character_starts(visible)
   var breaks = List<Break>()
   var visible_gap_start: Size? = none  // This is none until the first visible character.
   var best_cut: Cut? = none
@@ -88,17 +89,15 @@ fn breaks_in_gaps(markup: Markup) -> List<Break> {
     }
 
     prove every offset in 0..=run.text.size {
-      if run.text.is_boundary(offset) {
-        markup.text.is_boundary(run.start + offset)
-          and visible.is_boundary(run.visible_start + offset)
-      }
+      run.text.is_boundary(offset) == visible.is_boundary(run.visible_start + offset)
+        and if run.text.is_boundary(offset) { markup.text.is_boundary(run.start + offset) }
     }
 
     prove run.end() <= markup.text.size
     prove every position in run.start..=run.end() { is_between(markup.tags, position) }
     var gap_start = 0, at = 0
-    for character in unicode.graphemes(run.text) {
-      invariant 0 <= gap_start <= at and run.text.bytes[at..] == _rest.rest
+    while at < run.text.size {
+      invariant 0 <= gap_start <= at <= run.text.size
       invariant are_before(breaks, best_cut, markup, run.start + gap_start)
       invariant run.text.is_boundary(gap_start) and run.text.is_boundary(at)
       invariant if visible_gap_start is some(start) {
@@ -109,10 +108,13 @@ fn breaks_in_gaps(markup: Markup) -> List<Break> {
         margin_of(markup.text) < earliest(best_cut, run.start + gap_start)
       }
 
-      if not character.is_blank() {
-        proof is_past_margin(markup.text, run.start + at, character)
-        here = run.visible_start + at
-        if visible_gap_start is some(start) {
+      // A tag may come in the middle of a character, and then this run has only a piece of it.
+      here = run.visible_start + at
+      later = starts[here + 1..run.visible_start + run.text.size]
+      piece = run.text[at..at + 1 + (later.find(true) else later.size)]
+      if not piece.is_blank() {
+        proof is_past_margin(markup.text, run.start + at, piece)
+        if visible_gap_start is some(start) and starts[start..here + 1].has(true) {
           breaks.push(Break {
             at: better_cut(best_cut, run.cut(gap_start, at)).at,
             boundary: boundary_between(visible[..start], visible[start..here], visible[here..]),
@@ -120,17 +122,38 @@ fn breaks_in_gaps(markup: Markup) -> List<Break> {
         }
 
         best_cut = none
-        gap_start = at + character.size
-        visible_gap_start = here + character.size
+        gap_start = at + piece.size
+        visible_gap_start = here + piece.size
       }
 
-      at += character.size
+      at += piece.size
     }
 
     best_cut = better_cut(best_cut, run.cut(gap_start, at))
   }
 
   breaks
+}
+
+// Says for each byte whether it starts what a reader sees as one character.
+fn character_starts(text: Str) -> List<Bool> {
+  claim result.size == text.size
+  claim every at, is_start in result {
+    if is_start { text.is_boundary(at) }
+  }
+
+  var starts = List.filled(text.size, false), at = 0
+  for character in unicode.graphemes(text) {
+    invariant starts.size == text.size and text.is_boundary(at) and text.bytes[at..] == _rest.rest
+    invariant every done, is_start in starts {
+      if is_start { text.is_boundary(done) }
+    }
+
+    starts[at] = true
+    at += character.size
+  }
+
+  starts
 }
 
 // Returns the text as a reader sees it, where a block's tags are paragraph breaks.
