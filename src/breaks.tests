@@ -86,3 +86,8 @@ test "each part between breaks has one character that a reader sees" (atoms: Lis
   expect parts.size == seen.size
   for index, part in parts { expect without_blanks(part) == without_blanks(seen[index]) }
 }
+
+test "a line keeps its indentation when the line break before it is inside a tag" {
+  indent = each("    ", "\u{3000}")
+  expect marked("[i]a\n[/i]{indent}b") == "[i]a\n[/i]¦{indent}b¦"
+}
