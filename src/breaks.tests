@@ -91,3 +91,13 @@ test "a line keeps its indentation when the line break before it is inside a tag
   indent = each("    ", "\u{3000}")
   expect marked("[i]a\n[/i]{indent}b") == "[i]a\n[/i]¦{indent}b¦"
 }
+
+// What's inside a tag stays with that tag, so only the indentation after the last `[/i]` counts.
+test "no line loses its indentation" (atoms: List<(Bool, Atom)>) {
+  for line in marked(in_italics(atoms)).lines()[1..] {
+    (margin, words) =
+      unicode.split_prefix_where(line, c => c is ' ' | '\u{3000}' | '[' | '/' | 'i' | ']' | '¦')
+    indentation = margin.split_text("[/i]").list().last() else panic("a split has a part")
+    if words.starts_with("e") { expect not indentation.trim_prefix("¦").contains("¦") }
+  }
+}
