@@ -20,8 +20,9 @@
 - A paragraph ends at a blank line, or at the edge of a block tag.
 - A period after an initial or a common English title doesn't end a sentence, and nor does any stop before a lower-case letter.
 - A letter keeps its accents, and an emoji stays whole.
-- Whitespace is dropped at a break and at the chapter's ends, but a line keeps its indentation. A chapter of only such whitespace has no posts.
-- A break has visible text on both sides. So a run of empty tags, or of whitespace just inside a tag, is refused if it's longer than a post.
+- ASCII whitespace is dropped at a break and at the chapter's ends, and a chapter of only that has no posts. Other spaces stay, and count toward the limit.
+- A line keeps its indentation, apart from any that's inside a tag which closes before the line's text.
+- A break has visible text on both sides. So a run of empty tags, of indentation, or of whitespace just inside a tag, is refused if it's longer than a post.
 - A lone post is still labeled "Part 1/1". Every post leaves room for the longest label.
 - Tags' names ignore case. A tag is reopened as it was typed, so a spoiler's title and a quote's author are repeated.
 - A divided numbered list starts counting again, and the rest of a divided item has no bullet.

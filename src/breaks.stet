@@ -72,6 +72,7 @@ fn breaks_in_gaps(markup: Markup) -> List<Break> {
   var breaks = List<Break>()
   var visible_gap_start: Size? = none  // This is none until the first visible character.
   var best_cut: Cut? = none
+  var is_indentation = false  // Whether the gap had a line break in an earlier run.
 
   for index, run in runs {
     invariant are_before(
@@ -116,12 +117,13 @@ fn breaks_in_gaps(markup: Markup) -> List<Break> {
         proof is_past_margin(markup.text, run.start + at, piece)
         if visible_gap_start is some(start) and starts[start..here + 1].has(true) {
           breaks.push(Break {
-            at: better_cut(best_cut, run.cut(gap_start, at)).at,
+            at: better_cut(best_cut, run.cut(gap_start, at, is_indentation)).at,
             boundary: boundary_between(visible[..start], visible[start..here], visible[here..]),
           })
         }
 
         best_cut = none
+        is_indentation = false
         gap_start = at + piece.size
         visible_gap_start = here + piece.size
       }
@@ -129,7 +131,8 @@ fn breaks_in_gaps(markup: Markup) -> List<Break> {
       at += piece.size
     }
 
-    best_cut = better_cut(best_cut, run.cut(gap_start, at))
+    best_cut = better_cut(best_cut, run.cut(gap_start, at, is_indentation))
+    if run.text[gap_start..].has('\n') { is_indentation = true }
   }
 
   breaks
@@ -202,15 +205,16 @@ spec fn after_tags(tags: [Tag], count: Int) -> Int {
   if tags.get(count - 1) is some(tag) { tag.start + tag.source.size } else { 0 }
 }
 
-fn Run.cut(self, gap_start: Size, gap_end: Size) -> Cut {
+fn Run.cut(self, gap_start: Size, gap_end: Size, is_indentation: Bool) -> Cut {
   proved require gap_start <= gap_end
     and @text.is_boundary(gap_start)
     and @text.is_boundary(gap_end)
+  proved require @end() <= Size.max_items()
   claim @start + gap_start <= result.at <= @start + gap_end
     and @text.is_boundary(result.at - @start)
 
   whitespace = @text[gap_start..gap_end]
-  skipped = blank_lines_size(whitespace) else whitespace.size
+  skipped = blank_lines_size(whitespace) else if is_indentation { 0 } else { whitespace.size }
   Cut { at: @start + gap_start + skipped, depth: @depth, whitespace_size: whitespace.size }
 }
 
