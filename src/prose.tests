@@ -48,3 +48,9 @@ test "a word isn't divided at its punctuation" {
   text = each("o¦ne", "3.¦14", "x.org/?¦Q", "End.¦”", "行く。¦」", "10¦\u{a0}km")
   expect judge(text) == :character
 }
+
+test "a title in single quotes or in capitals doesn't end a sentence" {
+  expect judge(each("She rose. 'Mr.¦ Darcy", "\"MR.¦ POTTER")) == :word
+}
+
+test "a letter after a number isn't an initial" { expect judge("the 90s.¦ Nobody") == :sentence }
