@@ -54,3 +54,15 @@ test "a title in single quotes or in capitals doesn't end a sentence" {
 }
 
 test "a letter after a number isn't an initial" { expect judge("the 90s.¦ Nobody") == :sentence }
+
+test "the word before a period decides, whatever leads up to it" {
+  lead =
+    each("", "So ", "So\n", "'", "So '", "‘", "’", "\"", "“", "\"'", "(", "[", "*", "so—", "so…")
+  title = each("Mr", "Mrs", "Dr", "St", "Prof", "J", "É")
+  word = each("end", "I", "5", "90s", "1st", "221B", "don't", "Ann’s", "Mrx")
+  is_shouted = each(false, true)
+  for (typed, expected) in [(title, Boundary.word), (word, Boundary.sentence)] {
+    expect judge("{lead}{if is_shouted { unicode.upper(typed) } else { copy typed }}.¦ Next")
+      == expected
+  }
+}
