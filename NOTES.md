@@ -18,7 +18,7 @@
 - If the rest of the chapter fits, it all goes in one post. Otherwise, in the first third of a post's room, no break counts for more than a sentence's end.
 - A scene change is `[hr]`, or a line of ornaments such as `* * *`, `---`, `#` or `oOo`. The divider ends the earlier post if it fits, and otherwise starts the next.
 - A paragraph ends at a blank line, or at the edge of a block tag.
-- A period after an initial or a common English title doesn't end a sentence, and nor does any stop before a lower-case letter.
+- A period after an initial or a common English title, such as `Mr.` or `MR.`, doesn't end a sentence, and nor does any stop before a lower-case letter.
 - A letter keeps its accents, and an emoji stays whole.
 - ASCII whitespace is dropped at a break and at the chapter's ends, and a chapter of only that has no posts. Other spaces stay, and count toward the limit.
 - A line keeps its indentation, apart from any that's inside a tag which closes before the line's text.

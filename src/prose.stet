@@ -16,6 +16,7 @@ pub type Boundary =
 const stops = ".!?…‽؟।。！？"
 const pauses = ",;:—–،、，；："
 const closing_marks = "\"'”’»›)]*_」』）\u{a0}\u{202f}"
+const apostrophes = "'’"
 const non_breaking_spaces = "\u{a0}\u{2007}\u{202f}\u{2060}\u{feff}"
 
 // These are written with no space after them.
@@ -87,8 +88,14 @@ fn boundary_within_line(before: Str, gap: Str, after: Str) -> Boundary {
 
 // A single letter is taken for an initial, unless it's the word "I".
 fn ends_in_abbreviation(text: Str) -> Bool {
-  (_, word) = unicode.split_suffix_where(text, c => unicode.is_letter(c) or c is '\'' | '’')
-  abbreviations.has(word) or (word.char_count() == 1 and word != "I")
+  (_, quoted_word) = unicode.split_suffix_where(text, is_in_words)
+  (_, word) = unicode.split_prefix_where(quoted_word, c => is_in(c, apostrophes))
+  abbreviations.any(title => word == title or word == title.upper_ascii())
+    or (word.char_count() == 1 and word.chars.all(unicode.is_letter) and word != "I")
+}
+
+fn is_in_words(c: Char) -> Bool {
+  unicode.is_letter(c) or c.is_digit() or is_in(c, apostrophes)
 }
 
 fn is_in(c: Char, set: Str) -> Bool { set.chars.any(member => member == c) }
