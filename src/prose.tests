@@ -66,3 +66,7 @@ test "the word before a period decides, whatever leads up to it" {
       == expected
   }
 }
+
+test "a line of ornaments in their emoji forms is a divider" {
+  expect judge("End.¦\n❄\u{fe0f} ❄\u{fe0f}\nNext") == :scene
+}
