@@ -70,3 +70,13 @@ test "the word before a period decides, whatever leads up to it" {
 test "a line of ornaments in their emoji forms is a divider" {
   expect judge("End.¦\n❄\u{fe0f} ❄\u{fe0f}\nNext") == :scene
 }
+
+test "what can't be seen neither makes a divider nor spoils one" {
+  unseen = each("\u{fe0e}", "\u{fe0f}", "\u{200b}", "\u{200e}", "\u{2060}", "\u{feff}", "\u{ad}")
+  line = each("* * *", "❤", "~o~", "oOo", "xXx", "...", "xoxo", "* sighs *")
+  at = each(0..=line.char_count())
+  before = line.char_list()[..at].map(c => "{c}").join("")
+  disguised = "{before}{unseen}{line[before.size..]}"
+  expect judge("End.¦\n\n{disguised}\n\nNext") == judge("End.¦\n\n{line}\n\nNext")
+  expect judge("End.\n\n{disguised}¦\n\nNext") == judge("End.\n\n{line}¦\n\nNext")
+}
