@@ -57,8 +57,14 @@ fn last_line(text: Str) -> Str { text.cut_last('\n').1 else text }
 
 // A divider is a line of ornaments, such as `* * *`, `-x-x-` or `oOo`.
 fn is_divider(line: Str) -> Bool {
-  line.chars.all(c => is_ornament(c) or c.is_space() or c is 'o' | 'O' | '0' | 'x' | 'X' | '.')
-    and (line.chars.any(is_ornament) or line.contains("oOo") or line.contains("xXx"))
+  if not line.chars.all(c => is_ornament(c) or is_filler(c)) { return false }
+  seen = unicode.split_where(line, unicode.is_default_ignorable).join("")
+  seen.chars.any(is_ornament) or seen.contains("oOo") or seen.contains("xXx")
+}
+
+// Some can't be seen, such as the one that turns `❄` into an emoji.
+fn is_filler(c: Char) -> Bool {
+  c.is_space() or unicode.is_default_ignorable(c) or c is 'o' | 'O' | '0' | 'x' | 'X' | '.'
 }
 
 // The range has Unicode's box drawing, shapes, symbols and dingbats.
