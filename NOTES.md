@@ -4,6 +4,10 @@
 - **How early may a scene change end a post?** Taken literally, "favoring scene changes" would end a post after one line. For now a scene change or a paragraph is only favored once the post is a third full.
 - **Which forums?** They differ in their tags and in how they count length. The caller can choose the unit and add tags. A forum that counts after escaping HTML, or after turning LF into CR LF, needs a lower limit.
 - **Should broken markup be repaired?** For now it's refused, with its line and column. Forums repair it in different ways, and a wrong guess could show a spoiler.
+- **How much should an unknown pair hold together?** For now, all that it might, so that no spoiler is shown. But then `[User joined]` in the story and a mention such as `[user=1]Ann[/user]` much later count as a pair, and the chapter is refused until `user` is declared. Pairing the nearest ones would accept it, and could show a spoiler.
+- **Which languages?** Sentences are found by English punctuation and titles, with a few marks from other scripts. The end of `„Geh.“` is missed, and `« Oui. »` with ordinary spaces can be divided before its `»`. Those marks open a quotation in other languages, so mending it would take an option.
+- **Should the number of posts be limited?** For now it isn't. A title that nearly fills a post is repeated in each, so a 120 KB chapter can become 7,000 posts and 140 MB.
+- **Should each post have all the room that its own label leaves?** For now all leave room for the longest. So an image that would just fit under "Part 1/10" is refused, for the one character more of "Part 10/10".
 
 ## Rules that must always hold
 1. No post is over the limit, counting its reopened tags, note and part number.
@@ -16,10 +20,10 @@
 ## Other rules
 - From best to worst, a break is at a scene change, a paragraph, a line that ends a sentence or a list's item, a sentence, a clause, a word or a character. The latest of the best kind wins.
 - If the rest of the chapter fits, it all goes in one post. Otherwise, in the first third of a post's room, no break counts for more than a sentence's end.
-- A scene change is `[hr]`, or a line of ornaments such as `* * *`, `---`, `#` or `oOo`. The divider ends the earlier post if it fits, and otherwise starts the next.
+- A scene change is `[hr]`, or a line of ornaments such as `* * *`, `---`, `#` or `oOo`, whatever invisible characters it has. The divider ends the earlier post if it fits, and otherwise starts the next.
 - A paragraph ends at a blank line, or at the edge of a block tag.
 - A period after an initial or a common English title, such as `Mr.` or `MR.`, doesn't end a sentence, and nor does any stop before a lower-case letter.
-- A letter keeps its accents, and an emoji stays whole.
+- A letter keeps its accents, and an emoji stays whole, even if a tag comes inside it.
 - ASCII whitespace is dropped at a break and at the chapter's ends, and a chapter of only that has no posts. Other spaces stay, and count toward the limit.
 - A line keeps its indentation, apart from any that's inside a tag which closes before the line's text.
 - A break has visible text on both sides. So a run of empty tags, of indentation, or of whitespace just inside a tag, is refused if it's longer than a post.
@@ -31,4 +35,5 @@
 - An unknown tag that's never closed hides nothing, since it can't be told from `[sic]`.
 - An unknown pair reaches from the earliest bracket that could open it to the latest that could close it. That includes a mistyped one, such as `[/blur ]`, and so a later pair of that name is kept in the same post. `[/*]` and `[/hr]` close the nearest `[*]` or `[hr]`.
 - A word that follows `[/` stays whole, since part of it could read as a broken closing tag.
-- The note and the label each have to close their own tags.
+- The note and the label each have to close their own tags. The label is checked as it would be posted, so a mistake's column counts its numbers and not `{part}`. With no posts, the label's markup isn't checked.
+- A limit above 2^56, such as `usize::MAX`, is an invalid argument.

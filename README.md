@@ -63,23 +63,23 @@ These are claims on `split`, in postsplit.stet. They speak of a forum that's def
 Whenever `split` returns posts:
 - **They fit.** None is over the limit, counting its note, part number and reopened tags.
 - **The story is told once.** Their parts add up to the whole chapter, in order. Only whitespace is left out.
-- **Spoilers stay hidden.** That forum shows each visible byte of the story inside just the tags that it had in the chapter, with the same titles and values. No tag or address is divided, and no break makes a tag out of stray brackets.
+- **Spoilers stay hidden.** That forum shows each visible byte of the story inside just the tags that it had in the chapter, with the same titles and values. No tag is divided, nor the address inside an `Embed`, and no break makes a tag out of stray brackets.
 - **Each stands alone.** They're numbered from 1, and each is exactly the note, the label, the tags that are open where its part starts, that part, and closing tags for those that are open where it ends. It's valid markup, and its note and label are outside the story's tags.
 - **Each ends at its best break.** Of all the breaks that were found and would fit, it's the latest of the best kind, as NOTES.md ranks them, and `ends_at` is that kind. So a post doesn't end in mid-sentence if a sentence's end that was found would fit.
 
 For any chapter and options:
 - **Valid chapters are accepted.** With valid options, a valid chapter that fits in one post is never refused or divided. A longer one is accepted if there's room to get from its top, and from each break that was found, to a later break.
-- **Refusals are true.** Broken markup is always refused. A mistake in the chapter or the note gives the name, line and column of a tag that's broken or left open. `NoRoom` gives a place from which no break that was found fits, and the length of the post that ends at the nearest one.
+- **Refusals are true.** Broken markup in the chapter or the note is always refused, and the refusal gives the name, line and column of a tag that's broken or left open. `NoRoom` gives a place from which no break that was found fits, and the length of the post that ends at the nearest one.
 - **Every call ends, without a panic,** unless it runs out of memory.
 
 ## Where the proofs stop
-- **At the definition of a forum.** It knows the standard tags and those that you declare, and takes any others for text. No real forum has been tried.
+- **At the definition of a forum.** It knows the standard tags and those that you declare, and takes any others for text. It doesn't see an address that's typed as plain text, which is divided like any word that's longer than a post. No real forum has been tried.
 - **At the list of breaks.** It's proved that they're in order, that each is safe, and that the last is the chapter's end. That none is missing, and what kind each is, are only tested.
 - **At the number of posts that was planned for.** A post's room is the limit less the longest heading, which depends on that number. The claims about the best break, acceptance and refusals allow any number up to one for each break, or for `HeadingTooLong` and `BrokenLabel`, one more than the chapter has bytes. That it's no more than was needed is only tested.
 
 ## What's only tested
 - Finding breaks, and recognizing scene changes, paragraphs and sentences. A slow model, which knows every break in its chapters, has to give exactly the same posts and refusals.
-- That an unknown pair stays in one post, and that no post is blank. Generated chapters are split and shown on a second model forum. They have code, images, links, lists and declared tags, under various notes and labels.
+- That an unknown pair stays in one post, and that no post is blank. Generated chapters are split and shown on a second model forum. They have code, images, links, lists and declared tags, under various notes and labels. Others nest unknown pairs that are spelled in many ways.
 - That a letter keeps its accents, an emoji stays whole, and a line keeps its indentation.
 - How a mistake in the markup is described, and where one in the label is.
 - That time grows in proportion to the chapter, for thousands of repeated pieces of markup.

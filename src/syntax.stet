@@ -38,8 +38,8 @@ pub fn read_bracket(text: Str) -> Bracket {
 
   if is_closing { return Bracket { name, shape: :unfinished } }
 
-  has_value = text.get(after) == '=' or starts_attribute(text, after)
-  if not has_value { return Bracket { name, shape: :prose } }
+  has_values = text.get(after) == '=' or starts_attribute(text, after)
+  if not has_values { return Bracket { name, shape: :prose } }
 
   size = values_end(text, after) else return Bracket { name, shape: :unfinished }
   form: Form = if starts_value(text, after) { :with_value } else { :bare }
