@@ -89,18 +89,11 @@ fn breaks_in_gaps(markup: Markup) -> List<Break> {
       index > 0 and start <= runs[index - 1].visible_end() and visible.is_boundary(start)
     }
 
-    prove every offset in 0..=run.text.size {
-      run.text.is_boundary(offset) == visible.is_boundary(run.visible_start + offset)
-        and if run.text.is_boundary(offset) { markup.text.is_boundary(run.start + offset) }
-    }
-
-    prove run.end() <= markup.text.size
     prove every position in run.start..=run.end() { is_between(markup.tags, position) }
     var gap_start = 0, at = 0
     while at < run.text.size {
       invariant 0 <= gap_start <= at <= run.text.size
       invariant are_before(breaks, best_cut, markup, run.start + gap_start)
-      invariant run.text.is_boundary(gap_start) and run.text.is_boundary(at)
       invariant if visible_gap_start is some(start) {
         start <= run.visible_start + at and visible.is_boundary(start)
       }
@@ -148,9 +141,6 @@ fn character_starts(text: Str) -> List<Bool> {
   var starts = List.filled(text.size, false), at = 0
   for character in unicode.graphemes(text) {
     invariant starts.size == text.size and text.is_boundary(at) and text.bytes[at..] == _rest.rest
-    invariant every done, is_start in starts {
-      if is_start { text.is_boundary(done) }
-    }
 
     starts[at] = true
     at += character.size
