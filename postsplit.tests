@@ -2,6 +2,11 @@ fn texts(chapter: Str, options: Options) -> List<Text> {
   split(chapter, options).map(post => post.text)
 }
 
+// Each post's story, without its label, and how it ends.
+fn parts(chapter: Str, limit: Size) -> List<(Text, Boundary)> {
+  split(chapter, Options { limit }).map(post => (copy chapter[post.start..post.end], post.ends_at))
+}
+
 fn refusal(chapter: Str, options: Options) -> Text {
   _ = split(chapter, options) catch problem { return "{problem}" }
   "not refused"
@@ -104,4 +109,16 @@ test "an unknown pair stays in one post, even if it's unclear what closes it" {
   )
   options = Options { limit: chapter.size + 2, label: `{part}` }
   expect split(chapter, options) fails :no_room(Place { line: 1, column: 1 }, _)
+}
+
+test "a French quotation keeps its closing mark" {
+  expect parts("Il dit : « Oui. » Elle partit sans un mot de plus.", 45)
+    == [("Il dit : « Oui. »", :sentence), ("Elle partit sans un mot de plus.", :chapter)]
+  expect parts("« Tu viens ? », demanda-t-il sans la regarder.", 42)
+    == [("« Tu viens ? »,", :clause), ("demanda-t-il sans la regarder.", :chapter)]
+}
+
+test "a French quotation keeps its opening mark" {
+  expect parts("Elle lut le mot « demain » sur le mur.", 32)
+    == [("Elle lut le mot", :word), ("« demain » sur le mur.", :chapter)]
 }
