@@ -1,0 +1,103 @@
+// Looks for the breaks in chapters of quotations, which are built so that every pause is known.
+
+import ../src/breaks { find_breaks }
+import ../src/dialect { Dialect }
+import ../src/markup { parse }
+import ../src/prose { Boundary }
+
+// These go outside any others, so that each mark is a word of its own.
+table SpacedQuotes | opening: Str | closing: Str {
+  double           | "« "         | " »"
+  single           | "‹ "         | " ›"
+  wide             | "«  "        | " \t»"
+  thin             | "«\u{2009}"  | "\u{2009}»"
+  no_break         | "«\u{a0}"    | "\u{202f}»"
+  mixed            | "‹\u{a0} "   | " \u{a0}›"
+}
+
+table TightQuotes | opening: Str | closing: Str {
+  english         | "“"          | "”"
+  straight        | "\""         | "\""
+  aside           | "("          | ")"
+}
+
+// The punctuation that's inside a phrase's closing marks, and outside them.
+table Ending | inside: Str | outside: Str | boundary: Boundary {
+  bare       | ""          | ""           | :word
+  stop       | "."         | ""           | :sentence
+  shout      | "?!"        | ""           | :sentence
+  comma      | ","         | ""           | :clause
+  dash       | "—"         | ""           | :clause
+  wide_stop  | "。"        | ""           | :sentence
+  then_comma | "?"         | ","          | :clause
+  then_stop  | ""          | "."          | :sentence
+}
+
+// Each list of quotes starts with the innermost.
+data Phrase {
+  is_lower: Bool,
+  tight: List<TightQuotes>,
+  spaced: List<SpacedQuotes>,
+  ending: Ending,
+  ends_line: Bool,
+} where tight.size <= 3 and spaced.size <= 2
+
+fn Phrase.typed(self) -> Text {
+  var text = "{if @is_lower { "oui" } else { "Oui" }}{@ending.inside}"
+  for quotes in @tight { text = "{quotes.opening}{text}{quotes.closing}" }
+  for quotes in @spaced { text = "{quotes.opening}{text}{quotes.closing}" }
+  "{text}{@ending.outside}{if @ends_line { "\n" } else { " " }}"
+}
+
+fn Phrase.boundary_before(self, next: Phrase) -> Boundary {
+  is_stop = @ending.boundary is :sentence
+  if @ends_line {
+    return if is_stop { :line } else { :clause }
+  }
+
+  if is_stop and next.typed().starts_with("oui") { :clause } else { @ending.boundary }
+}
+
+// Opens or closes italics before each character whose turn in the pattern is true.
+fn in_italics(text: Str, pattern: [Bool]) -> Text {
+  var output = "", is_open = false
+  for index, c in text.char_list() {
+    if not pattern.is_empty() and pattern[index % pattern.size] {
+      output.add(if is_open { "[/i]" } else { "[i]" })
+      is_open = not is_open
+    }
+
+    output.push_char(c)
+  }
+
+  if is_open { output + "[/i]" } else { output }
+}
+
+// Divides a chapter at each break that's better than a character's, and returns what's seen.
+fn phrases_in(chapter: Str) -> List<(Text, Boundary)> {
+  var phrases = List<(Text, Boundary)>(), start = 0
+  for found in find_breaks(parse(chapter, Dialect([]))) {
+    if found.boundary is :character { continue }
+    seen = chapter[start..found.at].replace("[i]", "").replace("[/i]", "")
+    phrases.push((seen.trim(), found.boundary))
+    start = found.at
+  }
+
+  phrases
+}
+
+test "a quotation keeps its marks, and its pause comes after them" (
+  phrases: List<Phrase>,
+  last: Phrase,
+  italics: List<Bool>,
+) {
+  var chapter = "", expected = List<(Text, Boundary)>()
+  all = phrases + [last]
+  for index, phrase in all {
+    chapter.add(phrase.typed())
+    boundary = all.get(index + 1).map(next => phrase.boundary_before(next)) else :chapter
+    expected.push((phrase.typed().trim(), boundary))
+  }
+
+  expect phrases_in(in_italics(chapter, italics)) == expected
+}
