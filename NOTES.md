@@ -16,6 +16,7 @@
 4. Every post stands alone: it begins with my content note and its part number, outside any of the story's tags, and closes every tag that it opens.
 5. A post ends at a scene change if it can, or else at a paragraph, or else at a sentence.
 6. My chapter is only refused for a reason that I can find and mend.
+7. A French quotation mark stays with its words whenever a break between words would fit.
 
 ## Other rules
 - From best to worst, a break is at a scene change, a paragraph, a line that ends a sentence or a list's item, a sentence, a clause, a word or a character. The latest of the best kind wins.
@@ -23,6 +24,7 @@
 - A scene change is `[hr]`, or a line of ornaments such as `* * *`, `---`, `#` or `oOo`, whatever invisible characters it has. The divider ends the earlier post if it fits, and otherwise starts the next.
 - A paragraph ends at a blank line, or at the edge of a block tag.
 - A period after an initial or a common English title, such as `Mr.` or `MR.`, doesn't end a sentence, and nor does any stop before a lower-case letter.
+- A `«` or `‹` that's a word of its own opens a French quotation. A `»` or `›` closes one if it's a word of its own, or has only one comma or period attached after it. Spaces between such a mark and the quoted text, on the same line, are judged as no-break spaces: a break there is a character's, and a sentence or clause that ends inside the quotation ends after its closing mark. That goes for tabs and thin spaces too.
 - A letter keeps its accents, and an emoji stays whole, even if a tag comes inside it.
 - ASCII whitespace is dropped at a break and at the chapter's ends, and a chapter of only that has no posts. Other spaces stay, and count toward the limit.
 - A line keeps its indentation, apart from any that's inside a tag which closes before the line's text.

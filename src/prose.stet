@@ -15,7 +15,7 @@ pub type Boundary =
 
 const stops = ".!?…‽؟।。！？"
 const pauses = ",;:—–،、，；："
-const closing_marks = "\"'”’»›)]*_」』）\u{a0}\u{202f}"
+const closing_marks = "\"'”’»›)]*_」』）"
 const apostrophes = "'’"
 const non_breaking_spaces = "\u{a0}\u{2007}\u{202f}\u{2060}\u{feff}"
 
@@ -39,6 +39,7 @@ pub fn boundary_between(before: Str, gap: Str, after: Str) -> Boundary {
   if line_breaks >= 2 { return :paragraph }
   if after.starts_with("[*]") { return :line }
 
+  if line_breaks == 0 and pads_french_mark(before, gap, after) { return :character }
   within_line = boundary_within_line(before, gap, after)
   if line_breaks == 0 { within_line } else if within_line is :sentence { :line } else { :clause }
 }
@@ -72,16 +73,41 @@ fn is_ornament(c: Char) -> Bool {
   is_in(c, "*-_=~#+^<>|—–―·•⁂※§＊") or c is '\u{2500}'..='\u{27bf}'
 }
 
+// In `« Oui »`, the spaces belong to the marks. Only a mark that's a word of its own is French,
+// since `»Ja«` has them the other way round.
+fn pads_french_mark(before: Str, gap: Str, after: Str) -> Bool {
+  if gap.is_empty() { return false }
+  var earlier = before, later = after
+  (earlier.next_back() is some('«' | '‹') and is_edge(earlier.next_back()))
+    or (later.next_char() is some('»' | '›') and is_end_of_word(later))
+}
+
+// A word may have one comma or period attached.
+fn is_end_of_word(rest: Str) -> Bool {
+  unpunctuated = rest.strip_prefix(",") else rest.trim_prefix(".")
+  is_edge(unpunctuated.chars.first())
+}
+
+fn is_edge(neighbor: Char?) -> Bool { neighbor.map(is_blank) else true }
+
+// These are what a gap is made of, as in `Str.is_blank`.
+fn is_blank(c: Char) -> Bool {
+  c.is_space() or c is '\u{200b}'..='\u{200d}' | '\u{2060}' | '\u{feff}'
+}
+
 fn boundary_within_line(before: Str, gap: Str, after: Str) -> Boundary {
   is_spaced = gap.chars.any(c => not is_in(c, non_breaking_spaces))
   plain: Boundary = if is_spaced { :word } else { :character }
+
+  // This only saves time, since most points come after a letter.
+  var earlier = before
+  if earlier.next_back() is some(last) and unicode.is_letter(last) { return plain }
 
   // The punctuation goes on, as in `?!`, `. . .` or `。」`.
   next = after.chars.first() else return plain
   if is_in(next, stops) or (not is_spaced and is_in(next, closing_marks)) { return plain }
 
-  (unquoted, _) = unicode.split_suffix_where(before, c => is_in(c, closing_marks))
-  var words = unquoted
+  var words = without_closing_marks(before, not gap.is_empty() or is_end_of_word(after))
   mark = words.next_back() else return plain
   if not is_spaced and not is_in(mark, unspaced_marks) { return plain }
 
@@ -90,6 +116,23 @@ fn boundary_within_line(before: Str, gap: Str, after: Str) -> Boundary {
 
   // `"Why?" she asked.` is one sentence.
   if unicode.is_lower(next) { :clause } else { :sentence }
+}
+
+// Any of the marks may follow no-break spaces, and a French one may follow any spaces on its line.
+fn without_closing_marks(text: Str, ends_word: Bool) -> Str {
+  var rest = text
+  loop {
+    decreases rest.size
+
+    (unmarked, marks) = unicode.split_suffix_where(rest, c => is_in(c, closing_marks))
+    is_french = marks is "»" | "›" and (ends_word or rest.size < text.size)
+    (unpadded, padding) = unicode.split_suffix_where(unmarked, c => {
+      if is_french { is_blank(c) and c != '\n' } else { c is '\u{a0}' | '\u{202f}' }
+    })
+
+    if padding.is_empty() { return unmarked }
+    rest = unpadded
+  }
 }
 
 // A single letter is taken for an initial, unless it's the word "I".

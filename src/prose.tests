@@ -80,3 +80,20 @@ test "what can't be seen neither makes a divider nor spoils one" {
   expect judge("End.¦\n\n{disguised}\n\nNext") == judge("End.¦\n\n{line}\n\nNext")
   expect judge("End.\n\n{disguised}¦\n\nNext") == judge("End.\n\n{line}¦\n\nNext")
 }
+
+test "a guillemet is only French if it's a word of its own" {
+  expect judge(each("Halt.¦ »Geh", "Oui.¦ »,a", "Oui.¦ »..", "Oui.¦ »)")) == :sentence
+  expect judge(each("»Geh«¦ und", "(«¦ Oui", "Oui. »)¦ Non", "Oui. \"¦ Non")) == :word
+  expect judge("so — »¦Geh") == :character
+}
+
+test "a French mark isn't tied to another line" {
+  expect judge("« Oui.¦\n» Non") == :line
+  expect judge("«¦\nOui") == :clause
+  expect judge("«¦\n\nOui") == :paragraph
+  expect judge("« Oui.\n »¦ Non") == :word
+}
+
+test "a period in a French quotation doesn't always end a sentence" {
+  expect judge("« J. »¦ Dupont") == :word
+}

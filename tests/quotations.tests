@@ -51,11 +51,8 @@ fn Phrase.typed(self) -> Text {
 
 fn Phrase.boundary_before(self, next: Phrase) -> Boundary {
   is_stop = @ending.boundary is :sentence
-  if @ends_line {
-    return if is_stop { :line } else { :clause }
-  }
-
-  if is_stop and next.typed().starts_with("oui") { :clause } else { @ending.boundary }
+  if is_stop and next.typed().starts_with("oui") { return :clause }
+  if not @ends_line { @ending.boundary } else if is_stop { :line } else { :clause }
 }
 
 // Opens or closes italics before each character whose turn in the pattern is true.

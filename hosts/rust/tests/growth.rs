@@ -23,6 +23,8 @@ const FRAGMENTS: [&str; 16] = [
     "[code][/[/code]",
 ];
 
+const QUOTATION_FRAGMENTS: [&str; 10] = ["", "«", "»", "“", "”", ".", ",", "—", " ", "\u{a0}"];
+
 /// A refusal has to be quick too, so the outcome doesn't matter.
 fn time_to_split(piece: &str, size: usize) -> Duration {
     let chapter = format!("A{}Z", piece.repeat(size / piece.len()));
@@ -42,14 +44,20 @@ fn grows_in_proportion(piece: &str) -> bool {
     })
 }
 
-#[test]
-fn time_grows_in_proportion_to_the_chapter() {
-    for first in &FRAGMENTS[1..] {
-        for second in FRAGMENTS {
-            for third in FRAGMENTS {
+/// Tries every piece of up to three fragments. The first fragment has to be empty.
+fn check_pieces_of(fragments: &[&str]) {
+    for &first in &fragments[1..] {
+        for second in fragments {
+            for third in fragments {
                 let piece = [first, second, third].concat();
                 assert!(grows_in_proportion(&piece), "{piece:?} is too slow");
             }
         }
     }
+}
+
+#[test]
+fn time_grows_in_proportion_to_the_chapter() {
+    check_pieces_of(&FRAGMENTS);
+    check_pieces_of(&QUOTATION_FRAGMENTS);
 }
