@@ -122,3 +122,16 @@ test "a French quotation keeps its opening mark" {
   expect parts("Elle lut le mot « demain » sur le mur.", 32)
     == [("Elle lut le mot", :word), ("« demain » sur le mur.", :chapter)]
 }
+
+test "a German quotation ends its sentence" {
+  speech = each("„Geh jetzt.“", "»Geh jetzt.«")
+  expect parts("{speech} Sie blieb an der Tür stehen.", 40)
+    == [(copy speech, :sentence), ("Sie blieb an der Tür stehen.", :chapter)]
+}
+
+test "opening marks still open" {
+  expect parts("Sie blieb stehen. »Geh jetzt nach Hause.«", 40)
+    == [("Sie blieb stehen.", :sentence), ("»Geh jetzt nach Hause.«", :chapter)]
+  expect parts("他走了。“你好吗我的朋友”", 20)
+    == [("他走了。", :sentence), ("“你好吗我的朋友”", :chapter)]
+}
