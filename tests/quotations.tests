@@ -17,8 +17,13 @@ table SpacedQuotes | opening: Str | closing: Str {
 
 table TightQuotes | opening: Str | closing: Str {
   english         | "“"          | "”"
+  english_single  | "‘"          | "’"
   straight        | "\""         | "\""
   aside           | "("          | ")"
+  german          | "„"          | "“"
+  german_single   | "‚"          | "‘"
+  inward          | "»"          | "«"
+  inward_single   | "›"          | "‹"
 }
 
 // The punctuation that's inside a phrase's closing marks, and outside them.
