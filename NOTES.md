@@ -5,7 +5,6 @@
 - **Which forums?** They differ in their tags and in how they count length. The caller can choose the unit and add tags. A forum that counts after escaping HTML, or after turning LF into CR LF, needs a lower limit.
 - **Should broken markup be repaired?** For now it's refused, with its line and column. Forums repair it in different ways, and a wrong guess could show a spoiler.
 - **How much should an unknown pair hold together?** For now, all that it might, so that no spoiler is shown. But then `[User joined]` in the story and a mention such as `[user=1]Ann[/user]` much later count as a pair, and the chapter is refused until `user` is declared. Pairing the nearest ones would accept it, and could show a spoiler.
-- **Which languages?** Sentences are found by English punctuation and titles, with a few marks from other scripts. The end of `„Geh.“` is missed, and `« Oui. »` with ordinary spaces can be divided before its `»`. Those marks open a quotation in other languages, so mending it would take an option.
 - **Should the number of posts be limited?** For now it isn't. A title that nearly fills a post is repeated in each, so a 120 KB chapter can become 7,000 posts and 140 MB.
 - **Should each post have all the room that its own label leaves?** For now all leave room for the longest. So an image that would just fit under "Part 1/10" is refused, for the one character more of "Part 10/10".
 
@@ -17,6 +16,7 @@
 5. A post ends at a scene change if it can, or else at a paragraph, or else at a sentence.
 6. My chapter is only refused for a reason that I can find and mend.
 7. A French quotation mark stays with its words whenever a break between words would fit.
+8. A post doesn't end in mid-sentence when the end of a quoted sentence would fit.
 
 ## Other rules
 - From best to worst, a break is at a scene change, a paragraph, a line that ends a sentence or a list's item, a sentence, a clause, a word or a character. The latest of the best kind wins.
@@ -25,6 +25,8 @@
 - A paragraph ends at a blank line, or at the edge of a block tag.
 - A period after an initial or a common English title, such as `Mr.` or `MR.`, doesn't end a sentence, and nor does any stop before a lower-case letter.
 - A `«` or `‹` that's a word of its own opens a French quotation. A `»` or `›` closes one if it's a word of its own, or has only one comma or period attached after it. Spaces between such a mark and the quoted text, on the same line, are judged as no-break spaces: a break there is a character's, and a sentence or clause that ends inside the quotation ends after its closing mark. That goes for tabs and thin spaces too.
+- A `“`, `‘`, `«` or `‹` closes a quotation, as `”` does, if it comes directly after the punctuation that ends a sentence or clause, and whitespace or the chapter's end follows it. Other closing marks may stand on either side, as in `.‘“`. One that a no-break space ties to the next word stays with that word.
+- Quotation marks are read in the visible text, so italics around one change nothing.
 - A letter keeps its accents, and an emoji stays whole, even if a tag comes inside it.
 - ASCII whitespace is dropped at a break and at the chapter's ends, and a chapter of only that has no posts. Other spaces stay, and count toward the limit.
 - A line keeps its indentation, apart from any that's inside a tag which closes before the line's text.

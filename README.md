@@ -46,6 +46,9 @@ hosts/rust is a small caller that previews a chapter's posts:
 
 `split` fails with a `Problem` if the markup is broken, or if something that can't be divided doesn't fit. Both give a line and a column. It also fails if the options can't work, as when the note fills the post.
 
+## Sentences
+Sentences are found by punctuation and English titles alone, so `Mme.` or `bzw.` can mislead it. There's no option for the language. A quoted sentence ends after its closing mark, as in `“Go.”`, `« Oui. »`, `„Geh.“` and `»Geh.«`. NOTES.md has the exact rules.
+
 ## Tags
 | Kind | Standard tags | At a break |
 |-|-|-|
@@ -80,6 +83,7 @@ For any chapter and options:
 ## What's only tested
 - Finding breaks, and recognizing scene changes, paragraphs and sentences. A slow model, which knows every break in its chapters, has to give exactly the same posts and refusals.
 - That an unknown pair stays in one post, and that no post is blank. Generated chapters are split and shown on a second model forum. They have code, images, links, lists and declared tags, under various notes and labels. Others nest unknown pairs that are spelled in many ways.
+- That a French mark stays with its words, and that a quoted sentence or clause ends after its closing marks. Generated chapters nest English, French and German quotations, with italics anywhere.
 - That a letter keeps its accents, an emoji stays whole, and a line keeps its indentation.
 - How a mistake in the markup is described, and where one in the label is.
 - That time grows in proportion to the chapter, for thousands of repeated pieces of markup.

@@ -19,6 +19,12 @@ const closing_marks = "\"'”’»›)]*_」』）"
 const apostrophes = "'’"
 const non_breaking_spaces = "\u{a0}\u{2007}\u{202f}\u{2060}\u{feff}"
 
+// French has these no-break spaces before a closing mark.
+const mark_padding = "\u{a0}\u{202f}"
+
+// These close a German quotation, but open one in other languages.
+const german_marks = "“‘«‹"
+
 // These are written with no space after them.
 const unspaced_marks = "。！？、，；：—"
 
@@ -107,9 +113,11 @@ fn boundary_within_line(before: Str, gap: Str, after: Str) -> Boundary {
   next = after.chars.first() else return plain
   if is_in(next, stops) or (not is_spaced and is_in(next, closing_marks)) { return plain }
 
-  var words = without_closing_marks(before, not gap.is_empty() or is_end_of_word(after))
+  ends_word = not gap.is_empty() or is_end_of_word(after)
+  var words = without_closing_marks(before, ends_word, is_spaced)
   mark = words.next_back() else return plain
   if not is_spaced and not is_in(mark, unspaced_marks) { return plain }
+  if gap.is_empty() and closes_the_word(after) { return plain }
 
   if is_in(mark, pauses) { return :clause }
   if not is_in(mark, stops) or (mark == '.' and ends_in_abbreviation(words)) { return plain }
@@ -118,21 +126,40 @@ fn boundary_within_line(before: Str, gap: Str, after: Str) -> Boundary {
   if unicode.is_lower(next) { :clause } else { :sentence }
 }
 
-// Any of the marks may follow no-break spaces, and a French one may follow any spaces on its line.
-fn without_closing_marks(text: Str, ends_word: Bool) -> Str {
+// Only marks are left of the word, so they close it, as after the dash in `„Warte—“ Sie`.
+fn closes_the_word(text: Str) -> Bool {
+  (_, rest) = unicode.split_prefix_where(text, c => may_close(c) or is_in(c, mark_padding))
+  is_edge(rest.chars.first())
+}
+
+fn may_close(c: Char) -> Bool { is_in(c, closing_marks) or is_in(c, german_marks) }
+
+// Each pass removes a run of marks, and the padding before it. A French mark has to end its word,
+// and a German one needs a space after it.
+fn without_closing_marks(text: Str, ends_word: Bool, is_spaced: Bool) -> Str {
   var rest = text
   loop {
     decreases rest.size
 
-    (unmarked, marks) = unicode.split_suffix_where(rest, c => is_in(c, closing_marks))
+    (unmarked, marks) = unicode.split_suffix_where(rest, c => {
+      if is_spaced { may_close(c) } else { is_in(c, closing_marks) }
+    })
+
     is_french = marks is "»" | "›" and (ends_word or rest.size < text.size)
     (unpadded, padding) = unicode.split_suffix_where(unmarked, c => {
-      if is_french { is_blank(c) and c != '\n' } else { c is '\u{a0}' | '\u{202f}' }
+      if is_french { is_blank(c) and c != '\n' } else { is_in(c, mark_padding) }
     })
 
     if padding.is_empty() { return unmarked }
+    if opens_after_padding(marks) { return rest }
     rest = unpadded
   }
+}
+
+// A no-break space parts a German mark from the punctuation, as in `dit : « Oui`, unless it pads a
+// French mark between them, as in `Oui. »“`.
+fn opens_after_padding(marks: Str) -> Bool {
+  marks.chars.any(c => is_in(c, german_marks)) and marks.chars.first() is not some('»' | '›')
 }
 
 // A single letter is taken for an initial, unless it's the word "I".

@@ -97,3 +97,28 @@ test "a French mark isn't tied to another line" {
 test "a period in a French quotation doesn't always end a sentence" {
   expect judge("« J. »¦ Dupont") == :word
 }
+
+test "a German mark closes just as an English one does" {
+  mark = each("“", "‘", "«", "‹", "‘“", ")“", "«*")
+  text = each(
+    "Geh.”¦ Sie",
+    "Geh.”¦\nSie",
+    "Geh!”¦ rief",
+    "Geh,”¦ Sie",
+    "Dr.”¦ Sie",
+    "Geh—¦” Sie",
+    "Geh—¦”",
+    "Oui.\u{a0}»”¦ Sie",
+  )
+  expect judge(text.replace("”", mark)) == judge(text)
+}
+
+test "a German mark doesn't close without punctuation before it and whitespace after it" {
+  mark = each("“", "‘", "«", "‹")
+  expect judge("Geh{mark}¦ Sie") == :word
+  expect judge("Fin.{each(" ", "\u{a0}", "\u{a0}*", " »\u{a0}")}{mark}¦\nOui") == :clause
+  expect judge("了。¦{mark}你") == :sentence
+  expect judge("了。{mark}¦你") == :character
+  expect judge("mot—¦{mark}\u{a0}Oui") == :clause
+  expect judge("mot—{mark}¦\u{a0}Oui") == :character
+}
