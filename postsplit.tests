@@ -135,3 +135,19 @@ test "opening marks still open" {
   expect parts("他走了。“你好吗我的朋友”", 20)
     == [("他走了。", :sentence), ("“你好吗我的朋友”", :chapter)]
 }
+
+test "a refusal names the unknown pair, and says where it ends" {
+  chat = "[User joined]\n\nAnn waved at us.\n\nBob waved back.\n\nThanks to [user=1]Ann[/user]."
+  expect refusal(chat, Options { limit: 60 })
+    == "what's at line 1, column 1 can't be divided, and needs a post of 88; "
+      + "it holds the undeclared tag [User], which closes at line 7, column 22"
+  expect refusal("Hi.\n[i][blur]One.[/blur ] Two. [blur]Three.[/blur][/i]", Options { limit: 45 })
+    == "what's at line 2, column 1 can't be divided, and needs a post of 60; "
+      + "it holds the undeclared tag [blur], which closes at line 2, column 40"
+}
+
+test "a refusal doesn't name a pair that's no part of the piece" {
+  chapter = "[img]https://example.org/a-long-name.png[/img] [blur]Hi.[/blur]"
+  expect refusal(chapter, Options { limit: 45 })
+    == "what's at line 1, column 1 can't be divided, and needs a post of 56"
+}
