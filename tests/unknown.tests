@@ -1,6 +1,6 @@
 // Splits chapters that have pairs of tags which the library hasn't been told of.
 
-import ../postsplit { Options }
+import ../postsplit { Options, split }
 import ./forum { split_raising_limit }
 
 // Some forum might take any of these for a spoiler.
@@ -48,4 +48,72 @@ test "no post starts inside an unknown pair" (steps: List<Step>, limit: u8) {
   for post in split_raising_limit(chapter, edit options) {
     expect not pairs.any(((start, end)) => start < post.start < end)
   }
+}
+
+// Each is as much as can't be divided. `tag` is its first pair, which last closes at the `¦`.
+// A `#` stands for the piece's index, since a mistyped pair would hold later ones of its name.
+table Piece    | marked: Str                                 | tag: Str? {
+  image        | "[img]a long name.png[/img]"                | none
+  in_address   | "[img][blur]a[/blur][/img]"                 | none
+  lone_tag     | "[lone=a long value]"                       | none
+  lone_closing | "[/sarcasm]"                                | none
+  short        | "[x]¦[/x]"                                  | "x"
+  plain        | "[blur]Hi.¦[/blur]"                         | "blur"
+  other_case   | "[BLUR The end]é\r\n🦊 ¦[/blur]"            | "BLUR"
+  other_script | "[Тайна]a¦[/ТАЙНА]"                         | "Тайна"
+  in_italics   | "[i][blur]a¦[/blur][/i]"                    | "blur"
+  nested       | "[x]a [blur]b[/blur]\n\nc¦[/x]"             | "x"
+  nested_alike | "[Blur]a [blur]b[/blur] c¦[/blur]"          | "Blur"
+  crossed      | "[x]a [blur]b¦[/x] and on, and on[/blur]"   | "x"
+  mistyped     | "[n#]a[/n# ] b [n#]c¦[/n#]"                 | "n#"
+  items        | "[*]a [*]b[/*] c¦[/*]"                      | "*"
+  chained      | "[x]a [blur]b¦[/x] [x]c[/blur] d[/x]"       | "x"
+  in_value     | `[lone="[blur]"] and so on, and on¦[/blur]` | "blur"
+}
+
+fn Piece.typed(self, index: Int) -> Text { @marked.replace("¦", "").replace("#", "{index}") }
+
+table Gap   | typed: Str {
+  unspaced  | ""
+  space     | " "
+  paragraph | "\n\n"
+}
+
+fn place_after(text: Str) -> Text {
+  lines = text.split('\n').list()
+  "line {lines.size}, column {lines[lines.size - 1].char_count() + 1}"
+}
+
+// With no more pieces than this, every label is as long as the first.
+type Pieces = List<(Piece, Gap)> where it.size <= 9
+
+test "a refusal names the first pair in its piece, and no other" (pieces: Pieces) {
+  var chapter = ""
+  for index, (piece, gap) in pieces { chapter.add(piece.typed(index) + gap.typed) }
+
+  // Each refusal is followed by the limit that it asks for.
+  var before = "", limit = 11
+  for index, (piece, gap) in pieces {
+    needed = "Part 1/9\n\n{piece.typed(index)}".char_count()
+    if needed > limit {
+      var expected =
+        "what's at {place_after(before)} can't be divided, and needs a post of {needed}"
+      if piece.tag?.replace("#", "{index}") is some(tag) {
+        closing = place_after(before + piece.marked.cut_text("¦").0)
+        expected.add("; it holds the undeclared tag [{tag}], which closes at {closing}")
+      }
+
+      expect refusal(chapter, limit) == expected
+      limit = needed
+    }
+
+    before.add(piece.typed(index) + gap.typed)
+  }
+
+  expect refusal(chapter, limit) is none
+}
+
+fn refusal(chapter: Str, limit: Size) -> Text? {
+  _ = split(chapter, Options { limit }) catch problem { return "{problem}" }
+  none
 }
