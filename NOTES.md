@@ -17,6 +17,7 @@
 6. My chapter is only refused for a reason that I can find and mend.
 7. A French quotation mark stays with its words whenever a break between words would fit.
 8. A post doesn't end in mid-sentence when the end of a quoted sentence would fit.
+9. When an unknown pair gets my chapter refused, I'm told which tag it is and where it ends.
 
 ## Other rules
 - From best to worst, a break is at a scene change, a paragraph, a line that ends a sentence or a list's item, a sentence, a clause, a word or a character. The latest of the best kind wins.

@@ -46,6 +46,12 @@ hosts/rust is a small caller that previews a chapter's posts:
 
 `split` fails with a `Problem` if the markup is broken, or if something that can't be divided doesn't fit. Both give a line and a column. It also fails if the options can't work, as when the note fills the post.
 
+If what can't be divided holds an unknown pair of tags, `Problem::NoRoom { place, length, pair }` has `Some(UnknownPair { name, closes_at })`. Those are its name, as typed in its opening bracket, and the line and column where its last closing bracket starts. Of several pairs, it's the one that opens first.
+
+```text
+what's at line 1, column 1 can't be divided, and needs a post of 88; it holds the undeclared tag [User], which closes at line 7, column 22
+```
+
 ## Sentences
 Sentences are found by punctuation and English titles alone, so `Mme.` or `bzw.` can mislead it. There's no option for the language. A quoted sentence ends after its closing mark, as in `“Go.”`, `« Oui. »`, `„Geh.“` and `»Geh.«`. NOTES.md has the exact rules.
 
@@ -73,11 +79,13 @@ Whenever `split` returns posts:
 For any chapter and options:
 - **Valid chapters are accepted.** With valid options, a valid chapter that fits in one post is never refused or divided. A longer one is accepted if there's room to get from its top, and from each break that was found, to a later break.
 - **Refusals are true.** Broken markup in the chapter or the note is always refused, and the refusal gives the name, line and column of a tag that's broken or left open. `NoRoom` gives a place from which no break that was found fits, and the length of the post that ends at the nearest one.
+- **A refusal names its pair.** `NoRoom` has a pair just when one that was found opens between that place and the nearest break. It's the first of those to open, with its name as typed, and the place of the last closing bracket that was found for it. The chapter does have a `[/` and that name there, in any case.
 - **Every call ends, without a panic,** unless it runs out of memory.
 
 ## Where the proofs stop
 - **At the definition of a forum.** It knows the standard tags and those that you declare, and takes any others for text. It doesn't see an address that's typed as plain text, which is divided like any word that's longer than a post. No real forum has been tried.
 - **At the list of breaks.** It's proved that they're in order, that each is safe, and that the last is the chapter's end. That none is missing, and what kind each is, are only tested.
+- **At the list of unknown pairs.** It's proved that each has an opening and a closing bracket of one name. That none is missing, and which brackets go together, are only tested.
 - **At the number of posts that was planned for.** A post's room is the limit less the longest heading, which depends on that number. The claims about the best break, acceptance and refusals allow any number up to one for each break, or for `HeadingTooLong` and `BrokenLabel`, one more than the chapter has bytes. That it's no more than was needed is only tested.
 
 ## What's only tested
@@ -85,6 +93,7 @@ For any chapter and options:
 - That an unknown pair stays in one post, and that no post is blank. Generated chapters are split and shown on a second model forum. They have code, images, links, lists and declared tags, under various notes and labels. Others nest unknown pairs that are spelled in many ways.
 - That a French mark stays with its words, and that a quoted sentence or clause ends after its closing marks. Generated chapters nest English, French and German quotations, with italics anywhere.
 - That a letter keeps its accents, an emoji stays whole, and a line keeps its indentation.
+- Finding the pair that a refusal names, and the message's words. Generated chapters have nested, crossed and mistyped pairs, inside the refused piece and beside it.
 - How a mistake in the markup is described, and where one in the label is.
 - That time grows in proportion to the chapter, for thousands of repeated pieces of markup.
 - The Rust caller.

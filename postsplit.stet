@@ -11,6 +11,7 @@ import ./src/markup { Markup, MarkupError, parse }
 import ./src/page {
   Mark, lines_stand_alone, shown, shown_between, standalone, stands_alone, trims_alike,
 }
+import ./src/pairs { Pairing, UnknownPair, first_pair, is_first_pair }
 import ./src/place { Place, place_of }
 import ./src/prose { Boundary }
 import ./src/reader { can_break_at, is_valid }
@@ -52,8 +53,9 @@ pub type Problem =
   | invalid_tag_name(Text)
   // The note and the label are this long, which leaves no room for the story.
   | heading_too_long(length: Int)
-  // What's at this place can't be divided, and a post with only that would be this long.
-  | no_room(place: Place, length: Int)
+  // What's at this place can't be divided, and a post with only that would be this long. If it
+  // holds any unknown pairs, `pair` is the one that opens first.
+  | no_room(place: Place, length: Int, pair: UnknownPair?)
 
 pub Problem is Shown {
   fn text(self) -> Text {
@@ -64,7 +66,11 @@ pub Problem is Shown {
       :label_without_part => `the label has no {part}`
       :invalid_tag_name(name) => "\"{name}\" isn't a tag's name"
       :heading_too_long(length) => "the note and the label are {length} long, and fill the post"
-      :no_room(place, length) => "what's at {place} can't be divided, and needs a post of {length}"
+      :no_room(place, length, pair) => {
+        refusal = "what's at {place} can't be divided, and needs a post of {length}"
+        held = pair else return refusal
+        "{refusal}; it holds the undeclared tag [{held.name}], which closes at {held.closes_at}"
+      }
     }
   }
 }
@@ -133,11 +139,12 @@ export fn split(chapter: Str, options: Options) -> List<Post> fails Problem {
     if has_room(chapter, options, breaks) { succeeds }
   }
 
-  // It's only said that there's no room at a place from which no break fits.
-  claim if fails :no_room(place, length)
+  // It's only said that there's no room at a place from which no break fits. The refusal gives the
+  // first unknown pair between there and the nearest break, if there is one.
+  claim if fails :no_room(place, length, pair)
       and parse(chapter, Dialect(options.tags)) returns parsed
       and find_breaks(parsed) returns breaks {
-    is_stuck_at(chapter, options, breaks, place, length)
+    is_stuck_at(chapter, options, breaks, parsed.pairings, place, length, pair)
   }
 
   dialect = Dialect(options.tags) catch error { fail :invalid_tag_name(error.name) }
@@ -189,8 +196,8 @@ fn excerpts_under_headings(markup: Markup, options: Options) -> List<Excerpt> fa
   claim if fails problem { problem.is_true_of(markup.text, options) }
   claim if fails problem and find_breaks(markup) returns breaks {
     not has_room(markup.text, options, breaks)
-      and if problem is :no_room(place, length) {
-        is_stuck_at(markup.text, options, breaks, place, length)
+      and if problem is :no_room(place, length, pair) {
+        is_stuck_at(markup.text, options, breaks, markup.pairings, place, length, pair)
       } else {
         true
       }
@@ -229,7 +236,8 @@ fn excerpts_under_headings(markup: Markup, options: Options) -> List<Excerpt> fa
 
     if reserved >= options.limit { fail :heading_too_long(reserved) }
     excerpts = layout.divide(markup, breaks, options.limit - reserved, options.unit) catch error {
-      fail :no_room(place_of(markup.text, error.start), reserved + error.length)
+      pair = first_pair(markup.text, markup.pairings, error.start, error.end)
+      fail :no_room(place_of(markup.text, error.start), reserved + error.length, pair)
     }
 
     prove task_for(markup.text, options, breaks, planned)
@@ -333,14 +341,18 @@ spec fn is_stuck_at(
   chapter: [u8],
   options: Options,
   breaks: [Break],
+  pairings: [Pairing],
   place: Place,
   length: Int,
+  pair: UnknownPair?,
 ) -> Bool {
   any planned in 1..=breaks.size {
     any start in 0..chapter.size {
-      place.is_of(chapter, start)
-        and task_for(chapter, options, breaks, planned)
-          .is_stuck(start, length - longest_of(options, planned, planned))
+      place.is_of(chapter, start) and any end in 0..=chapter.size {
+        is_first_pair(pair, chapter, pairings, start, end)
+          and task_for(chapter, options, breaks, planned)
+            .is_stuck(start, end, length - longest_of(options, planned, planned))
+      }
     }
   }
 }
@@ -356,7 +368,7 @@ spec fn Problem.is_true_of(self, chapter: [u8], options: Options) -> Bool {
     :invalid_tag_name(name) => not is_valid_name(name) and rules.any(rule => rule.name == name)
     :heading_too_long(length) => length >= options.limit
       and any total in 1..=chapter.size + 1 { length == longest_of(options, total, total) }
-    :no_room(_, length) => length > options.limit
+    :no_room(_, length, _) => length > options.limit
   }
 }
 

@@ -45,7 +45,11 @@ test "posts make room when their numbers gain a digit" {
 
 test "a forum's own spoiler is kept whole until it's declared" {
   chapter = "[blur]He lied. She knew.[/blur]"
-  expect split(chapter, Options { limit: 35 }) fails :no_room(Place { line: 1, column: 1 }, 41)
+  expect split(chapter, Options { limit: 35 }) fails :no_room(
+    Place { line: 1, column: 1 },
+    41,
+    some(UnknownPair { name: "blur", closes_at: Place { line: 1, column: 25 } }),
+  )
   expect texts(chapter, Options { limit: 35, tags: [TagRule { name: "blur", kind: :span }] })
     == ["Part 1/2\n\n[blur]He lied.[/blur]", "Part 2/2\n\n[blur]She knew.[/blur]"]
 }
@@ -97,7 +101,7 @@ test "a link that has attributes or an empty value keeps its address whole" {
   link = "{opening}a.org/chapter-8[/url]"
   options = Options { limit: link.size + 3, label: `{part}` }
   expect texts("See:{link}", options) == ["1\n\nSee:", "2\n\n{link}"]
-  expect split(link, Options { ..options, limit: link.size + 2 }) fails :no_room(_, _)
+  expect split(link, Options { ..options, limit: link.size + 2 }) fails :no_room(_, _, none)
 }
 
 test "an unknown pair stays in one post, even if it's unclear what closes it" {
@@ -108,7 +112,7 @@ test "an unknown pair stays in one post, even if it's unclear what closes it" {
     "[*]He lied. [*]She knew.[/*] He left.[/*]",
   )
   options = Options { limit: chapter.size + 2, label: `{part}` }
-  expect split(chapter, options) fails :no_room(Place { line: 1, column: 1 }, _)
+  expect split(chapter, options) fails :no_room(Place { line: 1, column: 1 }, _, some(_))
 }
 
 test "a French quotation keeps its closing mark" {

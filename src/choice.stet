@@ -103,12 +103,13 @@ pub spec fn Task.has_room(self) -> Bool {
   }
 }
 
-// No post that starts here fits, and the one that ends at the nearest break has this length.
-pub spec fn Task.is_stuck(self, start: Int, length: Int) -> Bool {
+// No post that starts here fits, and the one up to the nearest break, at `end`, has this length.
+pub spec fn Task.is_stuck(self, start: Int, end: Int, length: Int) -> Bool {
   @could_start_at(start)
     and (every found in @breaks { not @fits(start, found.at) })
     and @breaks.first_where(found => found.at > start) is some(nearest)
-    and length == @length(start, nearest.at)
+    and end == nearest.at
+    and length == @length(start, end)
     and length > @room
 }
 

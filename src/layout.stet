@@ -15,8 +15,8 @@ import ./reader { can_break_at, can_break_at_ends }
 // closed.
 pub data Excerpt { start: Size, end: Size, ends_at: Boundary, text: Text }
 
-// Even the shortest excerpt from `start` has this length, which is too much.
-pub data NoRoom { start: Size, length: Int }
+// Even the excerpt from `start` to the nearest break, at `end`, has this length, which is too much.
+pub data NoRoom { start: Size, end: Size, length: Int }
 
 // It can be turned into a place and a post's length without a panic.
 pub spec fn NoRoom.is_sound_in(self, chapter: Str) -> Bool {
@@ -70,7 +70,7 @@ pub fn divide(markup: Markup, breaks: [Break], room: Int, unit: Unit) -> List<Ex
   }
 
   claim if fails error {
-    task.is_stuck(error.start, error.length) and error.is_sound_in(markup.text)
+    task.is_stuck(error.start, error.end, error.length) and error.is_sound_in(markup.text)
   }
 
   claim if counted(markup.text, unit) <= room { succeeds and result.size <= 1 }
@@ -157,7 +157,7 @@ fn choose_break(markup: Markup, at_start: Nesting, breaks: [Break], first: Size,
   claim if fails error {
     error.start == at_start.position
       and error.is_sound_in(markup.text)
-      and task.is_stuck(error.start, error.length)
+      and task.is_stuck(error.start, error.end, error.length)
   }
 
   start = at_start.position
@@ -203,7 +203,7 @@ fn choose_break(markup: Markup, at_start: Nesting, breaks: [Break], first: Size,
     if length <= room and merit >= best_merit { (best, best_merit) = (index, merit) }
   }
 
-  best else fail NoRoom { start, length: nearest_length }
+  best else fail NoRoom { start, end: breaks[first].at, length: nearest_length }
 }
 
 // Until a third of the room is used, nothing counts for more than a sentence's end. Otherwise a

@@ -52,7 +52,7 @@ test "code is reopened, but the tags that it shows aren't" {
 }
 
 test "what can't be divided and doesn't fit is refused" {
-  expect divided("See [b][img]map.png[/img][/b]", 24) fails NoRoom { start: 4, length: 25 }
+  expect divided("See [b][img]map.png[/img][/b]", 24) fails NoRoom { start: 4, end: 29, length: 25 }
   expect divided("See [b][img]map.png[/img][/b]", 25) == "See¦[b][img]map.png[/img][/b]"
 }
 

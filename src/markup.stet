@@ -4,6 +4,7 @@ part proofs/markup
 
 import unicode
 import ./dialect { Dialect, TagKind, TagRule, is_link, name_key, needs_no_closing }
+import ./pairs { Pairing, opens_at }
 import ./place { Place, place_of }
 import ./reader {
   Reader, can_break_at, closes, divides_name, first_token, is_in_address, is_known, is_unbroken,
@@ -25,6 +26,8 @@ pub type Markup {
   pub readonly tags: List<Tag>,
   // What has to stay in one post. These are sorted by their starts, and may overlap.
   pub readonly unbreakable: List<Span>,
+  // An unknown tag is here once for each bracket that could close it.
+  pub readonly pairings: List<Pairing>,
   pub readonly rules: ProofOnly<List<TagRule>>,
 }
   claim is_valid(@text, @rules)
@@ -39,6 +42,7 @@ pub type Markup {
   }
   claim keeps_names_whole(@unbreakable, @text, @rules, @text.size)
   claim keeps_addresses_whole(@unbreakable, @text, @rules, @text.size)
+  claim every pairing in @pairings { pairing.is_in(@text) }
 
 pub spec fn is_outside(spans: [Span], position: Int) -> Bool {
   every span in spans { position <= span.start or position >= span.end }
@@ -171,19 +175,30 @@ pub fn parse(text: Str, dialect: Dialect) -> Markup fails MarkupError {
   spec unsorted = parser
   parser.unbreakable.sort_by(span => span.start)
   proof keeps_more_whole(unsorted, parser, dialect.rules, text.size)
-  Markup { text, tags: parser.tags, unbreakable: parser.unbreakable, rules: dialect.rules }
+  Markup {
+    text,
+    tags: parser.tags,
+    unbreakable: parser.unbreakable,
+    pairings: parser.pairings,
+    rules: dialect.rules,
+  }
 }
 
 type Parser {
   text: Str,
   tags: List<Tag> = [],
   unbreakable: List<Span> = [],
+  pairings: List<Pairing> = [],
   open: List<Tag> = [],
   // For each unknown name, where it has appeared without being closed.
   unknown_starts: Map<Text, List<Size>> = Map(),
   // How far the quoted values of unknown tags may reach.
   values_read_to: Size = 0,
 }
+  claim every pairing in @pairings { pairing.is_in(@text) }
+  claim every key, starts in @unknown_starts {
+    every start in starts { opens_at(@text, start, key) }
+  }
 
 // Reads the bracket at `start`, and returns where to look for the next one.
 fn Parser.read(edit self, start: Size, dialect: Dialect) -> Size {
@@ -294,6 +309,7 @@ fn Parser.close_tag(edit self, tag: Tag, rules: ProofOnly<List<TagRule>>) -> Siz
 fn Parser.read_unknown(edit self, start: Size) -> Bracket {
   proved require @text.is_boundary(start) and @text[start..].starts_with("[")
   claim identical(self, Parser { ..old self, values_read_to: @values_read_to })
+  claim result.name == name_in(@text.bytes[start..])
   claim if result.shape is :tag(_, size) { start + size <= @text.size }
 
   rest = @text[start..]
@@ -314,7 +330,8 @@ fn Parser.read_unknown(edit self, start: Size) -> Bracket {
 // `[blur]…[/blur]` may be this forum's spoiler, which a break would expose, or it may be visible
 // text, which reopening would repeat. Keeping it in one post is right either way.
 fn Parser.keep_unknown_whole(edit self, start: Size, bracket: Bracket) {
-  proved require @text.is_boundary(start)
+  proved require @text.is_boundary(start) and @text[start..].starts_with("[")
+  proved require bracket.name == name_in(@text.bytes[start..])
   proved require if bracket.shape is :tag(_, size) { start + size <= @text.size }
   claim @text == old @text and @tags == old @tags and @open == old @open
   claim every span in old @unbreakable { @unbreakable.has(span) }
@@ -326,6 +343,7 @@ fn Parser.keep_unknown_whole(edit self, start: Size, bracket: Bracket) {
   opening = if needs_no_closing(bracket.name) { starts.last() } else { starts.first() }
   if syntax.loose_closing_size(@text[start..]) is some(size) and opening is some(first) {
     @unbreakable.push(Span { start: first, end: start + size })
+    @pairings.push(Pairing { opening: first, closing: start })
 
     // If a forum might take this for text, a later tag could still close the pair.
     if bracket.shape is :tag(_, _) and start >= @values_read_to { _ = starts.pop() }

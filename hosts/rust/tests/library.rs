@@ -72,3 +72,26 @@ fn broken_markup_is_an_error_to_match_on() {
     assert_eq!(error.flaw, Flaw::NeverClosed);
     assert_eq!((error.tag.as_str(), error.place.line), ("spoiler", 2));
 }
+
+#[test]
+fn a_refusal_gives_its_unknown_pair_as_values() {
+    let chapter =
+        "[User joined]\n\nAnn waved at us.\n\nBob waved back.\n\nThanks to [user=1]Ann[/user].";
+    let error = split(chapter, &Options::with_defaults(60)).unwrap_err();
+    assert_eq!(
+        error.to_string(),
+        "what's at line 1, column 1 can't be divided, and needs a post of 88; \
+         it holds the undeclared tag [User], which closes at line 7, column 22"
+    );
+    let stet::Error::Failed(Problem::NoRoom {
+        place,
+        length,
+        pair: Some(pair),
+    }) = error
+    else {
+        panic!("expected no room for a pair, and got {error:?}");
+    };
+    assert_eq!((place.line, place.column, length), (1, 1, 88));
+    assert_eq!(pair.name, "User");
+    assert_eq!((pair.closes_at.line, pair.closes_at.column), (7, 22));
+}
