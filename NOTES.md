@@ -1,12 +1,8 @@
 # Notes
 
 ## Open questions
-- **How early may a scene change end a post?** Taken literally, "favoring scene changes" would end a post after one line. For now a scene change or a paragraph is only favored once the post is a third full.
-- **Which forums?** They differ in their tags and in how they count length. The caller can choose the unit and add tags. A forum that counts after escaping HTML, or after turning LF into CR LF, needs a lower limit.
-- **Should broken markup be repaired?** For now it's refused, with its line and column. Forums repair it in different ways, and a wrong guess could show a spoiler.
-- **How much should an unknown pair hold together?** For now, all that it might, so that no spoiler is shown. But then `[User joined]` in the story and a mention such as `[user=1]Ann[/user]` much later count as a pair, and the chapter is refused until `user` is declared. Pairing the nearest ones would accept it, and could show a spoiler.
-- **Should the number of posts be limited?** For now it isn't. A title that nearly fills a post is repeated in each, so a 120 KB chapter can become 7,000 posts and 140 MB.
-- **Should each post have all the room that its own label leaves?** For now all leave room for the longest. So an image that would just fit under "Part 1/10" is refused, for the one character more of "Part 10/10".
+- **Should the space before a French `?`, `!`, `:` or `;` be judged as a no-break space too?** For now it's a break between words, so a post that has no better break can end at `« Tu viens`, and the next start with `? »`.
+- **Should a French mark count with other punctuation attached?** For now the marks in `(« Oui »)`, `l'« ami` and `Oui »...` aren't words of their own, so the spaces beside them are ordinary breaks.
 
 ## Rules that must always hold
 1. No post is over the limit, counting its reopened tags, note and part number.
@@ -32,7 +28,8 @@
 - ASCII whitespace is dropped at a break and at the chapter's ends, and a chapter of only that has no posts. Other spaces stay, and count toward the limit.
 - A line keeps its indentation, apart from any that's inside a tag which closes before the line's text.
 - A break has visible text on both sides. So a run of empty tags, of indentation, or of whitespace just inside a tag, is refused if it's longer than a post.
-- A lone post is still labeled "Part 1/1". Every post leaves room for the longest label.
+- A lone post is still labeled "Part 1/1". Every post leaves room for the longest label, and the number of posts has no limit.
+- A post is measured as it's sent. A forum that counts after escaping HTML, or after turning LF into CR LF, needs a lower limit.
 - Tags' names ignore case. A tag is reopened as it was typed, so a spoiler's title and a quote's author are repeated.
 - A divided numbered list starts counting again, and the rest of a divided item has no bullet.
 - A tag has to end on its line. A value needs quotes around it if it has a bracket or starts with a stray quote, as in `[spoiler="'Tis the season"]`.

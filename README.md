@@ -53,7 +53,7 @@ what's at line 1, column 1 can't be divided, and needs a post of 88; it holds th
 ```
 
 ## Sentences
-Sentences are found by punctuation and English titles alone, so `Mme.` or `bzw.` can mislead it. There's no option for the language. A quoted sentence ends after its closing mark, as in `“Go.”`, `« Oui. »`, `„Geh.“` and `»Geh.«`. NOTES.md has the exact rules.
+Sentences are found by punctuation and English titles alone, so `Mme.` or `bzw.` can mislead the library. There's no option for the language. A quoted sentence ends after its closing mark, as in `“Go.”`, `« Oui. »`, `„Geh.“` and `»Geh.«`. NOTES.md has the exact rules.
 
 ## Tags
 | Kind | Standard tags | At a break |
