@@ -1,8 +1,7 @@
 # Notes
 
 ## Open questions
-- **Should the space before a French `?`, `!`, `:` or `;` be judged as a no-break space too?** For now it's a break between words, so a post that has no better break can end at `« Tu viens`, and the next start with `? »`.
-- **Should a French mark count with other punctuation attached?** For now the marks in `(« Oui »)`, `l'« ami` and `Oui »...` aren't words of their own, so the spaces beside them are ordinary breaks.
+None.
 
 ## Rules that must always hold
 1. No post is over the limit, counting its reopened tags, note and part number.

@@ -55,6 +55,10 @@ what's at line 1, column 1 can't be divided, and needs a post of 88; it holds th
 ## Sentences
 Sentences are found by punctuation and English titles alone, so `Mme.` or `bzw.` can mislead the library. There's no option for the language. A quoted sentence ends after its closing mark, as in `“Go.”`, `« Oui. »`, `„Geh.“` and `»Geh.«`. NOTES.md has the exact rules.
 
+French has two limits. A no-break space avoids either.
+- An ordinary space before `?`, `!`, `:` or `;` is a break between words. So a post with no better break can end at `« Tu viens`, and the next start with `? »`.
+- A quotation mark with other punctuation attached, as in `(« Oui »)`, `l'« ami` or `Oui »...`, isn't a word of its own, so it can be parted from its words.
+
 ## Tags
 | Kind | Standard tags | At a break |
 |-|-|-|
