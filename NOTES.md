@@ -13,10 +13,12 @@ None.
 7. A French quotation mark stays with its words whenever a break between words would fit.
 8. A post doesn't end in mid-sentence when the end of a quoted sentence would fit.
 9. When an unknown pair gets my chapter refused, I'm told which tag it is and where it ends.
+10. A post ends at each break that I mark between visible text, and never inside a passage that I keep. Otherwise my chapter is refused, and I'm told where. This outranks rules 5, 7 and 8.
+11. No `Break` or `Keep` mark is ever posted, and taking one out never changes which tags are around my text.
 
 ## Other rules
 - From best to worst, a break is at a scene change, a paragraph, a line that ends a sentence or a list's item, a sentence, a clause, a word or a character. The latest of the best kind wins.
-- If the rest of the chapter fits, it all goes in one post. Otherwise, in the first third of a post's room, no break counts for more than a sentence's end.
+- If the rest of the chapter fits, or the rest up to the author's next break, it all goes in one post. Otherwise, in the first third of a post's room, no break counts for more than a sentence's end.
 - A scene change is `[hr]`, or a line of ornaments such as `* * *`, `---`, `#` or `oOo`, whatever invisible characters it has. The divider ends the earlier post if it fits, and otherwise starts the next.
 - A paragraph ends at a blank line, or at the edge of a block tag.
 - A period after an initial or a common English title, such as `Mr.` or `MR.`, doesn't end a sentence, and nor does any stop before a lower-case letter.
@@ -38,3 +40,13 @@ None.
 - A word that follows `[/` stays whole, since part of it could read as a broken closing tag.
 - The note and the label each have to close their own tags. The label is checked as it would be posted, so a mistake's column counts its numbers and not `{part}`. With no posts, the label's markup isn't checked.
 - A limit above 2^56, such as `usize::MAX`, is an invalid argument.
+
+### The author's marks
+Here `split` is a `Break`, and `keep` is a `Keep`.
+- Breaks and unknown pairs are found in the chapter with its marks taken out. A line of only marks and ASCII whitespace goes whole, up to and including its line feed.
+- Visible text is anything but known tags and whitespace, which here includes no-break and zero-width spaces. An image's address and an unknown tag's brackets are visible.
+- A `[split]` before a kept passage's first visible character, or after its last, is at its edge and not inside it. One between a letter and its accent, or inside an emoji, is refused.
+- A kept passage with no visible text does nothing, and no refusal names it. Of nested ones, a refusal names the outermost.
+- An attribute or an empty value counts as a mark's value, so `[split a=1]` and `[keep=]` are refused. `[split up]` and `[keep out]` are story text.
+- A crossed passage is refused at its `[/keep]` if that comes too early, and at its `[keep]` if a tag around it closes first.
+- A mark is also refused if taking it out would make another mark or a broken tag, as in `[spl[split]it]`. Of several marks in one tag, the first is named.
