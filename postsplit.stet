@@ -9,7 +9,7 @@ import ./src/layout { Excerpt, between, joined, parts_in, shown_in, without_whit
 import ./src/length { Unit, counted, length_of }
 import ./src/markup { Markup, MarkupError, parse }
 import ./src/page {
-  Mark, lines_stand_alone, shown, shown_between, standalone, stands_alone, trims_alike,
+  ShownByte, lines_stand_alone, shown, shown_between, standalone, stands_alone, trims_alike,
 }
 import ./src/pairs { Pairing, UnknownPair, first_pair, is_first_pair }
 import ./src/place { Place, place_of }
@@ -299,7 +299,7 @@ spec fn Post.shows_its_part(self, chapter: [u8], options: Options, total: Int) -
         + shown_between(chapter, rules, @start, @end)
 }
 
-spec fn story_shown(chapter: [u8], rules: [TagRule], posts: [Post]) -> [Mark] {
+spec fn story_shown(chapter: [u8], rules: [TagRule], posts: [Post]) -> [ShownByte] {
   posts.flat_map(post => shown_between(chapter, rules, post.start, post.end))
 }
 

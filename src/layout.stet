@@ -7,7 +7,7 @@ import ./choice { Part, Task }
 import ./length { Unit, counted, length_of }
 import ./markup { Markup }
 import ./nesting { Nesting, closing, nests_as_read, open_at, parsed_tags_nest, reopening }
-import ./page { Mark, shown, shown_adds_up, shown_between, skips_whitespace, standalone }
+import ./page { ShownByte, shown, shown_adds_up, shown_between, skips_whitespace, standalone }
 import ./prose { Boundary }
 import ./reader { can_break_at, can_break_at_ends }
 
@@ -32,7 +32,7 @@ pub spec fn Excerpt.is_cut_from(self, markup: Markup) -> Bool {
     and @text == standalone(markup.text, markup.rules, @start, @end)
 }
 
-pub spec fn shown_in(markup: Markup, excerpts: [Excerpt]) -> [Mark] {
+pub spec fn shown_in(markup: Markup, excerpts: [Excerpt]) -> [ShownByte] {
   excerpts.flat_map(excerpt => shown_between(markup.text, markup.rules, excerpt.start, excerpt.end))
 }
 

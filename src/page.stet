@@ -13,21 +13,21 @@ import ./spelling {
 }
 
 // A visible byte, and the tags around it as they were typed, with the outermost first.
-pub spec data Mark { byte: u8, inside: List<List<u8>> }
+pub spec data ShownByte { byte: u8, inside: List<List<u8>> }
 
 // All that a forum shows of a text, apart from whitespace.
-pub spec fn shown(text: [u8], rules: [TagRule]) -> [Mark] {
+pub spec fn shown(text: [u8], rules: [TagRule]) -> [ShownByte] {
   shown_between(text, rules, 0, text.size)
 }
 
-pub spec fn shown_between(text: [u8], rules: [TagRule], start: Int, end: Int) -> [Mark] {
+pub spec fn shown_between(text: [u8], rules: [TagRule], start: Int, end: Int) -> [ShownByte] {
   decreases max(end, 0)
 
   if not 0 <= start < end <= text.size { return [] }
   at = end - 1
   earlier = shown_between(text, rules, start, at)
   if token_at(text, rules, at) is not :text or text[at].is_space() { return earlier }
-  earlier + [Mark { byte: text[at], inside: reader_at(text, rules, at).open }]
+  earlier + [ShownByte { byte: text[at], inside: reader_at(text, rules, at).open }]
 }
 
 // Part of a chapter, after the tags that are open at its start, and before those to close at its
