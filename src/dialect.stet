@@ -11,6 +11,11 @@ pub type TagKind =
   | literal     // Tags inside it are shown as they're typed, as in `[code]`.
   | embed       // It holds an address, as `[img]` does, so it's never divided.
   | plain_text  // It isn't a tag on this forum.
+  | break       // It's the author's mark for a post's end, and has no closing tag.
+  | keep        // It's the author's mark for a passage that stays in one post.
+
+// A mark is for this library, so it's never posted.
+pub fn TagKind.is_mark(self) -> Bool { self is :break | :keep }
 
 // A tag to add to the standard ones, or to override one of them. The name has no brackets.
 pub data TagRule { name: Text, kind: TagKind }

@@ -115,12 +115,13 @@ pub type Flaw =
   | unfinished  // Its `]` is missing or out of place, or its value has a stray quote or `[`.
   | never_closed
   | never_opened
-  | crosses(Text)  // It closes while this other tag, which was opened inside it, is still open.
+  | crosses(Text)   // It closes while this other tag, which was opened inside it, is still open.
+  | misplaced_mark  // It's a mark, in the note or the label.
 
 // A mistake in the markup, with the name of the tag and where that is.
 pub data MarkupError { flaw: Flaw, tag: Text, place: Place }
 
-// The error points to a broken tag, or else to one that's still open at the end.
+// The error points to a broken tag or a mark, or else to a tag that's still open at the end.
 pub spec fn MarkupError.is_true_of(self, text: [u8], rules: [TagRule]) -> Bool {
   any at in 0..text.size { @points_to(text, rules, at) }
 }
@@ -134,7 +135,7 @@ pub spec fn MarkupError.points_to(self, text: [u8], rules: [TagRule], at: Int) -
       token_at(text, rules, at) is :opening(size)
         and reader_at(text, rules, text.size).open.last() == text[at..at + size]
     } else {
-      token_at(text, rules, at) is :broken
+      token_at(text, rules, at) is :broken | :mark
     }
 }
 
@@ -146,12 +147,13 @@ pub MarkupError is Shown {
       :never_closed => "{@place}: [{@tag}] is never closed"
       :never_opened => "{@place}: [/{@tag}] has nothing to close"
       :crosses(inner) => "{@place}: [/{inner}] has to come before [/{@tag}]"
+      :misplaced_mark => "{@place}: [{@tag}] is a mark, which only a chapter can have"
     }
   }
 }
 
 // Broken markup is refused, since forums repair it in different ways, and a wrong guess about
-// where a spoiler ends would give it away.
+// where a spoiler ends would give it away. A mark is refused too, since this text is posted.
 pub fn parse(text: Str, dialect: Dialect) -> Markup fails MarkupError {
   claim never panics
   claim succeeds == is_valid(text, dialect.rules)
@@ -238,6 +240,7 @@ fn Parser.read(edit self, start: Size, dialect: Dialect) -> Size {
       start + 1
     }
     :unfinished => fail error_at(@text, start, name, :unfinished)
+    :tag(_, _) if kind.is_mark() => fail error_at(@text, start, name, :misplaced_mark)
     :tag(form, size) => {
       tag = Tag {
         start,

@@ -12,8 +12,8 @@ pub spec data Reader {
   open: List<List<u8>>,
 }
 
-// What a forum makes of the next byte.
-pub spec type Token = text | opening(size: Int) | closing(size: Int) | broken | rest_of_tag
+// What a forum makes of the next byte. It should never be sent the start of an author's `mark`.
+pub spec type Token = text | opening(size: Int) | closing(size: Int) | broken | mark | rest_of_tag
 
 // The state of a forum that has read a text up to this position.
 pub spec fn reader_at(text: [u8], rules: [TagRule], position: Int) -> Reader {
@@ -53,6 +53,7 @@ pub spec fn first_token(rest: [u8], rules: [TagRule], open: [List<u8>]) -> Token
   closes_innermost = open.last() is some(innermost) and closes(rest, innermost)
   if is_verbatim(open, rules) and not closes_innermost { return :text }
   if not starts_like_tag(rest) or not is_known(rest, rules) { return :text }
+  if starts_like_mark(rest, rules) { return :mark }
 
   size = tag_size(rest) else return :broken
   if not is_closing(rest) {
@@ -66,6 +67,10 @@ pub spec fn first_token(rest: [u8], rules: [TagRule], open: [List<u8>]) -> Token
 
 pub spec fn is_known(tag: [u8], rules: [TagRule]) -> Bool {
   meaning(rules, name_in(tag)) is some(kind) and kind is not :plain_text
+}
+
+pub spec fn starts_like_mark(text: [u8], rules: [TagRule]) -> Bool {
+  starts_like_tag(text) and meaning(rules, name_in(text)) is some(:break | :keep)
 }
 
 pub spec fn closes(rest: [u8], opening: [u8]) -> Bool {
@@ -88,7 +93,7 @@ pub spec fn is_verbatim(open: [List<u8>], rules: [TagRule]) -> Bool {
   open.last() is some(innermost) and kind_of(innermost, rules) is some(:literal | :embed)
 }
 
-// Every tag is spelled properly, and closed in the right order.
+// Every tag is spelled properly, and closed in the right order, and none is a mark.
 pub spec fn is_valid(text: [u8], rules: [TagRule]) -> Bool {
   opaque
   is_unbroken(text, rules, text.size) and reader_at(text, rules, text.size).open.is_empty()
@@ -97,7 +102,7 @@ pub spec fn is_valid(text: [u8], rules: [TagRule]) -> Bool {
 pub spec fn is_unbroken(text: [u8], rules: [TagRule], until: Int) -> Bool {
   require 0 <= until <= text.size
 
-  every at in 0..until { token_at(text, rules, at) is not :broken }
+  every at in 0..until { token_at(text, rules, at) is not :broken | :mark }
 }
 
 // A post can end here without dividing a tag or an address, or making a tag of part of a word.
