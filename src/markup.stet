@@ -1,6 +1,6 @@
 // Finds the tags in a text, and checks that they nest.
 
-part proofs/markup
+part marks, proofs/markup
 
 import unicode
 import ./dialect { Dialect, TagKind, TagRule, is_link, name_key, needs_no_closing }
@@ -115,8 +115,11 @@ pub type Flaw =
   | unfinished  // Its `]` is missing or out of place, or its value has a stray quote or `[`.
   | never_closed
   | never_opened
-  | crosses(Text)   // It closes while this other tag, which was opened inside it, is still open.
-  | misplaced_mark  // It's a mark, in the note or the label.
+  | crosses(Text)     // It closes while this other tag, which was opened inside it, is still open.
+  | crossed_by(Text)  // It opens a kept passage, and this other tag closes inside that.
+  | misplaced_mark    // It's a mark, in the note or the label.
+  | mark_with_value
+  | mark_in_tag  // It's a mark, and taking it out would make or change a tag.
 
 // A mistake in the markup, with the name of the tag and where that is.
 pub data MarkupError { flaw: Flaw, tag: Text, place: Place }
@@ -147,7 +150,10 @@ pub MarkupError is Shown {
       :never_closed => "{@place}: [{@tag}] is never closed"
       :never_opened => "{@place}: [/{@tag}] has nothing to close"
       :crosses(inner) => "{@place}: [/{inner}] has to come before [/{@tag}]"
+      :crossed_by(outer) => "{@place}: this [{@tag}] has to be closed before [/{outer}]"
       :misplaced_mark => "{@place}: [{@tag}] is a mark, which only a chapter can have"
+      :mark_with_value => "{@place}: [{@tag}] is a mark, so it can't have a value"
+      :mark_in_tag => "{@place}: taking out this {@tag} mark would make or change a tag"
     }
   }
 }
@@ -240,7 +246,10 @@ fn Parser.read(edit self, start: Size, dialect: Dialect) -> Size {
       start + 1
     }
     :unfinished => fail error_at(@text, start, name, :unfinished)
-    :tag(_, _) if kind.is_mark() => fail error_at(@text, start, name, :misplaced_mark)
+    :tag(form, size) if kind.is_mark() => {
+      has_value = form is not :closing and size > name.size + 2
+      fail error_at(@text, start, name, if has_value { :mark_with_value } else { :misplaced_mark })
+    }
     :tag(form, size) => {
       tag = Tag {
         start,

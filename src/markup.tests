@@ -64,3 +64,72 @@ test "broken markup is refused with its place" {
     == "line 1, column 1: this url tag doesn't end properly, so check its brackets and quotes"
   expect error_in("[spoiler ]a[/spoiler ]").starts_with("line 1, column 12: this spoiler tag")
 }
+
+fn marks_in(text: Str) -> Text {
+  dialect = Dialect([
+    TagRule { name: "split", kind: :break },
+    TagRule { name: "keep", kind: :keep },
+    TagRule { name: "email", kind: :keep },
+  ])
+  marks = find_marks(text, dialect) catch error { return "{error}" }
+  marks.map(mark => mark.source).join(" ")
+}
+
+test "marks are found in any case, and nest like tags" {
+  expect marks_in("[b][keep]a[SPLIT][Keep][i]b[/i][/keep][/KEEP][/b]")
+    == "[keep] [SPLIT] [Keep] [/keep] [/KEEP]"
+}
+
+test "a mark is text wherever a tag would be" {
+  expect marks_in("[code][split][/keep][/code] [img][keep=1][/img] [url][split][/url]") == ""
+  expect marks_in(`[quote="[split]"][split up] [keep out][/quote]`) == ""
+}
+
+test "a mark that has a link's name holds no address" {
+  expect marks_in("[email][split][/email]") == "[email] [split] [/email]"
+}
+
+test "a mark can't have a value" {
+  value = each("=1", "=", `=""`, " a=b")
+  expect marks_in("a[split{value}]")
+    == "line 1, column 2: [split] is a mark, so it can't have a value"
+  expect marks_in("a[keep{value}]b[/keep]").starts_with("line 1, column 2: [keep] is a mark, so")
+}
+
+test "a mark that doesn't nest is refused at a mark" {
+  expect marks_in("[split]a[/split]") == "line 1, column 9: [/split] has nothing to close"
+  expect marks_in("a[/keep]") == "line 1, column 2: [/keep] has nothing to close"
+  expect marks_in("a\n[keep]b") == "line 2, column 1: [keep] is never closed"
+  expect marks_in("[keep]a[/keep ]").starts_with("line 1, column 8: this keep tag doesn't end")
+  expect marks_in("[keep][b]a[/keep][/b]") == "line 1, column 11: [/b] has to come before [/keep]"
+  expect marks_in("[keep][email][/keep][/email]")
+    == "line 1, column 14: [/email] has to come before [/keep]"
+  expect marks_in("[b][keep]a[/b][b][/keep][/b]")
+    == "line 1, column 4: this [keep] has to be closed before [/b]"
+}
+
+test "another tag's mistake has its place as typed" {
+  expect marks_in("[split]\n[split][b]a") == "line 2, column 8: [b] is never closed"
+  expect marks_in("[split][url=a [split] b").starts_with("line 1, column 8: this url tag")
+}
+
+test "a mark is refused anywhere inside a tag" {
+  (before, tag, after) = each(
+    ("", "[spoiler]", "a[/spoiler]"),
+    ("[spoiler]a", "[/spoiler]", ""),
+    ("", "[quote  name=Ann]", "a[/quote]"),
+    ("[keep]a", "[/keep]", ""),
+    ("", "[split]", ""),
+  )
+  for at in 1..tag.size {
+    expect marks_in("{before}{tag[..at]}[Split][split]{tag[at..]}{after}")
+      == "line 1, column {before.size + at + 1}: taking out this Split mark would make or change a tag"
+  }
+}
+
+test "a mark is refused after a quoted bracket, or if it hides a broken tag" {
+  expect marks_in(`[quote="[1]"[split]]a[/quote]`).starts_with("line 1, column 13: taking out")
+  expect marks_in("[/[split]b and so on").starts_with("line 1, column 3: taking out")
+}
+
+expect marks_in("[si[split]c] [[keep]b [/keep]] [b\n[split]\n]") == "[split] [keep] [/keep] [split]"
