@@ -12,10 +12,11 @@ import ./src/page {
   ShownByte, lines_stand_alone, shown, shown_between, standalone, stands_alone, trims_alike,
 }
 import ./src/pairs { Pairing, UnknownPair, first_pair, is_first_pair }
-import ./src/place { Place, place_of }
+import ./src/place { Place }
 import ./src/prose { Boundary }
 import ./src/reader { can_break_at, is_valid }
 import ./src/spelling { is_valid_name }
+import ./src/story { Story }
 
 // What the forum allows, and what goes at the top of each post.
 pub data Options {
@@ -27,7 +28,7 @@ pub data Options {
   note: Text = "",
   // The line that numbers a post, which may have tags. It needs `{part}`, and may have `{total}`.
   label: Text = `Part {part}/{total}`,
-  // How this forum's tags differ from the standard ones.
+  // How this forum's tags differ from the standard ones, and which are the author's marks.
   tags: List<TagRule> = [],
 }
 
@@ -37,7 +38,7 @@ pub data Post {
   number: Size,
   // All that should be sent to the forum.
   text: Text,
-  // The post has the chapter's bytes from here up to `end`.
+  // The post has the chapter's bytes from here up to `end`, apart from any marks between them.
   start: Size,
   end: Size,
   // What kind of break ends the post, so that a tool can warn of an awkward one.
@@ -150,9 +151,10 @@ export fn split(chapter: Str, options: Options) -> List<Post> fails Problem {
   dialect = Dialect(options.tags) catch error { fail :invalid_tag_name(error.name) }
   if not options.label.contains(`{part}`) { fail :label_without_part }
   _ = parse(options.note, dialect) catch error { fail :broken_note(error) }
-  markup = parse(chapter, dialect) catch error { fail :broken_chapter(error) }
+  story = Story(chapter, dialect) catch error { fail :broken_chapter(error) }
+  markup = parse(story.text, dialect) catch error { fail :broken_chapter(error) }
 
-  excerpts = excerpts_under_headings(markup, options)
+  excerpts = excerpts_under_headings(story, markup, options)
   check_labels(options, excerpts.size, dialect)
 
   var posts = List<Post>()
@@ -167,11 +169,12 @@ export fn split(chapter: Str, options: Options) -> List<Post> fails Problem {
         and post.text == heading_of(options, done + 1, excerpts.size) + excerpts[done].text
     }
 
+    typed = story.typed_span(excerpt.start, excerpt.end)
     posts.push(Post {
       number: index + 1,
       text: heading(options, index + 1, excerpts.size) + excerpt.text,
-      start: excerpt.start,
-      end: excerpt.end,
+      start: typed.start,
+      end: typed.end,
       ends_at: excerpt.ends_at,
     })
   }
@@ -186,7 +189,8 @@ export fn split(chapter: Str, options: Options) -> List<Post> fails Problem {
 // The headings' lengths depend on the number of posts, and that depends on the room that they
 // leave. So this starts by assuming one post, and tries again whenever the numbers need more
 // digits.
-fn excerpts_under_headings(markup: Markup, options: Options) -> List<Excerpt> fails Problem {
+fn excerpts_under_headings(story: Story, markup: Markup, options: Options) -> List<Excerpt>
+    fails Problem {
   proved require markup.rules == options.tags
   claim if succeeds and find_breaks(markup) returns breaks {
     is_well_divided(markup.text, options, breaks, parts_in(result)) and result.size <= breaks.size
@@ -236,8 +240,8 @@ fn excerpts_under_headings(markup: Markup, options: Options) -> List<Excerpt> fa
 
     if reserved >= options.limit { fail :heading_too_long(reserved) }
     excerpts = layout.divide(markup, breaks, options.limit - reserved, options.unit) catch error {
-      pair = first_pair(markup.text, markup.pairings, error.start, error.end)
-      fail :no_room(place_of(markup.text, error.start), reserved + error.length, pair)
+      pair = first_pair(story, markup.pairings, error.start, error.end)
+      fail :no_room(story.place_of(error.start), reserved + error.length, pair)
     }
 
     prove task_for(markup.text, options, breaks, planned)

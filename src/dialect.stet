@@ -88,6 +88,8 @@ pub fn Dialect.kind_of(self, name: Str) -> TagKind? {
   standard_kind(key)
 }
 
+pub fn Dialect.has_marks(self) -> Bool { @overrides.any((_, kind) => kind.is_mark()) }
+
 // A link that has no value, as in `[url]https://…[/url]`, holds its address.
 pub fn is_link(name: Str) -> Bool { name_key(name) is "url" | "email" }
 

@@ -7,6 +7,8 @@ data OpenPassage { opening: Tag, depth: Size }
 
 // This checks the other tags too, so that each mistake's place is in the chapter as it was typed.
 pub fn find_marks(chapter: Str, dialect: Dialect) -> List<Tag> fails MarkupError {
+  from chapter
+
   var parser = Parser { text: chapter }, at = 0
   var marks = List<Tag>(), passages = List<OpenPassage>()
   while chapter.bytes[at..].find('[') is some(distance) {
@@ -59,6 +61,8 @@ fn nest(edit passages: List<OpenPassage>, chapter: Str, mark: Tag, open: [Tag]) 
 
 // Reads a `[name]` or a `[/name]` whose name is a mark's. The parser refuses any other spelling.
 fn mark_at(text: Str, start: Size, dialect: Dialect) -> Tag? {
+  from text
+
   if text.get(start) != '[' { return none }
   name = syntax.read_name(text[start..])
   kind = try dialect.kind_of(name)

@@ -1,8 +1,9 @@
 // Tells an author which pair of unknown tags holds a piece of the chapter together.
 
 import unicode
-import ./place { Place, place_of }
+import ./place { Place }
 import ./spelling { is_closing, name_in }
+import ./story { Story }
 import ./syntax
 
 // Where an unknown tag starts, and where a bracket that could close it starts.
@@ -17,15 +18,15 @@ pub data UnknownPair {
 }
 
 // Of the pairs that open from `start` up to `end`, returns the first.
-pub fn first_pair(text: Str, pairings: [Pairing], start: Size, end: Size) -> UnknownPair? {
-  proved require every pairing in pairings { pairing.is_in(text) }
-  claim is_first_pair(result, text, pairings, start, end)
+pub fn first_pair(story: Story, pairings: [Pairing], start: Size, end: Size) -> UnknownPair? {
+  proved require every pairing in pairings { pairing.is_in(story.text) }
+  claim is_first_pair(result, story.text, pairings, start, end)
 
   inside = pairings.filter(pairing => start <= pairing.opening < end)
   first = try inside.min_by(pairing => (pairing.opening, -pairing.closing))
   UnknownPair {
-    name: syntax.read_name(text[first.opening..]),
-    closes_at: place_of(text, first.closing),
+    name: syntax.read_name(story.text[first.opening..]),
+    closes_at: story.place_of(first.closing),
   }
 }
 

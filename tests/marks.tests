@@ -2,6 +2,7 @@
 
 import ../postsplit { Options, split }
 import ../src/dialect { TagRule }
+import ../src/prose { Boundary }
 
 const marks: List<TagRule> = [
   TagRule { name: "split", kind: :break },
@@ -9,6 +10,13 @@ const marks: List<TagRule> = [
 ]
 
 const usual = Options { limit: 1_000, tags: marks }
+
+// Each post's story, without its label, and how it ends.
+fn parts(chapter: Str, limit: Size = 1_000) -> List<(Text, Boundary)> {
+  split(chapter, Options { ..usual, limit }).map(post => {
+    (copy (post.text.cut_text("\n\n").1 else panic("there's no label")), post.ends_at)
+  })
+}
 
 fn refusal(chapter: Str, options: Options = usual) -> Text {
   _ = split(chapter, options) catch problem { return "{problem}" }
@@ -25,4 +33,33 @@ test "a mark in the note or the label is refused" {
 test "the note can show a mark as code" {
   posts = split("Hi.", Options { ..usual, note: "[code][split][/code]" })
   expect posts.map(post => post.text) == ["[code][split][/code]\nPart 1/1\n\nHi."]
+}
+
+const song = "She sang to us.\n\n[keep]\nRoses are red.\n\nThe sea is gray.\n[/keep]\n\nWe left."
+
+test "marks take no room" {
+  expect parts(song, 69)
+    == [("She sang to us.\n\nRoses are red.\n\nThe sea is gray.\n\nWe left.", :chapter)]
+}
+
+test "a mark in code is posted as it's typed" {
+  expect parts("Type [code][split][/code] here.") == [("Type [code][split][/code] here.", :chapter)]
+}
+
+test "a mark that would close a spoiler early is refused" {
+  expect refusal("[spoiler]A[/spoi[keep]ler] B[/keep][/spoiler]")
+    == "in the chapter, line 1, column 17: taking out this keep mark would make or change a tag"
+}
+
+test "a post's start and end are those of the bytes that it sends" {
+  expect split("[keep]\nOne.[/keep]\n", usual).map(post => (post.start, post.end)) == [(7, 11)]
+}
+
+test "an unknown pair is found without the marks, and placed with them" {
+  expect refusal("[split]\n[split][bl[keep][/keep]ur]He lied.[/blur]", Options {
+    ..usual,
+    limit: 20,
+  })
+    == "what's at line 2, column 8 can't be divided, and needs a post of 31; "
+      + "it holds the undeclared tag [blur], which closes at line 2, column 35"
 }
