@@ -13,6 +13,7 @@ import ./src/page {
 }
 import ./src/pairs { Pairing, UnknownPair, first_pair, is_first_pair }
 import ./src/place { Place }
+import ./src/plan { Plan, plan_breaks }
 import ./src/prose { Boundary }
 import ./src/reader { can_break_at, is_valid }
 import ./src/spelling { is_valid_name }
@@ -55,8 +56,9 @@ pub type Problem =
   // The note and the label are this long, which leaves no room for the story.
   | heading_too_long(length: Int)
   // What's at this place can't be divided, and a post with only that would be this long. If it
-  // holds any unknown pairs, `pair` is the one that opens first.
-  | no_room(place: Place, length: Int, pair: UnknownPair?)
+  // holds any unknown pairs, `pair` is the one that opens first. If it holds any kept passages,
+  // `kept` is where the first of those opens.
+  | no_room(place: Place, length: Int, pair: UnknownPair?, kept: Place?)
 
 pub Problem is Shown {
   fn text(self) -> Text {
@@ -67,10 +69,14 @@ pub Problem is Shown {
       :label_without_part => `the label has no {part}`
       :invalid_tag_name(name) => "\"{name}\" isn't a tag's name"
       :heading_too_long(length) => "the note and the label are {length} long, and fill the post"
-      :no_room(place, length, pair) => {
-        refusal = "what's at {place} can't be divided, and needs a post of {length}"
-        held = pair else return refusal
-        "{refusal}; it holds the undeclared tag [{held.name}], which closes at {held.closes_at}"
+      :no_room(place, length, pair, kept) => {
+        var refusal = "what's at {place} can't be divided, and needs a post of {length}"
+        if pair is some(UnknownPair { name, closes_at }) {
+          refusal.add("; it holds the undeclared tag [{name}], which closes at {closes_at}")
+        }
+
+        if kept is some(opening) { refusal.add("; it holds the passage kept at {opening}") }
+        refusal
       }
     }
   }
@@ -142,7 +148,7 @@ export fn split(chapter: Str, options: Options) -> List<Post> fails Problem {
 
   // It's only said that there's no room at a place from which no break fits. The refusal gives the
   // first unknown pair between there and the nearest break, if there is one.
-  claim if fails :no_room(place, length, pair)
+  claim if fails :no_room(place, length, pair, _)
       and parse(chapter, Dialect(options.tags)) returns parsed
       and find_breaks(parsed) returns breaks {
     is_stuck_at(chapter, options, breaks, parsed.pairings, place, length, pair)
@@ -154,7 +160,8 @@ export fn split(chapter: Str, options: Options) -> List<Post> fails Problem {
   story = Story(chapter, dialect) catch error { fail :broken_chapter(error) }
   markup = parse(story.text, dialect) catch error { fail :broken_chapter(error) }
 
-  excerpts = excerpts_under_headings(story, markup, options)
+  plan = plan_breaks(story, markup)
+  excerpts = excerpts_under_headings(story, markup, plan, options)
   check_labels(options, excerpts.size, dialect)
 
   var posts = List<Post>()
@@ -189,8 +196,12 @@ export fn split(chapter: Str, options: Options) -> List<Post> fails Problem {
 // The headings' lengths depend on the number of posts, and that depends on the room that they
 // leave. So this starts by assuming one post, and tries again whenever the numbers need more
 // digits.
-fn excerpts_under_headings(story: Story, markup: Markup, options: Options) -> List<Excerpt>
-    fails Problem {
+fn excerpts_under_headings(
+  story: Story,
+  markup: Markup,
+  plan: Plan,
+  options: Options,
+) -> List<Excerpt> fails Problem {
   proved require markup.rules == options.tags
   claim if succeeds and find_breaks(markup) returns breaks {
     is_well_divided(markup.text, options, breaks, parts_in(result)) and result.size <= breaks.size
@@ -200,7 +211,7 @@ fn excerpts_under_headings(story: Story, markup: Markup, options: Options) -> Li
   claim if fails problem { problem.is_true_of(markup.text, options) }
   claim if fails problem and find_breaks(markup) returns breaks {
     not has_room(markup.text, options, breaks)
-      and if problem is :no_room(place, length, pair) {
+      and if problem is :no_room(place, length, pair, _) {
         is_stuck_at(markup.text, options, breaks, markup.pairings, place, length, pair)
       } else {
         true
@@ -225,7 +236,7 @@ fn excerpts_under_headings(story: Story, markup: Markup, options: Options) -> Li
       and shown_in(markup, result) == shown(markup.text, markup.rules)
   }
 
-  breaks = find_breaks(markup)
+  breaks = plan.breaks
   var reserved = longest_heading(options, 1)
   spec var planned = 1
   proof spreads_out(breaks, breaks.size - 1)
@@ -241,7 +252,8 @@ fn excerpts_under_headings(story: Story, markup: Markup, options: Options) -> Li
     if reserved >= options.limit { fail :heading_too_long(reserved) }
     excerpts = layout.divide(markup, breaks, options.limit - reserved, options.unit) catch error {
       pair = first_pair(story, markup.pairings, error.start, error.end)
-      fail :no_room(story.place_of(error.start), reserved + error.length, pair)
+      kept = plan.first_kept(story, error.start, error.end)
+      fail :no_room(story.place_of(error.start), reserved + error.length, pair, kept)
     }
 
     prove task_for(markup.text, options, breaks, planned)
@@ -372,7 +384,7 @@ spec fn Problem.is_true_of(self, chapter: [u8], options: Options) -> Bool {
     :invalid_tag_name(name) => not is_valid_name(name) and rules.any(rule => rule.name == name)
     :heading_too_long(length) => length >= options.limit
       and any total in 1..=chapter.size + 1 { length == longest_of(options, total, total) }
-    :no_room(_, length, _) => length > options.limit
+    :no_room(_, length, _, _) => length > options.limit
   }
 }
 

@@ -49,6 +49,7 @@ test "a forum's own spoiler is kept whole until it's declared" {
     Place { line: 1, column: 1 },
     41,
     some(UnknownPair { name: "blur", closes_at: Place { line: 1, column: 25 } }),
+    none,
   )
   expect texts(chapter, Options { limit: 35, tags: [TagRule { name: "blur", kind: :span }] })
     == ["Part 1/2\n\n[blur]He lied.[/blur]", "Part 2/2\n\n[blur]She knew.[/blur]"]
@@ -101,7 +102,7 @@ test "a link that has attributes or an empty value keeps its address whole" {
   link = "{opening}a.org/chapter-8[/url]"
   options = Options { limit: link.size + 3, label: `{part}` }
   expect texts("See:{link}", options) == ["1\n\nSee:", "2\n\n{link}"]
-  expect split(link, Options { ..options, limit: link.size + 2 }) fails :no_room(_, _, none)
+  expect split(link, Options { ..options, limit: link.size + 2 }) fails :no_room(_, _, none, none)
 }
 
 test "an unknown pair stays in one post, even if it's unclear what closes it" {
@@ -112,7 +113,7 @@ test "an unknown pair stays in one post, even if it's unclear what closes it" {
     "[*]He lied. [*]She knew.[/*] He left.[/*]",
   )
   options = Options { limit: chapter.size + 2, label: `{part}` }
-  expect split(chapter, options) fails :no_room(Place { line: 1, column: 1 }, _, some(_))
+  expect split(chapter, options) fails :no_room(Place { line: 1, column: 1 }, _, some(_), none)
 }
 
 test "a French quotation keeps its closing mark" {

@@ -219,7 +219,7 @@ fn better_cut(earlier: Cut?, later: Cut) -> Cut {
 }
 
 // Drops the breaks that are inside a span. Both lists are sorted.
-fn outside_of(breaks: [Break], spans: [Span]) -> List<Break> {
+pub fn outside_of(breaks: [Break], spans: [Span]) -> List<Break> {
   proved require are_in_order(breaks)
   proved require every index in 1..spans.size { spans[index - 1].start <= spans[index].start }
   claim result == breaks.filter(candidate => is_outside(spans, candidate.at))

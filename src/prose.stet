@@ -97,7 +97,7 @@ fn is_end_of_word(rest: Str) -> Bool {
 fn is_edge(neighbor: Char?) -> Bool { neighbor.map(is_blank) else true }
 
 // These are what a gap is made of, as in `Str.is_blank`.
-fn is_blank(c: Char) -> Bool {
+pub fn is_blank(c: Char) -> Bool {
   c.is_space() or c is '\u{200b}'..='\u{200d}' | '\u{2060}' | '\u{feff}'
 }
 

@@ -143,7 +143,7 @@ fn modeled(pieces: [Piece], limit: Int, unit: Unit, planned_total: Int = 1) -> O
 fn actual(chapter: Str, limit: Size, unit: Unit) -> Outcome {
   posts = split(chapter, Options { limit, unit, tags: own_tags }) catch problem {
     return match problem {
-      :no_room(place, length, _) => :no_room(place.line, place.column, length)
+      :no_room(place, length, _, _) => :no_room(place.line, place.column, length)
       :heading_too_long(length) => :heading_too_long(length)
       else => panic("a valid chapter was refused")
     }

@@ -120,7 +120,7 @@ pub fn split_raising_limit(chapter: Str, edit options: Options) -> List<Post> {
   loop {
     return split(chapter, options) catch problem {
       needed = match problem {
-        :no_room(_, length, _) => length
+        :no_room(_, length, _, _) => length
         :heading_too_long(length) => length + 1
         else => panic("a valid chapter was refused")
       }

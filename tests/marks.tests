@@ -63,3 +63,43 @@ test "an unknown pair is found without the marks, and placed with them" {
     == "what's at line 2, column 8 can't be divided, and needs a post of 31; "
       + "it holds the undeclared tag [blur], which closes at line 2, column 35"
 }
+
+test "a kept passage stays in one post" {
+  expect parts(song, 42) == [
+    ("She sang to us.", :paragraph),
+    ("Roses are red.\n\nThe sea is gray.", :paragraph),
+    ("We left.", :chapter),
+  ]
+}
+
+test "a kept passage nests inside a spoiler or another" {
+  expect parts("[spoiler]A. [keep]B! [keep]C![/keep] D![/keep][keep]E![/keep][/spoiler]", 37) == [
+    ("[spoiler]A.[/spoiler]", :word),
+    ("[spoiler]B! C! D![/spoiler]", :character),
+    ("[spoiler]E![/spoiler]", :chapter),
+  ]
+}
+
+test "the whitespace and tags at a kept passage's edges aren't kept" {
+  expect parts("One.[keep] [b]Two.[/b]\n\n[/keep]Six.", 21)
+    == [("One.", :sentence), ("[b]Two.[/b]", :paragraph), ("Six.", :chapter)]
+}
+
+test "a kept passage that can't fit is refused with its place" {
+  expect refusal(song, Options { ..usual, limit: 41 })
+    == "what's at line 4, column 1 can't be divided, and needs a post of 42; "
+      + "it holds the passage kept at line 3, column 1"
+}
+
+test "a refusal names both its unknown pair and its first kept passage" {
+  chapter = "[keep]A[/keep] [blur][keep] [/keep][keep][keep]B[/keep][/keep] [keep]C[/keep][/blur]"
+  expect refusal(chapter, Options { ..usual, limit: 20 })
+    == "what's at line 1, column 16 can't be divided, and needs a post of 27; "
+      + "it holds the undeclared tag [blur], which closes at line 1, column 78; "
+      + "it holds the passage kept at line 1, column 36"
+}
+
+test "a refusal doesn't name a passage that's beside its piece" {
+  expect refusal("[keep]A [/keep][img]map.png[/img][keep] B[/keep]", Options { ..usual, limit: 20 })
+    == "what's at line 1, column 16 can't be divided, and needs a post of 28"
+}

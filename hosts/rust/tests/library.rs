@@ -87,6 +87,7 @@ fn a_refusal_gives_its_unknown_pair_as_values() {
         place,
         length,
         pair: Some(pair),
+        kept: None,
     }) = error
     else {
         panic!("expected no room for a pair, and got {error:?}");
