@@ -15,7 +15,7 @@ import ./src/pairs { Pairing, UnknownPair, first_pair, is_first_pair }
 import ./src/place { Place }
 import ./src/plan { Plan, plan_breaks }
 import ./src/prose { Boundary }
-import ./src/reader { can_break_at, is_valid }
+import ./src/reader { asks_for_break, can_break_at, is_valid }
 import ./src/spelling { is_valid_name }
 import ./src/story { Story }
 
@@ -59,6 +59,8 @@ pub type Problem =
   // holds any unknown pairs, `pair` is the one that opens first. If it holds any kept passages,
   // `kept` is where the first of those opens.
   | no_room(place: Place, length: Int, pair: UnknownPair?, kept: Place?)
+  // The author marked a break here, inside something that can't be divided.
+  | impossible_break(place: Place)
 
 pub Problem is Shown {
   fn text(self) -> Text {
@@ -78,6 +80,7 @@ pub Problem is Shown {
         if kept is some(opening) { refusal.add("; it holds the passage kept at {opening}") }
         refusal
       }
+      :impossible_break(place) => "the break at {place} is inside something that can't be divided"
     }
   }
 }
@@ -160,7 +163,7 @@ export fn split(chapter: Str, options: Options) -> List<Post> fails Problem {
   story = Story(chapter, dialect) catch error { fail :broken_chapter(error) }
   markup = parse(story.text, dialect) catch error { fail :broken_chapter(error) }
 
-  plan = plan_breaks(story, markup)
+  plan = plan_breaks(story, markup) catch error { fail :impossible_break(error.place) }
   excerpts = excerpts_under_headings(story, markup, plan, options)
   check_labels(options, excerpts.size, dialect)
 
@@ -385,6 +388,9 @@ spec fn Problem.is_true_of(self, chapter: [u8], options: Options) -> Bool {
     :heading_too_long(length) => length >= options.limit
       and any total in 1..=chapter.size + 1 { length == longest_of(options, total, total) }
     :no_room(_, length, _, _) => length > options.limit
+    :impossible_break(place) => any at in 0..chapter.size {
+      place.is_of(chapter, at) and asks_for_break(chapter, rules, at)
+    }
   }
 }
 

@@ -33,8 +33,11 @@ pub spec fn Task.length(self, start: Int, at: Int) -> Int {
   counted(standalone(@chapter, @rules, start, @end_before(start, at)), @unit)
 }
 
+// A post has to have room for its story, and can't go past a break that the author marked.
 pub spec fn Task.fits(self, start: Int, at: Int) -> Bool {
-  0 <= start < at <= @chapter.size and @length(start, at) <= @room
+  0 <= start < at <= @chapter.size
+    and @length(start, at) <= @room
+    and every found in @breaks { not (found.boundary is :author and start < found.at < at) }
 }
 
 // Of all the breaks that fit, this is the latest of the best kind.
@@ -77,6 +80,7 @@ pub spec fn Task.worth(self, start: Int, found: Break) -> Int {
 // This repeats the order of Boundary on purpose, so that it can't be changed unnoticed.
 pub spec fn rank(boundary: Boundary) -> Int {
   match boundary {
+    :author => 8
     :chapter => 7
     :scene => 6
     :paragraph => 5

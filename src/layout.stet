@@ -201,6 +201,7 @@ fn choose_break(markup: Markup, at_start: Nesting, breaks: [Break], first: Size,
 
     merit = merit_of(candidate.boundary, length, room)
     if length <= room and merit >= best_merit { (best, best_merit) = (index, merit) }
+    if candidate.boundary is :author { break }
   }
 
   best else fail NoRoom { start, end: breaks[first].at, length: nearest_length }
@@ -209,7 +210,7 @@ fn choose_break(markup: Markup, at_start: Nesting, breaks: [Break], first: Size,
 // Until a third of the room is used, nothing counts for more than a sentence's end. Otherwise a
 // chapter's title could get a post to itself.
 fn merit_of(boundary: Boundary, length: Int, room: Int) -> Int {
-  if boundary is :chapter or length >= room.ceil_div(3) {
+  if boundary is :chapter | :author or length >= room.ceil_div(3) {
     Int(boundary)
   } else {
     min(Int(boundary), Int(Boundary.sentence))

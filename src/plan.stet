@@ -16,14 +16,26 @@ pub data Plan {
 // all its visible characters.
 pub data Passage { opening: Size, visible: Span }
 
+// The mark at this place asks for a break where none may fall.
+pub data NoBreak { place: Place }
+
 // `markup` is that of the story's text.
-pub fn plan_breaks(story: Story, markup: Markup) -> Plan {
+pub fn plan_breaks(story: Story, markup: Markup) -> Plan fails NoBreak {
   found = find_breaks(markup)
   if story.marks.is_empty() { return Plan { breaks: found, passages: [] } }
 
   gaps = gaps_around_marks(story, visible_starts(markup))
   passages = kept_passages(story.marks, gaps)
-  breaks = outside_of(found, passages.map(passage => passage.visible))
+  var breaks = outside_of(found, passages.map(passage => passage.visible))
+
+  for index, mark in story.marks {
+    gap = gaps[index]
+    if mark.kind is not :break or gap.start == 0 or gap.end == story.text.size { continue }
+    edit nearest = breaks[breaks.partition_point(earlier => earlier.at < gap.start)]
+    if nearest.at > gap.end { fail NoBreak { place: place_of(story.chapter, mark.start) } }
+    nearest.boundary = :author
+  }
+
   Plan { breaks, passages }
 }
 

@@ -12,6 +12,7 @@ pub type Boundary =
   | paragraph
   | scene
   | chapter
+  | author  // The author marked it, so a post has to end here.
 
 const stops = ".!?…‽؟।。！？"
 const pauses = ",;:—–،、，；："
@@ -35,7 +36,7 @@ const abbreviations: List<Text> = [
 
 // `gap` is all of the whitespace at this point, and may be empty.
 pub fn boundary_between(before: Str, gap: Str, after: Str) -> Boundary {
-  claim result is not :chapter
+  claim result is not :chapter | :author
 
   line_breaks = gap.count("\n")
 

@@ -73,6 +73,12 @@ pub spec fn starts_like_mark(text: [u8], rules: [TagRule]) -> Bool {
   starts_like_tag(text) and meaning(rules, name_in(text)) is some(:break | :keep)
 }
 
+pub spec fn asks_for_break(text: [u8], rules: [TagRule], at: Int) -> Bool {
+  require 0 <= at <= text.size
+
+  token_at(text, rules, at) is :mark and meaning(rules, name_in(text[at..])) is some(:break)
+}
+
 pub spec fn closes(rest: [u8], opening: [u8]) -> Bool {
   claim if result { rest.starts_with("[/") }
 

@@ -103,3 +103,55 @@ test "a refusal doesn't name a passage that's beside its piece" {
   expect refusal("[keep]A [/keep][img]map.png[/img][keep] B[/keep]", Options { ..usual, limit: 20 })
     == "what's at line 1, column 16 can't be divided, and needs a post of 28"
 }
+
+test "a marked break ends a post, even if the rest would fit" {
+  chapter = "The door opened.\n\n[split]\n\nNobody was there."
+  expect parts(chapter) == [("The door opened.", :author), ("Nobody was there.", :chapter)]
+  expect split(chapter, usual).map(post => (post.start, post.end)) == [(0, 16), (27, 44)]
+  expect split(chapter, Options { limit: 1_000 }).map(post => post.text)
+    == ["Part 1/1\n\n{chapter}"]
+}
+
+test "tags are closed and reopened at a marked break" {
+  expect parts("[spoiler=End]It was [i]you[SPLIT] all along.[/i][/spoiler]") == [
+    ("[spoiler=End]It was [i]you[/i][/spoiler]", :author),
+    ("[spoiler=End][i]all along.[/i][/spoiler]", :chapter),
+  ]
+}
+
+test "marked breaks only count between visible text" {
+  expect parts("[split]One. [b][split][split]Two.[/b][split]")
+    == [("One.", :author), ("[b]Two.[/b]", :chapter)]
+  expect parts("\u{3000}[b][split]One.[split][/b]\u{a0}")
+    == [("\u{3000}[b]One.[/b]\u{a0}", :chapter)]
+  expect parts("[split]\n[keep][/keep]") == []
+}
+
+test "what's before a marked break is only divided if it doesn't fit" {
+  chapter = "It rained.\n\n***\n\nDawn came[split] late."
+  expect parts(chapter, 36) == [("It rained.\n\n***\n\nDawn came", :author), ("late.", :chapter)]
+  expect parts(chapter, 35)
+    == [("It rained.\n\n***", :scene), ("Dawn came", :author), ("late.", :chapter)]
+}
+
+test "a marked break outranks the rules for words and French marks" {
+  expect parts("« [split]Ou[split]i »") == [("«", :author), ("Ou", :author), ("i »", :chapter)]
+}
+
+test "a marked break may be at a kept passage's edge" {
+  expect parts("One.[keep][split] Two. [split][/keep]Six.")
+    == [("One.", :author), ("Two.", :author), ("Six.", :chapter)]
+}
+
+test "a marked break inside what can't be divided is refused, whatever the limit" {
+  chapter = each(
+    "[keep]One. [split]Two.[/keep]",
+    "[blur]One. [split]Two.[/blur]",
+    "[blur]One. [split]Two.[split][/blur]",
+    "In the cafe[split]\u{301}",
+    "[split]Hi 👩[split]\u{200d}🚀",
+    "A[split] [h[split]r]",
+  )
+  expect refusal(chapter, Options { ..usual, limit: each(0, 11, 1_000) })
+    == "the break at line 1, column 12 is inside something that can't be divided"
+}
