@@ -2,8 +2,9 @@
 
 import ../postsplit { Options, split }
 import ../src/length { Unit }
+import ../src/place { Place }
 import ../src/prose { Boundary }
-import ./forum { Style, forum_length, own_tags }
+import ./forum { Style, forum_length, own_marks, own_tags }
 
 table Wrapping | style: Style    | is_block: Bool {
   spoiler      | :titled_spoiler | false
@@ -37,7 +38,17 @@ data Passage { opens: Wrapping?, word: Word, closes: Bool, pause: Pause }
 type Passages = List<Passage> where 1 <= it.size <= 24
 
 // Something that can't be divided, with its tags, and the break that follows it.
-data Piece { source: Text, open: List<Style>, space: Text = "", boundary: Boundary = :character }
+data Piece {
+  source: Text,
+  open: List<Style>,
+  space: Text = "",
+  boundary: Boundary = :character,
+  // The author's marks on each side of the source, and a line of them after the space.
+  marks_before: Text = "",
+  marks_after: Text = "",
+  marked_line: Text = "",
+  is_kept_with_next: Bool = false,
+}
 
 fn pieces_of(passages: [Passage]) -> List<Piece> {
   var pieces = List<Piece>(), open = List<Wrapping>()
@@ -80,12 +91,61 @@ fn Piece.end_paragraph(edit self) {
   if @boundary is not :scene { @boundary = :paragraph }
 }
 
-fn typed(pieces: [Piece]) -> Text { pieces.map(piece => piece.source + piece.space).join("") }
+// Each number picks a piece.
+data Marks { kept: List<(u8, u8)>, splits: List<u8> } where kept.size <= 4 and splits.size <= 4
+
+fn add_marks(edit pieces: [Piece], marks: Marks) {
+  var passages = List<(Int, Int)>()
+  for (pick, extent) in marks.kept {
+    first = Int(pick) % pieces.size
+    last = min(first + extent % 12, pieces.size - 1)
+    crosses = passages.any(((a, b)) => a < first <= b < last or first < a <= last < b)
+    if crosses or not is_balanced(pieces, first, last) { continue }
+
+    passages.push((first, last))
+    pieces[first].marks_before.add("[keep]")
+    pieces[last].marks_after.add("[/keep]")
+    for edit piece in pieces[first..last] { piece.is_kept_with_next = true }
+  }
+
+  for pick in marks.splits {
+    edit piece = pieces[Int(pick) % pieces.size]
+    if piece.space.ends_with("\n") {
+      piece.marked_line.add(" [split]\r\n")
+    } else {
+      piece.marks_after.insert(0, "[split]")
+    }
+
+    if piece.boundary is not :chapter { piece.boundary = :author }
+  }
+}
+
+// These pieces close just the tags that they open.
+fn is_balanced(pieces: [Piece], first: Size, last: Size) -> Bool {
+  depth = if first == 0 { 0 } else { pieces[first - 1].open.size }
+  pieces[last].open.size == depth and pieces[first..last].all(piece => piece.open.size >= depth)
+}
+
+fn typed(pieces: [Piece]) -> Text {
+  pieces.map(p => "{p.marks_before}{p.source}{p.marks_after}{p.space}{p.marked_line}").join("")
+}
+
+fn posted(pieces: [Piece]) -> Text { pieces.map(piece => piece.source + piece.space).join("") }
+
+// Returns where this text is first typed in a piece.
+fn place_in(pieces: [Piece], index: Size, text: Str) -> Place {
+  place_after(typed(pieces[..index]) + typed(pieces[index..index + 1]).cut_text(text).0)
+}
+
+fn place_after(text: Str) -> Place {
+  lines = text.split('\n').list().map(line => line.char_count())
+  Place { line: lines.size, column: lines[lines.size - 1] + 1 }
+}
 
 fn body_of(pieces: [Piece], first: Size, last: Size) -> Text {
   reopened = if first == 0 { "" } else { pieces[first - 1].open.map(s => s.opening).join("") }
   closed = pieces[last].open.reversed().map(style => style.closing).join("")
-  "{reopened}{typed(pieces[first..last])}{pieces[last].source}{closed}"
+  "{reopened}{posted(pieces[first..last])}{pieces[last].source}{closed}"
 }
 
 const worst_to_best: List<Boundary> = [
@@ -97,6 +157,7 @@ const worst_to_best: List<Boundary> = [
   :paragraph,
   :scene,
   :chapter,
+  :author,
 ]
 
 fn worth(boundary: Boundary, length: Int, room: Int) -> Int {
@@ -106,10 +167,15 @@ fn worth(boundary: Boundary, length: Int, room: Int) -> Int {
 
 type Outcome =
   | posts(List<(Text, Boundary)>)
-  | no_room(line: Int, column: Int, length: Int)
+  | no_room(place: Place, length: Int, kept: Place?)
+  | impossible_break(Place)
   | heading_too_long(Int)
 
 fn modeled(pieces: [Piece], limit: Int, unit: Unit, planned_total: Int = 1) -> Outcome {
+  if pieces.find_where(p => p.boundary is :author and p.is_kept_with_next) is some(index) {
+    return :impossible_break(place_in(pieces, index, "[split]"))
+  }
+
   reserved = "Part {planned_total}/{planned_total}\n\n".size
   room = limit - reserved
   if room <= 0 { return :heading_too_long(reserved) }
@@ -118,16 +184,24 @@ fn modeled(pieces: [Piece], limit: Int, unit: Unit, planned_total: Int = 1) -> O
   while first < pieces.size {
     var fitting = List<(Int, Size)>()
     for last in first..pieces.size {
+      if pieces[last].is_kept_with_next { continue }
       length = forum_length(body_of(pieces, first, last), unit)
       if length <= room {
         fitting.push((worth(pieces[last].boundary, length, room), last))
       }
+
+      if pieces[last].boundary is :author { break }
     }
 
     (_, last) = fitting.max() else {
-      lines = typed(pieces[..first]).split('\n').list().map(line => line.char_count())
-      needed = reserved + forum_length(body_of(pieces, first, first), unit)
-      return :no_room(lines.size, lines[lines.size - 1] + 1, needed)
+      var nearest = first
+      while pieces[nearest].is_kept_with_next { nearest += 1 }
+      opening = pieces[first].marks_before
+      return :no_room(
+        place_after(typed(pieces[..first]) + opening),
+        reserved + forum_length(body_of(pieces, first, nearest), unit),
+        if opening.is_empty() { none } else { place_in(pieces, first, "[keep]") },
+      )
     }
 
     bodies.push((body_of(pieces, first, last), pieces[last].boundary))
@@ -141,9 +215,10 @@ fn modeled(pieces: [Piece], limit: Int, unit: Unit, planned_total: Int = 1) -> O
 }
 
 fn actual(chapter: Str, limit: Size, unit: Unit) -> Outcome {
-  posts = split(chapter, Options { limit, unit, tags: own_tags }) catch problem {
+  posts = split(chapter, Options { limit, unit, tags: own_tags + own_marks }) catch problem {
     return match problem {
-      :no_room(place, length, _, _) => :no_room(place.line, place.column, length)
+      :no_room(place, length, _, kept) => :no_room(place, length, kept)
+      :impossible_break(place) => :impossible_break(place)
       :heading_too_long(length) => :heading_too_long(length)
       else => panic("a valid chapter was refused")
     }
@@ -154,19 +229,21 @@ fn actual(chapter: Str, limit: Size, unit: Unit) -> Outcome {
 
 test "posts and refusals are exactly the model's" (
   passages: Passages,
+  marks: Marks,
   first_limit: u8,
   unit: Unit,
 ) {
-  pieces = pieces_of(passages)
+  var pieces = pieces_of(passages)
+  if each(false, true) { add_marks(edit pieces, marks) }
 
-  // Each refusal is followed by the limit that it asks for, so every run ends by comparing posts.
+  // Each refusal is followed by the limit that it asks for, if any limit would do.
   var limit: Size = first_limit
   loop {
     expected = modeled(pieces, limit, unit)
     expect actual(typed(pieces), limit, unit) == expected
     limit = match expected {
-      :posts(_) => break
-      :no_room(_, _, length) => length
+      :posts(_) | :impossible_break(_) => break
+      :no_room(_, length, _) => length
       :heading_too_long(length) => length + 1
     }
   }

@@ -13,6 +13,11 @@ pub const own_tags: List<TagRule> = [
   TagRule { name: "s", kind: :plain_text },
 ]
 
+pub const own_marks: List<TagRule> = [
+  TagRule { name: "split", kind: :break },
+  TagRule { name: "keep", kind: :keep },
+]
+
 pub table Style   | opening: Str          | closing: Str | shows_tags: Bool {
   spoiler         | "[spoiler]"           | "[/spoiler]" | false
   titled_spoiler  | `[SPOILER="Act [2]"]` | "[/SPOILER]" | false

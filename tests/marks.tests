@@ -1,15 +1,10 @@
 // Examples of the author's marks, which end a post or keep a passage in one.
 
 import ../postsplit { Options, split }
-import ../src/dialect { TagRule }
 import ../src/prose { Boundary }
+import ./forum { own_marks }
 
-const marks: List<TagRule> = [
-  TagRule { name: "split", kind: :break },
-  TagRule { name: "keep", kind: :keep },
-]
-
-const usual = Options { limit: 1_000, tags: marks }
+const usual = Options { limit: 1_000, tags: own_marks }
 
 // Each post's story, without its label, and how it ends.
 fn parts(chapter: Str, limit: Size = 1_000) -> List<(Text, Boundary)> {
