@@ -94,7 +94,8 @@ fn mark_in_unfinished_tag(text: Str, start: Size, dialect: Dialect) -> Tag? {
     }
   }
 
-  if syntax.read_bracket(line).shape is :unfinished { none } else { first }
+  is_broken = starts_known_tag(line, dialect) and syntax.read_bracket(line).shape is :unfinished
+  if is_broken { none } else { first }
 }
 
 fn starts_known_tag(text: Str, dialect: Dialect) -> Bool {

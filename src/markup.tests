@@ -127,9 +127,10 @@ test "a mark is refused anywhere inside a tag" {
   }
 }
 
-test "a mark is refused after a quoted bracket, or if it hides a broken tag" {
+test "a mark is refused after a quoted bracket, or if it hides or makes a broken tag" {
   expect marks_in(`[quote="[1]"[split]]a[/quote]`).starts_with("line 1, column 13: taking out")
   expect marks_in("[/[split]b and so on").starts_with("line 1, column 3: taking out")
+  expect marks_in("[/i[split]rony is lost").starts_with("line 1, column 4: taking out")
 }
 
 expect marks_in("[si[split]c] [[keep]b [/keep]] [b\n[split]\n]") == "[split] [keep] [/keep] [split]"
