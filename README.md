@@ -42,15 +42,50 @@ hosts/rust is a small caller that previews a chapter's posts:
 | `unit` | `Characters` | What the limit counts: code points, `Utf16Units` or `Bytes` |
 | `note` | none | The content note, which may have tags |
 | `label` | `Part {part}/{total}` | The line that numbers a post |
-| `tags` | none | Your forum's own tags, as in `TagRule { name: "blur".into(), kind: TagKind::Span }` |
+| `tags` | none | Your forum's own tags, and your marks, as in `TagRule { name: "blur".into(), kind: TagKind::Span }` |
 
-`split` fails with a `Problem` if the markup is broken, or if something that can't be divided doesn't fit. Both give a line and a column. It also fails if the options can't work, as when the note fills the post.
+`split` fails with a `Problem` if the markup is broken, or if something that can't be divided doesn't fit or has a marked break inside it. Each gives a line and a column. It also fails if the options can't work, as when the note fills the post.
 
-If what can't be divided holds an unknown pair of tags, `Problem::NoRoom { place, length, pair }` has `Some(UnknownPair { name, closes_at })`. Those are its name, as typed in its opening bracket, and the line and column where its last closing bracket starts. Of several pairs, it's the one that opens first.
+If what can't be divided holds an unknown pair of tags, `Problem::NoRoom { place, length, pair, kept }` has `Some(UnknownPair { name, closes_at })` in `pair`. Those are its name, as typed in its opening bracket, and the line and column where its last closing bracket starts. Of several pairs, it's the one that opens first.
 
 ```text
 what's at line 1, column 1 can't be divided, and needs a post of 88; it holds the undeclared tag [User], which closes at line 7, column 22
 ```
+
+## Ending a post, and keeping a passage in one
+An author can do both with two *marks*, which your tool declares under any names. The small caller has these:
+
+```rust
+tags: vec![
+    TagRule { name: "split".into(), kind: TagKind::Break },
+    TagRule { name: "keep".into(), kind: TagKind::Keep },
+],
+```
+
+Type `[split]` where a post should end, and `[keep]…[/keep]` around what should stay in one:
+
+```text
+The door opened.
+
+[split]
+
+Nobody was there, but someone had left a card.
+
+[keep]
+Roses are red.
+
+The sea is gray.
+[/keep]
+```
+
+At a limit of 80, the first post stops at the door, and the whole poem moves to a third:
+
+    cargo run --manifest-path hosts/rust/Cargo.toml -- 80 < hosts/rust/marked.txt
+
+- **Marks are never posted,** and take no room. A line of only marks and ASCII whitespace goes whole. In code or an address they're just text. Lines, columns, and a post's `start` and `end` refer to the chapter as typed.
+- **`[split]` works even in mid-sentence,** and that post's `ends_at` is `Author`. Several in a row count as one, and one at either end of the chapter does nothing. Inside a kept passage, an unknown pair or anything else that can't be divided, it's refused with `Problem::ImpossibleBreak { place }`.
+- **`[keep]` nests like any tag.** If its passage doesn't fit in a post, `Problem::NoRoom` has the place of its opening mark in `kept`.
+- **These are broken markup:** a mark with a value, `[/split]`, a `[keep]` that's crossed or unclosed, a mark in the note or the label, and one inside a tag, as in `[/spoi[split]ler]`.
 
 ## Sentences
 Sentences are found by punctuation and English titles alone, so `Mme.` or `bzw.` can mislead the library. There's no option for the language. A quoted sentence ends after its closing mark, as in `“Go.”`, `« Oui. »`, `„Geh.“` and `»Geh.«`. NOTES.md has the exact rules.
@@ -67,6 +102,7 @@ French has two limits. A no-break space avoids either.
 | `Literal` | code, icode, noparse, plain | Closed and reopened. Tags inside it are just text |
 | `Embed` | img, and url or email with no value | Never divided |
 | `PlainText` | | Not a tag, so it's divided like any text |
+| `Break`, `Keep` | | The author's marks, which are never posted |
 
 Other brackets, such as `[sic]` or `[I can hear you]`, are story text. An unknown pair such as `[blur]…[/blur]` might be a spoiler, so it's kept in one post until you declare it.
 

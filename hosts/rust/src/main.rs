@@ -4,7 +4,7 @@ use std::error::Error;
 use std::io::{self, Write};
 use std::process::ExitCode;
 
-use stet_postsplit::{split, Boundary, Options};
+use stet_postsplit::{split, Boundary, Options, TagKind, TagRule};
 
 fn main() -> ExitCode {
     match run() {
@@ -41,8 +41,13 @@ fn read_options() -> Option<Options> {
     let mut args = std::env::args_os().skip(1);
     let limit = args.next()?.to_str()?.parse().ok()?;
     let note = args.next().unwrap_or_default().into_string().ok()?;
+    let mark = |name: &str, kind| TagRule {
+        name: name.into(),
+        kind,
+    };
     let options = Options {
         note,
+        tags: vec![mark("split", TagKind::Break), mark("keep", TagKind::Keep)],
         ..Options::with_defaults(limit)
     };
     args.next().is_none().then_some(options)

@@ -1,13 +1,17 @@
-//! Runs the built caller on the sample chapter.
+//! Runs the built caller on the sample chapters.
 
 use std::fs::File;
 use std::process::Command;
 
-/// Returns the exit code, the output and the errors.
 fn preview(args: &[&str]) -> (i32, String, String) {
+    preview_of("sample.txt", args)
+}
+
+/// Returns the exit code, the output and the errors.
+fn preview_of(chapter: &str, args: &[&str]) -> (i32, String, String) {
     let output = Command::new(env!("CARGO_BIN_EXE_preview"))
         .args(args)
-        .stdin(File::open("sample.txt").unwrap())
+        .stdin(File::open(chapter).unwrap())
         .output()
         .unwrap();
     let text = |bytes| String::from_utf8(bytes).unwrap();
@@ -25,6 +29,17 @@ fn prints_each_post() {
     assert_eq!(output.matches("===== post").count(), 4);
     assert!(output.contains("CW: grief\nPart 4/4\n\n[spoiler=What she found]"));
     assert!(!output.contains("mid-sentence"));
+}
+
+#[test]
+fn follows_the_authors_marks() {
+    let expected = "===== post 1: 26 characters\nPart 1/3\n\nThe door opened.\n\
+        ===== post 2: 56 characters\nPart 2/3\n\nNobody was there, but someone had left a card.\n\
+        ===== post 3: 42 characters\nPart 3/3\n\nRoses are red.\n\nThe sea is gray.\n";
+    assert_eq!(
+        preview_of("marked.txt", &["80"]),
+        (0, expected.into(), String::new())
+    );
 }
 
 #[test]
