@@ -161,10 +161,9 @@ export fn split(chapter: Str, options: Options) -> List<Post> fails Problem {
   if not options.label.contains(`{part}`) { fail :label_without_part }
   _ = parse(options.note, dialect) catch error { fail :broken_note(error) }
   story = Story(chapter, dialect) catch error { fail :broken_chapter(error) }
-  markup = parse(story.text, dialect) catch error { fail :broken_chapter(error) }
+  markup = parse(story.text(), dialect) catch error { fail :broken_chapter(error) }
 
-  plan = plan_breaks(story, markup) catch error { fail :impossible_break(error.place) }
-  excerpts = excerpts_under_headings(story, markup, plan, options)
+  excerpts = excerpts_under_headings(story, markup, options)
   check_labels(options, excerpts.size, dialect)
 
   var posts = List<Post>()
@@ -199,12 +198,8 @@ export fn split(chapter: Str, options: Options) -> List<Post> fails Problem {
 // The headings' lengths depend on the number of posts, and that depends on the room that they
 // leave. So this starts by assuming one post, and tries again whenever the numbers need more
 // digits.
-fn excerpts_under_headings(
-  story: Story,
-  markup: Markup,
-  plan: Plan,
-  options: Options,
-) -> List<Excerpt> fails Problem {
+fn excerpts_under_headings(story: Story, markup: Markup, options: Options) -> List<Excerpt>
+    fails Problem {
   proved require markup.rules == options.tags
   claim if succeeds and find_breaks(markup) returns breaks {
     is_well_divided(markup.text, options, breaks, parts_in(result)) and result.size <= breaks.size
@@ -239,6 +234,7 @@ fn excerpts_under_headings(
       and shown_in(markup, result) == shown(markup.text, markup.rules)
   }
 
+  plan = plan_breaks(story, markup) catch error { fail :impossible_break(error.place) }
   breaks = plan.breaks
   var reserved = longest_heading(options, 1)
   spec var planned = 1

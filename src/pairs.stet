@@ -19,13 +19,13 @@ pub data UnknownPair {
 
 // Of the pairs that open from `start` up to `end`, returns the first.
 pub fn first_pair(story: Story, pairings: [Pairing], start: Size, end: Size) -> UnknownPair? {
-  proved require every pairing in pairings { pairing.is_in(story.text) }
-  claim is_first_pair(result, story.text, pairings, start, end)
+  proved require every pairing in pairings { pairing.is_in(story.text()) }
+  claim is_first_pair(result, story.text(), pairings, start, end)
 
   inside = pairings.filter(pairing => start <= pairing.opening < end)
   first = try inside.min_by(pairing => (pairing.opening, -pairing.closing))
   UnknownPair {
-    name: syntax.read_name(story.text[first.opening..]),
+    name: syntax.read_name(story.text()[first.opening..]),
     closes_at: story.place_of(first.closing),
   }
 }

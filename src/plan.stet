@@ -30,7 +30,7 @@ pub fn plan_breaks(story: Story, markup: Markup) -> Plan fails NoBreak {
 
   for index, mark in story.marks {
     gap = gaps[index]
-    if mark.kind is not :break or gap.start == 0 or gap.end == story.text.size { continue }
+    if mark.kind is not :break or gap.start == 0 or gap.end == story.text().size { continue }
     edit nearest = breaks[breaks.partition_point(earlier => earlier.at < gap.start)]
     if nearest.at > gap.end { fail NoBreak { place: place_of(story.chapter, mark.start) } }
     nearest.boundary = :author

@@ -7,9 +7,10 @@ import ./place { Place, place_of }
 // A chapter as it would be if its marks had never been typed.
 pub type Story {
   pub readonly chapter: Str,
-  pub readonly text: Text,
   // These have their positions in the chapter.
   pub readonly marks: List<Tag>,
+  // This is none if there are no marks, which saves copying the chapter.
+  unmarked: Text?,
   omissions: List<Omission>,
 }
 
@@ -21,7 +22,7 @@ pub fn Story.new(chapter: Str, dialect: Dialect) -> Story fails MarkupError {
 
   marks: List<Tag> = if dialect.has_marks() { find_marks(chapter, dialect) } else { [] }
   if marks.is_empty() {
-    return Story { chapter, text: chapter, marks, omissions: [] }
+    return Story { chapter, marks, unmarked: none, omissions: [] }
   }
 
   var text = "", omissions = List<Omission>(), start = 0
@@ -33,7 +34,11 @@ pub fn Story.new(chapter: Str, dialect: Dialect) -> Story fails MarkupError {
   }
 
   text.add(chapter[start..])
-  Story { chapter, text, marks, omissions }
+  Story { chapter, marks, unmarked: text, omissions }
+}
+
+pub fn Story.text(self) -> Str {
+  if @unmarked is some(text) { text } else { @chapter }
 }
 
 // Says for each byte whether it's in a mark, or on a line of only marks and whitespace.

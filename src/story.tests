@@ -6,13 +6,13 @@ fn story_of(chapter: Str) -> Story {
 }
 
 test "a line of only marks and ASCII whitespace goes whole" {
-  expect story_of("a\n \t[keep] [split]\r\nb\n[/keep] ").text == "a\nb\n"
-  expect story_of("[split]\n[split]\n\n \na").text == "\n \na"
+  expect story_of("a\n \t[keep] [split]\r\nb\n[/keep] ").text() == "a\nb\n"
+  expect story_of("[split]\n[split]\n\n \na").text() == "\n \na"
 }
 
 test "elsewhere only the mark goes" {
-  expect story_of("a [split] b\n [split]c").text == "a  b\n c"
-  expect story_of("[split]\u{a0}\n[b][split][/b]\n").text == "\u{a0}\n[b][/b]\n"
+  expect story_of("a [split] b\n [split]c").text() == "a  b\n c"
+  expect story_of("[split]\u{a0}\n[b][split][/b]\n").text() == "\u{a0}\n[b][/b]\n"
 }
 
 test "positions lead back to the chapter, and leave out the marks at their edges" {
