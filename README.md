@@ -107,29 +107,34 @@ French has two limits. A no-break space avoids either.
 Other brackets, such as `[sic]` or `[I can hear you]`, are story text. An unknown pair such as `[blur]…[/blur]` might be a spoiler, so it's kept in one post until you declare it.
 
 ## What's proved
-These are claims on `split`, in postsplit.stet. They speak of a forum that's defined apart from the parser, by src/spelling.stet, src/reader.stet and src/page.stet.
+These are claims on `split`, in postsplit.stet. They speak of a forum that's defined apart from the parser, by src/spelling.stet, src/reader.stet and src/page.stet. What the marks leave and what they ask are defined by src/unmarking.stet and src/wishes.stet.
 
 Whenever `split` returns posts:
 - **They fit.** None is over the limit, counting its note, part number and reopened tags.
-- **The story is told once.** Their parts add up to the whole chapter, in order. Only whitespace is left out.
+- **The story is told once.** Their parts add up to the whole chapter, in order. Only whitespace and marks are left out.
 - **Spoilers stay hidden.** That forum shows each visible byte of the story inside just the tags that it had in the chapter, with the same titles and values. No tag is divided, nor the address inside an `Embed`, and no break makes a tag out of stray brackets.
 - **Each stands alone.** They're numbered from 1, and each is exactly the note, the label, the tags that are open where its part starts, that part, and closing tags for those that are open where it ends. It's valid markup, and its note and label are outside the story's tags.
-- **Each ends at its best break.** Of all the breaks that were found and would fit, it's the latest of the best kind, as NOTES.md ranks them, and `ends_at` is that kind. So a post doesn't end in mid-sentence if a sentence's end that was found would fit.
+- **No mark is posted, and taking them out changes no tags.** The parts are cut from the chapter less exactly its marks and its lines of only marks and whitespace. That shows each visible byte inside the same tags as the chapter that was typed. A post's `start` and `end` are at the first and last bytes that it sends.
+- **The marks are obeyed.** For each `Break` between visible text, a post ends with `Author` between the same two visible characters, and no other post ends with `Author`. None ends between the visible characters of a kept passage.
+- **Each ends at its best break.** Of all the breaks that were found, that the marks allow and that would fit, it's the latest of the best kind, as NOTES.md ranks them, and `ends_at` is that kind. So unless the author asks, a post doesn't end in mid-sentence if one of those is a sentence's end.
 
 For any chapter and options:
-- **Valid chapters are accepted.** With valid options, a valid chapter that fits in one post is never refused or divided. A longer one is accepted if there's room to get from its top, and from each break that was found, to a later break.
-- **Refusals are true.** Broken markup in the chapter or the note is always refused, and the refusal gives the name, line and column of a tag that's broken or left open. `NoRoom` gives a place from which no break that was found fits, and the length of the post that ends at the nearest one.
-- **A refusal names its pair.** `NoRoom` has a pair just when one that was found opens between that place and the nearest break. It's the first of those to open, with its name as typed, and the place of the last closing bracket that was found for it. The chapter does have a `[/` and that name there, in any case.
+- **Valid chapters are accepted.** With valid options, a valid chapter that has no marks and fits in one post is never refused or divided. Any other is accepted if its marks are, and there's room to get from its top, and from each break that was found and allowed, to a later one.
+- **Refusals are true.** A broken forum tag in the chapter or the note is always refused, as is a mark that has a value or is in the note. A refusal of either's markup gives the name, line and column of a mark, or of a tag that's broken or left open. `ImpossibleBreak` gives the first `Break` between visible text where no break was found, or a passage is kept. `NoRoom` gives a place from which no break that was found and allowed fits, and the length of the post that ends at the nearest one.
+- **A refusal names its pair.** `NoRoom` has a pair just when one that was found opens between that place and the nearest break. It's the first of those to open, with its name as typed, and the place of the last closing bracket that was found for it. Without its marks, the chapter does have a `[/` and that name there, in any case.
+- **A refusal names its passage.** `NoRoom` has `kept` just when the visible text of a passage that was found starts in that piece, and it's the place of the first that was found.
 - **Every call ends, without a panic,** unless it runs out of memory.
 
 ## Where the proofs stop
 - **At the definition of a forum.** It knows the standard tags and those that you declare, and takes any others for text. It doesn't see an address that's typed as plain text, which is divided like any word that's longer than a post. No real forum has been tried.
 - **At the list of breaks.** It's proved that they're in order, that each is safe, and that the last is the chapter's end. That none is missing, and what kind each is, are only tested.
 - **At the list of unknown pairs.** It's proved that each has an opening and a closing bracket of one name. That none is missing, and which brackets go together, are only tested.
+- **At whether a mark is broken.** That marks which don't nest are refused, and that sound ones are accepted, are only tested.
 - **At the number of posts that was planned for.** A post's room is the limit less the longest heading, which depends on that number. The claims about the best break, acceptance and refusals allow any number up to one for each break, or for `HeadingTooLong` and `BrokenLabel`, one more than the chapter has bytes. That it's no more than was needed is only tested.
 
 ## What's only tested
-- Finding breaks, and recognizing scene changes, paragraphs and sentences. A slow model, which knows every break in its chapters, has to give exactly the same posts and refusals.
+- Finding breaks, and recognizing scene changes, paragraphs and sentences. A slow model, which knows every break in its chapters, has to give exactly the same posts and refusals, with and without marks.
+- Refusing `[/split]` and a crossed or unclosed `[keep]`, and naming the right mark. Marks are also tried at each byte of generated chapters of stray brackets.
 - That an unknown pair stays in one post, and that no post is blank. Generated chapters are split and shown on a second model forum. They have code, images, links, lists and declared tags, under various notes and labels. Others nest unknown pairs that are spelled in many ways.
 - That a French mark stays with its words, and that a quoted sentence or clause ends after its closing marks. Generated chapters nest English, French and German quotations, with italics anywhere.
 - That a letter keeps its accents, an emoji stays whole, and a line keeps its indentation.
@@ -138,4 +143,4 @@ For any chapter and options:
 - That time grows in proportion to the chapter, for thousands of repeated pieces of markup.
 - The Rust caller.
 
-A 57 KB chapter took 5 ms. An 11 MB one took 0.6 s and 165 MB of memory.
+A 57 KB chapter took 5 ms. An 11 MB one took 0.6 s and 165 MB of memory, or 205 MB with marks.

@@ -13,11 +13,16 @@ import ./src/page {
 }
 import ./src/pairs { Pairing, UnknownPair, first_pair, is_first_pair }
 import ./src/place { Place }
-import ./src/plan { Plan, plan_breaks }
+import ./src/plan { Plan, are_granted, plan_breaks }
 import ./src/prose { Boundary }
 import ./src/reader { asks_for_break, can_break_at, is_valid }
 import ./src/spelling { is_valid_name }
 import ./src/story { Story }
+import ./src/unmarking {
+  can_unmark, is_its_own_story, is_typed_place, is_typed_span, keeps_its_tags, shown_around_marks,
+  story_of, story_position,
+}
+import ./src/wishes { follow_marks, ignores_whitespace, is_first_impossible, is_kept, is_wanted }
 
 // What the forum allows, and what goes at the top of each post.
 pub data Options {
@@ -87,6 +92,9 @@ pub Problem is Shown {
 
 // Divides a chapter into numbered posts that each stand alone. An empty chapter has no posts.
 export fn split(chapter: Str, options: Options) -> List<Post> fails Problem {
+  spec rules = options.tags
+  spec unmarked = story_of(chapter, rules)  // With no marks, this is the chapter itself.
+
   claim terminates
   claim never panics
 
@@ -95,86 +103,103 @@ export fn split(chapter: Str, options: Options) -> List<Post> fails Problem {
     every post in result { counted(post.text, options.unit) <= options.limit }
   }
 
-  // The posts' parts of the chapter add up to all of it, in order, apart from whitespace.
+  // The posts' parts add up to all of the chapter, in order, apart from marks and whitespace.
   claim if succeeds {
-    without_whitespace(story_in(chapter, result)) == without_whitespace(chapter)
+    without_whitespace(story_in(unmarked, parts_of(result, chapter, rules)))
+      == without_whitespace(unmarked)
   }
 
   // A post is just its heading and its part, inside all of the tags that a forum has open there.
   claim if succeeds {
     every index, post in result {
-      post.number == index + 1
-        and post.start <= post.end <= chapter.size
-        and can_break_at(chapter, options.tags, post.start)
-        and can_break_at(chapter, options.tags, post.end)
-        and post.text
-          == heading_of(options, post.number, result.size)
-            + standalone(chapter, options.tags, post.start, post.end)
+      post.number == index + 1 and post.is_cut_from(chapter, options, result.size)
     }
   }
 
-  // Each post is valid markup. It shows the note, the label and its part, with every byte inside
-  // just the tags that its author put around it. So a spoiler hides all that it did, and no more.
+  // Each post is valid markup, and so has no mark. It shows the note, the label and its part, with
+  // every byte inside just the tags that its author put around it. So a spoiler hides all that it
+  // did, and no more.
   claim if succeeds {
     every post in result { post.shows_its_part(chapter, options, result.size) }
   }
 
-  // Together, those parts show all that the chapter would have.
+  // Together, those parts show all that the chapter would have as it was typed, but for its marks.
   claim if succeeds {
-    story_shown(chapter, options.tags, result) == shown(chapter, options.tags)
+    story_shown(unmarked, rules, parts_of(result, chapter, rules))
+      == shown_around_marks(chapter, rules, chapter.size)
+  }
+
+  // A post ends at each break that's marked between visible text, and never in a kept passage.
+  claim if succeeds
+      and Story(chapter, Dialect(rules)) returns found
+      and parse(found.text(), Dialect(rules)) returns parsed {
+    follow_marks(parts_of(result, chapter, rules), found, parsed)
+  }
+
+  // A marked break is only refused if it's the first that has nowhere to fall.
+  claim if fails :impossible_break(place)
+      and Story(chapter, Dialect(rules)) returns found
+      and parse(found.text(), Dialect(rules)) returns parsed
+      and find_breaks(parsed) returns breaks {
+    is_first_impossible(place, found, parsed, breaks)
   }
 
   // Each post ends at the latest of the best breaks that fit, and `ends_at` is that break's kind.
   claim if succeeds
-      and parse(chapter, Dialect(options.tags)) returns parsed
-      and find_breaks(parsed) returns breaks {
-    is_well_divided(chapter, options, breaks, parts_of(result))
+      and Story(chapter, Dialect(rules)) returns found
+      and parse(found.text(), Dialect(rules)) returns parsed
+      and plan_breaks(found, parsed) returns plan {
+    is_well_divided(unmarked, options, plan.breaks, parts_of(result, chapter, rules))
   }
 
   // Broken markup is always refused, and every refusal is true of what was given.
-  claim if succeeds { is_well_formed(chapter, options) }
+  claim if succeeds {
+    is_well_formed(unmarked, options) and (is_valid(chapter, rules) or can_unmark(chapter, rules))
+  }
+
   claim if fails problem { problem.is_true_of(chapter, options) }
 
-  // A valid chapter that fits in one post is accepted, and isn't divided.
+  // A valid chapter that has no marks and fits in one post is accepted, and isn't divided.
   claim if is_well_formed(chapter, options)
       and has_valid_labels(options, 1)
       and heading_length(options, 1, 1) + max(counted(chapter, options.unit), 1) <= options.limit {
     succeeds and result.size <= 1
   }
 
-  // A longer one is accepted if there's room to get from each of its breaks to another.
-  claim if is_well_formed(chapter, options)
-      and parse(chapter, Dialect(options.tags)) returns parsed
-      and find_breaks(parsed) returns breaks {
-    if has_room(chapter, options, breaks) { succeeds }
+  // Any other is accepted if there's room to get from each of its breaks to another.
+  claim if is_well_formed(unmarked, options)
+      and Story(chapter, Dialect(rules)) returns found
+      and parse(found.text(), Dialect(rules)) returns parsed
+      and plan_breaks(found, parsed) returns plan {
+    if has_room(unmarked, options, plan.breaks) { succeeds }
   }
 
   // It's only said that there's no room at a place from which no break fits. The refusal gives the
-  // first unknown pair between there and the nearest break, if there is one.
-  claim if fails :no_room(place, length, pair, _)
-      and parse(chapter, Dialect(options.tags)) returns parsed
-      and find_breaks(parsed) returns breaks {
-    is_stuck_at(chapter, options, breaks, parsed.pairings, place, length, pair)
+  // first unknown pair and the first kept passage between there and the nearest break, if any.
+  claim if fails :no_room(place, length, pair, kept)
+      and Story(chapter, Dialect(rules)) returns found
+      and parse(found.text(), Dialect(rules)) returns parsed
+      and plan_breaks(found, parsed) returns plan {
+    is_stuck_at(chapter, options, plan, parsed.pairings, place, length, pair, kept)
   }
 
   dialect = Dialect(options.tags) catch error { fail :invalid_tag_name(error.name) }
   if not options.label.contains(`{part}`) { fail :label_without_part }
   _ = parse(options.note, dialect) catch error { fail :broken_note(error) }
   story = Story(chapter, dialect) catch error { fail :broken_chapter(error) }
+  proof reads_as_typed(story)
   markup = parse(story.text(), dialect) catch error { fail :broken_chapter(error) }
 
   excerpts = excerpts_under_headings(story, markup, options)
   check_labels(options, excerpts.size, dialect)
 
+  proof parts_add_up(markup, excerpts)
   var posts = List<Post>()
   for index, excerpt in excerpts {
-    invariant story_in(chapter, posts) == joined(chapter, excerpts[..index])
-    invariant story_shown(chapter, options.tags, posts) == shown_in(markup, excerpts[..index])
-    invariant posts.size == index and parts_of(posts) == parts_in(excerpts[..index])
+    invariant posts.size == index and parts_of(posts, chapter, rules) == parts_in(excerpts[..index])
     invariant every done, post in posts {
       post.number == done + 1
-        and post.start == excerpts[done].start
-        and post.end == excerpts[done].end
+        and post.is_cut_from(chapter, options, excerpts.size)
         and post.text == heading_of(options, done + 1, excerpts.size) + excerpts[done].text
     }
 
@@ -200,24 +225,33 @@ export fn split(chapter: Str, options: Options) -> List<Post> fails Problem {
 // digits.
 fn excerpts_under_headings(story: Story, markup: Markup, options: Options) -> List<Excerpt>
     fails Problem {
-  proved require markup.rules == options.tags
-  claim if succeeds and find_breaks(markup) returns breaks {
-    is_well_divided(markup.text, options, breaks, parts_in(result)) and result.size <= breaks.size
+  spec chapter = story.chapter
+  proved require markup.rules == options.tags and story.rules == options.tags
+  proved require markup.text == story.text()
+  claim if succeeds and plan_breaks(story, markup) returns plan {
+    is_well_divided(markup.text, options, plan.breaks, parts_in(result))
+      and result.size <= plan.breaks.size
   }
 
   claim if succeeds { result.size <= markup.text.size + 1 }
-  claim if fails problem { problem.is_true_of(markup.text, options) }
-  claim if fails problem and find_breaks(markup) returns breaks {
-    not has_room(markup.text, options, breaks)
-      and if problem is :no_room(place, length, pair, _) {
-        is_stuck_at(markup.text, options, breaks, markup.pairings, place, length, pair)
+  claim if succeeds { follow_marks(parts_in(result), story, markup) }
+  claim if fails problem { problem.is_true_of(chapter, options) }
+  claim if fails :impossible_break(place) and find_breaks(markup) returns found {
+    is_first_impossible(place, story, markup, found)
+  }
+
+  claim if fails problem and plan_breaks(story, markup) returns plan {
+    not has_room(markup.text, options, plan.breaks)
+      and if problem is :no_room(place, length, pair, kept) {
+        is_stuck_at(chapter, options, plan, markup.pairings, place, length, pair, kept)
       } else {
         true
       }
   }
 
-  claim if heading_length(options, 1, 1) + max(counted(markup.text, options.unit), 1)
-      <= options.limit {
+  claim if story.marks.is_empty()
+      and heading_length(options, 1, 1) + max(counted(markup.text, options.unit), 1)
+        <= options.limit {
     succeeds and result.size <= 1
   }
 
@@ -235,13 +269,19 @@ fn excerpts_under_headings(story: Story, markup: Markup, options: Options) -> Li
   }
 
   plan = plan_breaks(story, markup) catch error { fail :impossible_break(error.place) }
+  prove if plan_breaks(story, markup) returns same { same == plan }
   breaks = plan.breaks
+  prove if story.marks.is_empty() {
+    every found in breaks { found.boundary is not :author }
+  }
+
   var reserved = longest_heading(options, 1)
   spec var planned = 1
   proof spreads_out(breaks, breaks.size - 1)
   loop {
     invariant 1 <= planned <= breaks.size and reserved == longest_of(options, planned, planned)
     invariant planned == 1
+      or not story.marks.is_empty()
       or heading_length(options, 1, 1) + counted(markup.text, options.unit) > options.limit
 
     prove if has_room(markup.text, options, breaks) {
@@ -252,12 +292,14 @@ fn excerpts_under_headings(story: Story, markup: Markup, options: Options) -> Li
     excerpts = layout.divide(markup, breaks, options.limit - reserved, options.unit) catch error {
       pair = first_pair(story, markup.pairings, error.start, error.end)
       kept = plan.first_kept(story, error.start, error.end)
+      prove not task_for(markup.text, options, breaks, planned).has_room()
       fail :no_room(story.place_of(error.start), reserved + error.length, pair, kept)
     }
 
     prove task_for(markup.text, options, breaks, planned)
       .is_followed(parts_in(excerpts), markup.text.size)
     needed = longest_heading(options, excerpts.size)
+    proof ends_as_marked(story, markup, breaks, excerpts)
     if needed <= reserved { return excerpts }
     reserved = needed
     spec planned = excerpts.size
@@ -305,21 +347,43 @@ fn label(options: Options, part: Int, total: Int) -> Text {
 
 // The rest of this file defines the words that the claims use.
 
+// What the post has of the story, which is the chapter without its marks.
+spec fn Post.part(self, chapter: [u8], rules: [TagRule]) -> Part {
+  Part {
+    start: story_position(chapter, rules, @start),
+    end: story_position(chapter, rules, @end),
+    ends_at: @ends_at,
+  }
+}
+
 spec fn Post.shows_its_part(self, chapter: [u8], options: Options, total: Int) -> Bool {
   rules = options.tags
+  part = @part(chapter, rules)
   is_valid(@text, rules)
     and shown(@text, rules)
       == shown(options.note, rules)
         + shown(label_of(options, @number, total), rules)
-        + shown_between(chapter, rules, @start, @end)
+        + shown_between(story_of(chapter, rules), rules, part.start, part.end)
 }
 
-spec fn story_shown(chapter: [u8], rules: [TagRule], posts: [Post]) -> [ShownByte] {
-  posts.flat_map(post => shown_between(chapter, rules, post.start, post.end))
+spec fn Post.is_cut_from(self, chapter: [u8], options: Options, total: Int) -> Bool {
+  rules = options.tags
+  story = story_of(chapter, rules)
+  part = @part(chapter, rules)
+  is_typed_span(chapter, rules, @start, @end)
+    and part.start <= part.end <= story.size
+    and can_break_at(story, rules, part.start)
+    and can_break_at(story, rules, part.end)
+    and @text
+      == heading_of(options, @number, total) + standalone(story, rules, part.start, part.end)
 }
 
-spec fn parts_of(posts: [Post]) -> [Part] {
-  posts.map(post => Part { start: post.start, end: post.end, ends_at: post.ends_at })
+spec fn story_shown(story: [u8], rules: [TagRule], parts: [Part]) -> [ShownByte] {
+  parts.flat_map(part => shown_between(story, rules, part.start, part.end))
+}
+
+spec fn parts_of(posts: [Post], chapter: [u8], rules: [TagRule]) -> [Part] {
+  posts.map(post => post.part(chapter, rules))
 }
 
 // The room is what's left by the longest heading of as many posts as were planned.
@@ -355,17 +419,20 @@ spec fn has_room(chapter: [u8], options: Options, breaks: [Break]) -> Bool {
 spec fn is_stuck_at(
   chapter: [u8],
   options: Options,
-  breaks: [Break],
+  plan: Plan,
   pairings: [Pairing],
   place: Place,
   length: Int,
   pair: UnknownPair?,
+  kept: Place?,
 ) -> Bool {
-  any planned in 1..=breaks.size {
-    any start in 0..chapter.size {
-      place.is_of(chapter, start) and any end in 0..=chapter.size {
-        is_first_pair(pair, chapter, pairings, start, end)
-          and task_for(chapter, options, breaks, planned)
+  story = story_of(chapter, options.tags)
+  any planned in 1..=plan.breaks.size {
+    any start in 0..story.size {
+      is_typed_place(place, chapter, options.tags, start) and any end in 0..=story.size {
+        is_first_pair(pair, chapter, options.tags, pairings, start, end)
+          and plan.is_first_kept(kept, chapter, start, end)
+          and task_for(story, options, plan.breaks, planned)
             .is_stuck(start, end, length - longest_of(options, planned, planned))
       }
     }
@@ -390,8 +457,8 @@ spec fn Problem.is_true_of(self, chapter: [u8], options: Options) -> Bool {
   }
 }
 
-spec fn story_in(chapter: [u8], posts: [Post]) -> [u8] {
-  posts.flat_map(post => between(chapter, post.start, post.end))
+spec fn story_in(story: [u8], parts: [Part]) -> [u8] {
+  parts.flat_map(part => between(story, part.start, part.end))
 }
 
 // The length of the longest among the first `count` headings.

@@ -43,6 +43,7 @@ pub spec fn margin_of(text: [u8]) -> Int { text.size - text.trim_start().size }
 pub fn find_breaks(markup: Markup) -> List<Break> {
   claim never panics
   claim are_breaks_of(result, markup)
+  claim every found in result { found.boundary is not :author }
 
   var breaks = outside_of(breaks_in_gaps(markup), markup.unbreakable)
   prove every found in breaks { can_break_at(markup.text, markup.rules, found.at) } by {
@@ -60,7 +61,7 @@ spec fn Break.is_in_gap_of(self, markup: Markup) -> Bool {
   margin_of(markup.text) < @at < markup.text.size
     and is_between(markup.tags, @at)
     and markup.text.is_boundary(@at)
-    and @boundary is not :chapter
+    and @boundary is not :chapter | :author
 }
 
 fn breaks_in_gaps(markup: Markup) -> List<Break> {

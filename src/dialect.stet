@@ -22,8 +22,13 @@ pub data TagRule { name: Text, kind: TagKind }
 
 pub type InvalidTagName { pub name: Text }
 
-pub type Dialect { overrides: Map<Text, TagKind>, pub readonly rules: ProofOnly<List<TagRule>> }
+pub type Dialect {
+  overrides: Map<Text, TagKind>,
+  pub readonly has_marks: Bool,
+  pub readonly rules: ProofOnly<List<TagRule>>,
+}
   claim every key: Text { @overrides.get(key) == declared_kind(@rules, key) }
+  claim @has_marks != has_no_marks(@rules)
 
 // What a name means, for claims: what the caller's last rule for it says, or else README.md.
 pub spec fn meaning(rules: [TagRule], name: [u8]) -> TagKind? {
@@ -32,9 +37,20 @@ pub spec fn meaning(rules: [TagRule], name: [u8]) -> TagKind? {
 }
 
 pub spec fn declared_kind(rules: [TagRule], key: [u8]) -> TagKind? {
+  claim result is none or any rule in rules { rule.kind == result }
+
   last = rules.last() else return none
   if unicode.folded(last.name) == key { return last.kind }
   declared_kind(rules[..rules.size - 1], key)
+}
+
+pub spec fn has_no_marks(rules: [TagRule]) -> Bool {
+  every rule in rules { rule.kind is not :break | :keep }
+}
+
+pub proof fn no_mark_is_standard(rules: [TagRule], name: [u8]) {
+  require has_no_marks(rules)
+  claim meaning(rules, name) is not some(:break | :keep)
 }
 
 // This repeats `standard_kind` on purpose, so that a name can't be dropped from that unnoticed.
@@ -76,7 +92,8 @@ pub fn Dialect.new(rules: [TagRule]) -> Dialect {
     overrides[name_key(rule.name)] = rule.kind
   }
 
-  Dialect { overrides, rules: proof_only(rules) }
+  has_marks = rules.any(rule => rule.kind.is_mark())
+  Dialect { overrides, has_marks, rules: proof_only(rules) }
 }
 
 // Returns none if nobody has said whether the name is a tag.
@@ -87,8 +104,6 @@ pub fn Dialect.kind_of(self, name: Str) -> TagKind? {
   if @overrides.get(key) is some(kind) { return kind }
   standard_kind(key)
 }
-
-pub fn Dialect.has_marks(self) -> Bool { @overrides.any((_, kind) => kind.is_mark()) }
 
 // A link that has no value, as in `[url]https://…[/url]`, holds its address.
 pub fn is_link(name: Str) -> Bool { name_key(name) is "url" | "email" }

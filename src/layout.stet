@@ -27,9 +27,19 @@ pub spec fn without_whitespace(text: [u8]) -> [u8] { text.filter(byte => not byt
 
 pub spec fn Excerpt.is_cut_from(self, markup: Markup) -> Bool {
   @start <= @end <= markup.text.size
+    and @start < markup.text.size
     and can_break_at(markup.text, markup.rules, @start)
     and can_break_at(markup.text, markup.rules, @end)
     and @text == standalone(markup.text, markup.rules, @start, @end)
+}
+
+// It's of the break's kind, and only whitespace comes between them.
+pub spec fn Excerpt.ends_before(self, found: Break, chapter: [u8]) -> Bool {
+  opaque
+
+  @ends_at == found.boundary
+    and @end <= found.at <= chapter.size
+    and every at in @end..found.at { chapter[at].is_space() }
 }
 
 pub spec fn shown_in(markup: Markup, excerpts: [Excerpt]) -> [ShownByte] {
@@ -52,6 +62,8 @@ pub spec fn between(chapter: [u8], start: Int, end: Int) -> [u8] {
 pub fn divide(markup: Markup, breaks: [Break], room: Int, unit: Unit) -> List<Excerpt>
     fails NoRoom {
   spec task = task_of(markup, breaks, unit, room)
+  spec is_whole = counted(markup.text, unit) <= room
+    and every found in breaks { found.boundary is not :author }
   proved require are_breaks_of(breaks, markup)
   claim never panics
   claim if succeeds {
@@ -73,7 +85,21 @@ pub fn divide(markup: Markup, breaks: [Break], room: Int, unit: Unit) -> List<Ex
     task.is_stuck(error.start, error.end, error.length) and error.is_sound_in(markup.text)
   }
 
-  claim if counted(markup.text, unit) <= room { succeeds and result.size <= 1 }
+  claim if succeeds {
+    every found in breaks {
+      if found.boundary is :author {
+        any excerpt in result { excerpt.ends_before(found, markup.text) }
+      }
+    }
+  }
+
+  claim if succeeds {
+    every excerpt in result {
+      any found in breaks { excerpt.ends_before(found, markup.text) }
+    }
+  }
+
+  claim if is_whole { succeeds and result.size <= 1 }
 
   chapter = markup.text
   proof parsed_tags_nest(markup.tags, chapter, markup.rules, chapter.size)
@@ -90,7 +116,17 @@ pub fn divide(markup: Markup, breaks: [Break], room: Int, unit: Unit) -> List<Ex
       and excerpts.size <= next_break <= breaks.size
     invariant start == chapter.size
       or (is_nearest(breaks, next_break, start) and task.could_start_at(start))
-    invariant if counted(chapter, unit) <= room {
+    invariant every found in breaks {
+      if found.boundary is :author and found.at <= start {
+        any excerpt in excerpts { excerpt.ends_before(found, chapter) }
+      }
+    }
+
+    invariant every excerpt in excerpts {
+      any found in breaks { excerpt.ends_before(found, chapter) }
+    }
+
+    invariant if is_whole {
       if start == chapter.size {
         excerpts.size <= 1
       } else {
@@ -122,6 +158,11 @@ pub fn divide(markup: Markup, breaks: [Break], room: Int, unit: Unit) -> List<Ex
     proof shown_adds_up(chapter, markup.rules, 0, excerpt.end, chosen.at)
     prove excerpt.end == task.end_before(start, chosen.at)
     prove task.is_followed(parts_in(excerpts + [excerpt]), chosen.at)
+    prove excerpt.ends_before(chosen, chapter)
+    prove every found in breaks {
+      if found.boundary is :author and start < found.at <= chosen.at { found == chosen }
+    }
+
     excerpts.push(excerpt)
     start = chosen.at
     next_break += 1
@@ -174,6 +215,7 @@ fn choose_break(markup: Markup, at_start: Nesting, breaks: [Break], first: Size,
     invariant nearest_length <= 16 * Size.max_items()
     invariant index == first or nearest_length == task.length(start, breaks[first].at)
     invariant is_best_before(task, start, index, best, best_merit)
+    invariant every passed in first..index { breaks[passed].boundary is not :author }
 
     candidate = breaks[index]
     end = trimmed_end(markup.text, start, candidate)
@@ -199,9 +241,14 @@ fn choose_break(markup: Markup, at_start: Nesting, breaks: [Break], first: Size,
       break
     }
 
+    prove task.fits(start, candidate.at) == (length <= room)
     merit = merit_of(candidate.boundary, length, room)
     if length <= room and merit >= best_merit { (best, best_merit) = (index, merit) }
-    if candidate.boundary is :author { break }
+    if candidate.boundary is :author {
+      prove every later in index + 1..breaks.size { not task.fits(start, breaks[later].at) }
+      prove is_best_before(task, start, breaks.size, best, best_merit)
+      break
+    }
   }
 
   best else fail NoRoom { start, end: breaks[first].at, length: nearest_length }

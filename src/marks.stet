@@ -5,22 +5,84 @@ part of markup
 // A kept passage that hasn't been closed yet, and how many of the forum's tags are around it.
 data OpenPassage { opening: Tag, depth: Size }
 
+// These are just the marks that start before `until`, in order.
+pub spec fn are_all_marks(marks: [Tag], text: [u8], rules: [TagRule], until: Int) -> Bool {
+  is_in_order(marks, until)
+    and (every mark in marks {
+      has_mark_at(text, rules, mark.start) and mark.is_mark_in(text, rules)
+    })
+    and every at in 0..until {
+      if has_mark_at(text, rules, at) {
+        any mark in marks { mark.start == at }
+      }
+    }
+}
+
+pub spec fn Tag.is_mark_in(self, text: [u8], rules: [TagRule]) -> Bool {
+  spells_mark(text, rules, @start)
+    and @start + @source.size == mark_end(text, @start)
+    and @name == name_in(text[@start..])
+    and meaning(rules, @name) == @kind
+    and @is_opening != is_closing(text[@start..])
+}
+
+// How many kept passages are open after the first `count` marks.
+pub spec fn passages_open(marks: [Tag], count: Int) -> Int {
+  require 0 <= count <= marks.size
+
+  marks[..count].sum(mark => mark.passages_opened())
+}
+
+pub spec fn Tag.passages_opened(self) -> Int {
+  if @kind is not :keep { 0 } else if @is_opening { 1 } else { -1 }
+}
+
 // This checks the other tags too, so that each mistake's place is in the chapter as it was typed.
 pub fn find_marks(chapter: Str, dialect: Dialect) -> List<Tag> fails MarkupError {
   from chapter
+  spec rules = dialect.rules
+  claim terminates
+  claim never panics
+  claim if succeeds {
+    can_unmark(chapter, rules) and are_all_marks(result, chapter, rules, chapter.size)
+  }
+
+  claim if succeeds { passages_open(result, result.size) == 0 }
+  claim if fails error {
+    not is_valid(chapter, rules) and error.is_true_of(chapter, rules)
+  }
 
   var parser = Parser { text: chapter }, at = 0
   var marks = List<Tag>(), passages = List<OpenPassage>()
   while chapter.bytes[at..].find('[') is some(distance) {
+    invariant parser.text == chapter
+      and parser.is_at(rules, at)
+      and parser.is_past_verbatim(rules, at)
+    invariant every earlier in 0..at { is_sound_at(chapter, rules, earlier) }
+    invariant are_all_marks(marks, chapter, rules, at)
+    invariant passages.size == passages_open(marks, marks.size)
+    invariant every passage in passages {
+      passage.opening.kind is :keep
+        and passage.opening.is_mark_in(chapter, rules)
+        and has_mark_at(chapter, rules, passage.opening.start)
+    }
+
+    decreases chapter.size - at
+
     start = at + distance
+    prove chapter[start] == '[' and chapter.is_boundary(start)
+    proof skips_text(parser, rules, at, start)
     if mark_at(chapter, start, dialect) is some(mark) {
+      proof skips_mark(parser, rules, start)
       nest(edit passages, chapter, mark, parser.open)
+      prove passages.size == passages_open(marks + [mark], marks.size + 1)
       marks.push(mark)
       at = mark.end()
       continue
     }
 
     if mark_in_tag(chapter, start, dialect) is some(mark) {
+      proof is_invalid_from(parser, rules, start)
       fail error_at(chapter, mark.start, mark.name, :mark_in_tag)
     }
 
@@ -31,7 +93,14 @@ pub fn find_marks(chapter: Str, dialect: Dialect) -> List<Tag> fails MarkupError
     }
   }
 
+  proof skips_text(parser, rules, at, chapter.size)
   if (passages.last()?.opening else parser.open.last()) is some(tag) {
+    prove tag.name == name_in(chapter.bytes[tag.start..]) by {
+      if passages.is_empty() {
+        tag_ignores_what_follows(chapter.bytes[tag.start..], tag.source, tag.source.size)
+      }
+    }
+
     fail error_at(chapter, tag.start, tag.name, :never_closed)
   }
 
@@ -41,6 +110,12 @@ pub fn find_marks(chapter: Str, dialect: Dialect) -> List<Tag> fails MarkupError
 // Opens or closes a kept passage, if the mark does. `open` has the forum's tags around it.
 fn nest(edit passages: List<OpenPassage>, chapter: Str, mark: Tag, open: [Tag]) {
   from mark
+  proved require chapter.is_boundary(mark.start)
+  proved require every passage in passages {
+    if unicode.folded(passage.opening.name) == unicode.folded(mark.name) { mark.kind is :keep }
+  }
+
+  claim if succeeds { passages.size == old passages.size + mark.passages_opened() }
 
   if mark.is_opening {
     if mark.kind is :keep {
@@ -62,6 +137,8 @@ fn nest(edit passages: List<OpenPassage>, chapter: Str, mark: Tag, open: [Tag]) 
 // Reads a `[name]` or a `[/name]` whose name is a mark's. The parser refuses any other spelling.
 fn mark_at(text: Str, start: Size, dialect: Dialect) -> Tag? {
   from text
+  claim (result is not none) == spells_mark(text, dialect.rules, start)
+  claim if result is some(mark) { mark.start == start and mark.is_mark_in(text, dialect.rules) }
 
   if text.get(start) != '[' { return none }
   name = syntax.read_name(text[start..])
@@ -74,6 +151,16 @@ fn mark_at(text: Str, start: Size, dialect: Dialect) -> Tag? {
 
 // Returns a mark that keeps the bracket at `start` from being read as it would be without marks.
 fn mark_in_tag(text: Str, start: Size, dialect: Dialect) -> Tag? {
+  spec rules = dialect.rules
+  proved require text.get(start) == '['
+  claim if result is some(mark) {
+    mark.is_mark_in(text, rules) and may_hold_mark(text, rules, start)
+  }
+
+  claim if result is none and would_be_tag(text, rules, start) {
+    starts_like_tag(text.bytes[start..]) and is_known(text.bytes[start..], rules)
+  }
+
   if starts_known_tag(text[start..], dialect) {
     if syntax.read_bracket(text[start..]).shape is not :unfinished { return none }
     return mark_in_unfinished_tag(text, start, dialect)
@@ -85,8 +172,14 @@ fn mark_in_tag(text: Str, start: Size, dialect: Dialect) -> Tag? {
 
 // If marks are all that's wrong with a tag, as in `[/b[keep]]`, returns the first of them.
 fn mark_in_unfinished_tag(text: Str, start: Size, dialect: Dialect) -> Tag? {
+  proved require text.get(start) == '['
+  claim if result is some(mark) { mark.is_mark_in(text, dialect.rules) }
+
   var line = unmarked_bracket(text, start, dialect), first: Tag? = none
   for at in start + 1..start + text.bytes[start..].find_or_end('\n') {
+    invariant line.starts_with("[")
+    invariant if first is some(mark) { mark.is_mark_in(text, dialect.rules) }
+
     if mark_at(text, at, dialect) is some(mark) {
       if first is none { first = mark }
     } else if text[at] == '[' {
@@ -99,6 +192,9 @@ fn mark_in_unfinished_tag(text: Str, start: Size, dialect: Dialect) -> Tag? {
 }
 
 fn starts_known_tag(text: Str, dialect: Dialect) -> Bool {
+  proved require text.starts_with("[")
+  claim result == (starts_like_tag(text) and is_known(text, dialect.rules))
+
   dialect.kind_of(syntax.read_name(text)) is some(kind)
     and kind is not :plain_text
     and syntax.read_bracket(text).shape is not :prose
@@ -106,8 +202,16 @@ fn starts_known_tag(text: Str, dialect: Dialect) -> Bool {
 
 // Returns the `[` at `start` and what follows, without marks, up to another `[` or the line's end.
 fn unmarked_bracket(text: Str, start: Size, dialect: Dialect) -> Text {
+  proved require text.get(start) == '['
+  claim result == ['['] + unmarked_run(text, dialect.rules, start + 1)
+
   var bracket = "[", at = start + 1
   loop {
+    invariant text.is_boundary(at)
+    invariant bracket.bytes + unmarked_run(text, dialect.rules, at)
+      == ['['] + unmarked_run(text, dialect.rules, start + 1)
+    decreases text.size - at
+
     end = next_bracket_on_line(text, at)
     bracket.add(text[at..end])
     mark = mark_at(text, end, dialect) else return bracket
@@ -117,5 +221,8 @@ fn unmarked_bracket(text: Str, start: Size, dialect: Dialect) -> Text {
 
 // Returns the line's end if it has no more.
 fn next_bracket_on_line(text: [u8], from: Size) -> Size {
+  proved require from <= text.size
+  claim result == run_end(text, from)
+
   from + (text[from..].find_where(byte => byte is '[' | '\n') else (text.size - from))
 }

@@ -3,15 +3,19 @@
 part marks, proofs/markup
 
 import unicode
-import ./dialect { Dialect, TagKind, TagRule, is_link, name_key, needs_no_closing }
+import ./dialect { Dialect, TagKind, TagRule, is_link, meaning, name_key, needs_no_closing }
 import ./pairs { Pairing, opens_at }
 import ./place { Place, place_of }
 import ./reader {
   Reader, can_break_at, closes, divides_name, first_token, is_in_address, is_known, is_unbroken,
-  is_valid, is_verbatim, kind_of, passes_tag, reader_at, token_at,
+  is_valid, is_verbatim, kind_of, passes_tag, passes_text, reader_at, token_at,
 }
-import ./spelling { after_name, name_in, tag_ignores_what_follows }
+import ./spelling { after_name, is_closing, name_in, starts_like_tag, tag_ignores_what_follows }
 import ./syntax { Bracket }
+import ./unmarking {
+  can_unmark, has_mark_at, is_sound_at, mark_end, passes_mark, run_end, spells_mark, unmarked_run,
+  would_be_tag,
+}
 
 // The bytes from `start` up to `end`.
 pub data Span { start: Size, end: Size }
@@ -134,7 +138,9 @@ pub spec fn MarkupError.points_to(self, text: [u8], rules: [TagRule], at: Int) -
 
   @place.is_of(text, at)
     and @tag == name_in(text[at..])
-    and if @flaw is :never_closed {
+    and if @flaw is :mark_in_tag {
+      spells_mark(text, rules, at)
+    } else if @flaw is :never_closed and not has_mark_at(text, rules, at) {
       token_at(text, rules, at) is :opening(size)
         and reader_at(text, rules, text.size).open.last() == text[at..at + size]
     } else {
@@ -169,6 +175,7 @@ pub fn parse(text: Str, dialect: Dialect) -> Markup fails MarkupError {
   var parser = Parser { text }, at = 0
   while text.bytes[at..].find('[') is some(distance) {
     invariant parser.is_at(dialect.rules, at) and parser.is_past_verbatim(dialect.rules, at)
+    invariant is_unbroken(text, dialect.rules, at)
 
     proof skips_text(parser, dialect.rules, at, at + distance)
     at = parser.read(at + distance, dialect)
@@ -211,13 +218,20 @@ type Parser {
 // Reads the bracket at `start`, and returns where to look for the next one.
 fn Parser.read(edit self, start: Size, dialect: Dialect) -> Size {
   proved require @is_at(dialect.rules, start) and @is_past_verbatim(dialect.rules, start)
+  proved require @text.get(start) == '['
+  claim never panics
   claim @text == old @text
   claim if fails error {
-    error.flaw is not :never_closed and error.points_to(@text, dialect.rules, start)
+    error.flaw is not :never_closed | :mark_in_tag and error.points_to(@text, dialect.rules, start)
   }
 
   claim if succeeds {
     result > start and @is_at(dialect.rules, result) and @is_past_verbatim(dialect.rules, result)
+  }
+
+  claim if succeeds {
+    token_at(@text, dialect.rules, start) is not :broken | :mark
+      and are_passed_over(@text, dialect.rules, start + 1, result)
   }
 
   name = syntax.read_name(@text[start..])
@@ -271,6 +285,7 @@ fn Parser.open_tag(edit self, tag: Tag, rules: ProofOnly<List<TagRule>>) -> Size
   proved require tag.is_opening and tag.is_read_from(@text, rules) and tag.is_described(rules)
   claim @text == old @text
   claim result > tag.start and @is_at(rules, result) and @is_past_verbatim(rules, result)
+  claim are_passed_over(@text, rules, tag.start + 1, result)
 
   @tags.push(tag)
   @open.push(tag)
@@ -291,7 +306,7 @@ fn Parser.close_tag(edit self, tag: Tag, rules: ProofOnly<List<TagRule>>) -> Siz
   claim @text == old @text
   claim succeeds == is_expected
   claim if fails error {
-    error.flaw is not :never_closed
+    error.flaw is not :never_closed | :mark_in_tag
       and error.tag == tag.name
       and error.place.is_of(@text, tag.start)
   }
@@ -299,6 +314,8 @@ fn Parser.close_tag(edit self, tag: Tag, rules: ProofOnly<List<TagRule>>) -> Siz
   claim if succeeds {
     result > tag.start and @is_at(rules, result) and @is_past_verbatim(rules, result)
   }
+
+  claim if succeeds { are_passed_over(@text, rules, tag.start + 1, result) }
 
   depth = @open.find_last_where(opening => name_key(opening.name) == name_key(tag.name))
     else fail error_at(@text, tag.start, tag.name, :never_opened)

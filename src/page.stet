@@ -6,7 +6,7 @@ import unicode
 import ./dialect { TagRule, declared_kind, meaning }
 import ./reader {
   Reader, can_break_at, divides_name, first_token, is_known, is_unbroken, is_valid, is_verbatim,
-  passes_tag, reader_at, token_at,
+  passes_tag, reader_at, starts_like_mark, token_at,
 }
 import ./spelling {
   after_name, is_closing, name_in, start_alike, starts_like_tag, tag_ignores_what_follows, tag_size,

@@ -1,10 +1,12 @@
 // Tells an author which pair of unknown tags holds a piece of the chapter together.
 
 import unicode
+import ./dialect { TagRule }
 import ./place { Place }
 import ./spelling { is_closing, name_in }
 import ./story { Story }
 import ./syntax
+import ./unmarking { is_typed_place, story_of }
 
 // Where an unknown tag starts, and where a bracket that could close it starts.
 pub data Pairing { opening: Size, closing: Size }
@@ -20,7 +22,7 @@ pub data UnknownPair {
 // Of the pairs that open from `start` up to `end`, returns the first.
 pub fn first_pair(story: Story, pairings: [Pairing], start: Size, end: Size) -> UnknownPair? {
   proved require every pairing in pairings { pairing.is_in(story.text()) }
-  claim is_first_pair(result, story.text(), pairings, start, end)
+  claim is_first_pair(result, story.chapter, story.rules, pairings, start, end)
 
   inside = pairings.filter(pairing => start <= pairing.opening < end)
   first = try inside.min_by(pairing => (pairing.opening, -pairing.closing))
@@ -45,17 +47,19 @@ pub spec fn opens_at(text: [u8], at: Int, key: [u8]) -> Bool {
 // pair opens in the piece.
 pub spec fn is_first_pair(
   given: UnknownPair?,
-  text: [u8],
+  chapter: [u8],
+  rules: [TagRule],
   pairings: [Pairing],
   start: Int,
   end: Int,
 ) -> Bool {
+  text = story_of(chapter, rules)
   pair = given else return every other in pairings { not start <= other.opening < end }
   any first in pairings {
     first.is_in(text)
       and start <= first.opening < end
       and pair.name == name_in(text[first.opening..])
-      and pair.closes_at.is_of(text, first.closing)
+      and is_typed_place(pair.closes_at, chapter, rules, first.closing)
       and every other in pairings {
         not start <= other.opening < first.opening
           and (other.opening != first.opening or other.closing <= first.closing)

@@ -45,6 +45,7 @@ pub spec fn first_token(rest: [u8], rules: [TagRule], open: [List<u8>]) -> Token
 
   claim result is not :rest_of_tag
   claim if result is not :text { starts_like_tag(rest) }
+  claim (result is :mark) == (starts_like_mark(rest, rules) and not is_verbatim(open, rules))
   claim if result is :opening(size) { tag_size(rest) == size }
   claim if result is :closing(size) {
     tag_size(rest) == size and is_closing(rest) and open.size > 0
@@ -53,7 +54,7 @@ pub spec fn first_token(rest: [u8], rules: [TagRule], open: [List<u8>]) -> Token
   closes_innermost = open.last() is some(innermost) and closes(rest, innermost)
   if is_verbatim(open, rules) and not closes_innermost { return :text }
   if not starts_like_tag(rest) or not is_known(rest, rules) { return :text }
-  if starts_like_mark(rest, rules) { return :mark }
+  if starts_like_mark(rest, rules) and not is_verbatim(open, rules) { return :mark }
 
   size = tag_size(rest) else return :broken
   if not is_closing(rest) {

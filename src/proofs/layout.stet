@@ -81,4 +81,6 @@ proof fn whole_is_no_longer(markup: Markup, task: Task, start: Int) {
   skips_whitespace(chapter, task.rules, 0, start)
   skips_whitespace(chapter, task.rules, end, chapter.size)
   prove standalone(chapter, task.rules, start, end) == chapter[start..end]
+  prove task.length(start, chapter.size) == counted(chapter[start..end], task.unit)
+  prove counted(chapter[start..end], task.unit) <= counted(chapter, task.unit)
 }

@@ -6,7 +6,6 @@ part of markup
 spec fn Parser.is_at(self, rules: [TagRule], at: Int) -> Bool {
   0 <= at <= @text.size
     and reader_at(@text, rules, at) == Reader { next: at, open: sources(@open) }
-    and is_unbroken(@text, rules, at)
     and are_all_tags(@tags, @text, rules, at)
     and is_in_order(@tags, at)
     and (every tag in @tags {
@@ -57,6 +56,39 @@ proof fn skips_text(parser: Parser, rules: [TagRule], from: Int, to: Int) {
   }
 
   claim parser.is_at(rules, to)
+  claim every at in from..to { token_at(parser.text, rules, at) is :text }
+  claim every at in from..to {
+    reader_at(parser.text, rules, at).open == sources(parser.open)
+  }
+
+  passes_text(parser.text, rules, from, to)
+  no_more_tags(parser.tags, parser.text, rules, from, to)
+}
+
+// These bytes are in a tag, or in code or an address, so none can start a tag or a mark.
+spec fn are_passed_over(text: [u8], rules: [TagRule], from: Int, to: Int) -> Bool {
+  0 <= from and to <= text.size and every at in from..to {
+    token_at(text, rules, at) is :rest_of_tag
+      or (token_at(text, rules, at) is :text
+        and is_verbatim(reader_at(text, rules, at).open, rules))
+  }
+}
+
+proof fn skips_mark(parser: Parser, rules: [TagRule], start: Int) {
+  require parser.is_at(rules, start), parser.is_past_verbatim(rules, start)
+  require spells_mark(parser.text, rules, start)
+
+  spec end = mark_end(parser.text, start)
+  claim parser.is_at(rules, end) and parser.is_past_verbatim(rules, end)
+  claim token_at(parser.text, rules, start) is :mark
+  claim every at in start + 1..end {
+    token_at(parser.text, rules, at) is :text and parser.text[at] != '['
+  }
+
+  prove not is_verbatim(sources(parser.open), rules)
+  passes_mark(parser.text, rules, start)
+  prove parser.is_at(rules, start + 1)
+  skips_text(parser, rules, start + 1, end)
 }
 
 proof fn takes_tag(before: Parser, after: Parser, rules: [TagRule], tag: Tag) {
@@ -79,6 +111,7 @@ proof fn takes_tag(before: Parser, after: Parser, rules: [TagRule], tag: Tag) {
       }
 
   claim after.is_at(rules, tag.start + tag.source.size)
+  claim are_passed_over(after.text, rules, tag.start + 1, tag.start + tag.source.size)
 
   end = tag.start + tag.source.size
   prove reader_at(after.text, rules, tag.start + 1)
@@ -135,4 +168,33 @@ proof fn is_in_a_listed_tag(tags: [Tag], text: [u8], rules: [TagRule], until: In
   is_tag = token_at(text, rules, until - 1) is :opening(_) | :closing(_)
   earlier = if is_tag { tags[..tags.size - 1] } else { tags }
   is_in_a_listed_tag(earlier, text, rules, until - 1, min(position, until - 1))
+}
+
+// This bracket starts a known tag that's unfinished, or the next one on its line spells a mark.
+spec fn may_hold_mark(text: [u8], rules: [TagRule], start: Int) -> Bool {
+  require 0 <= start < text.size
+
+  if starts_like_tag(text[start..]) and is_known(text[start..], rules) {
+    spelling.tag_size(text[start..]) is none
+  } else {
+    spells_mark(text, rules, run_end(text, start + 1))
+  }
+}
+
+proof fn is_invalid_from(parser: Parser, rules: [TagRule], start: Int) {
+  spec text = parser.text.bytes
+
+  require parser.is_at(rules, start), parser.is_past_verbatim(rules, start)
+  require start < text.size, may_hold_mark(text, rules, start)
+
+  claim not is_valid(text, rules)
+
+  prove not is_verbatim(sources(parser.open), rules)
+  if starts_like_tag(text[start..]) and is_known(text[start..], rules) {
+    prove token_at(text, rules, start) is :broken | :mark
+  } else {
+    prove first_token(text[start..], rules, sources(parser.open)) is :text
+    passes_text(text, rules, start, run_end(text, start + 1))
+    passes_mark(text, rules, run_end(text, start + 1))
+  }
 }

@@ -147,6 +147,7 @@ spec fn can_reopen(open: [List<u8>], rules: [TagRule]) -> Bool {
   tag_size(tag) == tag.size
     and not is_closing(tag)
     and is_known(tag, rules)
+    and not starts_like_mark(tag, rules)
     and not is_verbatim(outer, rules)
     and can_reopen(outer, rules)
 }

@@ -3,18 +3,16 @@
 part of postsplit
 
 proof fn post_stands_alone(post: Post, chapter: [u8], options: Options, total: Int) {
-  require is_well_formed(chapter, options), has_valid_labels(options, total)
-  require 1 <= post.number <= total, post.start <= post.end <= chapter.size
-  require can_break_at(chapter, options.tags, post.start),
-    can_break_at(chapter, options.tags, post.end)
+  spec story = story_of(chapter, options.tags)
 
-  spec body = standalone(chapter, options.tags, post.start, post.end)
-
-  require post.text == heading_of(options, post.number, total) + body
+  require is_well_formed(story, options), has_valid_labels(options, total)
+  require 1 <= post.number <= total, post.is_cut_from(chapter, options, total)
 
   claim post.shows_its_part(chapter, options, total)
 
-  stands_alone(chapter, options.tags, post.start, post.end)
+  part = post.part(chapter, options.tags)
+  body = standalone(story, options.tags, part.start, part.end)
+  stands_alone(story, options.tags, part.start, part.end)
   heading_stands_apart(options, post.number, total, body)
 }
 
@@ -36,4 +34,66 @@ proof fn heading_stands_apart(options: Options, part: Int, total: Int, body: [u8
   lines_stand_alone(numbered, ['\n'] + body, rules)
   rest = numbered + ['\n'] + (['\n'] + body)
   lines_stand_alone(note, rest, rules)
+}
+
+// Either the story is the chapter itself, or it's valid and shows the same apart from the marks.
+proof fn reads_as_typed(story: Story) {
+  spec chapter = story.chapter
+
+  require story.marks.is_empty() or can_unmark(chapter, story.rules)
+
+  claim if story.marks.is_empty() {
+    story.text() == chapter
+  } else {
+    is_valid(story.text(), story.rules) and not is_valid(chapter, story.rules)
+  }
+
+  claim shown(story.text(), story.rules) == shown_around_marks(chapter, story.rules, chapter.size)
+
+  if story.marks.first() is some(mark) {
+    prove unmarking.has_mark_at(chapter, story.rules, mark.start)
+    keeps_its_tags(chapter, story.rules)
+  } else {
+    is_its_own_story(chapter, story.rules, chapter.size)
+  }
+}
+
+proof fn parts_add_up(markup: Markup, excerpts: [Excerpt]) {
+  claim story_in(markup.text, parts_in(excerpts)) == joined(markup.text, excerpts)
+  claim story_shown(markup.text, markup.rules, parts_in(excerpts)) == shown_in(markup, excerpts)
+}
+
+proof fn ends_as_marked(story: Story, markup: Markup, breaks: [Break], excerpts: [Excerpt]) {
+  require are_granted(breaks, story, markup, story.chapter.size)
+  require every planned in breaks {
+    not is_kept(story, markup, planned.at)
+      and (planned.boundary is not :author or is_wanted(story, markup, planned.at))
+  }
+
+  require every found in breaks {
+    if found.boundary is :author {
+      any excerpt in excerpts { excerpt.ends_before(found, markup.text) }
+    }
+  }
+
+  require every excerpt in excerpts {
+    any found in breaks { excerpt.ends_before(found, markup.text) }
+  }
+
+  claim follow_marks(parts_in(excerpts), story, markup)
+
+  prove every excerpt in excerpts {
+    every found in breaks {
+      if excerpt.ends_before(found, markup.text) {
+        is_kept(story, markup, excerpt.end) == is_kept(story, markup, found.at)
+          and is_wanted(story, markup, excerpt.end) == is_wanted(story, markup, found.at)
+          and every other in 0..=story.chapter.size {
+            wishes.are_together(markup, other, excerpt.end)
+              == wishes.are_together(markup, other, found.at)
+          }
+      }
+    }
+  } by {
+    ignores_whitespace(story, markup, excerpt.end, found.at)
+  }
 }
