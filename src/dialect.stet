@@ -48,11 +48,6 @@ pub spec fn has_no_marks(rules: [TagRule]) -> Bool {
   every rule in rules { rule.kind is not :break | :keep }
 }
 
-pub proof fn no_mark_is_standard(rules: [TagRule], name: [u8]) {
-  require has_no_marks(rules)
-  claim meaning(rules, name) is not some(:break | :keep)
-}
-
 // This repeats `standard_kind` on purpose, so that a name can't be dropped from that unnoticed.
 spec fn documented_kind(key: [u8]) -> TagKind? {
   match key {

@@ -95,12 +95,6 @@ pub fn find_marks(chapter: Str, dialect: Dialect) -> List<Tag> fails MarkupError
 
   proof skips_text(parser, rules, at, chapter.size)
   if (passages.last()?.opening else parser.open.last()) is some(tag) {
-    prove tag.name == name_in(chapter.bytes[tag.start..]) by {
-      if passages.is_empty() {
-        tag_ignores_what_follows(chapter.bytes[tag.start..], tag.source, tag.source.size)
-      }
-    }
-
     fail error_at(chapter, tag.start, tag.name, :never_closed)
   }
 
@@ -177,9 +171,6 @@ fn mark_in_unfinished_tag(text: Str, start: Size, dialect: Dialect) -> Tag? {
 
   var line = unmarked_bracket(text, start, dialect), first: Tag? = none
   for at in start + 1..start + text.bytes[start..].find_or_end('\n') {
-    invariant line.starts_with("[")
-    invariant if first is some(mark) { mark.is_mark_in(text, dialect.rules) }
-
     if mark_at(text, at, dialect) is some(mark) {
       if first is none { first = mark }
     } else if text[at] == '[' {
@@ -207,7 +198,6 @@ fn unmarked_bracket(text: Str, start: Size, dialect: Dialect) -> Text {
 
   var bracket = "[", at = start + 1
   loop {
-    invariant text.is_boundary(at)
     invariant bracket.bytes + unmarked_run(text, dialect.rules, at)
       == ['['] + unmarked_run(text, dialect.rules, start + 1)
     decreases text.size - at

@@ -13,8 +13,7 @@ import ./reader {
 import ./spelling { after_name, is_closing, name_in, starts_like_tag, tag_ignores_what_follows }
 import ./syntax { Bracket }
 import ./unmarking {
-  can_unmark, has_mark_at, is_sound_at, mark_end, passes_mark, run_end, spells_mark, unmarked_run,
-  would_be_tag,
+  can_unmark, has_mark_at, is_sound_at, mark_end, run_end, spells_mark, unmarked_run, would_be_tag,
 }
 
 // The bytes from `start` up to `end`.

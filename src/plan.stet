@@ -7,7 +7,6 @@ import ./markup { Markup, Span, Tag, is_outside, passages_open }
 import ./place { Place, place_of }
 import ./prose { is_blank }
 import ./story { Story }
-import ./unmarking { positions_follow }
 import ./wishes {
   are_as_asked, are_together, has_visible, is_first_impossible, is_kept, is_passage, is_visible,
   is_wanted, opens_passage, position_of, wants_break,
@@ -79,17 +78,12 @@ pub fn plan_breaks(story: Story, markup: Markup) -> Plan fails NoBreak {
   if story.marks.is_empty() { return Plan { breaks: found, passages: [] } }
 
   gaps = gaps_around_marks(story, markup)
-  proof gaps_end_in_order(story, markup, gaps)
   passages = kept_passages(story.marks, gaps)
   spans = passages.map(passage => passage.visible)
   prove every ordinary in found {
     is_outside(spans, ordinary.at) != is_kept(story, markup, ordinary.at)
   } by {
     spans_what_is_kept(story, markup, gaps, passages, ordinary.at)
-  }
-
-  prove every passage in passages { passage.is_marked_in(story, markup) } by {
-    is_marked(story, markup, gaps, passage)
   }
 
   var breaks = outside_of(found, spans)
@@ -128,7 +122,6 @@ fn mark_breaks(edit breaks: List<Break>, story: Story, markup: Markup, gaps: [Sp
 
     gap = gaps[index]
     proof gap_decides(markup, gap, position_of(story, mark.start), 0)
-    proof gap_decides(markup, gap, position_of(story, mark.start), markup.text.size)
     if mark.kind is not :break or gap.start == 0 or gap.end == markup.text.size { continue }
 
     nearest = breaks.partition_point(earlier => earlier.at < gap.start)
@@ -136,12 +129,9 @@ fn mark_breaks(edit breaks: List<Break>, story: Story, markup: Markup, gaps: [Sp
     prove every other in breaks {
       are_together(markup, position_of(story, mark.start), other.at)
         == (gap.start <= other.at <= gap.end)
-    } by {
-      gap_decides(markup, gap, position_of(story, mark.start), other.at)
     }
 
     if breaks[nearest].at > gap.end { fail NoBreak { place: place_of(story.chapter, mark.start) } }
-    prove is_wanted(story, markup, breaks[nearest].at)
     breaks[nearest].boundary = :author
   }
 }
@@ -174,19 +164,7 @@ fn visible_starts(markup: Markup) -> List<Bool> {
     markup.text.bytes.decode_char(at) is some((c, _)) and not is_blank(c)
   })
 
-  spec unblank = starts
-  for index, tag in markup.tags {
-    invariant starts.size == unblank.size
-    invariant every at in 0..starts.size {
-      starts[at]
-        == (unblank[at] and every done in markup.tags[..index] {
-          not done.start <= at < done.start + done.source.size
-        })
-    }
-
-    starts[tag.start..tag.end()].fill(false)
-  }
-
+  for tag in markup.tags { starts[tag.start..tag.end()].fill(false) }
   starts
 }
 
@@ -197,9 +175,7 @@ fn gaps_around_marks(story: Story, markup: Markup) -> List<Span> {
 
   starts = visible_starts(markup)
   var gaps = List<Span>()
-  for index, mark in story.marks {
-    invariant are_gaps(gaps, story, markup, index)
-
+  for mark in story.marks {
     at = story.position_of(mark.start)
 
     // Searching a gap again for each of its marks would take quadratic time.
@@ -243,7 +219,6 @@ fn kept_passages(marks: [Tag], gaps: [Span]) -> List<Passage> {
       outermost < gaps.size and last.visible.start <= gaps[outermost].end
     }
 
-    proof counts_one_more(marks, index)
     if mark.kind is not :keep { continue }
     if depth == 0 { outermost = index }
     depth += if mark.is_opening { 1 } else { -1 }

@@ -4,12 +4,11 @@ part proofs/story
 
 import ./dialect { Dialect, TagRule }
 import ./markup { MarkupError, Span, Tag, are_all_marks, find_marks, passages_open }
-import ./place { Place, place_of, line_start }
+import ./place { Place, place_of }
 import ./reader { is_valid }
 import ./unmarking {
-  can_unmark, has_mark_at, is_in_mark, is_its_own_story, is_line_of_marks, is_omitted, is_origin,
-  is_typed_place, is_typed_span, line_end, only_declared_marks_count, positions_follow,
-  story_before, story_of, story_position,
+  can_unmark, is_in_mark, is_its_own_story, is_omitted, is_origin, is_typed_place, is_typed_span,
+  positions_follow, story_before, story_of, story_position,
 }
 
 // A chapter as it would be if its marks had never been typed.
@@ -45,7 +44,6 @@ pub fn Story.new(chapter: Str, dialect: Dialect) -> Story fails MarkupError {
   }
 
   rules = dialect.rules
-  proof only_declared_marks_count(chapter, rules)
   marks: List<Tag> = if dialect.has_marks { find_marks(chapter, dialect) } else { [] }
   if marks.is_empty() {
     proof is_its_own_story(chapter, rules, chapter.size)
@@ -84,7 +82,6 @@ fn bytes_to_omit(chapter: [u8], marks: [Tag], rules: ProofOnly<List<TagRule>>) -
 
   var omitted = List.filled(chapter.size, false), start = 0
   for index, mark in marks {
-    invariant omitted.size == chapter.size
     invariant every at, omits in omitted {
       omits == any done in marks[..index] { done.start <= at < done.start + done.source.size }
     }
@@ -93,18 +90,12 @@ fn bytes_to_omit(chapter: [u8], marks: [Tag], rules: ProofOnly<List<TagRule>>) -
   }
 
   while start < chapter.size {
-    invariant omitted.size == chapter.size and 0 <= start <= chapter.size
     invariant start == 0 or start == chapter.size or chapter[start - 1] == '\n'
     invariant every at in 0..start { omitted[at] == is_omitted(chapter, rules, at) }
     invariant every at in start..chapter.size { omitted[at] == is_in_mark(chapter, rules, at) }
 
     end = if chapter[start..].find('\n') is some(size) { start + size + 1 } else { chapter.size }
-    prove every at in start..end {
-      line_start(chapter, at) == start and line_end(chapter, at) == end
-    }
 
-    prove has_only_marks(chapter[start..end], omitted[start..end])
-      == is_line_of_marks(chapter, rules, start, end)
     if has_only_marks(chapter[start..end], omitted[start..end]) { omitted[start..end].fill(true) }
     start = end
   }
@@ -129,7 +120,6 @@ pub fn Story.position_of(self, typed: Size) -> Size {
   claim result == story_position(@chapter, @rules, typed) and result <= @text().size
 
   count = @omissions.partition_point(omission => omission.typed < typed)
-  proof counts_omissions(self, typed, count)
   typed - count
 }
 
@@ -153,9 +143,6 @@ pub fn Story.typed_span(self, start: Size, end: Size) -> Span {
   first = @origin_of(start)
   if start == end { return Span { start: first, end: first } }
   last = @origin_of(end - 1)
-  prove first <= last by {
-    if last < first { positions_follow(@chapter, @rules, last + 1, first) }
-  }
 
   Span { start: first, end: last + 1 }
 }

@@ -3,15 +3,15 @@
 
 part proofs/unmarking
 
-import ./dialect { TagRule, has_no_marks, no_mark_is_standard }
+import ./dialect { TagRule, has_no_marks }
 import ./page { ShownByte, shown, shown_between }
 import ./place { Place, line_start }
 import ./reader {
-  Reader, closes, first_token, is_known, is_unbroken, is_valid, passes_tag, is_verbatim,
-  passes_text, reader_at, starts_like_mark, token_at,
+  Reader, first_token, is_known, is_unbroken, is_valid, passes_tag, is_verbatim, passes_text,
+  reader_at, starts_like_mark, token_at,
 }
 import ./spelling {
-  after_name, after_quoted, after_values, is_closing, name_in, start_alike, starts_like_tag,
+  after_name, after_quoted, after_values, is_closing, name_in, starts_like_tag,
   tag_ignores_what_follows, tag_size,
 }
 
@@ -188,8 +188,6 @@ pub proof fn passes_mark(text: [u8], rules: [TagRule], start: Int) {
   claim every at in start + 1..end { text[at] is not '[' | '\n' }
   claim reader_at(text, rules, end) == Reader { next: end, open: before.open }
 
-  prove first_token(text[start..], rules, before.open) is :mark
-  prove every at in start + 1..end { text[at] is not '[' | '\n' }
   passes_text(text, rules, start + 1, end)
 }
 
@@ -199,11 +197,6 @@ pub spec fn is_unmarked(chapter: [u8], rules: [TagRule]) -> Bool {
 
 pub proof fn only_declared_marks_count(chapter: [u8], rules: [TagRule]) {
   claim if has_no_marks(rules) { is_unmarked(chapter, rules) }
-
-  if not has_no_marks(rules) { return }
-  prove every at in 0..chapter.size { not has_mark_at(chapter, rules, at) } by {
-    no_mark_is_standard(rules, name_in(chapter[at..]))
-  }
 }
 
 // So for a chapter with no marks, a claim about its story is about the chapter itself.
@@ -215,8 +208,6 @@ pub proof fn is_its_own_story(chapter: [u8], rules: [TagRule], until: Int) {
 
   if until == 0 { return }
   is_its_own_story(chapter, rules, until - 1)
-  prove every at in 0..chapter.size { not is_in_mark(chapter, rules, at) }
-  prove not is_omitted(chapter, rules, until - 1)
 }
 
 // Taking out the marks leaves none, and leaves each visible byte inside just the tags that it had.

@@ -148,10 +148,4 @@ pub proof fn ignores_whitespace(story: Story, markup: Markup, end: Int, at: Int)
 
   claim is_kept(story, markup, end) == is_kept(story, markup, at)
   claim is_wanted(story, markup, end) == is_wanted(story, markup, at)
-
-  prove every dropped in end..at { not is_visible(markup, dropped) }
-  prove every other in 0..=story.chapter.size {
-    has_visible(markup, other, end) == has_visible(markup, other, at)
-      and has_visible(markup, end, other) == has_visible(markup, at, other)
-  }
 }

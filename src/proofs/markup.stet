@@ -60,9 +60,6 @@ proof fn skips_text(parser: Parser, rules: [TagRule], from: Int, to: Int) {
   claim every at in from..to {
     reader_at(parser.text, rules, at).open == sources(parser.open)
   }
-
-  passes_text(parser.text, rules, from, to)
-  no_more_tags(parser.tags, parser.text, rules, from, to)
 }
 
 // These bytes are in a tag, or in code or an address, so none can start a tag or a mark.
@@ -85,9 +82,6 @@ proof fn skips_mark(parser: Parser, rules: [TagRule], start: Int) {
     token_at(parser.text, rules, at) is :text and parser.text[at] != '['
   }
 
-  prove not is_verbatim(sources(parser.open), rules)
-  passes_mark(parser.text, rules, start)
-  prove parser.is_at(rules, start + 1)
   skips_text(parser, rules, start + 1, end)
 }
 
@@ -117,11 +111,7 @@ proof fn takes_tag(before: Parser, after: Parser, rules: [TagRule], tag: Tag) {
   prove reader_at(after.text, rules, tag.start + 1)
     == Reader { next: end, open: sources(after.open) }
   passes_tag(after.text, rules, tag.start + 1, end)
-  prove are_all_tags(after.tags, after.text, rules, tag.start + 1)
   no_more_tags(after.tags, after.text, rules, tag.start + 1, end)
-  prove every position in 0..=after.text.size {
-    if is_outside(after.unbreakable, position) { is_outside(before.unbreakable, position) }
-  }
 
   prove keeps_names_whole(after.unbreakable, after.text, rules, end)
   prove keeps_addresses_whole(after.unbreakable, after.text, rules, after.settled(end))
@@ -189,12 +179,8 @@ proof fn is_invalid_from(parser: Parser, rules: [TagRule], start: Int) {
 
   claim not is_valid(text, rules)
 
-  prove not is_verbatim(sources(parser.open), rules)
-  if starts_like_tag(text[start..]) and is_known(text[start..], rules) {
-    prove token_at(text, rules, start) is :broken | :mark
-  } else {
-    prove first_token(text[start..], rules, sources(parser.open)) is :text
+  // An unfinished tag is invalid itself. Otherwise a forum reads on to the mark.
+  if not (starts_like_tag(text[start..]) and is_known(text[start..], rules)) {
     passes_text(text, rules, start, run_end(text, start + 1))
-    passes_mark(text, rules, run_end(text, start + 1))
   }
 }

@@ -63,12 +63,6 @@ spec fn are_all_passages(passages: [Passage], marks: [Tag], gaps: [Span], count:
   }
 }
 
-proof fn counts_one_more(marks: [Tag], index: Int) {
-  require 0 <= index < marks.size
-  claim passages_open(marks, index + 1)
-    == passages_open(marks, index) + marks[index].passages_opened()
-}
-
 proof fn spans_what_is_kept(
   story: Story,
   markup: Markup,
@@ -84,34 +78,11 @@ proof fn spans_what_is_kept(
   prove every index, mark in story.marks {
     has_visible(markup, at, position_of(story, mark.start)) == (at < gaps[index].start)
       and has_visible(markup, position_of(story, mark.start), at) == (at > gaps[index].end)
-  } by {
-    gap_decides(markup, gaps[index], position_of(story, mark.start), at)
   }
-}
-
-proof fn is_marked(story: Story, markup: Markup, gaps: [Span], passage: Passage) {
-  require are_gaps(gaps, story, markup, story.marks.size), passage.is_among(story.marks, gaps)
-  claim passage.is_marked_in(story, markup)
 }
 
 spec fn end_in_order(gaps: [Span]) -> Bool {
   every index, later in gaps {
     every earlier in 0..index { gaps[earlier].end <= later.end }
-  }
-}
-
-proof fn gaps_end_in_order(story: Story, markup: Markup, gaps: [Span]) {
-  require are_gaps(gaps, story, markup, story.marks.size)
-  claim end_in_order(gaps)
-
-  prove every index, later in gaps {
-    every earlier in 0..index { gaps[earlier].end <= later.end }
-  } by {
-    positions_follow(
-      story.chapter,
-      story.rules,
-      story.marks[earlier].start,
-      story.marks[index].start,
-    )
   }
 }

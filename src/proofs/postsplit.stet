@@ -51,7 +51,6 @@ proof fn reads_as_typed(story: Story) {
   claim shown(story.text(), story.rules) == shown_around_marks(chapter, story.rules, chapter.size)
 
   if story.marks.first() is some(mark) {
-    prove unmarking.has_mark_at(chapter, story.rules, mark.start)
     keeps_its_tags(chapter, story.rules)
   } else {
     is_its_own_story(chapter, story.rules, chapter.size)

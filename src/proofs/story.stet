@@ -25,11 +25,8 @@ proof fn counts_omissions(story: Story, typed: Int, count: Int) {
   claim story_position(story.chapter, story.rules, typed) == typed - count
   claim typed - count <= story.text().size
 
-  earlier = if count == 0 { 0 } else { story.omissions[count - 1].typed + 1 }
   later = story.omissions.get(count)?.typed else story.chapter.size
-  positions_follow(story.chapter, story.rules, earlier, typed)
   positions_follow(story.chapter, story.rules, typed, later)
-  positions_follow(story.chapter, story.rules, typed, story.chapter.size)
 }
 
 proof fn finds_origin(story: Story, position: Int, count: Int) {
@@ -42,7 +39,6 @@ proof fn finds_origin(story: Story, position: Int, count: Int) {
   claim story.chapter[typed] == story.text()[position]
 
   counts_omissions(story, typed, count)
-  counts_omissions(story, typed + 1, count)
   positions_follow(story.chapter, story.rules, typed + 1, story.chapter.size)
 }
 
@@ -51,17 +47,4 @@ proof fn omits_only_characters(chapter: Str, rules: [TagRule], at: Int) {
   require can_unmark(chapter, rules), 0 <= at <= chapter.size
   claim chapter.is_boundary(at)
     or is_omitted(chapter, rules, at - 1) == is_omitted(chapter, rules, at)
-
-  if chapter.is_boundary(at) { return }
-  prove chapter[at] >= 0x80 and chapter[at - 1] >= 0x80
-  prove not has_mark_at(chapter, rules, at)
-  prove every start in 0..at {
-    if has_mark_at(chapter, rules, start) { unmarking.mark_end(chapter, start) != at }
-  } by {
-    prove unmarking.is_sound_at(chapter, rules, start)
-  }
-
-  prove is_in_mark(chapter, rules, at - 1) == is_in_mark(chapter, rules, at)
-  prove line_start(chapter, at - 1) == line_start(chapter, at)
-  prove line_end(chapter, at - 1) == line_end(chapter, at)
 }

@@ -33,15 +33,6 @@ proof fn story_adds_up(chapter: [u8], rules: [TagRule], at: Int) {
   if at < chapter.size { story_adds_up(chapter, rules, at + 1) }
 }
 
-proof fn copies(chapter: [u8], rules: [TagRule], from: Int, to: Int) {
-  require 0 <= from <= to <= chapter.size,
-    every at in from..to { not is_omitted(chapter, rules, at) }
-  decreases to - from
-  claim story_after(chapter, rules, from) == chapter[from..to] + story_after(chapter, rules, to)
-
-  if from < to { copies(chapter, rules, from + 1, to) }
-}
-
 proof fn omits(chapter: [u8], rules: [TagRule], from: Int, to: Int) {
   require 0 <= from <= to <= chapter.size, every at in from..to { is_omitted(chapter, rules, at) }
   decreases to - from
@@ -71,23 +62,11 @@ proof fn keeps_run(chapter: [u8], rules: [TagRule], bracket: Int, from: Int, to:
   require every at in from..to { not has_mark_at(chapter, rules, at) }
   claim every at in from..to { not is_omitted(chapter, rules, at) }
   claim story_after(chapter, rules, from) == chapter[from..to] + story_after(chapter, rules, to)
-
-  prove every at in from..to { not is_omitted(chapter, rules, at) } by {
-    prove not is_in_mark(chapter, rules, at)
-    prove line_start(chapter, at) <= bracket < line_end(chapter, at)
-  }
-
-  copies(chapter, rules, from, to)
 }
 
 // The text starts with this run, and then a `[`, a line feed or its end.
 spec fn starts_with_run(text: [u8], run: [u8]) -> Bool {
   run.is_prefix_of(text) and text.get(run.size) is none | some('[' | '\n')
-}
-
-proof fn run_grows(first: [u8], rest: [u8], run: [u8]) {
-  require starts_with_run(rest, run)
-  claim starts_with_run(first + rest, first + run)
 }
 
 // What follows a bracket in the story is what `unmarked_run` says, unless marks are text there.
@@ -106,25 +85,9 @@ proof fn finds_run(chapter: [u8], rules: [TagRule], bracket: Int, from: Int) {
   if reads_marks and spells_mark(chapter, rules, end) {
     after = mark_end(chapter, end)
     passes_mark(chapter, rules, end)
-    prove every at in end..after { is_omitted(chapter, rules, at) } by {
-      prove has_mark_at(chapter, rules, end)
-      prove is_in_mark(chapter, rules, at)
-    }
 
     omits(chapter, rules, end, after)
     finds_run(chapter, rules, bracket, after)
-    run_grows(
-      chapter[from..end],
-      story_after(chapter, rules, after),
-      unmarked_run(chapter, rules, after),
-    )
-  } else {
-    if end < chapter.size {
-      prove is_sound_at(chapter, rules, end)
-      keeps_run(chapter, rules, bracket, from, end + 1)
-    }
-
-    run_grows(chapter[from..end], story_after(chapter, rules, end), [])
   }
 }
 
@@ -134,9 +97,6 @@ proof fn run_settles_tag(text: [u8], run: [u8]) {
   claim starts_like_tag(text) == starts_like_tag(run) and name_in(text) == name_in(run)
   claim is_closing(text) == is_closing(run)
   claim if is_closing(text) { tag_size(text) == tag_size(run) }
-
-  prove start_alike(text, run, run.size)
-  prove after_name(text) == after_name(run)
 }
 
 proof fn same_text_token(one: [u8], other: [u8], run: [u8], rules: [TagRule], open: [List<u8>]) {
@@ -145,7 +105,6 @@ proof fn same_text_token(one: [u8], other: [u8], run: [u8], rules: [TagRule], op
   claim first_token(other, rules, open) is :text
 
   run_settles_tag(one, run)
-  run_settles_tag(other, run)
 }
 
 proof fn text_stays_text(chapter: [u8], rules: [TagRule], at: Int) {
@@ -158,19 +117,11 @@ proof fn text_stays_text(chapter: [u8], rules: [TagRule], at: Int) {
 
   if chapter[at] != '[' { return }
   end = run_end(chapter, at + 1)
-  later = story_after(chapter, rules, at + 1)
-  prove not is_in_mark(chapter, rules, at)
-  prove is_between_marks(chapter, rules, at + 1)
   finds_run(chapter, rules, at, at + 1)
   if not is_verbatim(open, rules) and spells_mark(chapter, rules, end) {
     run = unmarked_run(chapter, rules, at + 1)
-    prove is_sound_at(chapter, rules, at)
-    prove not would_be_tag(chapter, rules, at)
-    run_grows(['['], later, run)
     run_settles_tag(rest, ['['] + run)
-    prove not (starts_like_tag(rest) and is_known(rest, rules))
   } else {
-    run_grows(['['], later, chapter[at + 1..end])
     same_text_token(chapter[at..], rest, ['['] + chapter[at + 1..end], rules, open)
   }
 }
@@ -184,21 +135,12 @@ proof fn tag_stays_tag(chapter: [u8], rules: [TagRule], at: Int, size: Int) {
   spec rest = story_after(chapter, rules, at)
   claim every other in at..at + size { not is_omitted(chapter, rules, other) }
   claim size <= rest.size and rest[..size] == chapter[at..at + size]
-  claim first_token(rest, rules, open) == first_token(chapter[at..], rules, open) by {
-    unfold first_token(rest, rules, open)
-  }
+  claim first_token(rest, rules, open) == first_token(chapter[at..], rules, open)
 
   tag_is_on_one_line(chapter[at..], size)
-  prove every other in at..at + size { chapter[other] != '\n' } by {
-    prove chapter[at..][other - at] != '\n'
-  }
 
-  prove chapter[at] == '['
-  prove not is_omitted(chapter, rules, at)
   passes_tag(chapter, rules, at + 1, at + size)
-  prove is_between_marks(chapter, rules, at + 1)
   keeps_run(chapter, rules, at, at + 1, at + size)
-  copies(chapter, rules, at, at + size)
   tag_ignores_what_follows(chapter[at..], rest, size)
 }
 
@@ -223,13 +165,6 @@ proof fn values_are_on_one_line(text: [u8], from: Int, size: Int) {
 proof fn marks_hold_no_tags(chapter: [u8], rules: [TagRule], at: Int) {
   require can_unmark(chapter, rules), 0 <= at < chapter.size, chapter[at] == '['
   claim is_in_mark(chapter, rules, at) == has_mark_at(chapter, rules, at)
-
-  prove every start in 0..at {
-    if has_mark_at(chapter, rules, start) { mark_end(chapter, start) <= at }
-  } by {
-    prove is_sound_at(chapter, rules, start)
-    passes_mark(chapter, rules, start)
-  }
 }
 
 // A forum that has read this much of the chapter is in the same state as one that read the story.
@@ -256,22 +191,7 @@ proof fn reads_in_step(chapter: [u8], rules: [TagRule], until: Int) {
   at = until - 1
   reads_in_step(chapter, rules, at)
   if chapter[at] == '[' { marks_hold_no_tags(chapter, rules, at) }
-  if is_omitted(chapter, rules, at) {
-    steps_past(chapter, rules, at)
-  } else {
-    steps_along(chapter, rules, at)
-  }
-}
-
-proof fn steps_past(chapter: [u8], rules: [TagRule], at: Int) {
-  require can_unmark(chapter, rules), 0 <= at < chapter.size
-  require is_in_step(chapter, rules, at), is_omitted(chapter, rules, at)
-  claim is_in_step(chapter, rules, at + 1)
-
-  prove is_in_mark(chapter, rules, at) or chapter[at].is_space()
-
-  if chapter[at] == '[' { marks_hold_no_tags(chapter, rules, at) }
-  prove token_at(chapter, rules, at) is :text | :mark
+  if not is_omitted(chapter, rules, at) { steps_along(chapter, rules, at) }
 }
 
 proof fn steps_along(chapter: [u8], rules: [TagRule], at: Int) {
