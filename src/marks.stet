@@ -94,9 +94,9 @@ pub fn find_marks(chapter: Str, dialect: Dialect) -> List<Tag> fails MarkupError
   }
 
   proof skips_text(parser, rules, at, chapter.size)
-  if (passages.last()?.opening else parser.open.last()) is some(tag) {
-    fail error_at(chapter, tag.start, tag.name, :never_closed)
-  }
+  var innermost = parser.open.last()
+  if passages.last() is some(last) and last.depth >= parser.open.size { innermost = last.opening }
+  if innermost is some(tag) { fail error_at(chapter, tag.start, tag.name, :never_closed) }
 
   marks
 }

@@ -113,6 +113,11 @@ test "another tag's mistake has its place as typed" {
   expect marks_in("[split][url=a [split] b").starts_with("line 1, column 8: this url tag")
 }
 
+test "unclosed code is blamed, and not the passage whose closing mark it hides" {
+  expect marks_in("[keep][code]a[/keep]") == "line 1, column 7: [code] is never closed"
+  expect marks_in("[b][keep]a") == "line 1, column 4: [keep] is never closed"
+}
+
 test "a mark is refused anywhere inside a tag" {
   (before, tag, after) = each(
     ("", "[spoiler]", "a[/spoiler]"),
