@@ -138,7 +138,7 @@ For any chapter and options:
 - That an unknown pair stays in one post, and that no post is blank. Generated chapters are split and shown on a second model forum. They have code, images, links, lists and declared tags, under various notes and labels. Others nest unknown pairs that are spelled in many ways.
 - That a French mark stays with its words, and that a quoted sentence or clause ends after its closing marks. Generated chapters nest English, French and German quotations, with italics anywhere.
 - That a letter keeps its accents, an emoji stays whole, and a line keeps its indentation.
-- Finding the pair that a refusal names, and the message's words. Generated chapters have nested, crossed and mistyped pairs, inside the refused piece and beside it.
+- Finding the pair or the passage that a refusal names, and the message's words. Generated chapters have nested, crossed and mistyped pairs, inside the refused piece and beside it.
 - How a mistake in the markup is described, and where one in the label is.
 - That time grows in proportion to the chapter, for thousands of repeated pieces of markup.
 - The Rust caller.
