@@ -1,11 +1,12 @@
 # Notes
 
 ## Open questions
-None.
+1. **Should a title stop at a spoiler, or skip it?** The ticket for titles doesn't mention spoilers, but a title is shown in the open, so rule 2 outranks it. For now a title stops, since skipping would turn `She did [spoiler]not[/spoiler] live` into `She did live`. So a post that starts inside a spoiler has an empty title.
+2. **Do you want a way to declare that a tag of your own hides nothing?** A forum's own spoiler is declared as a `Span` or a `Block`, just as its own styles are. So for now a title stops at the text in any of those, and at an unknown pair.
 
 ## Rules that must always hold
 1. No post is over the limit, counting its reopened tags, note and part number.
-2. What I put in a spoiler stays hidden in every post that it reaches.
+2. What I put in a spoiler stays hidden in every post that it reaches, and is never in a title.
 3. My story's visible text appears exactly once, and in its original order.
 4. Every post stands alone: it begins with my content note and its part number, outside any of the story's tags, and closes every tag that it opens.
 5. A post ends at a scene change if it can, or else at a paragraph, or else at a sentence.
@@ -15,6 +16,8 @@ None.
 9. When an unknown pair gets my chapter refused, I'm told which tag it is and where it ends.
 10. A post ends at each break that I mark between visible text, and never inside a passage that I keep. Otherwise my chapter is refused, and I'm told where. This outranks rules 5, 7 and 8.
 11. No `Break` or `Keep` mark is ever posted, and taking one out never changes which tags are around my text.
+12. A title has at most 40 code points, and its words come from its own post, in their order.
+13. A title isn't in its post's text, takes none of its room, and never gets my chapter refused.
 
 ## Other rules
 - From best to worst, a break is at a scene change, a paragraph, a line that ends a sentence or a list's item, a sentence, a clause, a word or a character. The latest of the best kind wins.
@@ -50,3 +53,8 @@ Here `split` is a `Break`, and `keep` is a `Keep`.
 - An attribute or an empty value counts as a mark's value, so `[split a=1]` and `[keep=]` are refused. `[split up]` and `[keep out]` are story text.
 - A crossed passage is refused at its `[/keep]` if that comes too early, and at its `[keep]` if a tag around it closes first.
 - A mark is also refused if taking it out would make another mark or a broken tag, as in `[spl[split]it]`. Of several marks in one tag, the first is named.
+
+### Titles
+- A title ends before the first word that has anything which may be hidden. That's text in `spoiler`, `spoilers`, `ispoiler` or `hide`, or in a `Span` or `Block` whose name isn't a standard one, and all of an unknown pair other than `[*]` or `[hr]`. A spoiler with no words, such as one around an image, doesn't end it.
+- `[hr]`, `[*]` and their closing tags count as spaces in any case of letters. They stay as text in code, or if they're declared as `PlainText`. So does an undeclared one with more in its brackets, such as `[hr=2]`.
+- A line of ornaments, such as `* * *`, is words like any other, and so is each piece of a word that's divided between posts.
