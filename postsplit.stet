@@ -18,6 +18,7 @@ import ./src/prose { Boundary }
 import ./src/reader { asks_for_break, can_break_at, is_valid }
 import ./src/spelling { is_valid_name }
 import ./src/story { Story }
+import ./src/title { title_of }
 import ./src/unmarking {
   can_unmark, is_its_own_story, is_typed_place, is_typed_span, keeps_its_tags, shown_around_marks,
   story_of, story_position,
@@ -49,6 +50,8 @@ pub data Post {
   end: Size,
   // What kind of break ends the post, so that a tool can warn of an awkward one.
   ends_at: Boundary,
+  // The first words of its part, in plain text, for a subject line. It may be empty.
+  title: Text,
 }
 
 // Why a chapter couldn't be split.
@@ -204,12 +207,14 @@ export fn split(chapter: Str, options: Options) -> List<Post> fails Problem {
     }
 
     typed = story.typed_span(excerpt.start, excerpt.end)
+    body = parse(excerpt.text, dialect) catch _ { panic("an excerpt stands alone") }
     posts.push(Post {
       number: index + 1,
       text: heading(options, index + 1, excerpts.size) + excerpt.text,
       start: typed.start,
       end: typed.end,
       ends_at: excerpt.ends_at,
+      title: title_of(body, dialect),
     })
   }
 

@@ -25,8 +25,8 @@ test "each post has the note, its number and the spoiler" {
 
 test "a post says which bytes it has, and how it ends" {
   expect split("Été. Hiver.", Options { limit: 9, label: `{part}` }) == [
-    Post { number: 1, text: "1\n\nÉté.", start: 0, end: 6, ends_at: :sentence },
-    Post { number: 2, text: "2\n\nHiver.", start: 7, end: 13, ends_at: :chapter },
+    Post { number: 1, text: "1\n\nÉté.", start: 0, end: 6, ends_at: :sentence, title: "Été." },
+    Post { number: 2, text: "2\n\nHiver.", start: 7, end: 13, ends_at: :chapter, title: "Hiver." },
   ]
 }
 
