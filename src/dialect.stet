@@ -100,6 +100,15 @@ pub fn Dialect.kind_of(self, name: Str) -> TagKind? {
   standard_kind(key)
 }
 
+// A forum's own spoiler is declared just as its own styles are, so any of those may be one.
+pub fn Dialect.may_hide(self, name: Str) -> Bool {
+  key = name_key(name)
+  if key is "spoiler" | "spoilers" | "ispoiler" | "hide" { return true }
+  standard_kind(key) is none
+    and @overrides.get(key) is some(:span | :block)
+    and not needs_no_closing(name)
+}
+
 // A link that has no value, as in `[url]https://…[/url]`, holds its address.
 pub fn is_link(name: Str) -> Bool { name_key(name) is "url" | "email" }
 

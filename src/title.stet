@@ -8,14 +8,20 @@ import ./syntax
 // This is in code points, whatever the unit of a post's limit.
 const longest_title = 40
 
-// `post` has no heading, and has the tags that were reopened at its start.
+// `post` has no heading, and has the tags that were reopened at its start. A title is shown in the
+// open, so it ends before any word that may be hidden.
 pub fn title_of(post: Markup, dialect: Dialect) -> Text {
   text = post.text
-  var words = "", open = List<Tag>(), next_tag = 0, at = 0
+  first_pair = first_unknown_pair(post) else text.size
+  var words = "", open = List<Tag>(), spoilers = 0, next_tag = 0, at = 0
   while at < text.size {
     inside = open.last()?.kind
     if post.tags.get(next_tag) is some(tag) and tag.start == at {
       if tag.is_opening { open.push(tag) } else { _ = open.pop() }
+      if dialect.may_hide(tag.name) {
+        spoilers += if tag.is_opening { 1 } else { -1 }
+      }
+
       if tag.kind is :block | :embed or needs_no_closing(tag.name) { end_word(edit words) }
       next_tag += 1
       at = tag.end()
@@ -27,7 +33,7 @@ pub fn title_of(post: Markup, dialect: Dialect) -> Text {
       character = text[at..].first_chars(1)
       if inside is some(:embed) or text[at].is_space() {
         end_word(edit words)
-      } else if length_of(words, :characters) >= longest_title {
+      } else if spoilers > 0 or at >= first_pair or length_of(words, :characters) >= longest_title {
         return whole_words(words)
       } else {
         words.add(character)
@@ -47,6 +53,14 @@ fn end_word(edit words: Text) {
 }
 
 fn whole_words(words: Str) -> Text { words[..words.bytes.find_last(' ') else 0] }
+
+// Returns where the first pair that could be this forum's spoiler opens.
+fn first_unknown_pair(post: Markup) -> Size? {
+  post.pairings
+    .map(pairing => pairing.opening)
+    .filter(opening => not needs_no_closing(syntax.read_name(post.text[opening..])))
+    .min()
+}
 
 // Returns the size of the undeclared `[hr]`, `[*]`, `[/hr]` or `[/*]` that starts the text, if any.
 fn separator_size(text: Str, dialect: Dialect) -> Size? {

@@ -73,3 +73,32 @@ test "a title is empty if there are no words, or the first is too long" {
   expect titles("[img]https://a.org/map.png[/img]") == [""]
   expect titles("a".repeat(41) + " b") == [""]
 }
+
+test "a title stops at a spoiler" {
+  name = each("spoiler", "SPOILERS", "ispoiler", "hide")
+  expect titles("She did [{name}=End][i]not[/i][/{name}] live.") == ["She did"]
+  expect titles("She was un[{name}]harmed[/{name}].") == ["She was"]
+  expect titles("She [{name}]lied.[/{name}]", declaring(name, each(:block, :literal))) == ["She"]
+}
+
+test "a spoiler stays out of the title of every post that it reaches" {
+  chapter = "Hi. [spoiler]He lied. She knew. They left.[/spoiler] Then it rained."
+  expect titles(chapter, Options { limit: 42 }) == ["Hi.", "", "", "Then it rained."]
+}
+
+test "a title stops at a tag that may be the forum's own spoiler" {
+  chapter = "It was [blur]Ann[/blur] again."
+  expect titles(chapter) == ["It was"]
+  expect titles(chapter, declaring("blur", each(:span, :block))) == ["It was"]
+  expect titles("It was [Blur=x]Ann [x]or[/x] Bob[/blur ] again.") == ["It was"]
+  expect titles("[*]Eggs[/*] [blur]Milk[/blur]") == ["Eggs"]
+}
+
+test "a title goes on through what hides no words" {
+  expect titles("See [spoiler] [img]a.png[/img][/spoiler] this.") == ["See this."]
+  expect titles("Type [code][hide]a[/hide][/code].") == ["Type [hide]a[/hide]."]
+  expect titles("It [hide]is[/hide].", declaring("hide", :plain_text)) == ["It [hide]is[/hide]."]
+  expect titles("It [blur]is.") == ["It [blur]is."]
+  expect titles("It [raw]is[/raw].", declaring("raw", :literal)) == ["It is."]
+  expect titles("It[b]is[/b]so.", declaring("b", :block)) == ["It is so."]
+}
