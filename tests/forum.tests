@@ -34,14 +34,14 @@ pub table Style   | opening: Str          | closing: Str | shows_tags: Bool {
 }
 
 // The forum shows one of these as a single thing, and only if all of it is there.
-table Widget | source: Str {
-  image      | "[img]a b. C[i].png[/img]"
-  bare_link  | "[url]a.org/?q[b]=1[/url]"
-  unfurled   | `[url unfurl="true"]a.org/b, c[/url]`
-  email      | "[email='']a@b.org[/email]"
-  video      | "[video=640]x1, y2[/video]"
-  bullet     | "[*]"
-  rule       | "[hr]"
+pub table Widget | source: Str {
+  image          | "[img]a b. C[i].png[/img]"
+  bare_link      | "[url]a.org/?q[b]=1[/url]"
+  unfurled       | `[url unfurl="true"]a.org/b, c[/url]`
+  email          | "[email='']a@b.org[/email]"
+  video          | "[video=640]x1, y2[/video]"
+  bullet         | "[*]"
+  rule           | "[hr]"
 }
 
 table Phrase | words: Str {
