@@ -32,7 +32,7 @@ Part 2/2
 -----
 ```
 
-hosts/rust is a small caller that previews a chapter's posts:
+hosts/rust is a small caller that previews a chapter's posts, with each one's length and title in the line above it:
 
     cargo run --manifest-path hosts/rust/Cargo.toml -- 240 "CW: grief" < hosts/rust/sample.txt
 
@@ -86,6 +86,20 @@ At a limit of 80, the first post stops at the door, and the whole poem moves to 
 - **`[split]` works even in mid-sentence,** and that post's `ends_at` is `Author`. Several in a row count as one, and one at either end of the chapter does nothing. Inside a kept passage, an unknown pair or anything else that can't be divided, it's refused with `Problem::ImpossibleBreak { place }`.
 - **`[keep]` nests like any tag.** If its passage doesn't fit in a post, `Problem::NoRoom` has the place of its opening mark in `kept`.
 - **These are broken markup:** a mark with a value, `[/split]`, a `[keep]` that's crossed or unclosed, a mark in the note or the label, and one inside a tag, as in `[/spoi[split]ler]`.
+
+## Titles
+Each post has a `title` for its subject line, in plain text. It's as many whole words from the start of its part of the story as fit in 40 code points, whatever the limit's unit, with no ellipsis. It isn't in the post's `text`, and doesn't count toward the limit.
+
+| The post's part | Its title |
+|-|-|
+| `[center][b]Chapter Nine[/b][/center]The rain had [i]not[/i] stopped since I left.` | `Chapter Nine The rain had not stopped` |
+| `[list][*]Eggs[*]Milk[/list]Tea[hr]Type [code][b][/code] here.` | `Eggs Milk Tea Type [b] here.` |
+| `The key turned. [spoiler]Nobody was home.[/spoiler] She left.` | `The key turned.` |
+
+- **Tags and marks are left out.** Brackets that are story text, such as `[sic]` or those in code, stay.
+- **Words are separated by ASCII whitespace,** and joined by one space. An `Embed` with its address, the edge of a `Block`, `[hr]`, `[*]`, `[/hr]` and `[/*]` each count as a space.
+- **A title stops at a spoiler's text,** since the forum shows it in the open. It also stops at what may be your forum's own spoiler: an unknown pair, or the text in a `Span` or `Block` that you declare under a new name.
+- **It's empty** if there are no words, or the first is too long or may be hidden. Use the part number then.
 
 ## Sentences
 Sentences are found by punctuation and English titles alone, so `Mme.` or `bzw.` can mislead the library. There's no option for the language. A quoted sentence ends after its closing mark, as in `“Go.”`, `« Oui. »`, `„Geh.“` and `»Geh.«`. NOTES.md has the exact rules.

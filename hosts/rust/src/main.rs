@@ -27,10 +27,11 @@ fn run() -> Result<(), Box<dyn Error>> {
             Boundary::Character | Boundary::Word | Boundary::Clause => ", ends mid-sentence",
             _ => "",
         };
+        let separator = if post.title.is_empty() { "" } else { " | " };
         writeln!(
             out,
-            "===== post {}: {length} characters{warning}",
-            post.number
+            "===== post {}: {length} characters{warning}{separator}{}",
+            post.number, post.title
         )?;
         writeln!(out, "{}", post.text)?;
     }

@@ -15,6 +15,7 @@ fn check(chapter: &str, limit: usize) {
     let mut covered = 0;
     for post in split(chapter, &Options::with_defaults(limit)).unwrap() {
         assert!(post.text.chars().count() <= limit);
+        assert!(post.title.chars().count() <= 40);
         assert!(post.text.contains(&chapter[post.start..post.end]));
         assert_eq!(chapter[covered..post.start].trim(), "");
         covered = post.end;

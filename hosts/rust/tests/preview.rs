@@ -33,13 +33,24 @@ fn prints_each_post() {
 
 #[test]
 fn follows_the_authors_marks() {
-    let expected = "===== post 1: 26 characters\nPart 1/3\n\nThe door opened.\n\
-        ===== post 2: 56 characters\nPart 2/3\n\nNobody was there, but someone had left a card.\n\
-        ===== post 3: 42 characters\nPart 3/3\n\nRoses are red.\n\nThe sea is gray.\n";
+    let expected = "===== post 1: 26 characters | The door opened.\n\
+        Part 1/3\n\nThe door opened.\n\
+        ===== post 2: 56 characters | Nobody was there, but someone had left a\n\
+        Part 2/3\n\nNobody was there, but someone had left a card.\n\
+        ===== post 3: 42 characters | Roses are red. The sea is gray.\n\
+        Part 3/3\n\nRoses are red.\n\nThe sea is gray.\n";
     assert_eq!(
         preview_of("marked.txt", &["80"]),
         (0, expected.into(), String::new())
     );
+}
+
+#[test]
+fn shows_no_title_for_a_post_that_starts_in_a_spoiler() {
+    let output = preview(&["240", "CW: grief"]).1;
+    let lines: Vec<_> = output.lines().filter(|l| l.starts_with("=====")).collect();
+    assert!(lines[0].ends_with(" characters | Chapter 9: The Lamp Room The ferry left"));
+    assert!(lines[3].ends_with(" characters"));
 }
 
 #[test]
