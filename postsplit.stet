@@ -24,6 +24,7 @@ import ./src/unmarking {
   story_of, story_position,
 }
 import ./src/wishes { follow_marks, ignores_whitespace, is_first_impossible, is_kept, is_wanted }
+import ./src/wording { is_title }
 
 // What the forum allows, and what goes at the top of each post.
 pub data Options {
@@ -155,6 +156,13 @@ export fn split(chapter: Str, options: Options) -> List<Post> fails Problem {
     is_well_divided(unmarked, options, plan.breaks, parts_of(result, chapter, rules))
   }
 
+  // A title is the first whole words of its own post's part, up to 40 code points or a spoiler.
+  claim if succeeds {
+    every post in result {
+      counted(post.title, :characters) <= 40 and post.has_its_title(chapter, rules)
+    }
+  }
+
   // Broken markup is always refused, and every refusal is true of what was given.
   claim if succeeds {
     is_well_formed(unmarked, options) and (is_valid(chapter, rules) or can_unmark(chapter, rules))
@@ -206,7 +214,12 @@ export fn split(chapter: Str, options: Options) -> List<Post> fails Problem {
         and post.text == heading_of(options, done + 1, excerpts.size) + excerpts[done].text
     }
 
+    invariant every post in posts {
+      counted(post.title, :characters) <= 40 and post.has_its_title(chapter, rules)
+    }
+
     typed = story.typed_span(excerpt.start, excerpt.end)
+    proof stands_alone(markup.text, rules, excerpt.start, excerpt.end)
     body = parse(excerpt.text, dialect) catch _ { panic("an excerpt stands alone") }
     posts.push(Post {
       number: index + 1,
@@ -381,6 +394,13 @@ spec fn Post.is_cut_from(self, chapter: [u8], options: Options, total: Int) -> B
     and can_break_at(story, rules, part.end)
     and @text
       == heading_of(options, @number, total) + standalone(story, rules, part.start, part.end)
+}
+
+spec fn Post.has_its_title(self, chapter: [u8], rules: [TagRule]) -> Bool {
+  story = story_of(chapter, rules)
+  part = @part(chapter, rules)
+  part.start <= part.end <= story.size
+    and is_title(@title, standalone(story, rules, part.start, part.end), rules)
 }
 
 spec fn story_shown(story: [u8], rules: [TagRule], parts: [Part]) -> [ShownByte] {

@@ -3,6 +3,7 @@
 import unicode
 import ./spelling { is_valid_name }
 import ./syntax
+import ./wording { is_spoiler }
 
 // How a tag treats its contents.
 pub type TagKind =
@@ -42,6 +43,12 @@ pub spec fn declared_kind(rules: [TagRule], key: [u8]) -> TagKind? {
   last = rules.last() else return none
   if unicode.folded(last.name) == key { return last.kind }
   declared_kind(rules[..rules.size - 1], key)
+}
+
+// The caller has declared it as a `Span` or a `Block`, and it isn't a standard tag.
+pub spec fn is_own_style(rules: [TagRule], name: [u8]) -> Bool {
+  key = unicode.folded(name)
+  documented_kind(key) is none and declared_kind(rules, key) is some(:span | :block)
 }
 
 pub spec fn has_no_marks(rules: [TagRule]) -> Bool {
@@ -102,6 +109,8 @@ pub fn Dialect.kind_of(self, name: Str) -> TagKind? {
 
 // A forum's own spoiler is declared just as its own styles are, so any of those may be one.
 pub fn Dialect.may_hide(self, name: Str) -> Bool {
+  claim result == is_spoiler(name, @rules)
+
   key = name_key(name)
   if key is "spoiler" | "spoilers" | "ispoiler" | "hide" { return true }
   standard_kind(key) is none

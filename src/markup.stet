@@ -37,6 +37,7 @@ pub type Markup {
   // No spoiler is missed, and nothing else is taken for a tag.
   claim are_all_tags(@tags, @text, @rules, @text.size)
   claim is_in_order(@tags, @text.size)
+  claim every tag in @tags { tag.is_described(@rules) }
   claim every tag in @tags {
     @text.is_boundary(tag.start) and @text.is_boundary(tag.start + tag.source.size)
   }
@@ -301,7 +302,7 @@ fn Parser.close_tag(edit self, tag: Tag, rules: ProofOnly<List<TagRule>>) -> Siz
   spec is_expected =
     (old @open).last() is some(last) and unicode.folded(last.name) == unicode.folded(tag.name)
   proved require @is_at(rules, tag.start) and not tag.is_opening and @text.is_boundary(tag.start)
-  proved require if is_expected { tag.is_read_from(@text, rules) }
+  proved require if is_expected { tag.is_read_from(@text, rules) and tag.is_described(rules) }
   claim @text == old @text
   claim succeeds == is_expected
   claim if fails error {

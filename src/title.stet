@@ -1,9 +1,20 @@
 // Makes a post's title from its first words.
 
-import ./dialect { Dialect, needs_no_closing }
-import ./length { length_of }
-import ./markup { Markup, Tag }
+part proofs/title
+
+import unicode
+import ./dialect { Dialect, TagRule, meaning, needs_no_closing }
+import ./length { counted, counted_is_bounded, length_of, lengths_add }
+import ./markup { Markup, Tag, are_all_tags, sources }
+import ./reader {
+  Reader, is_in_address, is_unbroken, is_verbatim, passes_tag, passes_text, reader_at, token_at,
+}
+import ./spelling { after_name, name_in }
 import ./syntax
+import ./wording {
+  ended, has_spoiler, is_hidden_letter, is_rule_or_item, is_spoiler, is_title, is_title_for,
+  is_title_up_to, parts_words, role_at, separator_end, words_before,
+}
 
 // This is in code points, whatever the unit of a post's limit.
 const longest_title = 40
@@ -11,12 +22,29 @@ const longest_title = 40
 // `post` has no heading, and has the tags that were reopened at its start. A title is shown in the
 // open, so it ends before any word that may be hidden.
 pub fn title_of(post: Markup, dialect: Dialect) -> Text {
+  proved require post.rules == dialect.rules
+  claim terminates
+  claim never panics
+  claim counted(result, :characters) <= 40
+  claim is_title_for(result, post.text, post.rules, first_unknown_pair(post) else post.text.size)
+  claim is_title(result, post.text, post.rules)
+
   text = post.text
+  proof lists_every_tag(post.tags, text, post.rules, text.size)
+  prove is_unbroken(text, post.rules, text.size)
   first_pair = first_unknown_pair(post) else text.size
   var words = "", open = List<Tag>(), spoilers = 0, next_tag = 0, at = 0
   while at < text.size {
+    decreases text.size - at
+    invariant is_at(post, open, words, first_pair, at) and text.is_boundary(at) and fits(words)
+    invariant every tag in open { tag.is_described(post.rules) }
+    invariant spoilers == open.count(tag => is_spoiler(tag.name, post.rules))
+    invariant next_tag <= post.tags.size
+    invariant every index, tag in post.tags { (index < next_tag) == (tag.start < at) }
+
     inside = open.last()?.kind
     if post.tags.get(next_tag) is some(tag) and tag.start == at {
+      proof reads_tag(post, open, words, first_pair, tag)
       if tag.is_opening { open.push(tag) } else { _ = open.pop() }
       if dialect.may_hide(tag.name) {
         spoilers += if tag.is_opening { 1 } else { -1 }
@@ -27,13 +55,22 @@ pub fn title_of(post: Markup, dialect: Dialect) -> Text {
       at = tag.end()
     } else if inside is not some(:literal | :embed)
         and separator_size(text[at..], dialect) is some(size) {
+      prove token_at(text, post.rules, at) is :text
+      prove separator_end(text, post.rules, at) == at + size
+      proof reads_separator(post, open, words, first_pair, at)
       end_word(edit words)
       at += size
     } else {
       character = text[at..].first_chars(1)
+      proof is_one_character(text[at..], character)
+      prove token_at(text, post.rules, at) is :text
+      prove separator_end(text, post.rules, at) == at
+      prove (spoilers > 0) == has_spoiler(sources(open), post.rules)
+      proof reads_character(post, open, words, first_pair, at, at + character.size)
       if inside is some(:embed) or text[at].is_space() {
         end_word(edit words)
       } else if spoilers > 0 or at >= first_pair or length_of(words, :characters) >= longest_title {
+        prove is_title_up_to(whole_words(words), text, post.rules, first_pair, at)
         return whole_words(words)
       } else {
         words.add(character)
@@ -44,18 +81,34 @@ pub fn title_of(post: Markup, dialect: Dialect) -> Text {
   }
 
   end_word(edit words)
+  prove is_title_up_to(whole_words(words), text, post.rules, first_pair, at)
   whole_words(words)
 }
 
 // A word is whole once it has a space after it.
 fn end_word(edit words: Text) {
+  claim words == ended(old words)
+  claim if fits(old words) { fits(words) }
+
   if not words.is_empty() and not words.ends_with(" ") { words.push(' ') }
 }
 
-fn whole_words(words: Str) -> Text { words[..words.bytes.find_last(' ') else 0] }
+fn whole_words(words: Str) -> Text {
+  claim result == words.bytes[..words.bytes.find_last(' ') else 0]
+  claim if fits(words) { counted(result, :characters) <= 40 }
+
+  end = words.bytes.find_last(' ') else 0
+  proof lengths_add(words.bytes[..end], words.bytes[end..], :characters)
+  proof counted_is_bounded(words.bytes[end..], :characters)
+  words[..end]
+}
 
 // Returns where the first pair that could be this forum's spoiler opens.
 fn first_unknown_pair(post: Markup) -> Size? {
+  claim if result is some(at) {
+    any pairing in post.pairings { pairing.opening == at }
+  }
+
   post.pairings
     .map(pairing => pairing.opening)
     .filter(opening => not needs_no_closing(syntax.read_name(post.text[opening..])))
@@ -64,6 +117,13 @@ fn first_unknown_pair(post: Markup) -> Size? {
 
 // Returns the size of the undeclared `[hr]`, `[*]`, `[/hr]` or `[/*]` that starts the text, if any.
 fn separator_size(text: Str, dialect: Dialect) -> Size? {
+  claim (result is not none)
+    == (text.starts_with("[")
+      and text.get(after_name(text)) == ']'
+      and is_rule_or_item(name_in(text))
+      and meaning(dialect.rules, name_in(text)) is none)
+  claim if result is some(size) { size == after_name(text) + 1 }
+
   if not text.starts_with("[") { return none }
   name = syntax.read_name(text)
   last = name.size + if text.starts_with("[/") { 2 } else { 1 }

@@ -9,7 +9,9 @@ spec fn Parser.is_at(self, rules: [TagRule], at: Int) -> Bool {
     and are_all_tags(@tags, @text, rules, at)
     and is_in_order(@tags, at)
     and (every tag in @tags {
-      @text.is_boundary(tag.start) and @text.is_boundary(tag.start + tag.source.size)
+      @text.is_boundary(tag.start)
+        and @text.is_boundary(tag.start + tag.source.size)
+        and tag.is_described(rules)
     })
     and keeps_names_whole(@unbreakable, @text, rules, at)
     and @settled(at) <= at
@@ -37,7 +39,7 @@ spec fn Parser.is_past_verbatim(self, rules: [TagRule], at: Int) -> Bool {
     }
 }
 
-spec fn Tag.is_described(self, rules: [TagRule]) -> Bool {
+pub spec fn Tag.is_described(self, rules: [TagRule]) -> Bool {
   @name == name_in(@source) and is_known(@source, rules) and kind_of(@source, rules) == @kind
 }
 
@@ -87,11 +89,9 @@ proof fn skips_mark(parser: Parser, rules: [TagRule], start: Int) {
 
 proof fn takes_tag(before: Parser, after: Parser, rules: [TagRule], tag: Tag) {
   require before.is_at(rules, tag.start), tag.is_read_from(before.text, rules)
-  require after.text == before.text, after.tags == before.tags + [tag]
+  require after.text == before.text, after.tags == before.tags + [tag], tag.is_described(rules)
   require if tag.is_opening {
-    after.open == before.open + [tag]
-      and tag.is_described(rules)
-      and not is_verbatim(sources(before.open), rules)
+    after.open == before.open + [tag] and not is_verbatim(sources(before.open), rules)
   } else {
     after.open == before.open[..before.open.size - 1]
   }

@@ -1,0 +1,118 @@
+// Defines a post's title, for claims. It goes a byte at a time, as the forum of reader.stet does.
+
+import unicode
+import ./dialect { TagRule, is_own_style, meaning }
+import ./length { counted }
+import ./pairs { Pairing }
+import ./reader { is_in_address, is_verbatim, kind_of, reader_at, token_at }
+import ./spelling { after_name, name_in }
+
+// What one of a post's bytes is in plain text. A `letter` is any part of a word.
+pub spec type Role = nothing | space | letter
+
+pub spec fn role_at(text: [u8], rules: [TagRule], at: Int) -> Role {
+  require 0 <= at < text.size
+
+  match token_at(text, rules, at) {
+    :opening(size) | :closing(size) => if parts_words(text[at..at + size], rules) {
+      :space
+    } else {
+      :nothing
+    }
+    :text => {
+      is_in_separator = any start in 0..=at { at < separator_end(text, rules, start) }
+      is_space = text[at].is_space() or is_in_address(text, rules, at) or is_in_separator
+      if is_space { :space } else { :letter }
+    }
+    else => :nothing
+  }
+}
+
+pub spec fn parts_words(tag: [u8], rules: [TagRule]) -> Bool {
+  kind_of(tag, rules) is some(:block | :embed) or is_rule_or_item(name_in(tag))
+}
+
+pub spec fn is_rule_or_item(name: [u8]) -> Bool { unicode.folded(name) is "hr" | "*" }
+
+// Where the undeclared `[hr]`, `[*]`, `[/hr]` or `[/*]` that starts here ends, or else `start`.
+pub spec fn separator_end(text: [u8], rules: [TagRule], start: Int) -> Int {
+  require 0 <= start <= text.size
+
+  rest = text[start..]
+  is_separator = rest.starts_with("[")
+    and rest.get(after_name(rest)) == ']'
+    and is_rule_or_item(name_in(rest))
+    and meaning(rules, name_in(rest)) is none
+    and token_at(text, rules, start) is :text
+    and not is_verbatim(reader_at(text, rules, start).open, rules)
+  if is_separator { start + after_name(rest) + 1 } else { start }
+}
+
+// The words in a post's first `until` bytes, with one space after each that has ended.
+pub spec fn words_before(text: [u8], rules: [TagRule], until: Int) -> [u8] {
+  require 0 <= until <= text.size
+  decreases until
+
+  if until == 0 { return [] }
+  earlier = words_before(text, rules, until - 1)
+  match role_at(text, rules, until - 1) {
+    :nothing => earlier
+    :space => ended(earlier)
+    :letter => earlier + [text[until - 1]]
+  }
+}
+
+pub spec fn ended(words: [u8]) -> [u8] {
+  if words.is_empty() or words.last() == ' ' { words } else { words + [' '] }
+}
+
+pub spec fn is_spoiler(name: [u8], rules: [TagRule]) -> Bool {
+  unicode.folded(name) is "spoiler" | "spoilers" | "ispoiler" | "hide"
+    or (is_own_style(rules, name) and not is_rule_or_item(name))
+}
+
+pub spec fn has_spoiler(open: [List<u8>], rules: [TagRule]) -> Bool {
+  open.any(tag => is_spoiler(name_in(tag), rules))
+}
+
+// `pair` is where the post's first unknown pair opens.
+pub spec fn is_hidden_letter(text: [u8], rules: [TagRule], pair: Int, at: Int) -> Bool {
+  require 0 <= at < text.size
+
+  role_at(text, rules, at) is :letter
+    and (at >= pair or has_spoiler(reader_at(text, rules, at).open, rules))
+}
+
+// The title is the whole words before `stop`, and nothing is hidden before that. It's the post's
+// end, or a hidden letter, or the start of a character that would make more than 40.
+pub spec fn is_title_up_to(
+  title: [u8],
+  text: [u8],
+  rules: [TagRule],
+  pair: Int,
+  stop: Int,
+) -> Bool {
+  require 0 <= stop <= text.size
+
+  words = words_before(text, rules, stop)
+  whole = if stop == text.size { ended(words) } else { words }
+  title == whole[..whole.find_last(' ') else 0]
+    and (every at in 0..stop { not is_hidden_letter(text, rules, pair, at) })
+    and (stop == text.size
+      or is_hidden_letter(text, rules, pair, stop)
+      or (role_at(text, rules, stop) is :letter
+        and counted([text[stop]], :characters) == 1
+        and counted(words, :characters) >= 40))
+}
+
+pub spec fn is_title_for(title: [u8], text: [u8], rules: [TagRule], pair: Int) -> Bool {
+  any stop in 0..=text.size { is_title_up_to(title, text, rules, pair, stop) }
+}
+
+// A title may only be cut short for a pair at a `[name` that the post has a `[/name` for.
+pub spec fn is_title(title: [u8], text: [u8], rules: [TagRule]) -> Bool {
+  any pair in 0..=text.size {
+    is_title_for(title, text, rules, pair)
+      and (pair == text.size or any found: Pairing { found.opening == pair and found.is_in(text) })
+  }
+}
