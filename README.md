@@ -121,7 +121,7 @@ French has two limits. A no-break space avoids either.
 Other brackets, such as `[sic]` or `[I can hear you]`, are story text. An unknown pair such as `[blur]…[/blur]` might be a spoiler, so it's kept in one post until you declare it.
 
 ## What's proved
-These are claims on `split`, in postsplit.stet. They speak of a forum that's defined apart from the parser, by src/spelling.stet, src/reader.stet and src/page.stet. What the marks leave and what they ask are defined by src/unmarking.stet and src/wishes.stet.
+These are claims on `split`, in postsplit.stet. They speak of a forum that's defined apart from the parser, by src/spelling.stet, src/reader.stet and src/page.stet. What the marks leave and what they ask are defined by src/unmarking.stet and src/wishes.stet, and a title by src/wording.stet.
 
 Whenever `split` returns posts:
 - **They fit.** None is over the limit, counting its note, part number and reopened tags.
@@ -131,6 +131,8 @@ Whenever `split` returns posts:
 - **No mark is posted, and taking them out changes no tags.** The parts are cut from the chapter less exactly its marks and its lines of only marks and whitespace. That shows each visible byte inside the same tags as the chapter that was typed. A post's `start` and `end` are at the first and last bytes that it sends.
 - **The marks are obeyed.** For each `Break` between visible text, a post ends with `Author` between the same two visible characters, and no other post ends with `Author`. None ends between the visible characters of a kept passage.
 - **Each ends at its best break.** Of all the breaks that were found, that the marks allow and that would fit, it's the latest of the best kind, as NOTES.md ranks them, and `ends_at` is that kind. So unless the author asks, a post doesn't end in mid-sentence if one of those is a sentence's end.
+- **Each has its title.** That has at most 40 code points, and is the first whole words of the post's own part, in order. It only leaves off at the part's end, at a word that doesn't fit or is in a spoiler, or at a `[name` for which the post has a `[/name`.
+- **No title gives a spoiler away.** Apart from its spaces, it has only bytes that the forum shows of that part outside every standard spoiler, and every `Span` or `Block` that you declare under a new name (other than `hr` or `*`).
 
 For any chapter and options:
 - **Valid chapters are accepted.** With valid options, a valid chapter that has no marks and fits in one post is never refused or divided. Any other is accepted if its marks are, and there's room to get from its top, and from each break that was found and allowed, to a later one.
@@ -150,6 +152,7 @@ For any chapter and options:
 - Finding breaks, and recognizing scene changes, paragraphs and sentences. A slow model, which knows every break in its chapters, has to give exactly the same posts and refusals, with and without marks.
 - Refusing `[/split]` and a crossed or unclosed `[keep]`, and naming the right mark. Marks are also tried at each byte of generated chapters of stray brackets.
 - That an unknown pair stays in one post, and that no post is blank. Generated chapters are split and shown on a second model forum. They have code, images, links, lists and declared tags, under various notes and labels. Others nest unknown pairs that are spelled in many ways.
+- That a title stops at an unknown pair, and goes on past `[*]…[/*]`. A slow model has to give exactly the same titles for generated chapters.
 - That a French mark stays with its words, and that a quoted sentence or clause ends after its closing marks. Generated chapters nest English, French and German quotations, with italics anywhere.
 - That a letter keeps its accents, an emoji stays whole, and a line keeps its indentation.
 - Finding the pair or the passage that a refusal names, and the message's words. Generated chapters have nested, crossed and mistyped pairs, inside the refused piece and beside it.

@@ -24,7 +24,7 @@ import ./src/unmarking {
   story_of, story_position,
 }
 import ./src/wishes { follow_marks, ignores_whitespace, is_first_impossible, is_kept, is_wanted }
-import ./src/wording { is_title }
+import ./src/wording { are_shown_openly, gives_nothing_away, is_title }
 
 // What the forum allows, and what goes at the top of each post.
 pub data Options {
@@ -163,6 +163,11 @@ export fn split(chapter: Str, options: Options) -> List<Post> fails Problem {
     }
   }
 
+  // A title gives nothing away. A reader of that part sees all of it, without opening a spoiler.
+  claim if succeeds {
+    every post in result { post.has_an_open_title(chapter, rules) }
+  }
+
   // Broken markup is always refused, and every refusal is true of what was given.
   claim if succeeds {
     is_well_formed(unmarked, options) and (is_valid(chapter, rules) or can_unmark(chapter, rules))
@@ -233,6 +238,10 @@ export fn split(chapter: Str, options: Options) -> List<Post> fails Problem {
 
   prove every post in posts { post.shows_its_part(chapter, options, posts.size) } by {
     post_stands_alone(post, chapter, options, posts.size)
+  }
+
+  prove every post in posts { post.has_an_open_title(chapter, rules) } by {
+    title_is_open(post, chapter, options, posts.size)
   }
 
   posts
@@ -401,6 +410,12 @@ spec fn Post.has_its_title(self, chapter: [u8], rules: [TagRule]) -> Bool {
   part = @part(chapter, rules)
   part.start <= part.end <= story.size
     and is_title(@title, standalone(story, rules, part.start, part.end), rules)
+}
+
+spec fn Post.has_an_open_title(self, chapter: [u8], rules: [TagRule]) -> Bool {
+  part = @part(chapter, rules)
+  seen = shown_between(story_of(chapter, rules), rules, part.start, part.end)
+  are_shown_openly(without_whitespace(@title), seen, rules)
 }
 
 spec fn story_shown(story: [u8], rules: [TagRule], parts: [Part]) -> [ShownByte] {

@@ -2,7 +2,9 @@
 
 import unicode
 import ./dialect { TagRule, is_own_style, meaning }
+import ./layout { without_whitespace }
 import ./length { counted }
+import ./page { ShownByte, shown, shown_between }
 import ./pairs { Pairing }
 import ./reader { is_in_address, is_verbatim, kind_of, reader_at, token_at }
 import ./spelling { after_name, name_in }
@@ -115,4 +117,50 @@ pub spec fn is_title(title: [u8], text: [u8], rules: [TagRule]) -> Bool {
     is_title_for(title, text, rules, pair)
       and (pair == text.size or any found: Pairing { found.opening == pair and found.is_in(text) })
   }
+}
+
+// These bytes are among those shown, in the same order, and none is taken from inside a spoiler.
+pub spec fn are_shown_openly(bytes: [u8], shown: [ShownByte], rules: [TagRule]) -> Bool {
+  decreases shown.size
+
+  if bytes.is_empty() { return true }
+  last = shown.last() else return false
+  earlier = shown[..shown.size - 1]
+  are_shown_openly(bytes, earlier, rules)
+    or (bytes.last() == last.byte
+      and not has_spoiler(last.inside, rules)
+      and are_shown_openly(bytes[..bytes.size - 1], earlier, rules))
+}
+
+pub proof fn gives_nothing_away(title: [u8], text: [u8], rules: [TagRule]) {
+  require is_title(title, text, rules)
+  claim are_shown_openly(without_whitespace(title), shown(text, rules), rules)
+
+  prove every pair in 0..=text.size {
+    every stop in 0..=text.size {
+      if is_title_up_to(title, text, rules, pair, stop) {
+        are_shown_openly(without_whitespace(title), shown(text, rules), rules)
+      }
+    }
+  } by {
+    if is_title_up_to(title, text, rules, pair, stop) {
+      words = words_before(text, rules, stop)
+      prove title == words[..title.size]
+      starts_openly(text, rules, pair, stop, title.size, text.size)
+    }
+  }
+}
+
+// Any start of the words before `stop` is shown in the open by `until`.
+proof fn starts_openly(text: [u8], rules: [TagRule], pair: Int, stop: Int, size: Int, until: Int) {
+  require 0 <= stop <= until <= text.size, 0 <= size <= words_before(text, rules, stop).size
+  require every at in 0..stop { not is_hidden_letter(text, rules, pair, at) }
+  decreases until
+
+  spec start = words_before(text, rules, stop)[..size]
+  claim are_shown_openly(without_whitespace(start), shown_between(text, rules, 0, until), rules)
+
+  if until == 0 { return }
+  earlier = words_before(text, rules, min(stop, until - 1))
+  starts_openly(text, rules, pair, min(stop, until - 1), min(size, earlier.size), until - 1)
 }

@@ -16,6 +16,20 @@ proof fn post_stands_alone(post: Post, chapter: [u8], options: Options, total: I
   heading_stands_apart(options, post.number, total, body)
 }
 
+proof fn title_is_open(post: Post, chapter: [u8], options: Options, total: Int) {
+  spec rules = options.tags
+  spec story = story_of(chapter, rules)
+
+  require is_valid(story, rules), post.is_cut_from(chapter, options, total)
+  require post.has_its_title(chapter, rules)
+
+  claim post.has_an_open_title(chapter, rules)
+
+  part = post.part(chapter, rules)
+  stands_alone(story, rules, part.start, part.end)
+  gives_nothing_away(post.title, standalone(story, rules, part.start, part.end), rules)
+}
+
 // No tag reaches from the note or the label into what follows.
 proof fn heading_stands_apart(options: Options, part: Int, total: Int, body: [u8]) {
   spec rules = options.tags
