@@ -4,7 +4,7 @@ part proofs/title
 
 import unicode
 import ./dialect { Dialect, TagRule, meaning, needs_no_closing }
-import ./length { counted, counted_is_bounded, length_of, lengths_add }
+import ./length { counted, length_of }
 import ./markup { Markup, Tag, are_all_tags, sources }
 import ./reader {
   Reader, is_in_address, is_unbroken, is_verbatim, passes_tag, passes_text, reader_at, token_at,
@@ -97,10 +97,7 @@ fn whole_words(words: Str) -> Text {
   claim result == words.bytes[..words.bytes.find_last(' ') else 0]
   claim if fits(words) { counted(result, :characters) <= 40 }
 
-  end = words.bytes.find_last(' ') else 0
-  proof lengths_add(words.bytes[..end], words.bytes[end..], :characters)
-  proof counted_is_bounded(words.bytes[end..], :characters)
-  words[..end]
+  words[..words.bytes.find_last(' ') else 0]
 }
 
 // Returns where the first pair that could be this forum's spoiler opens.

@@ -144,8 +144,6 @@ pub proof fn gives_nothing_away(title: [u8], text: [u8], rules: [TagRule]) {
     }
   } by {
     if is_title_up_to(title, text, rules, pair, stop) {
-      words = words_before(text, rules, stop)
-      prove title == words[..title.size]
       starts_openly(text, rules, pair, stop, title.size, text.size)
     }
   }

@@ -30,14 +30,6 @@ proof fn passes_no_letters(text: [u8], rules: [TagRule], from: Int, to: Int) {
   if from + 1 < to { passes_no_letters(text, rules, from, to - 1) }
 }
 
-proof fn passes_letters(text: [u8], rules: [TagRule], from: Int, to: Int) {
-  require 0 <= from <= to <= text.size, every at in from..to { role_at(text, rules, at) is :letter }
-  decreases to
-  claim words_before(text, rules, to) == words_before(text, rules, from) + text[from..to]
-
-  if from < to { passes_letters(text, rules, from, to - 1) }
-}
-
 proof fn reads_tag(post: Markup, open: [Tag], words: [u8], pair: Int, tag: Tag) {
   require is_at(post, open, words, pair, tag.start), tag.is_read_from(post.text, post.rules)
 
@@ -68,9 +60,7 @@ proof fn reads_separator(post: Markup, open: [Tag], words: [u8], pair: Int, star
   claim every at in start..end { token_at(post.text, post.rules, at) is :text }
   claim post.text[end - 1] == ']'
 
-  prove every at in start + 1..end { post.text[at] != '[' }
   passes_text(post.text, post.rules, start, end)
-  prove every at in start..end { role_at(post.text, post.rules, at) is :space }
   passes_no_letters(post.text, post.rules, start, end)
 }
 
@@ -92,15 +82,8 @@ proof fn reads_character(post: Markup, open: [Tag], words: [u8], pair: Int, star
 
   passes_text(text, rules, start, end)
   prove every at in start..end { separator_end(text, rules, at) == at }
-  prove every at in start..end {
-    role_at(text, rules, at) == if is_space { :space } else { :letter }
-  }
 
-  if is_space {
-    passes_no_letters(text, rules, start, end)
-  } else {
-    passes_letters(text, rules, start, end)
-  }
+  if is_space { passes_no_letters(text, rules, start, end) }
 }
 
 proof fn lists_every_tag(tags: [Tag], text: [u8], rules: [TagRule], until: Int) {
