@@ -121,32 +121,36 @@ French has two limits. A no-break space avoids either.
 Other brackets, such as `[sic]` or `[I can hear you]`, are story text. An unknown pair such as `[blur]…[/blur]` might be a spoiler, so it's kept in one post until you declare it.
 
 ## What's proved
-These are claims on `split`, in postsplit.stet. They speak of a forum that's defined apart from the parser, by src/spelling.stet, src/reader.stet and src/page.stet. What the marks leave and what they ask are defined by src/unmarking.stet and src/wishes.stet, and a title by src/wording.stet.
+These are claims on `split`, in postsplit.stet. The next section says what they leave out.
 
 Whenever `split` returns posts:
 - **They fit.** None is over the limit, counting its note, part number and reopened tags.
 - **The story is told once.** Their parts add up to the whole chapter, in order. Only whitespace and marks are left out.
-- **Spoilers stay hidden.** That forum shows each visible byte of the story inside just the tags that it had in the chapter, with the same titles and values. No tag is divided, nor the address inside an `Embed`, and no break makes a tag out of stray brackets.
-- **Each stands alone.** They're numbered from 1, and each is exactly the note, the label, the tags that are open where its part starts, that part, and closing tags for those that are open where it ends. It's valid markup, and its note and label are outside the story's tags.
-- **No mark is posted, and taking them out changes no tags.** The parts are cut from the chapter less exactly its marks and its lines of only marks and whitespace. That shows each visible byte inside the same tags as the chapter that was typed. A post's `start` and `end` are at the first and last bytes that it sends.
-- **The marks are obeyed.** For each `Break` between visible text, a post ends with `Author` between the same two visible characters, and no other post ends with `Author`. None ends between the visible characters of a kept passage.
-- **Each ends at its best break.** Of all the breaks that were found, that the marks allow and that would fit, it's the latest of the best kind, as NOTES.md ranks them, and `ends_at` is that kind. So unless the author asks, a post doesn't end in mid-sentence if one of those is a sentence's end.
-- **Each has its title.** That has at most 40 code points, and is the first whole words of the post's own part, in order. It only leaves off at the part's end, at a word that doesn't fit or is in a spoiler, or at a `[name` for which the post has a `[/name`.
-- **No title gives a spoiler away.** Apart from its spaces, it has only bytes that the forum shows of that part outside every standard spoiler, and every `Span` or `Block` that you declare under a new name (other than `hr` or `*`).
+- **Spoilers stay hidden.** All visible text is inside just the tags that it had in the chapter as typed, with the same titles and values. No tag is divided, nor the address inside an `Embed`, and no break makes a tag out of stray brackets.
+- **Each stands alone.** They're numbered from 1. Each is exactly the note, the label and its part of the story, with that part's tags reopened and closed. It's valid markup, and its note and label are outside the story's tags.
+- **No mark is posted.** A post's part is the chapter from its `start` up to its `end`, less the marks and any line of only marks and whitespace.
+- **The marks are obeyed.** A post ends with `Author` at each `Break` between visible text, and nowhere else. None ends between the visible characters of a kept passage.
+- **Each ends at the best break that was found.** Of those that fit and that the marks allow, it's the latest of the best kind, as NOTES.md ranks them, and `ends_at` is that kind.
+- **Each has its title.** That's as many of its own part's first whole words as fit in 40 code points. It only stops sooner at a spoiler, or at what may be an unknown pair: a `[name` in a post that also has a `[/name`.
+- **No title has text from a spoiler.** That means `spoiler`, `spoilers`, `ispoiler`, `hide`, and any `Span` or `Block` that you declare under a new name (other than `hr` or `*`).
 
 For any chapter and options:
-- **Valid chapters are accepted.** With valid options, a valid chapter that has no marks and fits in one post is never refused or divided. Any other is accepted if its marks are, and there's room to get from its top, and from each break that was found and allowed, to a later one.
-- **Refusals are true.** A broken forum tag in the chapter or the note is always refused, as is a mark that has a value or is in the note. A refusal of either's markup gives the name, line and column of a mark, or of a tag that's broken or left open. `ImpossibleBreak` gives the first `Break` between visible text where no break was found, or a passage is kept. `NoRoom` gives a place from which no break that was found and allowed fits, and the length of the post that ends at the nearest one.
-- **A refusal names its pair.** `NoRoom` has a pair just when one that was found opens between that place and the nearest break. It's the first of those to open, with its name as typed, and the place of the last closing bracket that was found for it. Without its marks, the chapter does have a `[/` and that name there, in any case.
-- **A refusal names its passage.** `NoRoom` has `kept` just when the visible text of a passage that was found starts in that piece, and it's the place of the first that was found.
+- **A chapter that fits is accepted whole.** If it fits in one post with its note and label, has no marks, and its markup and the options are valid, it's never refused or divided.
+- **A longer one is accepted if each piece fits.** A piece runs from one break that was found and allowed to the next. The markup and the options have to be valid, and the marks accepted.
+- **Broken markup is refused.** That's a broken forum tag in the chapter or the note, a mark with a value, or a mark in the note. The refusal gives the name, line and column of a mark, or of a tag that's broken or left open.
+- **A refusal says where the chapter can't be divided.** `ImpossibleBreak` gives the first `Break` between visible text that's in a kept passage, or where no break was found. `NoRoom` gives a place from which no break that was found and allowed fits, and the length that a post would need to reach the nearest one.
+- **`NoRoom` names what that piece holds.** `pair` is the first unknown pair that was found to open there, with its name as typed and the place of its last closing bracket. `kept` is the first kept passage that was found to start there. Each is only absent if none was found.
 - **Every call ends, without a panic,** unless it runs out of memory.
 
 ## Where the proofs stop
-- **At the definition of a forum.** It knows the standard tags and those that you declare, and takes any others for text. It doesn't see an address that's typed as plain text, which is divided like any word that's longer than a post. No real forum has been tried.
-- **At the list of breaks.** It's proved that they're in order, that each is safe, and that the last is the chapter's end. That none is missing, and what kind each is, are only tested.
-- **At the list of unknown pairs.** It's proved that each has an opening and a closing bracket of one name. That none is missing, and which brackets go together, are only tested.
-- **At whether a mark is broken.** That marks which don't nest are refused, and that sound ones are accepted, are only tested.
-- **At the number of posts that was planned for.** A post's room is the limit less the longest heading, which depends on that number. The claims about the best break, acceptance and refusals allow any number up to one for each break, or for `HeadingTooLong` and `BrokenLabel`, one more than the chapter has bytes. That it's no more than was needed is only tested.
+- **The forum is a model,** and no real one has been tried. It knows the standard tags and those that you declare, and takes any others for text. So it's only tested that an undeclared spoiler stays in one post and out of titles.
+- **The model knows nothing of colors or plain addresses.** Text that's hidden only by its color, as in `[color=transparent]`, can be in a title. An address outside an `Embed` is divided like any text: if it's longer than a post, or at punctuation such as `。`.
+- **Finding breaks is only tested.** It's proved that each one found is safe, but not that none is missed, or that each is of the right kind. So it isn't proved that a post ends at a real scene change, paragraph or sentence, or that a long chapter is only refused when it can't be divided. REVIEWS.md has cases where the kind is wrong.
+- **Finding unknown pairs is only tested.** It's proved that each has an opening and a closing bracket of one name, but not that none is missed, or that the right brackets go together.
+- **Checking that marks nest is only tested.** So is accepting sound marks.
+- **Leaving no more room than the label needs is only tested.** Each post leaves room for the longest label, which depends on the number of posts. The claims about the best break, acceptance and refusals would let that number be overestimated, by up to about one post for each byte of the chapter.
+
+The model is written apart from the parser, in src/spelling.stet, src/reader.stet and src/page.stet. The marks are defined in src/unmarking.stet and src/wishes.stet, and a title in src/wording.stet.
 
 ## What's only tested
 - Finding breaks, and recognizing scene changes, paragraphs and sentences. A slow model, which knows every break in its chapters, has to give exactly the same posts and refusals, with and without marks.
