@@ -102,3 +102,31 @@ test "a title goes on through what hides no words" {
   expect titles("It [raw]is[/raw].", declaring("raw", :literal)) == ["It is."]
   expect titles("It[b]is[/b]so.", declaring("b", :block)) == ["It is so."]
 }
+
+test "a title stops at transparent text" {
+  opening = each(
+    "[color=transparent]",
+    `[COLOR="Transparent"]`,
+    "[color='TRANSPARENT']",
+    `[color= " transparent " ]`,
+    "[color=transparent title=End]",
+  )
+  expect titles("The killer is {opening}Ann[/color].") == ["The killer is"]
+  expect titles("It was {opening}[color=red][/color][color=red]Ann[/color][/color].") == ["It was"]
+}
+
+test "transparent text stays out of the title of every post that it reaches" {
+  chapter = "Look. [color=transparent]Ann did it. She hid the knife.[/color]"
+  expect split(chapter, Options { limit: 60 }).map(post => (post.text, post.title)) == [
+    ("Part 1/2\n\nLook. [color=transparent]Ann did it.[/color]", "Look."),
+    ("Part 2/2\n\n[color=transparent]She hid the knife.[/color]", ""),
+  ]
+}
+
+test "a title goes on through what isn't transparent" {
+  value = each("=white", "", "=transparently", "=red title=transparent", " title=transparent")
+  expect titles("The killer is [color{value}]Ann[/color].") == ["The killer is Ann."]
+  expect titles("It was [highlight=transparent]Ann[/highlight].") == ["It was Ann."]
+  expect titles("It [color=red]was[color=transparent] [/color]Ann[/color].") == ["It was Ann."]
+  expect titles("[code][color=transparent]A[/color][/code]") == ["[color=transparent]A[/color]"]
+}
