@@ -108,9 +108,11 @@ pub fn Dialect.kind_of(self, name: Str) -> TagKind? {
 }
 
 // A forum's own spoiler is declared just as its own styles are, so any of those may be one.
-pub fn Dialect.may_hide(self, name: Str) -> Bool {
-  claim result == is_spoiler(name, @rules)
+pub fn Dialect.may_hide(self, opening_tag: Str) -> Bool {
+  require opening_tag.starts_with("[")
+  claim result == is_spoiler(opening_tag, @rules)
 
+  name = syntax.read_name(opening_tag)
   key = name_key(name)
   if key is "spoiler" | "spoilers" | "ispoiler" | "hide" { return true }
   standard_kind(key) is none

@@ -34,6 +34,14 @@ pub spec fn name_in(text: [u8]) -> [u8] {
   if text.is_empty() { [] } else { text[name_start(text)..after_name(text)] }
 }
 
+// The first word of a tag's own value, past any spaces and quotes. It's empty if there's none.
+pub spec fn value_word_in(text: [u8]) -> [u8] {
+  if text.get(after_name(text)) != '=' { return [] }
+  value = text[after_name(text) + 1..]
+  start = value.find_where(byte => byte is not ' ' | '\t' | '"' | '\'') else value.size
+  value[start..after_word(value, start)]
+}
+
 pub spec fn name_start(text: [u8]) -> Int {
   if is_closing(text) { 2 } else { 1 }
 }

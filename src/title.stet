@@ -38,16 +38,18 @@ pub fn title_of(post: Markup, dialect: Dialect) -> Text {
     decreases text.size - at
     invariant is_at(post, open, words, first_pair, at) and text.is_boundary(at) and fits(words)
     invariant every tag in open { tag.is_described(post.rules) }
-    invariant spoilers == open.count(tag => is_spoiler(tag.name, post.rules))
+    invariant spoilers == open.count(tag => is_spoiler(tag.source, post.rules))
     invariant next_tag <= post.tags.size
     invariant every index, tag in post.tags { (index < next_tag) == (tag.start < at) }
 
     inside = open.last()?.kind
     if post.tags.get(next_tag) is some(tag) and tag.start == at {
       proof reads_tag(post, open, words, first_pair, tag)
-      if tag.is_opening { open.push(tag) } else { _ = open.pop() }
-      if dialect.may_hide(tag.name) {
-        spoilers += if tag.is_opening { 1 } else { -1 }
+      if tag.is_opening {
+        open.push(tag)
+        if dialect.may_hide(tag.source) { spoilers += 1 }
+      } else if open.pop() is some(closed) and dialect.may_hide(closed.source) {
+        spoilers -= 1
       }
 
       if tag.kind is :block | :embed or needs_no_closing(tag.name) { end_word(edit words) }

@@ -7,7 +7,7 @@ import ./length { counted }
 import ./page { ShownByte, shown, shown_between }
 import ./pairs { Pairing }
 import ./reader { is_in_address, is_verbatim, kind_of, reader_at, token_at }
-import ./spelling { after_name, name_in }
+import ./spelling { after_name, name_in, value_word_in }
 
 // What one of a post's bytes is in plain text. A `letter` is any part of a word.
 pub spec type Role = nothing | space | letter
@@ -68,13 +68,16 @@ pub spec fn ended(words: [u8]) -> [u8] {
   if words.is_empty() or words.last() == ' ' { words } else { words + [' '] }
 }
 
-pub spec fn is_spoiler(name: [u8], rules: [TagRule]) -> Bool {
+// This goes by the whole opening tag, since a value can make it hide its text.
+pub spec fn is_spoiler(tag: [u8], rules: [TagRule]) -> Bool {
+  name = name_in(tag)
   unicode.folded(name) is "spoiler" | "spoilers" | "ispoiler" | "hide"
+    or (unicode.folded(name) == "color" and unicode.folded(value_word_in(tag)) == "transparent")
     or (is_own_style(rules, name) and not is_rule_or_item(name))
 }
 
 pub spec fn has_spoiler(open: [List<u8>], rules: [TagRule]) -> Bool {
-  open.any(tag => is_spoiler(name_in(tag), rules))
+  open.any(tag => is_spoiler(tag, rules))
 }
 
 // `pair` is where the post's first unknown pair opens.

@@ -53,6 +53,7 @@ table edge_of(style: Style) -> Text {
 
 fn may_hide(style: Style) -> Bool {
   style is :spoiler | :titled_spoiler | :unknown_spoiler | :own_spoiler | :own_block
+    or style is :transparent | :quoted_clear
 }
 
 fn modeled_title(plain: Str) -> Text {

@@ -18,19 +18,22 @@ pub const own_marks: List<TagRule> = [
   TagRule { name: "keep", kind: :keep },
 ]
 
-pub table Style   | opening: Str          | closing: Str | shows_tags: Bool {
-  spoiler         | "[spoiler]"           | "[/spoiler]" | false
-  titled_spoiler  | `[SPOILER="Act [2]"]` | "[/SPOILER]" | false
-  unknown_spoiler | "[blur]"              | "[/blur]"    | false
-  own_spoiler     | "[secret]"            | "[/secret]"  | false
-  italic          | "[i]"                 | "[/i]"       | false
-  quote           | "[quote=Zoë]"         | "[/quote]"   | false
-  link            | "[url=a.org]"         | "[/url]"     | false
-  list            | "[list]"              | "[/list]"    | false
-  own_block       | "[врезка]"            | "[/врезка]"  | false
-  code            | "[code=rust]"         | "[/code]"    | true
-  noparse         | "[noparse]"           | "[/noparse]" | true
-  own_literal     | "[raw]"               | "[/raw]"     | true
+pub table Style   | opening: Str            | closing: Str | shows_tags: Bool {
+  spoiler         | "[spoiler]"             | "[/spoiler]" | false
+  titled_spoiler  | `[SPOILER="Act [2]"]`   | "[/SPOILER]" | false
+  unknown_spoiler | "[blur]"                | "[/blur]"    | false
+  own_spoiler     | "[secret]"              | "[/secret]"  | false
+  transparent     | "[color=transparent]"   | "[/color]"   | false
+  quoted_clear    | `[COLOR="Transparent"]` | "[/COLOR]"   | false
+  white           | "[color=white]"         | "[/color]"   | false
+  italic          | "[i]"                   | "[/i]"       | false
+  quote           | "[quote=Zoë]"           | "[/quote]"   | false
+  link            | "[url=a.org]"           | "[/url]"     | false
+  list            | "[list]"                | "[/list]"    | false
+  own_block       | "[врезка]"              | "[/врезка]"  | false
+  code            | "[code=rust]"           | "[/code]"    | true
+  noparse         | "[noparse]"             | "[/noparse]" | true
+  own_literal     | "[raw]"                 | "[/raw]"     | true
 }
 
 // The forum shows one of these as a single thing, and only if all of it is there.
