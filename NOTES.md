@@ -18,6 +18,7 @@
 11. No `Break` or `Keep` mark is ever posted, and taking one out never changes which tags are around my text.
 12. A title has at most 40 code points, and its words come from its own post, in their order.
 13. A title isn't in its post's text, takes none of its room, and never gets my chapter refused.
+14. What I make transparent is never in a title.
 
 ## Other rules
 - From best to worst, a break is at a scene change, a paragraph, a line that ends a sentence or a list's item, a sentence, a clause, a word or a character. The latest of the best kind wins.
@@ -55,6 +56,7 @@ Here `split` is a `Break`, and `keep` is a `Keep`.
 - A mark is also refused if taking it out would make another mark or a broken tag, as in `[spl[split]it]`. Of several marks in one tag, the first is named.
 
 ### Titles
-- A title ends before the first word that has anything which may be hidden. That's text in `spoiler`, `spoilers`, `ispoiler` or `hide`, or in a `Span` or `Block` whose name isn't a standard one, and all of an unknown pair other than `[*]` or `[hr]`. A spoiler with no words, such as one around an image, doesn't end it.
+- A title ends before the first word that has anything which may be hidden. That's text in `spoiler`, `spoilers`, `ispoiler` or `hide`, in a transparent `color`, or in a `Span` or `Block` whose name isn't a standard one, and all of an unknown pair other than `[*]` or `[hr]`. A spoiler with no words, such as one around an image, doesn't end it.
+- A `color` is transparent if the first word of its value is `transparent`, so spaces around that word, or an attribute after it, change nothing.
 - `[hr]`, `[*]` and their closing tags count as spaces in any case of letters. They stay as text in code, or if they're declared as `PlainText`. So does an undeclared one with more in its brackets, such as `[hr=2]`.
 - A line of ornaments, such as `* * *`, is words like any other, and so is each piece of a word that's divided between posts.

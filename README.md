@@ -99,6 +99,7 @@ Each post has a `title` for its subject line, in plain text. It's as many whole 
 - **Tags and marks are left out.** Brackets that are story text, such as `[sic]` or those in code, stay.
 - **Words are separated by ASCII whitespace,** and joined by one space. An `Embed` with its address, the edge of a `Block`, `[hr]`, `[*]`, `[/hr]` and `[/*]` each count as a space.
 - **A title stops at a spoiler's text,** since the forum shows it in the open. It also stops at what may be your forum's own spoiler: an unknown pair, or the text in a `Span` or `Block` that you declare under a new name.
+- **It stops at transparent text too,** whatever tags are inside that. This is `[color=transparent]`, in any case of letters and with or without quotes. Other colors hide nothing, since that depends on the forum's background, so `[color=white]` text can be in a title.
 - **It's empty** if there are no words, or the first is too long or may be hidden. Use the part number then.
 
 ## Sentences
@@ -131,8 +132,8 @@ Whenever `split` returns posts:
 - **No mark is posted.** A post's part is the chapter from its `start` up to its `end`, less the marks and any line of only marks and whitespace.
 - **The marks are obeyed.** A post ends with `Author` at each `Break` between visible text, and nowhere else. None ends between the visible characters of a kept passage.
 - **Each ends at the best break that was found.** Of those that fit and that the marks allow, it's the latest of the best kind, as NOTES.md ranks them, and `ends_at` is that kind.
-- **Each has its title.** That's as many of its own part's first whole words as fit in 40 code points. It only stops sooner at a spoiler, or at what may be an unknown pair: a `[name` in a post that also has a `[/name`.
-- **No title has text from a spoiler.** That means `spoiler`, `spoilers`, `ispoiler`, `hide`, and any `Span` or `Block` that you declare under a new name (other than `hr` or `*`).
+- **Each has its title.** That's as many of its own part's first whole words as fit in 40 code points. It only stops sooner at a spoiler or transparent text, or at what may be an unknown pair: a `[name` in a post that also has a `[/name`.
+- **No title has text from a spoiler, or transparent text.** That means `spoiler`, `spoilers`, `ispoiler`, `hide`, a `color` whose value is `transparent`, and any `Span` or `Block` that you declare under a new name (other than `hr` or `*`).
 
 For any chapter and options:
 - **A chapter that fits is accepted whole.** If it fits in one post with its note and label, has no marks, and its markup and the options are valid, it's never refused or divided.
@@ -144,7 +145,7 @@ For any chapter and options:
 
 ## Where the proofs stop
 - **The forum is a model,** and no real one has been tried. It knows the standard tags and those that you declare, and takes any others for text. So it's only tested that an undeclared spoiler stays in one post and out of titles.
-- **The model knows nothing of colors or plain addresses.** Text that's hidden only by its color, as in `[color=transparent]`, can be in a title. An address outside an `Embed` is divided like any text: if it's longer than a post, or at punctuation such as `。`.
+- **The model knows no color but `transparent`, and nothing of plain addresses.** Text that's hidden by any other, as in `[color=white]` or `[color=#0000]`, can be in a title. An address outside an `Embed` is divided like any text: if it's longer than a post, or at punctuation such as `。`.
 - **Finding breaks is only tested.** It's proved that each one found is safe, but not that none is missed, or that each is of the right kind. So it isn't proved that a post ends at a real scene change, paragraph or sentence, or that a long chapter is only refused when it can't be divided. REVIEWS.md has cases where the kind is wrong.
 - **Finding unknown pairs is only tested.** It's proved that each has an opening and a closing bracket of one name, but not that none is missed, or that the right brackets go together.
 - **Checking that marks nest is only tested.** So is accepting sound marks.

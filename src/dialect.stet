@@ -115,6 +115,10 @@ pub fn Dialect.may_hide(self, opening_tag: Str) -> Bool {
   name = syntax.read_name(opening_tag)
   key = name_key(name)
   if key is "spoiler" | "spoilers" | "ispoiler" | "hide" { return true }
+  if key == "color" {
+    return unicode.fold_simple(syntax.read_value_word(opening_tag)) == "transparent"
+  }
+
   standard_kind(key) is none
     and @overrides.get(key) is some(:span | :block)
     and not needs_no_closing(name)

@@ -3,6 +3,7 @@
 import ./spelling
 
 const name_punctuation = ascii_set("_-*")
+const value_padding = ascii_set(" \t\"'")
 
 // These are `[b]` or `[quote name=…]`, `[url=…]`, and `[/b]`. An empty value counts as none.
 pub type Form = bare | with_value | closing
@@ -53,6 +54,17 @@ pub fn read_name(text: Str) -> Str {
 
   start = if text.starts_with("[/") { 2 } else { 1 }
   text[start..name_end(text, start)]
+}
+
+// Reads the first word of a tag's own value, such as the `red` of `[color="red"]`.
+pub fn read_value_word(tag: Str) -> Str {
+  require tag.starts_with("[")
+  claim result == spelling.value_word_in(tag)
+
+  after = name_end(tag, if tag.starts_with("[/") { 2 } else { 1 })
+  value = tag[after..].strip_prefix("=") else return ""
+  start = value.bytes.skip(0, value_padding)
+  value[start..name_end(value, start)]
 }
 
 // Returns the size of anything that a forum might take for a closing tag, such as `[/b ]` or

@@ -37,7 +37,7 @@ pub fn title_of(post: Markup, dialect: Dialect) -> Text {
   while at < text.size {
     decreases text.size - at
     invariant is_at(post, open, words, first_pair, at) and text.is_boundary(at) and fits(words)
-    invariant every tag in open { tag.is_described(post.rules) }
+    invariant every tag in open { tag.is_described(post.rules) and tag.source.starts_with("[") }
     invariant spoilers == open.count(tag => is_spoiler(tag.source, post.rules))
     invariant next_tag <= post.tags.size
     invariant every index, tag in post.tags { (index < next_tag) == (tag.start < at) }
