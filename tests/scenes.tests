@@ -1,0 +1,25 @@
+// Examples of what's a scene change, and of what only looks like one.
+
+import ../postsplit { Options, split }
+import ../src/dialect { TagRule }
+import ../src/prose { Boundary }
+
+// Each post's story, without its label, and how it ends.
+fn parts(chapter: Str, limit: Size, tags: [TagRule] = []) -> List<(Text, Boundary)> {
+  split(chapter, Options { limit, tags }).map(post => {
+    (copy (post.text.cut_text("\n\n").1 else panic("there's no label")), post.ends_at)
+  })
+}
+
+test "a box in code keeps its border" {
+  box = "[code]\n+-------+\n| HP 10 |\n| MP 20 |\n+-------+\n[/code]"
+  expect parts("She opened her status window.\n\n{box}", 80)
+    == [("She opened her status window.", :paragraph), (box, :chapter)]
+}
+
+test "a divider just before or after code still counts" {
+  expect parts("She came home.\n* * *[code]\nOne.\n\nTwo and three.[/code]", 50)
+    == [("She came home.\n* * *", :scene), ("[code]\nOne.\n\nTwo and three.[/code]", :chapter)]
+  expect parts("[code]One.\n[/code]* * *\nShe left.\n\nNobody was there.", 50)
+    == [("[code]One.\n[/code]* * *", :scene), ("She left.\n\nNobody was there.", :chapter)]
+}
