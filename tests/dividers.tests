@@ -1,0 +1,72 @@
+// Looks for the scene changes in chapters that are built so that every divider is known.
+
+import ../src/breaks { find_breaks }
+import ../src/dialect { Dialect }
+import ../src/markup { parse }
+import ./forum { own_tags }
+
+table Glyph  | typed: Str | is_seen: Bool | is_ornament: Bool {
+  star       | "*"        | true          | true
+  border     | "─"        | true          | true
+  zero       | "0"        | true          | false
+  letter     | "A"        | true          | false
+  space      | " "        | false         | false
+  no_break   | "\u{a0}"   | false         | false
+  zero_width | "\u{200b}" | false         | false
+  emoji_form | "\u{fe0f}" | false         | false
+}
+
+table Wrapping | opening: Str | closing: Str   | is_code: Bool {
+  bare         | ""           | ""             | false
+  italic       | "[i]"        | "[/i]"         | false
+  code         | "[code]"     | "[/code]"      | true
+  bold_code    | "[b][icode]" | "[/icode][/b]" | true
+  own_literal  | "[raw]"      | "[/raw]"       | true
+}
+
+data Stroke { glyph: Glyph, wrapping: Wrapping }
+
+// `ending` is around the line feed. A long line would seldom be only ornaments.
+data Line { strokes: List<Stroke>, ending: Wrapping } where strokes.size <= 4
+
+fn Line.is_divider(self) -> Bool {
+  seen = @strokes.filter(stroke => stroke.glyph.is_seen)
+  seen.any(stroke => stroke.glyph.is_ornament)
+    and seen.all(stroke => stroke.glyph is not :letter and not stroke.wrapping.is_code)
+}
+
+// Neighbors with the same wrapping share its tags.
+fn wrapped(pieces: [(Text, Wrapping)]) -> Text {
+  var text = "", open = Wrapping.bare
+  for (piece, wrapping) in pieces {
+    if wrapping != open { text.add("{open.closing}{wrapping.opening}") }
+    text.add(piece)
+    open = wrapping
+  }
+
+  text + open.closing
+}
+
+// Returns all that comes before each scene change.
+fn scenes_in(chapter: Str) -> List<Text> {
+  find_breaks(parse(chapter, Dialect(own_tags)))
+    .filter(found => found.boundary is :scene)
+    .map(found => copy chapter[..found.at])
+}
+
+fn glyphs_seen(text: Str) -> Int {
+  Glyph.all.filter(glyph => glyph.is_seen).sum(glyph => text.count(glyph.typed))
+}
+
+test "a scene changes just at the lines of ornaments that show no code" (lines: List<Line>) {
+  var pieces: List<(Text, Wrapping)> = [("A\n", :bare)], seen = 1, expected = Set<Int>()
+  for line in lines {
+    pieces.append(line.strokes.map(stroke => (copy stroke.glyph.typed, stroke.wrapping)))
+    pieces.push(("\n", line.ending))
+    if line.is_divider() { expected.add(seen) }
+    seen += line.strokes.count(stroke => stroke.glyph.is_seen)
+    if line.is_divider() { expected.add(seen) }
+  }
+
+  expect Set.of(scenes_in(wrapped(pieces) + "A").map(scene => glyphs_seen(scene))) == expected
+}
