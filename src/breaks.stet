@@ -7,7 +7,7 @@ part proofs/breaks
 
 import unicode
 import ./markup { Markup, Span, Tag, can_break_between, is_between, is_outside }
-import ./prose { Boundary, boundary_between }
+import ./prose { Boundary, Origin, Seen, boundary_between }
 import ./reader { can_break_at }
 
 // `at` is the byte where the next post would start.
@@ -68,7 +68,8 @@ fn breaks_in_gaps(markup: Markup) -> List<Break> {
   claim are_in_order(result)
   claim every found in result { found.is_in_gap_of(markup) }
 
-  (visible, runs) = strip_tags(markup)
+  (visible, runs, origins) = strip_tags(markup)
+  seen = Seen { text: visible, origins }
   starts = character_starts(visible)
   var breaks = List<Break>()
   var visible_gap_start: Size? = none  // This is none until the first visible character.
@@ -112,7 +113,7 @@ fn breaks_in_gaps(markup: Markup) -> List<Break> {
         if visible_gap_start is some(start) and starts[start..here + 1].has(true) {
           breaks.push(Break {
             at: better_cut(best_cut, run.cut(gap_start, at, is_indentation)).at,
-            boundary: boundary_between(visible[..start], visible[start..here], visible[here..]),
+            boundary: boundary_between(seen, start, here),
           })
         }
 
@@ -150,30 +151,39 @@ fn character_starts(text: Str) -> List<Bool> {
   starts
 }
 
-// Returns the text as a reader sees it, where a block's tags are paragraph breaks.
-fn strip_tags(markup: Markup) -> (Text, List<Run>) {
-  claim result.1.size == markup.tags.size + 1
+// Returns the text as a reader sees it, where a block's tags are paragraph breaks. With it come its
+// runs, and the origin of each of its bytes.
+fn strip_tags(markup: Markup) -> (Text, List<Run>, List<Origin>) {
+  claim result.1.size == markup.tags.size + 1 and result.2.size == result.0.size
   claim every index, run in result.1 { run.comes_before_tag(markup, index) and run.is_in(result.0) }
   claim every index in 1..result.1.size {
     result.1[index - 1].visible_end() <= result.1[index].visible_start
   }
 
-  var visible = "", runs = List<Run>(), start = 0, depth = 0
+  var visible = "", runs = List<Run>(), origins = List<Origin>(), start = 0, depth = 0
   for index, tag in markup.tags {
     invariant runs.size == index and start == after_tags(markup.tags, index)
     invariant every done, run in runs { run.comes_before_tag(markup, done) and run.is_in(visible) }
+    invariant origins.size == visible.size
 
     text = markup.text[start..tag.start]
     runs.push(Run { text, start, visible_start: visible.size, depth })
     visible.add(text)
     if tag.kind is :block { visible.add("\n\n") }
+
+    // Code has no tags inside it, so all of it comes just before its closing tag.
+    origins.grow_to(
+      visible.size,
+      if tag.kind is :literal and not tag.is_opening { :code } else { :prose },
+    )
     start = tag.end()
     depth += if tag.is_opening { 1 } else { -1 }
   }
 
   runs.push(Run { text: markup.text[start..], start, visible_start: visible.size, depth })
   visible.add(markup.text[start..])
-  (visible, runs)
+  origins.grow_to(visible.size, :prose)
+  (visible, runs, origins)
 }
 
 spec fn Run.comes_before_tag(self, markup: Markup, index: Int) -> Bool {

@@ -14,6 +14,12 @@ pub type Boundary =
   | chapter
   | author  // The author marked it, so a post has to end here.
 
+// What a byte of the visible text comes from, which can't be told once the tags are gone.
+pub type Origin = prose | code
+
+// Some visible text, and the origin of each of its bytes.
+pub data Seen { text: Str, origins: [Origin] } where origins.size == text.size
+
 const stops = ".!?…‽؟।。！？"
 const pauses = ",;:—–،、，；："
 const closing_marks = "\"'”’»›)]*_」』）"
@@ -34,46 +40,70 @@ const abbreviations: List<Text> = [
   "Rev", "vs",
 ]
 
-// `gap` is all of the whitespace at this point, and may be empty.
-pub fn boundary_between(before: Str, gap: Str, after: Str) -> Boundary {
+// The gap from `start` up to `end` is all of the whitespace at this point, and may be empty.
+pub fn boundary_between(seen: Seen, start: Size, end: Size) -> Boundary {
+  require start <= end and seen.text.is_boundary(start) and seen.text.is_boundary(end)
   claim result is not :chapter | :author
 
+  before = Seen { text: seen.text[..start], origins: seen.origins[..start] }
+  after = Seen { text: seen.text[end..], origins: seen.origins[end..] }
+  gap = seen.text[start..end]
   line_breaks = gap.count("\n")
 
   // A list's bullet belongs with its item.
-  if before.ends_with("[*]") { return :character }
+  if before.text.ends_with("[*]") { return :character }
   if is_scene_change(before, line_breaks, after) { return :scene }
   if line_breaks >= 2 { return :paragraph }
-  if after.starts_with("[*]") { return :line }
+  if after.text.starts_with("[*]") { return :line }
 
-  if line_breaks == 0 and pads_french_mark(before, gap, after) { return :character }
-  within_line = boundary_within_line(before, gap, after)
+  if line_breaks == 0 and pads_french_mark(before.text, gap, after.text) { return :character }
+  within_line = boundary_within_line(before.text, gap, after.text)
   if line_breaks == 0 { within_line } else if within_line is :sentence { :line } else { :clause }
 }
 
 // Both sides of a divider count, so that a post can end at one that it has no room for.
-fn is_scene_change(before: Str, line_breaks: Int, after: Str) -> Bool {
-  is_at_rule = before.last_bytes(4).equals_no_case_ascii("[hr]")
-    or before.last_bytes(5).equals_no_case_ascii("[/hr]")
-    or after.first_bytes(4).equals_no_case_ascii("[hr]")
+fn is_scene_change(before: Seen, line_breaks: Int, after: Seen) -> Bool {
+  is_at_rule = before.text.last_bytes(4).equals_no_case_ascii("[hr]")
+    or before.text.last_bytes(5).equals_no_case_ascii("[/hr]")
+    or after.text.first_bytes(4).equals_no_case_ascii("[hr]")
 
   is_at_rule
-    or (line_breaks > 0 and (is_divider(last_line(before)) or is_divider(after.cut('\n').0)))
+    or (line_breaks > 0 and (is_divider(before.last_line()) or is_divider(after.first_line())))
 }
 
-fn last_line(text: Str) -> Str { text.cut_last('\n').1 else text }
+fn Seen.first_line(self) -> Seen {
+  line = @text.cut('\n').0
+  Seen { text: line, origins: @origins.first_items(line.size) }
+}
 
-// A divider is a line of ornaments, such as `* * *`, `-x-x-` or `oOo`.
-fn is_divider(line: Str) -> Bool {
-  if not line.chars.all(c => is_ornament(c) or is_filler(c)) { return false }
-  seen = unicode.split_where(line, unicode.is_default_ignorable).join("")
+fn Seen.last_line(self) -> Seen {
+  line = @text.cut_last('\n').1 else @text
+  Seen { text: line, origins: @origins.last_items(line.size) }
+}
+
+fn Seen.shows_code(self) -> Bool {
+  for at, origin in @origins {
+    if origin is :code and @text.bytes.decode_char(at) is some((c, _)) and not is_unseen(c) {
+      return true
+    }
+  }
+
+  false
+}
+
+// A divider is a line of ornaments, such as `* * *`, `-x-x-` or `oOo`. In code, such a line may be
+// the border of a box.
+fn is_divider(line: Seen) -> Bool {
+  if not line.text.chars.all(c => is_ornament(c) or is_filler(c)) { return false }
+  if line.shows_code() { return false }
+  seen = unicode.split_where(line.text, unicode.is_default_ignorable).join("")
   seen.chars.any(is_ornament) or seen.contains("oOo") or seen.contains("xXx")
 }
 
-// Some can't be seen, such as the one that turns `❄` into an emoji.
-fn is_filler(c: Char) -> Bool {
-  c.is_space() or unicode.is_default_ignorable(c) or c is 'o' | 'O' | '0' | 'x' | 'X' | '.'
-}
+fn is_filler(c: Char) -> Bool { is_unseen(c) or c is 'o' | 'O' | '0' | 'x' | 'X' | '.' }
+
+// Besides spaces, there are characters such as the one that turns `❄` into an emoji.
+fn is_unseen(c: Char) -> Bool { c.is_space() or unicode.is_default_ignorable(c) }
 
 // The range has Unicode's box drawing, shapes, symbols and dingbats.
 fn is_ornament(c: Char) -> Bool {

@@ -1,8 +1,10 @@
 // Judges the point that's marked with a `¦`, which comes before any whitespace there.
 fn judge(marked: Str) -> Boundary {
   (before, some(rest)) = marked.cut_text("¦") else panic("there's no mark")
-  (gap, after) = unicode.split_prefix_where(rest, c => c.is_space())
-  boundary_between(before, gap, after)
+  (gap, _) = unicode.split_prefix_where(rest, c => c.is_space())
+  text = before + rest
+  origins = List.filled(text.size, Origin.prose)
+  boundary_between(Seen { text, origins }, before.size, before.size + gap.size)
 }
 
 test "both sides of a divider are a scene change" {
