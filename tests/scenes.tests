@@ -23,3 +23,19 @@ test "a divider just before or after code still counts" {
   expect parts("[code]One.\n[/code]* * *\nShe left.\n\nNobody was there.", 50)
     == [("[code]One.\n[/code]* * *", :scene), ("She left.\n\nNobody was there.", :chapter)]
 }
+
+const first_scene = "Elle rentra très tard.\n\n* * *"
+
+test "a silent line of dialogue doesn't beat a scene change" {
+  line = each("— ...", "- ...", "[i]—...[/i]", "— X.")
+  dialogue = "— Tu viens ?\n\n{line}\n\n— Réponds-moi, je t'en prie."
+  expect parts("{first_scene}\n\n{dialogue}", 70)
+    == [(copy first_scene, :scene), (dialogue, :chapter)]
+}
+
+test "any other line of ornaments is still a scene change" {
+  line = each("—", "-.-.-", "— * —", "O_O")
+  earlier = "{first_scene}\n\n— Tu viens ?\n\n{line}"
+  expect parts("{earlier}\n\n— Réponds-moi, je t'en prie.", 70)
+    == [(earlier, :scene), ("— Réponds-moi, je t'en prie.", :chapter)]
+}
