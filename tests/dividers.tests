@@ -70,3 +70,51 @@ test "a scene changes just at the lines of ornaments that show no code" (lines: 
 
   expect Set.of(scenes_in(wrapped(pieces) + "A").map(scene => glyphs_seen(scene))) == expected
 }
+
+table Dash | typed: Str {
+  hyphen   | "-"
+  en_dash  | "–"
+  em_dash  | "—"
+  bar      | "―"
+}
+
+// No run of these spells `oOo` or `xXx`.
+table Murmur | typed: Str {
+  period     | "."
+  initial    | "X"
+  sigh       | "o"
+  space      | " "
+  no_break   | "\u{a0}"
+  zero_width | "\u{200b}"
+  italic     | "[i]..[/i]"
+}
+
+// Each is followed by a dash, and then by the closing tag if it has one.
+table Lead | typed: Str  | closing: Str {
+  flush    | ""          | ""
+  indented | " \t"       | ""
+  wide     | "\u{3000}"  | ""
+  unseen   | "\u{200e} " | ""
+  italic   | "[i]"       | "[/i]"
+}
+
+fn scenes_around(line: Str) -> Int { scenes_in("Tu viens ?\n{line}\r\nRéponds.").size }
+
+test "one dash and a period make speech, and any more or less makes a divider" (
+  lead: Lead,
+  dash: Dash,
+  murmurs: (List<Murmur>, List<Murmur>),
+) {
+  opening = "{lead.typed}{dash.typed}{lead.closing}"
+  before = murmurs.0.map(murmur => murmur.typed).join("")
+  after = murmurs.1.map(murmur => murmur.typed).join("")
+  speech = "{opening}{before}.{after}"
+  expect scenes_around(speech) == 0
+  expect scenes_around(speech.replace(".", "")) == 2
+  expect scenes_around(speech.replace(dash.typed, "~")) == 2
+  expect scenes_around(".{speech}") == 2
+  for ornament in [dash.typed, "*", "❄", "oOo"] {
+    expect scenes_around("{opening}{before}{ornament}.{after}") == 2
+    expect scenes_around("{speech}{ornament}") == 2
+  }
+}
