@@ -25,6 +25,7 @@
 - If the rest of the chapter fits, or the rest up to the author's next break, it all goes in one post. Otherwise, in the first third of a post's room, no break counts for more than a sentence's end.
 - A scene change is `[hr]`, or a line of ornaments such as `* * *`, `---`, `#` or `oOo`, whatever invisible characters it has. The divider ends the earlier post if it fits, and otherwise starts the next.
 - A line with any visible character inside a `Literal` is never a line of ornaments, and is divided like any other text there. A divider just before or after the code still counts.
+- A line is speech, and no scene change, if its visible text starts with one dash (`-`, `–`, `—` or `―`), has a period, and has no other ornament, as in `— ...` or `— X.` Here too, `oOo` and `xXx` are ornaments.
 - A paragraph ends at a blank line, or at the edge of a block tag.
 - A period after an initial or a common English title, such as `Mr.` or `MR.`, doesn't end a sentence, and nor does any stop before a lower-case letter.
 - A `«` or `‹` that's a word of its own opens a French quotation. A `»` or `›` closes one if it's a word of its own, or has only one comma or period attached after it. Spaces between such a mark and the quoted text, on the same line, are judged as no-break spaces: a break there is a character's, and a sentence or clause that ends inside the quotation ends after its closing mark. That goes for tabs and thin spaces too.

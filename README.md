@@ -102,6 +102,13 @@ Each post has a `title` for its subject line, in plain text. It's as many whole 
 - **It stops at transparent text too,** whatever tags are inside that. This is `[color=transparent]`, in any case of letters and with or without quotes. Other colors hide nothing, since that depends on the forum's background, so `[color=white]` text can be in a title.
 - **It's empty** if there are no words, or the first is too long or may be hidden. Use the part number then.
 
+## Scene changes
+A scene change is `[hr]`, or a line of ornaments such as `* * *`, `---` or `oOo`. The divider ends the earlier post if it fits, and otherwise starts the next.
+
+- **A line that shows any code isn't a line of ornaments,** so a box's border is divided like any other text there.
+- **Nor is a silent line of dialogue,** such as `— ...`.
+- **A face such as `O_O`, alone on a line, is taken for a divider.**
+
 ## Sentences
 Sentences are found by punctuation and English titles alone, so `Mme.` or `bzw.` can mislead the library. There's no option for the language. A quoted sentence ends after its closing mark, as in `“Go.”`, `« Oui. »`, `„Geh.“` and `»Geh.«`. NOTES.md has the exact rules.
 

@@ -97,7 +97,17 @@ fn is_divider(line: Seen) -> Bool {
   if not line.text.chars.all(c => is_ornament(c) or is_filler(c)) { return false }
   if line.shows_code() { return false }
   seen = unicode.split_where(line.text, unicode.is_default_ignorable).join("")
-  seen.chars.any(is_ornament) or seen.contains("oOo") or seen.contains("xXx")
+  has_ornament(seen) and not is_speech(seen)
+}
+
+fn has_ornament(text: Str) -> Bool {
+  text.chars.any(is_ornament) or text.contains("oOo") or text.contains("xXx")
+}
+
+// In `— ...`, the dash opens a line of dialogue.
+fn is_speech(line: Str) -> Bool {
+  var rest = unicode.trim(line)
+  rest.next_char() is some('-' | '–' | '—' | '―') and rest.has('.') and not has_ornament(rest)
 }
 
 fn is_filler(c: Char) -> Bool { is_unseen(c) or c is 'o' | 'O' | '0' | 'x' | 'X' | '.' }
