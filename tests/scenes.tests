@@ -39,3 +39,23 @@ test "any other line of ornaments is still a scene change" {
   expect parts("{earlier}\n\n— Réponds-moi, je t'en prie.", 70)
     == [(earlier, :scene), ("— Réponds-moi, je t'en prie.", :chapter)]
 }
+
+test "an [hr] that's only text isn't a scene change" {
+  brackets = each("[icode][hr][/icode]", "[url]a.org/[hr][/url]")
+  expect parts("She came home late.\n\nType {brackets} to draw a line across the page.", 70)[0]
+    == ("She came home late.", :paragraph)
+
+  tags = [TagRule { name: "hr", kind: :plain_text }]
+  expect parts("She came home late.\n\nShe wrote to [HR] about the missing pay.", 55, tags)[0]
+    == ("She came home late.", :paragraph)
+}
+
+test "a [*] that's only text doesn't start an item" {
+  expect parts("She came home. Type [code][*][/code] for each new item.", 55)[0]
+    == ("She came home.", :sentence)
+
+  footnote = "She came home. The wizard[*] had eaten all the cheese."
+  expect parts(footnote, 50, [TagRule { name: "*", kind: :plain_text }])[0]
+    == ("She came home.", :sentence)
+  expect parts(footnote, 50)[0] == ("She came home. The wizard", :line)
+}
