@@ -1,7 +1,7 @@
 // Looks for the scene changes in chapters that are built so that every divider is known.
 
 import ../src/breaks { find_breaks }
-import ../src/dialect { Dialect }
+import ../src/dialect { Dialect, TagRule }
 import ../src/markup { parse }
 import ./forum { own_tags }
 
@@ -117,4 +117,48 @@ test "one dash and a period make speech, and any more or less makes a divider" (
     expect scenes_around("{opening}{before}{ornament}.{after}") == 2
     expect scenes_around("{speech}{ornament}") == 2
   }
+}
+
+// `other` is a name of the same size that means nothing.
+table Separator | typed: Str | other: Str {
+  rule          | "hr"       | "br"
+  shouted_rule  | "HR"       | "BR"
+  rule_end      | "/hr"      | "/br"
+  item          | "*"        | "7"
+  item_end      | "/*"       | "/7"
+}
+
+table Brackets | opening: Str | closing: Str {
+  bare         | "["          | "]"
+  code         | "[code]["    | "][/code]"
+  own_literal  | "[raw]A. ["  | "] B[/raw]"
+  address      | "[url]["     | "][/url]"
+  own_address  | "[video]["   | "][/video]"
+  around_tags  | "[[i]"       | "[/i]]"
+}
+
+table Neighbor | typed: Str {
+  nothing      | ""
+  space        | " "
+  word         | "rain"
+  sentence     | " It fell. "
+  line         | "\n"
+  paragraph    | "\n\n"
+}
+
+test "an [hr] or [*] that's only text is divided as any text in brackets is" (
+  pieces: List<(Separator, Brackets, Neighbor)>,
+) {
+  are_declared = each(false, true)
+  names: List<Text> = if are_declared { ["br", "7", "hr", "*"] } else { [] }
+  dialect = Dialect(own_tags + names.map(name => TagRule { name, kind: :plain_text }))
+
+  var chapter = "A", renamed = "A"
+  for (separator, brackets, neighbor) in pieces {
+    name = if are_declared or brackets is not :bare { separator.other } else { separator.typed }
+    chapter.add("{brackets.opening}{separator.typed}{brackets.closing}{neighbor.typed}")
+    renamed.add("{brackets.opening}{name}{brackets.closing}{neighbor.typed}")
+  }
+
+  expect find_breaks(parse(chapter, dialect)) == find_breaks(parse(renamed, dialect))
 }
