@@ -19,6 +19,7 @@
 12. A title has at most 40 code points, and its words come from its own post, in their order.
 13. A title isn't in its post's text, takes none of its room, and never gets my chapter refused.
 14. What I make transparent is never in a title.
+15. Code, a silent line of dialogue and brackets that are only text never make a scene change.
 
 ## Other rules
 - From best to worst, a break is at a scene change, a paragraph, a line that ends a sentence or a list's item, a sentence, a clause, a word or a character. The latest of the best kind wins.
@@ -26,6 +27,7 @@
 - A scene change is `[hr]`, or a line of ornaments such as `* * *`, `---`, `#` or `oOo`, whatever invisible characters it has. The divider ends the earlier post if it fits, and otherwise starts the next.
 - A line with any visible character inside a `Literal` is never a line of ornaments, and is divided like any other text there. A divider just before or after the code still counts.
 - A line is speech, and no scene change, if its visible text starts with one dash (`-`, `–`, `—` or `―`), has a period, and has no other ornament, as in `— ...` or `— X.` Here too, `oOo` and `xXx` are ornaments.
+- Inside a `Literal` or an address, or when declared as `PlainText`, `[hr]`, `[*]` and their closing tags count for no more than any other text in brackets. Nor does one with a tag inside it, such as `[[i]hr[/i]]`. An undeclared `[*]` anywhere else starts an item.
 - A paragraph ends at a blank line, or at the edge of a block tag.
 - A period after an initial or a common English title, such as `Mr.` or `MR.`, doesn't end a sentence, and nor does any stop before a lower-case letter.
 - A `«` or `‹` that's a word of its own opens a French quotation. A `»` or `›` closes one if it's a word of its own, or has only one comma or period attached after it. Spaces between such a mark and the quoted text, on the same line, are judged as no-break spaces: a break there is a character's, and a sentence or clause that ends inside the quotation ends after its closing mark. That goes for tabs and thin spaces too.

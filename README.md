@@ -107,6 +107,7 @@ A scene change is `[hr]`, or a line of ornaments such as `* * *`, `---` or `oOo`
 
 - **A line that shows any code isn't a line of ornaments,** so a box's border is divided like any other text there.
 - **Nor is a silent line of dialogue,** such as `— ...`.
+- **An `[hr]` or `[*]` that's only text counts for no more than other brackets.** That's one in code or an address, or one that you declare as `PlainText`.
 - **A face such as `O_O`, alone on a line, is taken for a divider.**
 
 ## Sentences

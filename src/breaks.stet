@@ -6,8 +6,9 @@
 part proofs/breaks
 
 import unicode
+import ./dialect { TagKind }
 import ./markup { Markup, Span, Tag, can_break_between, is_between, is_outside }
-import ./prose { Boundary, Origin, Seen, boundary_between }
+import ./prose { Boundary, Origin, Seen, add_origins, boundary_between }
 import ./reader { can_break_at }
 
 // `at` is the byte where the next post would start.
@@ -161,6 +162,7 @@ fn strip_tags(markup: Markup) -> (Text, List<Run>, List<Origin>) {
   }
 
   var visible = "", runs = List<Run>(), origins = List<Origin>(), start = 0, depth = 0
+  var opened_by: TagKind? = none
   for index, tag in markup.tags {
     invariant runs.size == index and start == after_tags(markup.tags, index)
     invariant every done, run in runs { run.comes_before_tag(markup, done) and run.is_in(visible) }
@@ -169,20 +171,17 @@ fn strip_tags(markup: Markup) -> (Text, List<Run>, List<Origin>) {
     text = markup.text[start..tag.start]
     runs.push(Run { text, start, visible_start: visible.size, depth })
     visible.add(text)
+    add_origins(edit origins, text, opened_by, markup.dialect)
     if tag.kind is :block { visible.add("\n\n") }
-
-    // Code has no tags inside it, so all of it comes just before its closing tag.
-    origins.grow_to(
-      visible.size,
-      if tag.kind is :literal and not tag.is_opening { :code } else { :prose },
-    )
+    origins.grow_to(visible.size, :prose)
     start = tag.end()
+    opened_by = if tag.is_opening { tag.kind } else { none }
     depth += if tag.is_opening { 1 } else { -1 }
   }
 
   runs.push(Run { text: markup.text[start..], start, visible_start: visible.size, depth })
   visible.add(markup.text[start..])
-  origins.grow_to(visible.size, :prose)
+  add_origins(edit origins, markup.text[start..], none, markup.dialect)
   (visible, runs, origins)
 }
 

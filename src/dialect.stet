@@ -1,9 +1,9 @@
 // Which names are tags on a forum, and what each does to the text inside it.
 
 import unicode
-import ./spelling { is_valid_name }
+import ./spelling { after_name, is_valid_name, name_in }
 import ./syntax
-import ./wording { is_spoiler }
+import ./wording { is_rule_or_item, is_spoiler }
 
 // How a tag treats its contents.
 pub type TagKind =
@@ -122,6 +122,22 @@ pub fn Dialect.may_hide(self, opening_tag: Str) -> Bool {
   standard_kind(key) is none
     and @overrides.get(key) is some(:span | :block)
     and not needs_no_closing(name)
+}
+
+// Returns the size of the undeclared `[hr]`, `[*]`, `[/hr]` or `[/*]` that starts the text, if any.
+pub fn Dialect.separator_size(self, text: Str) -> Size? {
+  claim (result is not none)
+    == (text.starts_with("[")
+      and text.get(after_name(text)) == ']'
+      and is_rule_or_item(name_in(text))
+      and meaning(@rules, name_in(text)) is none)
+  claim if result is some(size) { size == after_name(text) + 1 }
+
+  if not text.starts_with("[") { return none }
+  name = syntax.read_name(text)
+  last = name.size + if text.starts_with("[/") { 2 } else { 1 }
+  is_separator = text.get(last) == ']' and needs_no_closing(name) and @kind_of(name) is none
+  if is_separator { last + 1 } else { none }
 }
 
 // A link that has no value, as in `[url]https://…[/url]`, holds its address.

@@ -31,6 +31,7 @@ pub type Markup {
   pub readonly unbreakable: List<Span>,
   // An unknown tag is here once for each bracket that could close it.
   pub readonly pairings: List<Pairing>,
+  pub readonly dialect: read Dialect,
   pub readonly rules: ProofOnly<List<TagRule>>,
 }
   claim is_valid(@text, @rules)
@@ -195,6 +196,7 @@ pub fn parse(text: Str, dialect: Dialect) -> Markup fails MarkupError {
     tags: parser.tags,
     unbreakable: parser.unbreakable,
     pairings: parser.pairings,
+    dialect,
     rules: dialect.rules,
   }
 }

@@ -1,6 +1,7 @@
 // Judges how natural it is to pause at a point in a story's visible text.
 
 import unicode
+import ./dialect { Dialect, TagKind }
 
 // What a break falls between, from the worst place to end a post to the best.
 pub type Boundary =
@@ -15,7 +16,10 @@ pub type Boundary =
   | author  // The author marked it, so a post has to end here.
 
 // What a byte of the visible text comes from, which can't be told once the tags are gone.
-pub type Origin = prose | code
+pub type Origin =
+  | prose
+  | code
+  | separator  // It's an `[hr]`, a `[*]` or the closing tag of one, and not just spelled like it.
 
 // Some visible text, and the origin of each of its bytes.
 pub data Seen { text: Str, origins: [Origin] } where origins.size == text.size
@@ -40,6 +44,22 @@ const abbreviations: List<Text> = [
   "Rev", "vs",
 ]
 
+// Adds the origins of some text that has no known tags. `opened_by` is the kind of the tag that
+// opens just before it, if any. That's enough, since code and addresses have no tags inside them.
+pub fn add_origins(edit origins: List<Origin>, text: Str, opened_by: TagKind?, dialect: Dialect) {
+  claim origins.size == old origins.size + text.size
+
+  start = origins.size
+  origins.grow_by(text.size, if opened_by is some(:literal) { :code } else { :prose })
+  if opened_by is some(:literal | :embed) { return }
+
+  for at, byte in text.bytes {
+    if byte == '[' and dialect.separator_size(text[at..]) is some(size) {
+      origins[start + at..start + at + size].fill(:separator)
+    }
+  }
+}
+
 // The gap from `start` up to `end` is all of the whitespace at this point, and may be empty.
 pub fn boundary_between(seen: Seen, start: Size, end: Size) -> Boundary {
   require start <= end and seen.text.is_boundary(start) and seen.text.is_boundary(end)
@@ -51,10 +71,10 @@ pub fn boundary_between(seen: Seen, start: Size, end: Size) -> Boundary {
   line_breaks = gap.count("\n")
 
   // A list's bullet belongs with its item.
-  if before.text.ends_with("[*]") { return :character }
+  if before.ends_with_tag("[*]") { return :character }
   if is_scene_change(before, line_breaks, after) { return :scene }
   if line_breaks >= 2 { return :paragraph }
-  if after.text.starts_with("[*]") { return :line }
+  if after.starts_with_tag("[*]") { return :line }
 
   if line_breaks == 0 and pads_french_mark(before.text, gap, after.text) { return :character }
   within_line = boundary_within_line(before.text, gap, after.text)
@@ -63,12 +83,19 @@ pub fn boundary_between(seen: Seen, start: Size, end: Size) -> Boundary {
 
 // Both sides of a divider count, so that a post can end at one that it has no room for.
 fn is_scene_change(before: Seen, line_breaks: Int, after: Seen) -> Bool {
-  is_at_rule = before.text.last_bytes(4).equals_no_case_ascii("[hr]")
-    or before.text.last_bytes(5).equals_no_case_ascii("[/hr]")
-    or after.text.first_bytes(4).equals_no_case_ascii("[hr]")
+  is_at_rule =
+    before.ends_with_tag("[hr]") or before.ends_with_tag("[/hr]") or after.starts_with_tag("[hr]")
 
   is_at_rule
     or (line_breaks > 0 and (is_divider(before.last_line()) or is_divider(after.first_line())))
+}
+
+fn Seen.starts_with_tag(self, tag: Str) -> Bool {
+  @origins.first() is some(:separator) and @text.first_bytes(tag.size).equals_no_case_ascii(tag)
+}
+
+fn Seen.ends_with_tag(self, tag: Str) -> Bool {
+  @origins.last() is some(:separator) and @text.last_bytes(tag.size).equals_no_case_ascii(tag)
 }
 
 fn Seen.first_line(self) -> Seen {

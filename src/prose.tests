@@ -3,7 +3,8 @@ fn judge(marked: Str) -> Boundary {
   (before, some(rest)) = marked.cut_text("¦") else panic("there's no mark")
   (gap, _) = unicode.split_prefix_where(rest, c => c.is_space())
   text = before + rest
-  origins = List.filled(text.size, Origin.prose)
+  var origins = List<Origin>()
+  add_origins(edit origins, text, none, Dialect([]))
   boundary_between(Seen { text, origins }, before.size, before.size + gap.size)
 }
 

@@ -56,7 +56,7 @@ pub fn title_of(post: Markup, dialect: Dialect) -> Text {
       next_tag += 1
       at = tag.end()
     } else if inside is not some(:literal | :embed)
-        and separator_size(text[at..], dialect) is some(size) {
+        and dialect.separator_size(text[at..]) is some(size) {
       prove token_at(text, post.rules, at) is :text
       prove separator_end(text, post.rules, at) == at + size
       proof reads_separator(post, open, words, first_pair, at)
@@ -112,20 +112,4 @@ fn first_unknown_pair(post: Markup) -> Size? {
     .map(pairing => pairing.opening)
     .filter(opening => not needs_no_closing(syntax.read_name(post.text[opening..])))
     .min()
-}
-
-// Returns the size of the undeclared `[hr]`, `[*]`, `[/hr]` or `[/*]` that starts the text, if any.
-fn separator_size(text: Str, dialect: Dialect) -> Size? {
-  claim (result is not none)
-    == (text.starts_with("[")
-      and text.get(after_name(text)) == ']'
-      and is_rule_or_item(name_in(text))
-      and meaning(dialect.rules, name_in(text)) is none)
-  claim if result is some(size) { size == after_name(text) + 1 }
-
-  if not text.starts_with("[") { return none }
-  name = syntax.read_name(text)
-  last = name.size + if text.starts_with("[/") { 2 } else { 1 }
-  is_separator = text.get(last) == ']' and needs_no_closing(name) and dialect.kind_of(name) is none
-  if is_separator { last + 1 } else { none }
 }

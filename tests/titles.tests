@@ -62,7 +62,7 @@ test "a rule that's only text stays" {
   expect titles("a[hr]b[hr=2]c") == ["a b[hr=2]c"]
   expect titles("a[hr]b", declaring("hr", :plain_text)) == ["a[hr]b"]
   expect titles("[code]One [*]. Two [hr] [b].[/code]", Options { limit: 36 })
-    == ["One [*]. Two", "[hr] [b]."]
+    == ["One [*].", "Two [hr] [b]."]
 }
 
 test "only ASCII whitespace separates words" {
