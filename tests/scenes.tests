@@ -1,8 +1,10 @@
 // Examples of what's a scene change, and of what only looks like one.
 
 import ../postsplit { Options, split }
-import ../src/dialect { TagRule }
+import ../src/dialect { TagKind, TagRule }
+import ../src/markup { MarkupError }
 import ../src/prose { Boundary }
+import ./forum { own_marks }
 
 // Each post's story, without its label, and how it ends.
 fn parts(chapter: Str, limit: Size, tags: [TagRule] = []) -> List<(Text, Boundary)> {
@@ -58,4 +60,36 @@ test "a [*] that's only text doesn't start an item" {
   expect parts(footnote, 50, [TagRule { name: "*", kind: :plain_text }])[0]
     == ("She came home.", :sentence)
   expect parts(footnote, 50)[0] == ("She came home. The wizard", :line)
+}
+
+// `hr` is undeclared, or declared in each way that makes it a tag on the forum.
+fn each_rule() -> List<TagRule> {
+  kind: TagKind? = each(none, :block, :span, :embed)
+  if kind is some(declared) {
+    own_marks + [TagRule { name: "hr", kind: declared }]
+  } else {
+    own_marks
+  }
+}
+
+test "a rule ends the earlier post if it fits" {
+  chapter = "She came home late.\n\n[hr][/hr]\n\nMorning came.\n\nNobody was there at all."
+  expect parts(chapter, 62, each_rule()) == [
+    ("She came home late.\n\n[hr][/hr]", :scene),
+    ("Morning came.\n\nNobody was there at all.", :chapter),
+  ]
+}
+
+test "a rule starts the next post if it doesn't fit" {
+  earlier = "She came home.\n\nIt was very late at night."
+  later = "[hr][/hr]\n\nMorning came."
+  expect parts("{earlier}\n\n{later}", 55, each_rule()) == [(earlier, :scene), (later, :chapter)]
+}
+
+test "a declared rule still has to be closed" {
+  tags = [TagRule { name: "hr", kind: each(:block, :span, :embed) }]
+  expect parts("One.[hr]Two.", 55, tags) fails :broken_chapter(MarkupError {
+    flaw: :never_closed,
+    ..,
+  })
 }
