@@ -1,6 +1,7 @@
 // Compares `split` with a slow model, on chapters that are built so that every break is known.
 
 import ../postsplit { Options, split }
+import ../src/dialect { TagKind, TagRule }
 import ../src/length { Unit }
 import ../src/place { Place }
 import ../src/prose { Boundary }
@@ -14,11 +15,22 @@ table Wrapping | style: Style    | is_block: Bool {
 }
 
 // A `¦` is where the word could be divided.
-table Word     | marked: Str {
-  plain        | "R¦a¦i¦n"
-  wide         | "E\u{301}¦語¦🦊"
-  image        | "[img]A b. Png[/img]"
-  unknown_pair | "[blur]No. [i]Yes.[/i][/blur]"
+table Word      | marked: Str {
+  plain         | "R¦a¦i¦n"
+  wide          | "E\u{301}¦語¦🦊"
+  image         | "[img]A b. Png[/img]"
+  unknown_pair  | "[blur]No. [i]Yes.[/i][/blur]"
+  rule          | "[hr][/hr]"
+  spaced_rule   | "[HR] [/Hr]"
+  false_rule    | "[url][hr][/url]"
+  false_divider | "[code]#[/code]"
+}
+
+table RuleKind | kind: TagKind? {
+  undeclared   | none
+  block        | :block
+  span         | :span
+  embed        | :embed
 }
 
 table Pause | mark: Str | space: Str | boundary: Boundary {
@@ -71,6 +83,10 @@ fn pieces_of(passages: [Passage]) -> List<Piece> {
       last.source.add(wrapping.style.closing)
       _ = last.open.pop()
       if wrapping.is_block { last.end_paragraph() }
+    }
+
+    if passage.word is :rule | :spaced_rule {
+      for edit piece in pieces[max(first - 1, 0)..first + 1] { piece.boundary = :scene }
     }
 
     if passage.pause is :scene {
@@ -214,8 +230,10 @@ fn modeled(pieces: [Piece], limit: Int, unit: Unit, planned_total: Int = 1) -> O
   :posts(bodies)
 }
 
-fn actual(chapter: Str, limit: Size, unit: Unit) -> Outcome {
-  posts = split(chapter, Options { limit, unit, tags: own_tags + own_marks }) catch problem {
+fn actual(chapter: Str, limit: Size, unit: Unit, rule: RuleKind) -> Outcome {
+  var tags = own_tags + own_marks
+  if rule.kind is some(kind) { tags.push(TagRule { name: "hr", kind }) }
+  posts = split(chapter, Options { limit, unit, tags }) catch problem {
     return match problem {
       :no_room(place, length, _, kept) => :no_room(place, length, kept)
       :impossible_break(place) => :impossible_break(place)
@@ -232,6 +250,7 @@ test "posts and refusals are exactly the model's" (
   marks: Marks,
   first_limit: u8,
   unit: Unit,
+  rule: RuleKind,
 ) {
   var pieces = pieces_of(passages)
   if each(false, true) { add_marks(edit pieces, marks) }
@@ -240,7 +259,7 @@ test "posts and refusals are exactly the model's" (
   var limit: Size = first_limit
   loop {
     expected = modeled(pieces, limit, unit)
-    expect actual(typed(pieces), limit, unit) == expected
+    expect actual(typed(pieces), limit, unit, rule) == expected
     limit = match expected {
       :posts(_) | :impossible_break(_) => break
       :no_room(_, length, _) => length
