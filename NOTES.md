@@ -20,11 +20,13 @@
 13. A title isn't in its post's text, takes none of its room, and never gets my chapter refused.
 14. What I make transparent is never in a title.
 15. Code, a silent line of dialogue and brackets that are only text never make a scene change.
+16. My `[hr]` tag is a scene change, whether or not I declare it.
 
 ## Other rules
 - From best to worst, a break is at a scene change, a paragraph, a line that ends a sentence or a list's item, a sentence, a clause, a word or a character. The latest of the best kind wins.
 - If the rest of the chapter fits, or the rest up to the author's next break, it all goes in one post. Otherwise, in the first third of a post's room, no break counts for more than a sentence's end.
 - A scene change is `[hr]`, or a line of ornaments such as `* * *`, `---`, `#` or `oOo`, whatever invisible characters it has. The divider ends the earlier post if it fits, and otherwise starts the next.
+- Declaring `hr` as a `Block`, a `Span` or an `Embed` changes no break beside `[hr][/hr]`, which may be all that a post shows. A declared one has to be closed, and may have a value. Text inside it is divided as that kind's is, but no break comes just inside either tag. Declared as a `Literal`, it's code, and no scene change.
 - A line with any visible character inside a `Literal` is never a line of ornaments, and is divided like any other text there. A divider just before or after the code still counts.
 - A line is speech, and no scene change, if its visible text starts with one dash (`-`, `–`, `—` or `―`), has a period, and has no other ornament, as in `— ...` or `— X.` Here too, `oOo` and `xXx` are ornaments.
 - Inside a `Literal` or an address, or when declared as `PlainText`, `[hr]`, `[*]` and their closing tags count for no more than any other text in brackets. Nor does one with a tag inside it, such as `[[i]hr[/i]]`. An undeclared `[*]` anywhere else starts an item.
@@ -53,6 +55,7 @@
 Here `split` is a `Break`, and `keep` is a `Keep`.
 - Breaks and unknown pairs are found in the chapter with its marks taken out. A line of only marks and ASCII whitespace goes whole, up to and including its line feed.
 - Visible text is anything but known tags and whitespace, which here includes no-break and zero-width spaces. An image's address and an unknown tag's brackets are visible.
+- A declared `[hr]` that's a scene change is visible too, so a mark can put it in either post. A `[split]` between that tag and any text inside it is refused.
 - A `[split]` before a kept passage's first visible character, or after its last, is at its edge and not inside it. One between a letter and its accent, or inside an emoji, is refused.
 - A kept passage with no visible text does nothing, and no refusal names it. Of nested ones, a refusal names the outermost.
 - An attribute or an empty value counts as a mark's value, so `[split a=1]` and `[keep=]` are refused. `[split up]` and `[keep out]` are story text.

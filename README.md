@@ -105,6 +105,7 @@ Each post has a `title` for its subject line, in plain text. It's as many whole 
 ## Scene changes
 A scene change is `[hr]`, or a line of ornaments such as `* * *`, `---` or `oOo`. The divider ends the earlier post if it fits, and otherwise starts the next.
 
+- **`[hr]` still counts if you declare it** as a `Block`, a `Span` or an `Embed`. Then it has to be closed, as in `[hr][/hr]`. The marks take it for visible text.
 - **A line that shows any code isn't a line of ornaments,** so a box's border is divided like any other text there.
 - **Nor is a silent line of dialogue,** such as `— ...`.
 - **An `[hr]` or `[*]` that's only text counts for no more than other brackets.** That's one in code or an address, or one that you declare as `PlainText`.

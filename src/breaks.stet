@@ -1,13 +1,14 @@
 // Lists every point where a chapter could be divided.
 //
 // Between two visible characters there's a gap, of any whitespace and tags. A gap has at most one
-// break, so every post has something to show, and no break is ever inside a tag.
+// break, so every post has something to show, and no break is ever inside a tag. A declared rule
+// is something to show, so it has a gap on each side.
 
 part proofs/breaks
 
 import unicode
 import ./dialect { TagKind }
-import ./markup { Markup, Span, Tag, can_break_between, is_between, is_outside }
+import ./markup { Markup, Span, Tag, can_break_between, is_between, is_outside, lists_every_tag }
 import ./prose { Boundary, Origin, Seen, add_origins, boundary_between }
 import ./reader { can_break_at }
 
@@ -73,23 +74,20 @@ fn breaks_in_gaps(markup: Markup) -> List<Break> {
   seen = Seen { text: visible, origins }
   starts = character_starts(visible)
   var breaks = List<Break>()
-  var visible_gap_start: Size? = none  // This is none until the first visible character.
+  var visible_gap_start: Size? = none  // This is none at the start of the chapter or of a rule.
   var best_cut: Cut? = none
   var is_indentation = false  // Whether the gap had a line break in an earlier run.
 
-  for index, run in runs {
-    invariant are_before(
-      breaks,
-      best_cut,
-      markup,
-      if index == 0 { 0 } else { runs[index - 1].end() },
-    )
-    invariant if visible_gap_start is not none {
-      best_cut is some(cut) and margin_of(markup.text) < cut.at
-    }
+  prove every tag in markup.tags { margin_of(markup.text) < tag.start + tag.source.size } by {
+    lists_every_tag(markup.tags, markup.text, markup.rules, markup.text.size)
+  }
 
-    invariant if visible_gap_start is some(start) {
-      index > 0 and start <= runs[index - 1].visible_end() and visible.is_boundary(start)
+  for index, run in runs {
+    invariant are_before(breaks, best_cut, markup, runs.get(index)?.start else markup.text.size)
+    invariant if visible_gap_start is some(start) and runs.get(index) is some(next) {
+      margin_of(markup.text) < earliest(best_cut, next.start)
+        and start <= next.visible_start
+        and visible.is_boundary(start)
     }
 
     prove every position in run.start..=run.end() { is_between(markup.tags, position) }
@@ -127,8 +125,21 @@ fn breaks_in_gaps(markup: Markup) -> List<Break> {
       at += piece.size
     }
 
-    best_cut = better_cut(best_cut, run.cut(gap_start, at, is_indentation))
-    if run.text[gap_start..].has('\n') { is_indentation = true }
+    last_cut = better_cut(best_cut, run.cut(gap_start, at, is_indentation))
+    if markup.tags.get(index) is some(tag) and tag.is_rule() {
+      if tag.is_opening and visible_gap_start is some(start) {
+        boundary = boundary_between(seen, start, run.visible_start + run.text.size)
+        breaks.push(Break { at: last_cut.at, boundary })
+      }
+
+      // No break comes just inside either tag, since that would draw the rule in both posts.
+      best_cut = none
+      is_indentation = false
+      visible_gap_start = if tag.is_opening { none } else { runs[index + 1].visible_start }
+    } else {
+      best_cut = last_cut
+      if run.text[gap_start..].has('\n') { is_indentation = true }
+    }
   }
 
   breaks
@@ -152,8 +163,8 @@ fn character_starts(text: Str) -> List<Bool> {
   starts
 }
 
-// Returns the text as a reader sees it, where a block's tags are paragraph breaks. With it come its
-// runs, and the origin of each of its bytes.
+// Returns the text as a reader sees it, its runs, and the origin of each of its bytes. A block's
+// tags are paragraph breaks there, and a declared rule is spelled as an undeclared one is.
 fn strip_tags(markup: Markup) -> (Text, List<Run>, List<Origin>) {
   claim result.1.size == markup.tags.size + 1 and result.2.size == result.0.size
   claim every index, run in result.1 { run.comes_before_tag(markup, index) and run.is_in(result.0) }
@@ -172,8 +183,14 @@ fn strip_tags(markup: Markup) -> (Text, List<Run>, List<Origin>) {
     runs.push(Run { text, start, visible_start: visible.size, depth })
     visible.add(text)
     add_origins(edit origins, text, opened_by, markup.dialect)
-    if tag.kind is :block { visible.add("\n\n") }
-    origins.grow_to(visible.size, :prose)
+    if tag.is_rule() {
+      visible.add(if tag.is_opening { "[hr]" } else { "[/hr]" })
+      origins.grow_to(visible.size, :separator)
+    } else if tag.kind is :block {
+      visible.add("\n\n")
+      origins.grow_to(visible.size, :prose)
+    }
+
     start = tag.end()
     opened_by = if tag.is_opening { tag.kind } else { none }
     depth += if tag.is_opening { 1 } else { -1 }

@@ -24,6 +24,11 @@ pub data Tag { start: Size, source: Str, name: Str, kind: TagKind, is_opening: B
 
 pub fn Tag.end(self) -> Size { @start + @source.size }
 
+// A declared `hr` draws a line across the page, unless it's declared as code.
+pub fn Tag.is_rule(self) -> Bool {
+  @kind is :block | :span | :embed and @name.equals_no_case_ascii("hr")
+}
+
 pub type Markup {
   pub readonly text: Str,
   pub readonly tags: List<Tag>,

@@ -155,7 +155,8 @@ pub spec fn Plan.is_first_kept(self, kept: Place?, chapter: [u8], start: Int, en
   }
 }
 
-// Says for each byte whether it starts a character that's neither blank nor in a tag.
+// Says for each byte whether it starts a character that's neither blank nor in a tag. A rule's
+// opening tag counts as text, since a reader sees its line.
 fn visible_starts(markup: Markup) -> List<Bool> {
   claim result.size == markup.text.size
   claim every at, starts in result { starts == is_visible(markup, at) }
@@ -164,7 +165,10 @@ fn visible_starts(markup: Markup) -> List<Bool> {
     markup.text.bytes.decode_char(at) is some((c, _)) and not is_blank(c)
   })
 
-  for tag in markup.tags { starts[tag.start..tag.end()].fill(false) }
+  for tag in markup.tags {
+    if not (tag.is_opening and tag.is_rule()) { starts[tag.start..tag.end()].fill(false) }
+  }
+
   starts
 }
 

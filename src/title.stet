@@ -5,7 +5,7 @@ part proofs/title
 import unicode
 import ./dialect { Dialect, TagRule, meaning, needs_no_closing }
 import ./length { counted, length_of }
-import ./markup { Markup, Tag, are_all_tags, sources }
+import ./markup { Markup, Tag, lists_every_tag, sources }
 import ./reader {
   Reader, is_in_address, is_unbroken, is_verbatim, passes_tag, passes_text, reader_at, token_at,
 }

@@ -8,14 +8,22 @@ import ./reader { asks_for_break }
 import ./story { Story }
 import ./unmarking { story_position }
 
-// A character starts here that's neither blank nor in a tag.
+// A character starts here that's neither blank nor in a tag, other than one that opens a rule.
 pub spec fn is_visible(markup: Markup, at: Int) -> Bool {
   opaque
 
   0 <= at < markup.text.size
     and markup.text.bytes.decode_char(at) is some((c, _))
     and not is_blank_char(Int(c))
-    and every tag in markup.tags { not tag.start <= at < tag.start + tag.source.size }
+    and every tag in markup.tags {
+      opens_rule(tag) or not tag.start <= at < tag.start + tag.source.size
+    }
+}
+
+spec fn opens_rule(tag: Tag) -> Bool {
+  tag.is_opening
+    and tag.name.bytes is ['h' | 'H', 'r' | 'R']
+    and tag.kind is :block | :span | :embed
 }
 
 pub spec fn has_visible(markup: Markup, start: Int, end: Int) -> Bool {

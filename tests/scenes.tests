@@ -93,3 +93,19 @@ test "a declared rule still has to be closed" {
     ..,
   })
 }
+
+test "a declared rule may have a value, and stays with any text inside it" {
+  tags = [TagRule { name: "hr", kind: each(:block, :span, :embed) }]
+  rule = each("[hr=50%][/hr]", "[hr] Day[/hr]")
+  expect parts("She came home.{rule}Dawn.", 37, tags)
+    == [("She came home.{rule}", :scene), ("Dawn.", :chapter)]
+  expect parts("She came home.{rule}Dawn.", 36, tags)
+    == [("She came home.", :scene), ("{rule}Dawn.", :chapter)]
+}
+
+test "the author's marks say which post a rule is in" {
+  tags = each_rule()
+  expect parts("One.[hr][/hr][split]Two.", 25, tags)[0] == ("One.[hr][/hr]", :author)
+  expect parts("One.[split][hr][/hr]Two.", 25, tags)[0] == ("One.", :author)
+  expect parts("One.[keep][hr][/hr]Two.[/keep]", 25, tags)[0] == ("One.", :scene)
+}

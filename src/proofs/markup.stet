@@ -137,6 +137,21 @@ proof fn no_more_tags(tags: [Tag], text: [u8], rules: [TagRule], from: Int, to: 
   if from < to { no_more_tags(tags, text, rules, from, to - 1) }
 }
 
+pub proof fn lists_every_tag(tags: [Tag], text: [u8], rules: [TagRule], until: Int) {
+  require 0 <= until <= text.size, are_all_tags(tags, text, rules, until)
+  decreases until
+  claim every tag in tags { tag.is_read_from(text, rules) }
+  claim every at in 0..until {
+    if token_at(text, rules, at) is :opening(_) | :closing(_) {
+      any tag in tags { tag.start == at }
+    }
+  }
+
+  if until == 0 { return }
+  is_tag = token_at(text, rules, until - 1) is :opening(_) | :closing(_)
+  lists_every_tag(if is_tag { tags[..tags.size - 1] } else { tags }, text, rules, until - 1)
+}
+
 // The parser's two lists are all that's needed to tell where a post can end.
 pub proof fn can_break_between(markup: Markup, position: Int) {
   require 0 <= position <= markup.text.size

@@ -86,21 +86,6 @@ proof fn reads_character(post: Markup, open: [Tag], words: [u8], pair: Int, star
   if is_space { passes_no_letters(text, rules, start, end) }
 }
 
-proof fn lists_every_tag(tags: [Tag], text: [u8], rules: [TagRule], until: Int) {
-  require 0 <= until <= text.size, are_all_tags(tags, text, rules, until)
-  decreases until
-  claim every tag in tags { tag.is_read_from(text, rules) }
-  claim every at in 0..until {
-    if token_at(text, rules, at) is :opening(_) | :closing(_) {
-      any tag in tags { tag.start == at }
-    }
-  }
-
-  if until == 0 { return }
-  is_tag = token_at(text, rules, until - 1) is :opening(_) | :closing(_)
-  lists_every_tag(if is_tag { tags[..tags.size - 1] } else { tags }, text, rules, until - 1)
-}
-
 proof fn is_one_character(rest: Str, character: Str) {
   require not rest.is_empty(), character == rest.first_chars(1)
   claim character.size >= 1
