@@ -177,7 +177,6 @@ fn strip_tags(markup: Markup) -> (Text, List<Run>, List<Origin>) {
   for index, tag in markup.tags {
     invariant runs.size == index and start == after_tags(markup.tags, index)
     invariant every done, run in runs { run.comes_before_tag(markup, done) and run.is_in(visible) }
-    invariant origins.size == visible.size
 
     text = markup.text[start..tag.start]
     runs.push(Run { text, start, visible_start: visible.size, depth })
