@@ -1,8 +1,7 @@
 # Notes
 
 ## Open questions
-1. **Should a title stop at a spoiler, or skip it?** The ticket for titles doesn't mention spoilers, but a title is shown in the open, so rule 2 outranks it. For now a title stops, since skipping would turn `She did [spoiler]not[/spoiler] live` into `She did live`. So a post that starts inside a spoiler has an empty title.
-2. **Do you want a way to declare that a tag of your own hides nothing?** A forum's own spoiler is declared as a `Span` or a `Block`, just as its own styles are. So for now a title stops at the text in any of those, and at an unknown pair.
+None.
 
 ## Rules that must always hold
 1. No post is over the limit, counting its reopened tags, note and part number.
@@ -64,6 +63,7 @@ Here `split` is a `Break`, and `keep` is a `Keep`.
 
 ### Titles
 - A title ends before the first word that has anything which may be hidden. That's text in `spoiler`, `spoilers`, `ispoiler` or `hide`, in a transparent `color`, or in a `Span` or `Block` whose name isn't a standard one, and all of an unknown pair other than `[*]` or `[hr]`. A spoiler with no words, such as one around an image, doesn't end it.
+- A title doesn't skip what's hidden and go on, and there's no way to declare that a tag hides nothing.
 - A `color` is transparent if the first word of its value is `transparent`, so spaces around that word, or an attribute after it, change nothing.
 - `[hr]`, `[*]` and their closing tags count as spaces in any case of letters. They stay as text in code, or if they're declared as `PlainText`. So does an undeclared one with more in its brackets, such as `[hr=2]`.
 - A line of ornaments, such as `* * *`, is words like any other, and so is each piece of a word that's divided between posts.

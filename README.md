@@ -163,7 +163,8 @@ For any chapter and options:
 The model is written apart from the parser, in src/spelling.stet, src/reader.stet and src/page.stet. The marks are defined in src/unmarking.stet and src/wishes.stet, and a title in src/wording.stet.
 
 ## What's only tested
-- Finding breaks, and recognizing scene changes, paragraphs and sentences. A slow model, which knows every break in its chapters, has to give exactly the same posts and refusals, with and without marks.
+- Finding breaks, and recognizing scene changes, paragraphs and sentences. A slow model, which knows every break in its chapters, has to give exactly the same posts and refusals, with and without marks, and with `hr` declared or not.
+- That code, a silent line of dialogue and brackets that are only text make no scene change, while a divider beside them does. Each has its own generated chapters.
 - Refusing `[/split]` and a crossed or unclosed `[keep]`, and naming the right mark. Marks are also tried at each byte of generated chapters of stray brackets.
 - That an unknown pair stays in one post, and that no post is blank. Generated chapters are split and shown on a second model forum. They have code, images, links, lists and declared tags, under various notes and labels. Others nest unknown pairs that are spelled in many ways.
 - That a title stops at an unknown pair, and goes on past `[*]…[/*]`. A slow model has to give exactly the same titles for generated chapters.

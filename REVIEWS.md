@@ -104,3 +104,6 @@ These look deliberate, or follow the written rules, but could hurt an author. Ea
 - **A post can be only a divider.** `She came home.\n\nIt was late.\n\n[hr]` at 40 has just `[hr]` in part 2. That also happens before a `[split]`.
 - **Speech can be parted from a named speaker.** `She came home. “Why?” Harry asked in a whisper.` at 40 ends part 1 at `“Why?”` (`Sentence`). `Maj. Carter`, `Det. Bell` and `No. 4` are divided as sentences too.
 - **Some writing has no sentences:** Urdu, with its full stop `۔`, Georgian, and thoughts typed as `<Run away now.>`. Nor does U+2029, or two carriage returns with no line feed, end a paragraph.
+
+## Mended since
+The first review's bugs 1, 2 and 4, and the gaps about transparent text in a title and a box's border in code. The owner chose that other colors hide nothing, and that a line such as `O_O` is still a divider.
