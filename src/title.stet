@@ -3,17 +3,17 @@
 part proofs/title
 
 import unicode
-import ./dialect { Dialect, TagRule, meaning, needs_no_closing }
+import ./dialect { Dialect, TagRule, needs_no_closing }
 import ./length { counted, length_of }
 import ./markup { Markup, Tag, lists_every_tag, sources }
 import ./reader {
   Reader, is_in_address, is_unbroken, is_verbatim, passes_tag, passes_text, reader_at, token_at,
 }
-import ./spelling { after_name, name_in }
+import ./spelling { name_in }
 import ./syntax
 import ./wording {
-  ended, has_spoiler, is_hidden_letter, is_rule_or_item, is_spoiler, is_title, is_title_for,
-  is_title_up_to, parts_words, role_at, separator_end, words_before,
+  ended, has_spoiler, is_hidden_letter, is_spoiler, is_title, is_title_for, is_title_up_to,
+  parts_words, role_at, separator_end, words_before,
 }
 
 // This is in code points, whatever the unit of a post's limit.
