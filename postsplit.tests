@@ -1,15 +1,7 @@
+import ./tests/helpers { parts, refusal }
+
 fn texts(chapter: Str, options: Options) -> List<Text> {
   split(chapter, options).map(post => post.text)
-}
-
-// Each post's story, without its label, and how it ends.
-fn parts(chapter: Str, limit: Size) -> List<(Text, Boundary)> {
-  split(chapter, Options { limit }).map(post => (copy chapter[post.start..post.end], post.ends_at))
-}
-
-fn refusal(chapter: Str, options: Options) -> Text {
-  _ = split(chapter, options) catch problem { return "{problem}" }
-  "not refused"
 }
 
 expect texts("Hello.\n", Options { limit: 16 }) == ["Part 1/1\n\nHello."]

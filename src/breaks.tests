@@ -1,3 +1,4 @@
+import ../tests/helpers { in_italics, without_italics }
 import ./dialect { Dialect }
 import ./markup { parse }
 
@@ -61,28 +62,16 @@ table Atom | typed: Str {
 }
 
 // Each atom may have a tag before it, which opens or closes italics.
-fn in_italics(atoms: [(Bool, Atom)]) -> Text {
-  var text = "", is_open = false
-  for (has_tag, atom) in atoms {
-    if has_tag {
-      text.add(if is_open { "[/i]" } else { "[i]" })
-      is_open = not is_open
-    }
-
-    text.add(atom.typed)
-  }
-
-  if is_open { text + "[/i]" } else { text }
+fn typed(atoms: [(Bool, Atom)]) -> Text {
+  in_italics(atoms.map(((has_tag, atom)) => (has_tag, copy atom.typed)))
 }
-
-fn without_tags(text: Str) -> Text { text.replace("[i]", "").replace("[/i]", "") }
 
 fn without_blanks(text: Str) -> List<Char> { text.char_list().filter(c => not "{c}".is_blank()) }
 
 test "each part between breaks has one character that a reader sees" (atoms: List<(Bool, Atom)>) {
-  text = in_italics(atoms)
-  seen = unicode.graphemes(without_tags(text)).list().filter(c => not c.is_blank())
-  parts = without_tags(marked(text)).split_text("¦").list().filter(part => not part.is_blank())
+  text = typed(atoms)
+  seen = unicode.graphemes(without_italics(text)).list().filter(c => not c.is_blank())
+  parts = without_italics(marked(text)).split_text("¦").list().filter(part => not part.is_blank())
   expect parts.size == seen.size
   for index, part in parts { expect without_blanks(part) == without_blanks(seen[index]) }
 }
@@ -94,7 +83,7 @@ test "a line keeps its indentation when the line break before it is inside a tag
 
 // What's inside a tag stays with that tag, so only the indentation after the last `[/i]` counts.
 test "no line loses its indentation" (atoms: List<(Bool, Atom)>) {
-  for line in marked(in_italics(atoms)).lines()[1..] {
+  for line in marked(typed(atoms)).lines()[1..] {
     (margin, words) =
       unicode.split_prefix_where(line, c => c is ' ' | '\u{3000}' | '[' | '/' | 'i' | ']' | '¦')
     indentation = margin.split_text("[/i]").list().last() else panic("a split has a part")

@@ -6,6 +6,7 @@ import ../src/length { Unit }
 import ../src/place { Place }
 import ../src/prose { Boundary }
 import ./forum { Style, forum_length, own_marks, own_tags }
+import ./helpers { place_after }
 
 table Wrapping | style: Style    | is_block: Bool {
   spoiler      | :titled_spoiler | false
@@ -151,11 +152,6 @@ fn posted(pieces: [Piece]) -> Text { pieces.map(piece => piece.source + piece.sp
 // Returns where this text is first typed in a piece.
 fn place_in(pieces: [Piece], index: Size, text: Str) -> Place {
   place_after(typed(pieces[..index]) + typed(pieces[index..index + 1]).cut_text(text).0)
-}
-
-fn place_after(text: Str) -> Place {
-  lines = text.split('\n').list().map(line => line.char_count())
-  Place { line: lines.size, column: lines[lines.size - 1] + 1 }
 }
 
 fn body_of(pieces: [Piece], first: Size, last: Size) -> Text {

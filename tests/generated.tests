@@ -8,6 +8,7 @@ import ../src/place { place_of }
 import ./forum {
   Sight, Step, chapter_of, forum_length, own_marks, own_tags, shown, split_raising_limit,
 }
+import ./helpers { problem_with, without_heading }
 
 table Note  | typed: Str                             | posted: Str {
   absent    | ""                                     | ""
@@ -86,7 +87,7 @@ test "a post ends at each marked break, and no mark is posted" (steps: List<Step
   var posted = List<Sight>(), ends = List<Int>()
   for post in split_raising_limit(chapter, edit options) {
     expect post.text.char_count() <= options.limit
-    posted.append(shown(post.text.cut('\n').1 else panic("there's no label")))
+    posted.append(shown(without_heading(post)))
     if post.ends_at is :author { ends.push(posted.size) }
   }
 
@@ -160,7 +161,7 @@ test "a break never makes a tag out of stray brackets, or unmakes one" (picks: P
   chapter = chapter_of_fragments(picks)
   var options = Options { limit: limit % 64 }
   posts = split_raising_limit(chapter, edit options)
-  story = posts.flat_map(post => reparsed(post.text.cut('\n').1 else panic("there's no label")))
+  story = posts.flat_map(post => reparsed(without_heading(post)))
   expect story == reparsed(chapter)
 }
 
@@ -192,7 +193,7 @@ test "marks that ask nothing change nothing, unless they're in a tag" (picks: Fe
     // The `[/i` of `[/ix` is a broken tag until its mark is taken out.
     if is_in_tag or ["[/i", "[/code"].any(part => chapter[..at].ends_with(part)) {
       error = MarkupError { flaw: :mark_in_tag, tag: "keep", place: place_of(chapter, at) }
-      expect refusal(marked, options) == Problem.broken_chapter(error)
+      expect problem_with(marked, options) == Problem.broken_chapter(error)
     } else {
       expect split(marked, options) == expected.map(post => Post {
         ..post,
@@ -201,9 +202,4 @@ test "marks that ask nothing change nothing, unless they're in a tag" (picks: Fe
       })
     }
   }
-}
-
-fn refusal(chapter: Str, options: Options) -> Problem? {
-  _ = split(chapter, options) catch problem { return problem }
-  none
 }

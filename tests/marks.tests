@@ -1,22 +1,10 @@
 // Examples of the author's marks, which end a post or keep a passage in one.
 
 import ../postsplit { Options, split }
-import ../src/prose { Boundary }
 import ./forum { own_marks }
+import ./helpers { parts, refusal }
 
 const usual = Options { limit: 1_000, tags: own_marks }
-
-// Each post's story, without its label, and how it ends.
-fn parts(chapter: Str, limit: Size = 1_000) -> List<(Text, Boundary)> {
-  split(chapter, Options { ..usual, limit }).map(post => {
-    (copy (post.text.cut_text("\n\n").1 else panic("there's no label")), post.ends_at)
-  })
-}
-
-fn refusal(chapter: Str, options: Options = usual) -> Text {
-  _ = split(chapter, options) catch problem { return "{problem}" }
-  "not refused"
-}
 
 test "a mark in the note or the label is refused" {
   expect refusal("Hi.", Options { ..usual, note: "CW: [split]grief" })
@@ -33,16 +21,17 @@ test "the note can show a mark as code" {
 const song = "She sang to us.\n\n[keep]\nRoses are red.\n\nThe sea is gray.\n[/keep]\n\nWe left."
 
 test "marks take no room" {
-  expect parts(song, 69)
+  expect parts(song, 69, own_marks)
     == [("She sang to us.\n\nRoses are red.\n\nThe sea is gray.\n\nWe left.", :chapter)]
 }
 
 test "a mark in code is posted as it's typed" {
-  expect parts("Type [code][split][/code] here.") == [("Type [code][split][/code] here.", :chapter)]
+  expect parts("Type [code][split][/code] here.", 1_000, own_marks)
+    == [("Type [code][split][/code] here.", :chapter)]
 }
 
 test "a mark that would close a spoiler early is refused" {
-  expect refusal("[spoiler]A[/spoi[keep]ler] B[/keep][/spoiler]")
+  expect refusal("[spoiler]A[/spoi[keep]ler] B[/keep][/spoiler]", usual)
     == "in the chapter, line 1, column 17: taking out this keep mark would make or change a tag"
 }
 
@@ -60,7 +49,7 @@ test "an unknown pair is found without the marks, and placed with them" {
 }
 
 test "a kept passage stays in one post" {
-  expect parts(song, 42) == [
+  expect parts(song, 42, own_marks) == [
     ("She sang to us.", :paragraph),
     ("Roses are red.\n\nThe sea is gray.", :paragraph),
     ("We left.", :chapter),
@@ -68,15 +57,20 @@ test "a kept passage stays in one post" {
 }
 
 test "a kept passage nests inside a spoiler or another" {
-  expect parts("[spoiler]A. [keep]B! [keep]C![/keep] D![/keep][keep]E![/keep][/spoiler]", 37) == [
-    ("[spoiler]A.[/spoiler]", :word),
-    ("[spoiler]B! C! D![/spoiler]", :character),
-    ("[spoiler]E![/spoiler]", :chapter),
-  ]
+  expect parts(
+    "[spoiler]A. [keep]B! [keep]C![/keep] D![/keep][keep]E![/keep][/spoiler]",
+    37,
+    own_marks,
+  )
+    == [
+      ("[spoiler]A.[/spoiler]", :word),
+      ("[spoiler]B! C! D![/spoiler]", :character),
+      ("[spoiler]E![/spoiler]", :chapter),
+    ]
 }
 
 test "the whitespace and tags at a kept passage's edges aren't kept" {
-  expect parts("One.[keep] [b]Two.[/b]\n\n[/keep]Six.", 21)
+  expect parts("One.[keep] [b]Two.[/b]\n\n[/keep]Six.", 21, own_marks)
     == [("One.", :sentence), ("[b]Two.[/b]", :paragraph), ("Six.", :chapter)]
 }
 
@@ -101,40 +95,43 @@ test "a refusal doesn't name a passage that's beside its piece" {
 
 test "a marked break ends a post, even if the rest would fit" {
   chapter = "The door opened.\n\n[split]\n\nNobody was there."
-  expect parts(chapter) == [("The door opened.", :author), ("Nobody was there.", :chapter)]
+  expect parts(chapter, 1_000, own_marks)
+    == [("The door opened.", :author), ("Nobody was there.", :chapter)]
   expect split(chapter, usual).map(post => (post.start, post.end)) == [(0, 16), (27, 44)]
   expect split(chapter, Options { limit: 1_000 }).map(post => post.text)
     == ["Part 1/1\n\n{chapter}"]
 }
 
 test "tags are closed and reopened at a marked break" {
-  expect parts("[spoiler=End]It was [i]you[SPLIT] all along.[/i][/spoiler]") == [
+  expect parts("[spoiler=End]It was [i]you[SPLIT] all along.[/i][/spoiler]", 1_000, own_marks) == [
     ("[spoiler=End]It was [i]you[/i][/spoiler]", :author),
     ("[spoiler=End][i]all along.[/i][/spoiler]", :chapter),
   ]
 }
 
 test "marked breaks only count between visible text" {
-  expect parts("[split]One. [b][split][split]Two.[/b][split]")
+  expect parts("[split]One. [b][split][split]Two.[/b][split]", 1_000, own_marks)
     == [("One.", :author), ("[b]Two.[/b]", :chapter)]
-  expect parts("\u{3000}[b][split]One.[split][/b]\u{a0}")
+  expect parts("\u{3000}[b][split]One.[split][/b]\u{a0}", 1_000, own_marks)
     == [("\u{3000}[b]One.[/b]\u{a0}", :chapter)]
-  expect parts("[split]\n[keep][/keep]") == []
+  expect parts("[split]\n[keep][/keep]", 1_000, own_marks) == []
 }
 
 test "what's before a marked break is only divided if it doesn't fit" {
   chapter = "It rained.\n\n***\n\nDawn came[split] late."
-  expect parts(chapter, 36) == [("It rained.\n\n***\n\nDawn came", :author), ("late.", :chapter)]
-  expect parts(chapter, 35)
+  expect parts(chapter, 36, own_marks)
+    == [("It rained.\n\n***\n\nDawn came", :author), ("late.", :chapter)]
+  expect parts(chapter, 35, own_marks)
     == [("It rained.\n\n***", :scene), ("Dawn came", :author), ("late.", :chapter)]
 }
 
 test "a marked break outranks the rules for words and French marks" {
-  expect parts("« [split]Ou[split]i »") == [("«", :author), ("Ou", :author), ("i »", :chapter)]
+  expect parts("« [split]Ou[split]i »", 1_000, own_marks)
+    == [("«", :author), ("Ou", :author), ("i »", :chapter)]
 }
 
 test "a marked break may be at a kept passage's edge" {
-  expect parts("One.[keep][split] Two. [split][/keep]Six.")
+  expect parts("One.[keep][split] Two. [split][/keep]Six.", 1_000, own_marks)
     == [("One.", :author), ("Two.", :author), ("Six.", :chapter)]
 }
 

@@ -4,6 +4,7 @@ import ../src/breaks { find_breaks }
 import ../src/dialect { Dialect }
 import ../src/markup { parse }
 import ../src/prose { Boundary }
+import ./helpers { in_italics, without_italics }
 
 // These go outside any others, so that each mark is a word of its own.
 table SpacedQuotes | opening: Str | closing: Str {
@@ -60,27 +61,12 @@ fn Phrase.boundary_before(self, next: Phrase) -> Boundary {
   if not @ends_line { @ending.boundary } else if is_stop { :line } else { :clause }
 }
 
-// Opens or closes italics before each character whose turn in the pattern is true.
-fn in_italics(text: Str, pattern: [Bool]) -> Text {
-  var output = "", is_open = false
-  for index, c in text.char_list() {
-    if not pattern.is_empty() and pattern[index % pattern.size] {
-      output.add(if is_open { "[/i]" } else { "[i]" })
-      is_open = not is_open
-    }
-
-    output.push_char(c)
-  }
-
-  if is_open { output + "[/i]" } else { output }
-}
-
 // Divides a chapter at each break that's better than a character's, and returns what's seen.
 fn phrases_in(chapter: Str) -> List<(Text, Boundary)> {
   var phrases = List<(Text, Boundary)>(), start = 0
   for found in find_breaks(parse(chapter, Dialect([]))) {
     if found.boundary is :character { continue }
-    seen = chapter[start..found.at].replace("[i]", "").replace("[/i]", "")
+    seen = without_italics(chapter[start..found.at])
     phrases.push((seen.trim(), found.boundary))
     start = found.at
   }
@@ -101,5 +87,11 @@ test "a quotation keeps its marks, and its pause comes after them" (
     expected.push((phrase.typed().trim(), boundary))
   }
 
-  expect phrases_in(in_italics(chapter, italics)) == expected
+  // The pattern of italics repeats through the chapter.
+  var characters = List<(Bool, Text)>()
+  for index, c in chapter.char_list() {
+    characters.push((not italics.is_empty() and italics[index % italics.size], "{c}"))
+  }
+
+  expect phrases_in(in_italics(characters)) == expected
 }

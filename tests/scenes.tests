@@ -1,17 +1,9 @@
 // Examples of what's a scene change, and of what only looks like one.
 
-import ../postsplit { Options, split }
 import ../src/dialect { TagKind, TagRule }
 import ../src/markup { MarkupError }
-import ../src/prose { Boundary }
 import ./forum { own_marks }
-
-// Each post's story, without its label, and how it ends.
-fn parts(chapter: Str, limit: Size, tags: [TagRule] = []) -> List<(Text, Boundary)> {
-  split(chapter, Options { limit, tags }).map(post => {
-    (copy (post.text.cut_text("\n\n").1 else panic("there's no label")), post.ends_at)
-  })
-}
+import ./helpers { parts }
 
 test "a box in code keeps its border" {
   box = "[code]\n+-------+\n| HP 10 |\n| MP 20 |\n+-------+\n[/code]"

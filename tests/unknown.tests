@@ -1,7 +1,8 @@
 // Splits chapters that have pairs of tags which the library hasn't been told of.
 
-import ../postsplit { Options, split }
+import ../postsplit { Options }
 import ./forum { split_raising_limit }
+import ./helpers { place_after, refusal }
 
 // Some forum might take any of these for a spoiler.
 table Pair     | opening: Str           | closing: Str {
@@ -79,11 +80,6 @@ table Gap   | typed: Str {
   paragraph | "\n\n"
 }
 
-fn place_after(text: Str) -> Text {
-  lines = text.split('\n').list()
-  "line {lines.size}, column {lines[lines.size - 1].char_count() + 1}"
-}
-
 // With no more pieces than this, every label is as long as the first.
 type Pieces = List<(Piece, Gap)> where it.size <= 9
 
@@ -103,17 +99,12 @@ test "a refusal names the first pair in its piece, and no other" (pieces: Pieces
         expected.add("; it holds the undeclared tag [{tag}], which closes at {closing}")
       }
 
-      expect refusal(chapter, limit) == expected
+      expect refusal(chapter, Options { limit }) == expected
       limit = needed
     }
 
     before.add(piece.typed(index) + gap.typed)
   }
 
-  expect refusal(chapter, limit) is none
-}
-
-fn refusal(chapter: Str, limit: Size) -> Text? {
-  _ = split(chapter, Options { limit }) catch problem { return "{problem}" }
-  none
+  expect refusal(chapter, Options { limit }) is none
 }
