@@ -1,8 +1,4 @@
-import ./tests/helpers { parts, refusal }
-
-fn texts(chapter: Str, options: Options) -> List<Text> {
-  split(chapter, options).map(post => post.text)
-}
+import ./tests/helpers { refusal, texts }
 
 expect texts("Hello.\n", Options { limit: 16 }) == ["Part 1/1\n\nHello."]
 expect texts(" \n", Options { limit: 16 }) == []
@@ -33,18 +29,6 @@ test "posts make room when their numbers gain a digit" {
   expect texts("a".repeat(48), options).last() == "Part 16/16\n\naaa"
   expect texts("a".repeat(298), options).last() == "Part 298/298\n\na"
   expect split("a".repeat(1_000), options) fails :heading_too_long(16)
-}
-
-test "a forum's own spoiler is kept whole until it's declared" {
-  chapter = "[blur]He lied. She knew.[/blur]"
-  expect split(chapter, Options { limit: 35 }) fails :no_room(
-    Place { line: 1, column: 1 },
-    41,
-    some(UnknownPair { name: "blur", closes_at: Place { line: 1, column: 25 } }),
-    none,
-  )
-  expect texts(chapter, Options { limit: 35, tags: [TagRule { name: "blur", kind: :span }] })
-    == ["Part 1/2\n\n[blur]He lied.[/blur]", "Part 2/2\n\n[blur]She knew.[/blur]"]
 }
 
 test "a refusal says what to mend" {
@@ -95,56 +79,4 @@ test "a link that has attributes or an empty value keeps its address whole" {
   options = Options { limit: link.size + 3, label: `{part}` }
   expect texts("See:{link}", options) == ["1\n\nSee:", "2\n\n{link}"]
   expect split(link, Options { ..options, limit: link.size + 2 }) fails :no_room(_, _, none, none)
-}
-
-test "an unknown pair stays in one post, even if it's unclear what closes it" {
-  chapter = each(
-    "[blur]He lied. She knew.[/blur ]",
-    "[blur=End]He lied. She knew.[/blur=End]",
-    `[blur="[/blur]"]He lied. She knew.[/blur]`,
-    "[*]He lied. [*]She knew.[/*] He left.[/*]",
-  )
-  options = Options { limit: chapter.size + 2, label: `{part}` }
-  expect split(chapter, options) fails :no_room(Place { line: 1, column: 1 }, _, some(_), none)
-}
-
-test "a French quotation keeps its closing mark" {
-  expect parts("Il dit : « Oui. » Elle partit sans un mot de plus.", 45)
-    == [("Il dit : « Oui. »", :sentence), ("Elle partit sans un mot de plus.", :chapter)]
-  expect parts("« Tu viens ? », demanda-t-il sans la regarder.", 42)
-    == [("« Tu viens ? »,", :clause), ("demanda-t-il sans la regarder.", :chapter)]
-}
-
-test "a French quotation keeps its opening mark" {
-  expect parts("Elle lut le mot « demain » sur le mur.", 32)
-    == [("Elle lut le mot", :word), ("« demain » sur le mur.", :chapter)]
-}
-
-test "a German quotation ends its sentence" {
-  speech = each("„Geh jetzt.“", "»Geh jetzt.«")
-  expect parts("{speech} Sie blieb an der Tür stehen.", 40)
-    == [(copy speech, :sentence), ("Sie blieb an der Tür stehen.", :chapter)]
-}
-
-test "opening marks still open" {
-  expect parts("Sie blieb stehen. »Geh jetzt nach Hause.«", 40)
-    == [("Sie blieb stehen.", :sentence), ("»Geh jetzt nach Hause.«", :chapter)]
-  expect parts("他走了。“你好吗我的朋友”", 20)
-    == [("他走了。", :sentence), ("“你好吗我的朋友”", :chapter)]
-}
-
-test "a refusal names the unknown pair, and says where it ends" {
-  chat = "[User joined]\n\nAnn waved at us.\n\nBob waved back.\n\nThanks to [user=1]Ann[/user]."
-  expect refusal(chat, Options { limit: 60 })
-    == "what's at line 1, column 1 can't be divided, and needs a post of 88; "
-      + "it holds the undeclared tag [User], which closes at line 7, column 22"
-  expect refusal("Hi.\n[i][blur]One.[/blur ] Two. [blur]Three.[/blur][/i]", Options { limit: 45 })
-    == "what's at line 2, column 1 can't be divided, and needs a post of 60; "
-      + "it holds the undeclared tag [blur], which closes at line 2, column 40"
-}
-
-test "a refusal doesn't name a pair that's no part of the piece" {
-  chapter = "[img]https://example.org/a-long-name.png[/img] [blur]Hi.[/blur]"
-  expect refusal(chapter, Options { limit: 45 })
-    == "what's at line 1, column 1 can't be divided, and needs a post of 56"
 }

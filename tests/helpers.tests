@@ -5,6 +5,10 @@ import ../src/dialect { TagRule }
 import ../src/place { Place }
 import ../src/prose { Boundary }
 
+pub fn texts(chapter: Str, options: Options) -> List<Text> {
+  split(chapter, options).map(post => post.text)
+}
+
 // What a post has after its note and its label, neither of which may have a blank line.
 pub fn without_heading(post: Post) -> Text {
   post.text.cut_text("\n\n").1 else panic("there's no label")

@@ -1,10 +1,35 @@
-// Looks for the breaks in chapters of quotations, which are built so that every pause is known.
+// Looks for the breaks around quotations, in examples and in chapters whose every pause is known.
 
 import ../src/breaks { find_breaks }
 import ../src/dialect { Dialect }
 import ../src/markup { parse }
 import ../src/prose { Boundary }
-import ./helpers { in_italics, without_italics }
+import ./helpers { in_italics, parts, without_italics }
+
+test "a French quotation keeps its closing mark" {
+  expect parts("Il dit : « Oui. » Elle partit sans un mot de plus.", 45)
+    == [("Il dit : « Oui. »", :sentence), ("Elle partit sans un mot de plus.", :chapter)]
+  expect parts("« Tu viens ? », demanda-t-il sans la regarder.", 42)
+    == [("« Tu viens ? »,", :clause), ("demanda-t-il sans la regarder.", :chapter)]
+}
+
+test "a French quotation keeps its opening mark" {
+  expect parts("Elle lut le mot « demain » sur le mur.", 32)
+    == [("Elle lut le mot", :word), ("« demain » sur le mur.", :chapter)]
+}
+
+test "a German quotation ends its sentence" {
+  speech = each("„Geh jetzt.“", "»Geh jetzt.«")
+  expect parts("{speech} Sie blieb an der Tür stehen.", 40)
+    == [(copy speech, :sentence), ("Sie blieb an der Tür stehen.", :chapter)]
+}
+
+test "opening marks still open" {
+  expect parts("Sie blieb stehen. »Geh jetzt nach Hause.«", 40)
+    == [("Sie blieb stehen.", :sentence), ("»Geh jetzt nach Hause.«", :chapter)]
+  expect parts("他走了。“你好吗我的朋友”", 20)
+    == [("他走了。", :sentence), ("“你好吗我的朋友”", :chapter)]
+}
 
 // These go outside any others, so that each mark is a word of its own.
 table SpacedQuotes | opening: Str | closing: Str {

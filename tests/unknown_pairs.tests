@@ -1,8 +1,50 @@
 // Splits chapters that have pairs of tags which the library hasn't been told of.
 
-import ../postsplit { Options }
+import ../postsplit { Options, split }
+import ../src/dialect { TagRule }
+import ../src/pairs { UnknownPair }
+import ../src/place { Place }
 import ./forum { split_raising_limit }
-import ./helpers { place_after, refusal }
+import ./helpers { place_after, refusal, texts }
+
+test "a forum's own spoiler is kept whole until it's declared" {
+  chapter = "[blur]He lied. She knew.[/blur]"
+  expect split(chapter, Options { limit: 35 }) fails :no_room(
+    Place { line: 1, column: 1 },
+    41,
+    some(UnknownPair { name: "blur", closes_at: Place { line: 1, column: 25 } }),
+    none,
+  )
+  expect texts(chapter, Options { limit: 35, tags: [TagRule { name: "blur", kind: :span }] })
+    == ["Part 1/2\n\n[blur]He lied.[/blur]", "Part 2/2\n\n[blur]She knew.[/blur]"]
+}
+
+test "an unknown pair stays in one post, even if it's unclear what closes it" {
+  chapter = each(
+    "[blur]He lied. She knew.[/blur ]",
+    "[blur=End]He lied. She knew.[/blur=End]",
+    `[blur="[/blur]"]He lied. She knew.[/blur]`,
+    "[*]He lied. [*]She knew.[/*] He left.[/*]",
+  )
+  options = Options { limit: chapter.size + 2, label: `{part}` }
+  expect split(chapter, options) fails :no_room(Place { line: 1, column: 1 }, _, some(_), none)
+}
+
+test "a refusal names the unknown pair, and says where it ends" {
+  chat = "[User joined]\n\nAnn waved at us.\n\nBob waved back.\n\nThanks to [user=1]Ann[/user]."
+  expect refusal(chat, Options { limit: 60 })
+    == "what's at line 1, column 1 can't be divided, and needs a post of 88; "
+      + "it holds the undeclared tag [User], which closes at line 7, column 22"
+  expect refusal("Hi.\n[i][blur]One.[/blur ] Two. [blur]Three.[/blur][/i]", Options { limit: 45 })
+    == "what's at line 2, column 1 can't be divided, and needs a post of 60; "
+      + "it holds the undeclared tag [blur], which closes at line 2, column 40"
+}
+
+test "a refusal doesn't name a pair that's no part of the piece" {
+  chapter = "[img]https://example.org/a-long-name.png[/img] [blur]Hi.[/blur]"
+  expect refusal(chapter, Options { limit: 45 })
+    == "what's at line 1, column 1 can't be divided, and needs a post of 56"
+}
 
 // Some forum might take any of these for a spoiler.
 table Pair     | opening: Str           | closing: Str {
