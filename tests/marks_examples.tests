@@ -39,6 +39,17 @@ test "a post's start and end are those of the bytes that it sends" {
   expect split("[keep]\nOne.[/keep]\n", usual).map(post => (post.start, post.end)) == [(7, 11)]
 }
 
+test "a line of marks may end in CR LF" {
+  chapter = "Été.\r\n[split]\r\nHiver."
+  expect parts(chapter, 100, own_marks) == [("Été.", :author), ("Hiver.", :chapter)]
+  expect split(chapter, Options { ..usual, limit: 100 }).map(post => (post.start, post.end))
+    == [(0, 6), (17, 23)]
+}
+
+test "a mistyped mark is posted as it's typed" {
+  expect parts("One.[split ]Two.", 100, own_marks) == [("One.[split ]Two.", :chapter)]
+}
+
 test "an unknown pair is found without the marks, and placed with them" {
   expect refusal("[split]\n[split][bl[keep][/keep]ur]He lied.[/blur]", Options {
     ..usual,
