@@ -160,7 +160,7 @@ For any chapter and options:
 - **Checking that marks nest is only tested.** So is accepting sound marks.
 - **Leaving no more room than the label needs is only tested.** Each post leaves room for the longest label, which depends on the number of posts. The claims about the best break, acceptance and refusals would let that number be overestimated, by up to about one post for each byte of the chapter.
 
-The model is written apart from the parser, in src/spelling.stet, src/reader.stet and src/page.stet. The marks are defined in src/unmarking.stet and src/wishes.stet, and a title in src/wording.stet.
+The model forum, the marks and a title are defined in src/spec/, apart from the code that they check.
 
 ## What's only tested
 - Finding breaks, and recognizing scene changes, paragraphs and sentences. A slow model, which knows every break in its chapters, has to give exactly the same posts and refusals, with and without marks, and with `hr` declared or not.

@@ -3,28 +3,30 @@
 part src/proofs/postsplit
 
 import ./src/breaks { Break, find_breaks, spreads_out }
-import ./src/choice { Part, Task }
 import ./src/dialect { Dialect, TagRule }
 import ./src/layout { Excerpt, between, joined, parts_in, shown_in, without_whitespace }
 import ./src/length { Unit, counted, length_of }
 import ./src/markup { Markup, MarkupError, parse }
-import ./src/page {
-  ShownByte, lines_stand_alone, shown, shown_between, standalone, stands_alone, trims_alike,
-}
 import ./src/pairs { Pairing, UnknownPair, first_pair, is_first_pair }
 import ./src/place { Place }
 import ./src/plan { Plan, are_granted, plan_breaks }
 import ./src/prose { Boundary }
-import ./src/reader { asks_for_break, can_break_at, is_valid }
-import ./src/spelling { is_valid_name }
-import ./src/story { Story }
-import ./src/title { title_of }
-import ./src/unmarking {
+import ./src/spec/best_break { Part, Task }
+import ./src/spec/forum_display {
+  ShownByte, lines_stand_alone, shown, shown_between, standalone, stands_alone, trims_alike,
+}
+import ./src/spec/forum_reading { asks_for_break, can_break_at, is_valid }
+import ./src/spec/mark_removal {
   can_unmark, is_its_own_story, is_typed_place, is_typed_span, keeps_its_tags, shown_around_marks,
   story_of, story_position,
 }
-import ./src/wishes { follow_marks, ignores_whitespace, is_first_impossible, is_kept, is_wanted }
-import ./src/wording { are_shown_openly, gives_nothing_away, is_title }
+import ./src/spec/mark_requests {
+  follow_marks, ignores_whitespace, is_first_impossible, is_kept, is_wanted,
+}
+import ./src/spec/tag_spelling { is_valid_name }
+import ./src/spec/title_words { are_shown_openly, gives_nothing_away, is_title }
+import ./src/story { Story }
+import ./src/title { title_of }
 
 // What the forum allows, and what goes at the top of each post.
 pub data Options {

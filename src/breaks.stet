@@ -10,7 +10,7 @@ import unicode
 import ./dialect { TagKind }
 import ./markup { Markup, Span, Tag, can_break_between, is_between, is_outside, lists_every_tag }
 import ./prose { Boundary, Origin, Seen, add_origins, boundary_between }
-import ./reader { can_break_at }
+import ./spec/forum_reading { can_break_at }
 
 // `at` is the byte where the next post would start.
 pub data Break { at: Size, boundary: Boundary }

@@ -1,9 +1,9 @@
 // Which names are tags on a forum, and what each does to the text inside it.
 
 import unicode
-import ./spelling { after_name, is_valid_name, name_in }
+import ./spec/tag_spelling { after_name, is_valid_name, name_in }
+import ./spec/title_words { is_rule_or_item, is_spoiler }
 import ./syntax
-import ./wording { is_rule_or_item, is_spoiler }
 
 // How a tag treats its contents.
 pub type TagKind =

@@ -3,13 +3,15 @@
 part proofs/layout
 
 import ./breaks { Break, are_breaks_of, blank_lines_size, margin_of }
-import ./choice { Part, Task }
 import ./length { Unit, counted, length_of }
 import ./markup { Markup }
 import ./nesting { Nesting, closing, nests_as_read, open_at, parsed_tags_nest, reopening }
-import ./page { ShownByte, shown, shown_adds_up, shown_between, skips_whitespace, standalone }
 import ./prose { Boundary }
-import ./reader { can_break_at, can_break_at_ends }
+import ./spec/best_break { Part, Task }
+import ./spec/forum_display {
+  ShownByte, shown, shown_adds_up, shown_between, skips_whitespace, standalone,
+}
+import ./spec/forum_reading { can_break_at, can_break_at_ends }
 
 // The chapter's bytes from `start` up to `end`. `text` has them with their tags reopened and
 // closed.

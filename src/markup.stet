@@ -6,15 +6,17 @@ import unicode
 import ./dialect { Dialect, TagKind, TagRule, is_link, meaning, name_key, needs_no_closing }
 import ./pairs { Pairing, opens_at }
 import ./place { Place, place_of }
-import ./reader {
+import ./spec/forum_reading {
   Reader, can_break_at, closes, divides_name, first_token, is_in_address, is_known, is_unbroken,
   is_valid, is_verbatim, kind_of, passes_tag, passes_text, reader_at, token_at,
 }
-import ./spelling { after_name, is_closing, name_in, starts_like_tag, tag_ignores_what_follows }
-import ./syntax { Bracket }
-import ./unmarking {
+import ./spec/mark_removal {
   can_unmark, has_mark_at, is_sound_at, mark_end, run_end, spells_mark, unmarked_run, would_be_tag,
 }
+import ./spec/tag_spelling {
+  after_name, is_closing, name_in, starts_like_tag, tag_ignores_what_follows,
+}
+import ./syntax { Bracket }
 
 // The bytes from `start` up to `end`.
 pub data Span { start: Size, end: Size }

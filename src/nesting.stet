@@ -5,9 +5,9 @@ part proofs/nesting
 import ./dialect { TagRule }
 import ./length { Unit, counted, counted_is_bounded, length_of, lengths_add }
 import ./markup { Markup, Tag, are_all_tags, sources }
-import ./page { closing_all, opening_all }
-import ./reader { reader_at, token_at }
-import ./spelling { name_in }
+import ./spec/forum_display { closing_all, opening_all }
+import ./spec/forum_reading { reader_at, token_at }
+import ./spec/tag_spelling { name_in }
 
 // The tags that are open at a position in the chapter, with the outermost first.
 pub spec fn open_at(tags: [Tag], position: Int) -> [Tag] {

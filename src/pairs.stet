@@ -3,10 +3,10 @@
 import unicode
 import ./dialect { TagRule }
 import ./place { Place }
-import ./spelling { is_closing, name_in }
+import ./spec/mark_removal { is_typed_place, story_of }
+import ./spec/tag_spelling { is_closing, name_in }
 import ./story { Story }
 import ./syntax
-import ./unmarking { is_typed_place, story_of }
 
 // Where an unknown tag starts, and where a bracket that could close it starts.
 pub data Pairing { opening: Size, closing: Size }

@@ -5,8 +5,8 @@ part proofs/story
 import ./dialect { Dialect, TagRule }
 import ./markup { MarkupError, Span, Tag, are_all_marks, find_marks, passages_open }
 import ./place { Place, place_of }
-import ./reader { is_valid }
-import ./unmarking {
+import ./spec/forum_reading { is_valid }
+import ./spec/mark_removal {
   can_unmark, is_in_mark, is_its_own_story, is_omitted, is_origin, is_typed_place, is_typed_span,
   positions_follow, story_before, story_of, story_position,
 }

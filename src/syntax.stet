@@ -1,6 +1,6 @@
 // How one bracketed tag is spelled, whatever its name means.
 
-import ./spelling
+import ./spec/tag_spelling
 
 const name_punctuation = ascii_set("_-*")
 const value_padding = ascii_set(" \t\"'")
@@ -18,13 +18,13 @@ pub data Bracket { name: Str, shape: Shape }
 // Reads whatever the `[` at the start of the text begins.
 pub fn read_bracket(text: Str) -> Bracket {
   require text.starts_with("[")
-  claim result.name == spelling.name_in(text)
+  claim result.name == tag_spelling.name_in(text)
   claim match result.shape {
-    :tag(form, size) => spelling.tag_size(text) == size
-      and (form is :closing) == spelling.is_closing(text)
-      and (form is :bare) == spelling.is_bare(text)
-    :unfinished => spelling.starts_like_tag(text) and spelling.tag_size(text) is none
-    :prose => not spelling.starts_like_tag(text)
+    :tag(form, size) => tag_spelling.tag_size(text) == size
+      and (form is :closing) == tag_spelling.is_closing(text)
+      and (form is :bare) == tag_spelling.is_bare(text)
+    :unfinished => tag_spelling.starts_like_tag(text) and tag_spelling.tag_size(text) is none
+    :prose => not tag_spelling.starts_like_tag(text)
   }
 
   is_closing = text.starts_with("[/")
@@ -50,7 +50,7 @@ pub fn read_bracket(text: Str) -> Bracket {
 // Reads just the name, which unlike a tag's values never goes past another `[`.
 pub fn read_name(text: Str) -> Str {
   require text.starts_with("[")
-  claim result == spelling.name_in(text)
+  claim result == tag_spelling.name_in(text)
 
   start = if text.starts_with("[/") { 2 } else { 1 }
   text[start..name_end(text, start)]
@@ -59,7 +59,7 @@ pub fn read_name(text: Str) -> Str {
 // Reads the first word of a tag's own value, such as the `red` of `[color="red"]`.
 pub fn read_value_word(tag: Str) -> Str {
   require tag.starts_with("[")
-  claim result == spelling.value_word_in(tag)
+  claim result == tag_spelling.value_word_in(tag)
 
   after = name_end(tag, if tag.starts_with("[/") { 2 } else { 1 })
   value = tag[after..].strip_prefix("=") else return ""
@@ -76,7 +76,7 @@ pub fn loose_closing_size(text: Str) -> Size? {
 }
 
 pub fn is_name(text: Str) -> Bool {
-  claim result == spelling.is_valid_name(text)
+  claim result == tag_spelling.is_valid_name(text)
 
   not text.is_empty() and name_end(text, 0) == text.size
 }
@@ -87,7 +87,7 @@ fn is_name_byte(byte: u8) -> Bool {
 }
 
 fn name_end(text: [u8], from: Size) -> Size {
-  claim result == spelling.after_word(text, from)
+  claim result == tag_spelling.after_word(text, from)
 
   var at = from
   while at < text.size and is_name_byte(text[at]) { at += 1 }
@@ -100,7 +100,7 @@ fn starts_value(text: [u8], at: Size) -> Bool {
 
 // An attribute begins with a space, a name and `=`.
 fn starts_attribute(text: [u8], at: Size) -> Bool {
-  claim result == spelling.has_attribute(text, at)
+  claim result == tag_spelling.has_attribute(text, at)
 
   if text.get(at) != ' ' { return false }
   key_start = text.skip(at, " ")
@@ -111,11 +111,11 @@ fn starts_attribute(text: [u8], at: Size) -> Bool {
 // Returns the position after the tag's `]`. Forums disagree about where a tag ends if it has a
 // line break or an unquoted `[`, so such a tag has no end here.
 fn values_end(text: [u8], from: Size) -> Size? {
-  claim result == spelling.after_values(text, from)
+  claim result == tag_spelling.after_values(text, from)
 
   var at = from
   while at < text.size {
-    invariant spelling.after_values(text, at) == spelling.after_values(text, from)
+    invariant tag_spelling.after_values(text, at) == tag_spelling.after_values(text, from)
 
     match text[at] {
       ']' => return at + 1
@@ -132,7 +132,7 @@ fn values_end(text: [u8], from: Size) -> Size? {
 // ignored, since it could find a partner in the story when its tag is reopened in a later post.
 fn quoted_end(text: [u8], from: Size) -> Size? {
   require from < text.size
-  claim result == spelling.after_quoted(text, from)
+  claim result == tag_spelling.after_quoted(text, from)
 
   mark = text[from]
   last = from + 1 + (try text[from + 1..].find_where(byte => byte == mark or byte is '\n' | '\r'))

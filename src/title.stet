@@ -6,15 +6,15 @@ import unicode
 import ./dialect { Dialect, TagRule, needs_no_closing }
 import ./length { counted, length_of }
 import ./markup { Markup, Tag, lists_every_tag, sources }
-import ./reader {
+import ./spec/forum_reading {
   Reader, is_in_address, is_unbroken, is_verbatim, passes_tag, passes_text, reader_at, token_at,
 }
-import ./spelling { name_in }
-import ./syntax
-import ./wording {
+import ./spec/tag_spelling { name_in }
+import ./spec/title_words {
   ended, has_spoiler, is_hidden_letter, is_spoiler, is_title, is_title_for, is_title_up_to,
   parts_words, role_at, separator_end, words_before,
 }
+import ./syntax
 
 // This is in code points, whatever the unit of a post's limit.
 const longest_title = 40

@@ -1,4 +1,4 @@
-// Shows that the parser keeps in step with the forum that reader.stet defines.
+// Shows that the parser keeps in step with the forum that spec/forum_reading.stet defines.
 
 part of markup
 
@@ -180,7 +180,7 @@ spec fn may_hold_mark(text: [u8], rules: [TagRule], start: Int) -> Bool {
   require 0 <= start < text.size
 
   if starts_like_tag(text[start..]) and is_known(text[start..], rules) {
-    spelling.tag_size(text[start..]) is none
+    tag_spelling.tag_size(text[start..]) is none
   } else {
     spells_mark(text, rules, run_end(text, start + 1))
   }

@@ -101,8 +101,8 @@ proof fn ends_as_marked(story: Story, markup: Markup, breaks: [Break], excerpts:
         is_kept(story, markup, excerpt.end) == is_kept(story, markup, found.at)
           and is_wanted(story, markup, excerpt.end) == is_wanted(story, markup, found.at)
           and every other in 0..=story.chapter.size {
-            wishes.are_together(markup, other, excerpt.end)
-              == wishes.are_together(markup, other, found.at)
+            mark_requests.are_together(markup, other, excerpt.end)
+              == mark_requests.are_together(markup, other, found.at)
           }
       }
     }

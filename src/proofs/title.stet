@@ -1,4 +1,4 @@
-// Shows that a title keeps in step with the words that wording.stet defines.
+// Shows that a title keeps in step with the words that spec/title_words.stet defines.
 
 part of title
 

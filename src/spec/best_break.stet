@@ -1,10 +1,10 @@
-// Defines where a post should end, for claims. It shares no code with layout.stet.
+// Defines where a post should end. It checks layout.stet, and shares no code with it.
 
-import ./breaks { Break, margin_of }
-import ./dialect { TagRule }
-import ./length { Unit, counted }
-import ./page { standalone }
-import ./prose { Boundary }
+import ../breaks { Break, margin_of }
+import ../dialect { TagRule }
+import ../length { Unit, counted }
+import ../prose { Boundary }
+import ./forum_display { standalone }
 
 // A chapter, the places where it could be divided, and the room that a post has for the story.
 pub spec data Task {

@@ -1,14 +1,15 @@
-// Defines what a forum shows of a text, and proves that a part of it shows the same by itself.
+// Defines what a forum shows of a text, and proves that a part of it shows the same by itself. It
+// checks how nesting.stet and layout.stet close and reopen tags.
 
-part proofs/page
+part proofs/forum_display
 
 import unicode
-import ./dialect { TagRule, declared_kind, meaning }
-import ./reader {
+import ../dialect { TagRule, declared_kind, meaning }
+import ./forum_reading {
   Reader, can_break_at, divides_name, first_token, is_known, is_unbroken, is_valid, is_verbatim,
   passes_tag, reader_at, starts_like_mark, token_at,
 }
-import ./spelling {
+import ./tag_spelling {
   after_name, is_closing, name_in, start_alike, starts_like_tag, tag_ignores_what_follows, tag_size,
 }
 

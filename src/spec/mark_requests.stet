@@ -1,12 +1,12 @@
-// Defines what the author's marks ask, for claims. It shares no code with plan.stet.
+// Defines what the author's marks ask. It checks plan.stet, and shares no code with it.
 
-import ./breaks { Break }
-import ./choice { Part }
-import ./markup { Markup, Tag, passages_open }
-import ./place { Place }
-import ./reader { asks_for_break }
-import ./story { Story }
-import ./unmarking { story_position }
+import ../breaks { Break }
+import ../markup { Markup, Tag, passages_open }
+import ../place { Place }
+import ../story { Story }
+import ./best_break { Part }
+import ./forum_reading { asks_for_break }
+import ./mark_removal { story_position }
 
 // A character starts here that's neither blank nor in a tag, other than one that opens a rule.
 pub spec fn is_visible(markup: Markup, at: Int) -> Bool {

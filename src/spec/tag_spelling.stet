@@ -1,5 +1,5 @@
-// Defines how a tag is spelled, for claims. It shares no code with syntax.stet, which is proved to
-// follow it. Each `text` starts at a `[`, and may go on past the tag.
+// Defines how a tag is spelled. It checks syntax.stet, and shares no code with it. Each `text`
+// starts at a `[`, and may go on past the tag.
 
 // Returns the size of the tag that the text starts with, if it starts with one.
 pub spec fn tag_size(text: [u8]) -> Int? {

@@ -1,6 +1,6 @@
 // Shows that a forum reads a passage the same way in a post as in its chapter.
 
-part of page
+part of forum_display
 
 // An excerpt is valid by itself, and each of its bytes is inside just the tags that it was.
 pub proof fn stands_alone(chapter: [u8], rules: [TagRule], start: Int, end: Int) {

@@ -1,6 +1,6 @@
 // Shows that a forum reads a story just as it would the chapter, apart from the marks.
 
-part of unmarking
+part of mark_removal
 
 // The story's position never goes back, and never gains on the chapter's.
 pub proof fn positions_follow(chapter: [u8], rules: [TagRule], earlier: Int, later: Int) {

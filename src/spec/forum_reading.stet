@@ -1,9 +1,9 @@
-// Defines how a forum reads markup, for claims. It goes a byte at a time, and shares no code with
-// the parser.
+// Defines how a forum reads markup, a byte at a time. It checks the parser in markup.stet, and
+// shares no code with it.
 
 import unicode
-import ./dialect { TagKind, TagRule, meaning }
-import ./spelling { after_name, is_bare, is_closing, name_in, starts_like_tag, tag_size }
+import ../dialect { TagKind, TagRule, meaning }
+import ./tag_spelling { after_name, is_bare, is_closing, name_in, starts_like_tag, tag_size }
 
 pub spec data Reader {
   // Where it looks next, which is ahead of its position while it's inside a tag.

@@ -1,16 +1,16 @@
-// Defines what's left of a chapter without its marks, for claims. It goes a byte at a time, and
-// shares no code with marks.stet or story.stet.
+// Defines what's left of a chapter without its marks, a byte at a time. It checks marks.stet and
+// story.stet, and shares no code with them.
 
-part proofs/unmarking
+part proofs/mark_removal
 
-import ./dialect { TagRule, has_no_marks }
-import ./page { ShownByte, shown, shown_between }
-import ./place { Place, line_start }
-import ./reader {
+import ../dialect { TagRule, has_no_marks }
+import ../place { Place, line_start }
+import ./forum_display { ShownByte, shown, shown_between }
+import ./forum_reading {
   Reader, first_token, is_known, is_unbroken, is_valid, passes_tag, is_verbatim, passes_text,
   reader_at, starts_like_mark, token_at,
 }
-import ./spelling {
+import ./tag_spelling {
   after_name, after_quoted, after_values, is_closing, name_in, starts_like_tag,
   tag_ignores_what_follows, tag_size,
 }

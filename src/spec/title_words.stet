@@ -1,13 +1,13 @@
-// Defines a post's title, for claims. It goes a byte at a time, as the forum of reader.stet does.
+// Defines a post's title, a byte at a time. It checks title.stet, and shares no code with it.
 
 import unicode
-import ./dialect { TagRule, is_own_style, meaning }
-import ./layout { without_whitespace }
-import ./length { counted }
-import ./page { ShownByte, shown, shown_between }
-import ./pairs { Pairing }
-import ./reader { is_in_address, is_verbatim, kind_of, reader_at, token_at }
-import ./spelling { after_name, name_in, value_word_in }
+import ../dialect { TagRule, is_own_style, meaning }
+import ../layout { without_whitespace }
+import ../length { counted }
+import ../pairs { Pairing }
+import ./forum_display { ShownByte, shown, shown_between }
+import ./forum_reading { is_in_address, is_verbatim, kind_of, reader_at, token_at }
+import ./tag_spelling { after_name, name_in, value_word_in }
 
 // What one of a post's bytes is in plain text. A `letter` is any part of a word.
 pub spec type Role = nothing | space | letter
