@@ -429,22 +429,22 @@ spec fn parts_of(posts: [Post], chapter: [u8], rules: [TagRule]) -> [Part] {
 }
 
 // The room is what's left by the longest heading of as many posts as were planned.
-spec fn task_for(chapter: [u8], options: Options, breaks: [Break], planned: Int) -> Task {
+spec fn task_for(story: [u8], options: Options, breaks: [Break], planned: Int) -> Task {
   room = options.limit - longest_of(options, planned, planned)
-  Task { chapter, rules: options.tags, breaks, unit: options.unit, room }
+  Task { story, rules: options.tags, breaks, unit: options.unit, room }
 }
 
-spec fn is_well_divided(chapter: [u8], options: Options, breaks: [Break], parts: [Part]) -> Bool {
+spec fn is_well_divided(story: [u8], options: Options, breaks: [Break], parts: [Part]) -> Bool {
   any planned in 1..=breaks.size {
-    task_for(chapter, options, breaks, planned).is_followed(parts, chapter.size)
+    task_for(story, options, breaks, planned).is_followed(parts, story.size)
   }
 }
 
-spec fn is_well_formed(chapter: [u8], options: Options) -> Bool {
+spec fn is_well_formed(story: [u8], options: Options) -> Bool {
   (every rule in options.tags { is_valid_name(rule.name) })
     and options.label.contains(`{part}`)
     and is_valid(options.note, options.tags)
-    and is_valid(chapter, options.tags)
+    and is_valid(story, options.tags)
 }
 
 spec fn has_valid_labels(options: Options, total: Int) -> Bool {
@@ -452,9 +452,9 @@ spec fn has_valid_labels(options: Options, total: Int) -> Bool {
 }
 
 // There can't be more posts than there are breaks.
-spec fn has_room(chapter: [u8], options: Options, breaks: [Break]) -> Bool {
+spec fn has_room(story: [u8], options: Options, breaks: [Break]) -> Bool {
   every total in 1..=breaks.size {
-    has_valid_labels(options, total) and task_for(chapter, options, breaks, total).has_room()
+    has_valid_labels(options, total) and task_for(story, options, breaks, total).has_room()
   }
 }
 

@@ -1,4 +1,4 @@
-// Lists every point where a chapter could be divided.
+// Lists every point where a story could be divided.
 //
 // Between two visible characters there's a gap, of any whitespace and tags. A gap has at most one
 // break, so every post has something to show, and no break is ever inside a tag. A declared rule
@@ -15,7 +15,7 @@ import ./spec/forum_reading { can_break_at }
 // `at` is the byte where the next post would start.
 pub data Break { at: Size, boundary: Boundary }
 
-// The text between two tags. It's at `start` in the chapter, and `visible_start` without the tags.
+// The text between two tags. It's at `start` in the story, and `visible_start` without the tags.
 data Run { text: Str, start: Size, visible_start: Size, depth: Int }
 
 // One way to divide a gap, at some whitespace that has `depth` tags around it.
@@ -27,7 +27,7 @@ pub spec fn are_in_order(breaks: [Break]) -> Bool {
   }
 }
 
-// The breaks are in order and safe, and the last one is the chapter's end.
+// The breaks are in order and safe, and the last one is the story's end.
 pub spec fn are_breaks_of(breaks: [Break], markup: Markup) -> Bool {
   are_in_order(breaks)
     and breaks.last() == Break { at: markup.text.size, boundary: :chapter }
@@ -74,7 +74,7 @@ fn breaks_in_gaps(markup: Markup) -> List<Break> {
   seen = Seen { text: visible, origins }
   starts = character_starts(visible)
   var breaks = List<Break>()
-  var visible_gap_start: Size? = none  // This is none at the start of the chapter or of a rule.
+  var visible_gap_start: Size? = none  // This is none at the start of the story or of a rule.
   var best_cut: Cut? = none
   var is_indentation = false  // Whether the gap had a line break in an earlier run.
 

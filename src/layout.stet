@@ -1,4 +1,5 @@
-// Chooses where each post ends, and cuts the chapter there.
+// Chooses where each post ends, and cuts the story there. The story is the chapter without its
+// marks, and every position here is in that.
 
 part proofs/layout
 
@@ -13,7 +14,7 @@ import ./spec/forum_display {
 }
 import ./spec/forum_reading { can_break_at, can_break_at_ends }
 
-// The chapter's bytes from `start` up to `end`. `text` has them with their tags reopened and
+// The story's bytes from `start` up to `end`. `text` has them with their tags reopened and
 // closed.
 pub data Excerpt { start: Size, end: Size, ends_at: Boundary, text: Text }
 
@@ -21,8 +22,8 @@ pub data Excerpt { start: Size, end: Size, ends_at: Boundary, text: Text }
 pub data NoRoom { start: Size, end: Size, length: Int }
 
 // It can be turned into a place and a post's length without a panic.
-pub spec fn NoRoom.is_sound_in(self, chapter: Str) -> Bool {
-  chapter.is_boundary(@start) and @length <= 16 * Size.max_items()
+pub spec fn NoRoom.is_sound_in(self, story: Str) -> Bool {
+  story.is_boundary(@start) and @length <= 16 * Size.max_items()
 }
 
 pub spec fn without_whitespace(text: [u8]) -> [u8] { text.filter(byte => not byte.is_space()) }
@@ -36,12 +37,12 @@ pub spec fn Excerpt.is_cut_from(self, markup: Markup) -> Bool {
 }
 
 // It's of the break's kind, and only whitespace comes between them.
-pub spec fn Excerpt.ends_before(self, found: Break, chapter: [u8]) -> Bool {
+pub spec fn Excerpt.ends_before(self, found: Break, story: [u8]) -> Bool {
   opaque
 
   @ends_at == found.boundary
-    and @end <= found.at <= chapter.size
-    and every at in @end..found.at { chapter[at].is_space() }
+    and @end <= found.at <= story.size
+    and every at in @end..found.at { story[at].is_space() }
 }
 
 pub spec fn shown_in(markup: Markup, excerpts: [Excerpt]) -> [ShownByte] {
@@ -52,15 +53,15 @@ pub spec fn parts_in(excerpts: [Excerpt]) -> [Part] {
   excerpts.map(excerpt => Part { start: excerpt.start, end: excerpt.end, ends_at: excerpt.ends_at })
 }
 
-pub spec fn joined(chapter: [u8], excerpts: [Excerpt]) -> [u8] {
-  excerpts.flat_map(excerpt => between(chapter, excerpt.start, excerpt.end))
+pub spec fn joined(story: [u8], excerpts: [Excerpt]) -> [u8] {
+  excerpts.flat_map(excerpt => between(story, excerpt.start, excerpt.end))
 }
 
-pub spec fn between(chapter: [u8], start: Int, end: Int) -> [u8] {
-  if 0 <= start <= end <= chapter.size { chapter[start..end] } else { [] }
+pub spec fn between(story: [u8], start: Int, end: Int) -> [u8] {
+  if 0 <= start <= end <= story.size { story[start..end] } else { [] }
 }
 
-// Divides the chapter into excerpts whose lengths are at most `room`.
+// Divides the story into excerpts whose lengths are at most `room`.
 pub fn divide(markup: Markup, breaks: [Break], room: Int, unit: Unit) -> List<Excerpt>
     fails NoRoom {
   spec task = task_of(markup, breaks, unit, room)
@@ -103,36 +104,36 @@ pub fn divide(markup: Markup, breaks: [Break], room: Int, unit: Unit) -> List<Ex
 
   claim if is_whole { succeeds and result.size <= 1 }
 
-  chapter = markup.text
-  proof parsed_tags_nest(markup.tags, chapter, markup.rules, chapter.size)
+  story = markup.text
+  proof parsed_tags_nest(markup.tags, story, markup.rules, story.size)
   var excerpts = List<Excerpt>(), nesting = Nesting(markup.tags, unit)
-  var start = first_start(chapter), next_break = 0
+  var start = first_start(story), next_break = 0
 
-  proof can_break_at_ends(chapter, markup.rules)
-  proof skips_whitespace(chapter, markup.rules, 0, start)
+  proof can_break_at_ends(story, markup.rules)
+  proof skips_whitespace(story, markup.rules, 0, start)
   proof whole_is_no_longer(markup, task, start)
-  while start < chapter.size {
-    invariant chapter.is_boundary(start) and can_break_at(chapter, markup.rules, start)
-    invariant shown_in(markup, excerpts) == shown_between(chapter, markup.rules, 0, start)
+  while start < story.size {
+    invariant story.is_boundary(start) and can_break_at(story, markup.rules, start)
+    invariant shown_in(markup, excerpts) == shown_between(story, markup.rules, 0, start)
     invariant task.is_followed(parts_in(excerpts), start)
       and excerpts.size <= next_break <= breaks.size
-    invariant start == chapter.size
+    invariant start == story.size
       or (is_nearest(breaks, next_break, start) and task.could_start_at(start))
     invariant every found in breaks {
       if found.boundary is :author and found.at <= start {
-        any excerpt in excerpts { excerpt.ends_before(found, chapter) }
+        any excerpt in excerpts { excerpt.ends_before(found, story) }
       }
     }
 
     invariant every excerpt in excerpts {
-      any found in breaks { excerpt.ends_before(found, chapter) }
+      any found in breaks { excerpt.ends_before(found, story) }
     }
 
     invariant if is_whole {
-      if start == chapter.size {
+      if start == story.size {
         excerpts.size <= 1
       } else {
-        excerpts.is_empty() and task.fits(start, chapter.size)
+        excerpts.is_empty() and task.fits(start, story.size)
       }
     }
 
@@ -141,8 +142,8 @@ pub fn divide(markup: Markup, breaks: [Break], room: Int, unit: Unit) -> List<Ex
       excerpt.is_cut_from(markup) and counted(excerpt.text, unit) <= room
     }
 
-    invariant without_whitespace(joined(chapter, excerpts))
-      == without_whitespace(chapter.bytes[..start])
+    invariant without_whitespace(joined(story, excerpts))
+      == without_whitespace(story.bytes[..start])
 
     nesting.advance_to(start)
     next_break = choose_break(markup, nesting, breaks, next_break, room)
@@ -150,17 +151,17 @@ pub fn divide(markup: Markup, breaks: [Break], room: Int, unit: Unit) -> List<Ex
     excerpt = cut(markup, edit nesting, chosen)
 
     // All that's behind the break is the earlier text, this excerpt and the whitespace after it.
-    prove chapter.bytes[..chosen.at]
-      == chapter.bytes[..start]
-        + chapter.bytes[start..excerpt.end]
-        + chapter.bytes[excerpt.end..chosen.at]
+    prove story.bytes[..chosen.at]
+      == story.bytes[..start]
+        + story.bytes[start..excerpt.end]
+        + story.bytes[excerpt.end..chosen.at]
 
-    proof skips_whitespace(chapter, markup.rules, excerpt.end, chosen.at)
-    proof shown_adds_up(chapter, markup.rules, 0, start, excerpt.end)
-    proof shown_adds_up(chapter, markup.rules, 0, excerpt.end, chosen.at)
+    proof skips_whitespace(story, markup.rules, excerpt.end, chosen.at)
+    proof shown_adds_up(story, markup.rules, 0, start, excerpt.end)
+    proof shown_adds_up(story, markup.rules, 0, excerpt.end, chosen.at)
     prove excerpt.end == task.end_before(start, chosen.at)
     prove task.is_followed(parts_in(excerpts + [excerpt]), chosen.at)
-    prove excerpt.ends_before(chosen, chapter)
+    prove excerpt.ends_before(chosen, story)
     prove every found in breaks {
       if found.boundary is :author and start < found.at <= chosen.at { found == chosen }
     }
@@ -173,15 +174,15 @@ pub fn divide(markup: Markup, breaks: [Break], room: Int, unit: Unit) -> List<Ex
   excerpts
 }
 
-// Skips any blank lines at the top of the chapter.
-fn first_start(chapter: Str) -> Size {
-  blank_size = chapter.size - chapter.trim_start().size
-  if blank_size == chapter.size { return chapter.size }
-  blank_lines_size(chapter[..blank_size]) else 0
+// Skips any blank lines at the top of the story.
+fn first_start(story: Str) -> Size {
+  blank_size = story.size - story.trim_start().size
+  if blank_size == story.size { return story.size }
+  blank_lines_size(story[..blank_size]) else 0
 }
 
 pub spec fn task_of(markup: Markup, breaks: [Break], unit: Unit, room: Int) -> Task {
-  Task { chapter: markup.text.bytes, rules: markup.rules, breaks, unit, room }
+  Task { story: markup.text.bytes, rules: markup.rules, breaks, unit, room }
 }
 
 // Returns the index of the best break that fits, or the latest of those if several are as good.
@@ -257,7 +258,7 @@ fn choose_break(markup: Markup, at_start: Nesting, breaks: [Break], first: Size,
 }
 
 // Until a third of the room is used, nothing counts for more than a sentence's end. Otherwise a
-// chapter's title could get a post to itself.
+// story's title could get a post to itself.
 fn merit_of(boundary: Boundary, length: Int, room: Int) -> Int {
   if boundary is :chapter | :author or length >= room.ceil_div(3) {
     Int(boundary)
@@ -267,16 +268,16 @@ fn merit_of(boundary: Boundary, length: Int, room: Int) -> Int {
 }
 
 fn cut(markup: Markup, edit nesting: Nesting, chosen: Break) -> Excerpt {
-  spec chapter = markup.text
+  spec story = markup.text
   proved require nesting.tags == markup.tags and nesting.position <= chosen.at
-  proved require chapter.is_boundary(nesting.position) and chapter.is_boundary(chosen.at)
+  proved require story.is_boundary(nesting.position) and story.is_boundary(chosen.at)
   claim result.start == old nesting.position
-    and result.start <= result.end <= chosen.at <= chapter.size
-  claim result.text == standalone(chapter, markup.rules, result.start, result.end)
-  claim result.end == result.start + chapter.bytes[result.start..chosen.at].trim_end().size
+    and result.start <= result.end <= chosen.at <= story.size
+  claim result.text == standalone(story, markup.rules, result.start, result.end)
+  claim result.end == result.start + story.bytes[result.start..chosen.at].trim_end().size
   claim result.ends_at == chosen.boundary and nesting.position == result.end
-  claim every at in result.end..chosen.at { chapter.bytes[at].is_space() }
-  claim without_whitespace(chapter.bytes[result.end..chosen.at]).is_empty()
+  claim every at in result.end..chosen.at { story.bytes[at].is_space() }
+  claim without_whitespace(story.bytes[result.end..chosen.at]).is_empty()
   claim nesting.tags == old nesting.tags and nesting.unit == old nesting.unit
 
   start = nesting.position
@@ -291,13 +292,11 @@ fn cut(markup: Markup, edit nesting: Nesting, chosen: Break) -> Excerpt {
 }
 
 // The whitespace before a break isn't in either post.
-fn trimmed_end(chapter: Str, start: Size, chosen: Break) -> Size {
-  proved require start <= chosen.at
-    and chapter.is_boundary(start)
-    and chapter.is_boundary(chosen.at)
-  claim start <= result <= chosen.at <= chapter.size and chapter.is_boundary(result)
-  claim result == start or not chapter.bytes[result - 1].is_space()
-  claim every dropped in result..chosen.at { chapter.bytes[dropped].is_space() }
+fn trimmed_end(story: Str, start: Size, chosen: Break) -> Size {
+  proved require start <= chosen.at and story.is_boundary(start) and story.is_boundary(chosen.at)
+  claim start <= result <= chosen.at <= story.size and story.is_boundary(result)
+  claim result == start or not story.bytes[result - 1].is_space()
+  claim every dropped in result..chosen.at { story.bytes[dropped].is_space() }
 
-  start + chapter[start..chosen.at].trim_end().size
+  start + story[start..chosen.at].trim_end().size
 }

@@ -2,8 +2,8 @@ import ./breaks { find_breaks }
 import ./dialect { Dialect }
 import ./markup { parse }
 
-fn divided(chapter: Str, room: Int) -> Text {
-  markup = parse(chapter, Dialect([]))
+fn divided(story: Str, room: Int) -> Text {
+  markup = parse(story, Dialect([]))
   divide(markup, find_breaks(markup), room, :characters).map(excerpt => excerpt.text).join("¦")
 }
 
@@ -35,16 +35,16 @@ test "a long sentence is divided at a clause, then a word, then a character" {
 }
 
 test "a scene change is only favored once a third of the room is used" {
-  chapter = "Title\n\n***\n\nIt rained.\n\nDawn came."
-  expect divided(chapter, 30) == "Title\n\n***¦It rained.\n\nDawn came."
-  expect divided(chapter, 31) == "Title\n\n***\n\nIt rained.¦Dawn came."
+  story = "Title\n\n***\n\nIt rained.\n\nDawn came."
+  expect divided(story, 30) == "Title\n\n***¦It rained.\n\nDawn came."
+  expect divided(story, 31) == "Title\n\n***\n\nIt rained.¦Dawn came."
 }
 
 test "tags are closed and reopened, and count toward the length" {
-  chapter = "[spoiler=End]One. [i]Two. Six.[/i] Ten.[/spoiler]"
-  expect divided(chapter, 39)
+  story = "[spoiler=End]One. [i]Two. Six.[/i] Ten.[/spoiler]"
+  expect divided(story, 39)
     == "[spoiler=End]One. [i]Two.[/i][/spoiler]¦[spoiler=End][i]Six.[/i] Ten.[/spoiler]"
-  expect divided(chapter, 38).starts_with("[spoiler=End]One.[/spoiler]¦")
+  expect divided(story, 38).starts_with("[spoiler=End]One.[/spoiler]¦")
 }
 
 test "code is reopened, but the tags that it shows aren't" {

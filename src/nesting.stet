@@ -1,4 +1,4 @@
-// Tracks which tags are open, while moving forward through a chapter.
+// Tracks which tags are open, while moving forward through a story.
 
 part proofs/nesting
 
@@ -9,7 +9,7 @@ import ./spec/forum_display { closing_all, opening_all }
 import ./spec/forum_reading { reader_at, token_at }
 import ./spec/tag_spelling { name_in }
 
-// The tags that are open at a position in the chapter, with the outermost first.
+// The tags that are open at a position in the story, with the outermost first.
 pub spec fn open_at(tags: [Tag], position: Int) -> [Tag] {
   left_open(tags[..count_before(tags, position)])
 }

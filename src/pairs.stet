@@ -8,7 +8,7 @@ import ./spec/tag_spelling { is_closing, name_in }
 import ./story { Story }
 import ./syntax
 
-// Where an unknown tag starts, and where a bracket that could close it starts.
+// Where an unknown tag starts in the parsed text, and where a bracket that could close it starts.
 pub data Pairing { opening: Size, closing: Size }
 
 // A pair of tags that nobody declared, and so is kept in one post.

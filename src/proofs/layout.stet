@@ -42,7 +42,7 @@ proof fn unclosed_adds_up(markup: Markup, unit: Unit, start: Int, middle: Int, e
 }
 
 proof fn measures(markup: Markup, task: Task, start: Int, at: Int) {
-  require task.chapter == markup.text,
+  require task.story == markup.text,
     task.rules == markup.rules,
     0 <= start <= at <= markup.text.size
 
@@ -57,7 +57,7 @@ proof fn measures(markup: Markup, task: Task, start: Int, at: Int) {
 
 // A longer excerpt has all of a shorter one but its closing tags.
 proof fn only_grows(markup: Markup, task: Task, start: Int, earlier: Int, later: Int) {
-  require task.chapter == markup.text, task.rules == markup.rules
+  require task.story == markup.text, task.rules == markup.rules
   require 0 <= start <= earlier <= later <= markup.text.size
 
   spec end = task.end_before(start, earlier)
@@ -66,21 +66,21 @@ proof fn only_grows(markup: Markup, task: Task, start: Int, earlier: Int, later:
   measures(markup, task, start, later)
   later_end = task.end_before(start, later)
   prove end <= later_end
-  prove task.chapter[start..later_end] == task.chapter[start..end] + task.chapter[end..later_end]
+  prove task.story[start..later_end] == task.story[start..end] + task.story[end..later_end]
 }
 
-// A chapter that's left whole needs no tags reopened or closed.
+// A story that's left whole needs no tags reopened or closed.
 proof fn whole_is_no_longer(markup: Markup, task: Task, start: Int) {
-  require task.chapter == markup.text,
+  require task.story == markup.text,
     task.rules == markup.rules,
     0 <= start <= margin_of(markup.text)
   claim task.length(start, markup.text.size) <= counted(markup.text, task.unit)
 
-  chapter = task.chapter
-  end = task.end_before(start, chapter.size)
-  skips_whitespace(chapter, task.rules, 0, start)
-  skips_whitespace(chapter, task.rules, end, chapter.size)
-  prove standalone(chapter, task.rules, start, end) == chapter[start..end]
-  prove task.length(start, chapter.size) == counted(chapter[start..end], task.unit)
-  prove counted(chapter[start..end], task.unit) <= counted(chapter, task.unit)
+  story = task.story
+  end = task.end_before(start, story.size)
+  skips_whitespace(story, task.rules, 0, start)
+  skips_whitespace(story, task.rules, end, story.size)
+  prove standalone(story, task.rules, start, end) == story[start..end]
+  prove task.length(start, story.size) == counted(story[start..end], task.unit)
+  prove counted(story[start..end], task.unit) <= counted(story, task.unit)
 }

@@ -6,9 +6,9 @@ import ../length { Unit, counted }
 import ../prose { Boundary }
 import ./forum_display { standalone }
 
-// A chapter, the places where it could be divided, and the room that a post has for the story.
+// A story, the places where it could be divided, and the room that a post has for it.
 pub spec data Task {
-  chapter: List<u8>,
+  story: List<u8>,
   rules: List<TagRule>,
   breaks: List<Break>,
   unit: Unit,
@@ -17,25 +17,25 @@ pub spec data Task {
 
 // The whitespace before a break isn't in either post.
 pub spec fn Task.end_before(self, start: Int, at: Int) -> Int {
-  require 0 <= start <= at <= @chapter.size
+  require 0 <= start <= at <= @story.size
   decreases at
-  claim start <= result <= at and (result == start or not @chapter[result - 1].is_space())
-  claim every dropped in result..at { @chapter[dropped].is_space() }
+  claim start <= result <= at and (result == start or not @story[result - 1].is_space())
+  claim every dropped in result..at { @story[dropped].is_space() }
 
-  if at > start and @chapter[at - 1].is_space() { @end_before(start, at - 1) } else { at }
+  if at > start and @story[at - 1].is_space() { @end_before(start, at - 1) } else { at }
 }
 
 // The length of the story from `start` to a break, with its tags reopened and closed.
 pub spec fn Task.length(self, start: Int, at: Int) -> Int {
   opaque
 
-  if not 0 <= start <= at <= @chapter.size { return 0 }
-  counted(standalone(@chapter, @rules, start, @end_before(start, at)), @unit)
+  if not 0 <= start <= at <= @story.size { return 0 }
+  counted(standalone(@story, @rules, start, @end_before(start, at)), @unit)
 }
 
 // A post has to have room for its story, and can't go past a break that the author marked.
 pub spec fn Task.fits(self, start: Int, at: Int) -> Bool {
-  0 <= start < at <= @chapter.size
+  0 <= start < at <= @story.size
     and @length(start, at) <= @room
     and every found in @breaks { not (found.boundary is :author and start < found.at < at) }
 }
@@ -49,7 +49,7 @@ pub spec fn Task.is_best(self, start: Int, chosen: Break) -> Bool {
   }
 }
 
-// What a post has of the chapter.
+// What a post has of the story.
 pub spec data Part { start: Int, end: Int, ends_at: Boundary }
 
 // Each part ends at its best break, which is where the next one starts, or else is `until`.
@@ -92,15 +92,15 @@ pub spec fn rank(boundary: Boundary) -> Int {
   }
 }
 
-// A post starts at the top of the chapter, or at a break.
+// A post starts at the top of the story, or at a break.
 pub spec fn Task.could_start_at(self, start: Int) -> Bool {
-  0 <= start < @chapter.size
-    and (start <= margin_of(@chapter) or any found in @breaks { found.at == start })
+  0 <= start < @story.size
+    and (start <= margin_of(@story) or any found in @breaks { found.at == start })
 }
 
 // Wherever a post starts, there's a break that fits.
 pub spec fn Task.has_room(self) -> Bool {
-  @room > 0 and every start in 0..@chapter.size {
+  @room > 0 and every start in 0..@story.size {
     if @could_start_at(start) {
       any found in @breaks { @fits(start, found.at) }
     }

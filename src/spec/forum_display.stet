@@ -31,14 +31,14 @@ pub spec fn shown_between(text: [u8], rules: [TagRule], start: Int, end: Int) ->
   earlier + [ShownByte { byte: text[at], inside: reader_at(text, rules, at).open }]
 }
 
-// Part of a chapter, after the tags that are open at its start, and before those to close at its
+// Part of a story, after the tags that are open at its start, and before those to close at its
 // end.
-pub spec fn standalone(chapter: [u8], rules: [TagRule], start: Int, end: Int) -> [u8] {
-  require 0 <= start <= end <= chapter.size
+pub spec fn standalone(story: [u8], rules: [TagRule], start: Int, end: Int) -> [u8] {
+  require 0 <= start <= end <= story.size
 
-  opening_all(reader_at(chapter, rules, start).open)
-    + chapter[start..end]
-    + closing_all(reader_at(chapter, rules, end).open)
+  opening_all(reader_at(story, rules, start).open)
+    + story[start..end]
+    + closing_all(reader_at(story, rules, end).open)
 }
 
 pub spec fn opening_all(open: [List<u8>]) -> [u8] {

@@ -1,23 +1,23 @@
-// Shows that a forum reads a passage the same way in a post as in its chapter.
+// Shows that a forum reads a passage the same way in a post as in its story.
 
 part of forum_display
 
 // An excerpt is valid by itself, and each of its bytes is inside just the tags that it was.
-pub proof fn stands_alone(chapter: [u8], rules: [TagRule], start: Int, end: Int) {
-  require is_valid(chapter, rules), 0 <= start <= end <= chapter.size
-  require can_break_at(chapter, rules, start), can_break_at(chapter, rules, end)
+pub proof fn stands_alone(story: [u8], rules: [TagRule], start: Int, end: Int) {
+  require is_valid(story, rules), 0 <= start <= end <= story.size
+  require can_break_at(story, rules, start), can_break_at(story, rules, end)
 
-  spec post = standalone(chapter, rules, start, end)
+  spec post = standalone(story, rules, start, end)
   claim is_valid(post, rules)
-  claim shown(post, rules) == shown_between(chapter, rules, start, end)
+  claim shown(post, rules) == shown_between(story, rules, start, end)
 
-  open = reader_at(chapter, rules, start).open
-  left_open = reader_at(chapter, rules, end).open
+  open = reader_at(story, rules, start).open
+  left_open = reader_at(story, rules, end).open
   first = opening_all(open).size
   last = first + end - start
-  opens_only_tags(chapter, rules, start)
+  opens_only_tags(story, rules, start)
   reads_openings(post, rules, open)
-  reads_alike(chapter, start, post, first, end - start, end - start, rules)
+  reads_alike(story, start, post, first, end - start, end - start, rules)
   reads_closings(post, rules, last, left_open)
   shown_adds_up(post, rules, 0, first, last)
   shown_adds_up(post, rules, 0, last, post.size)
