@@ -26,18 +26,20 @@ pub data Seen { text: Str, origins: [Origin] } where origins.size == text.size
 
 const stops = ".!?…‽؟।。！？"
 const pauses = ",;:—–،、，；："
-const closing_marks = "\"'”’»›)]*_」』）"
 const apostrophes = "'’"
 const non_breaking_spaces = "\u{a0}\u{2007}\u{202f}\u{2060}\u{feff}"
 
-// French has these no-break spaces before a closing mark.
-const mark_padding = "\u{a0}\u{202f}"
+// These may close a quotation, an aside or an emphasis, after the punctuation inside it.
+const closers = "\"'”’»›)]*_」』）"
+
+// French has these no-break spaces before a closer.
+const closer_padding = "\u{a0}\u{202f}"
 
 // These close a German quotation, but open one in other languages.
-const german_marks = "“‘«‹"
+const german_quotes = "“‘«‹"
 
 // These are written with no space after them.
-const unspaced_marks = "。！？、，；：—"
+const unspaced_punctuation = "。！？、，；：—"
 
 const abbreviations: List<Text> = [
   "Mr", "Mrs", "Ms", "Mx", "Dr", "Prof", "St", "Mt", "Capt", "Cmdr", "Col", "Gen", "Lt", "Sgt",
@@ -76,7 +78,7 @@ pub fn boundary_between(seen: Seen, start: Size, end: Size) -> Boundary {
   if line_breaks >= 2 { return :paragraph }
   if after.starts_with_tag("[*]") { return :line }
 
-  if line_breaks == 0 and pads_french_mark(before.text, gap, after.text) { return :character }
+  if line_breaks == 0 and pads_french_quote(before.text, gap, after.text) { return :character }
   within_line = boundary_within_line(before.text, gap, after.text)
   if line_breaks == 0 { within_line } else if within_line is :sentence { :line } else { :clause }
 }
@@ -147,9 +149,9 @@ fn is_ornament(c: Char) -> Bool {
   is_in(c, "*-_=~#+^<>|—–―·•⁂※§＊") or c is '\u{2500}'..='\u{27bf}'
 }
 
-// In `« Oui »`, the spaces belong to the marks. Only a mark that's a word of its own is French,
+// In `« Oui »`, the spaces belong to the quotes. Only a quote that's a word of its own is French,
 // since `»Ja«` has them the other way round.
-fn pads_french_mark(before: Str, gap: Str, after: Str) -> Bool {
+fn pads_french_quote(before: Str, gap: Str, after: Str) -> Bool {
   if gap.is_empty() { return false }
   var earlier = before, later = after
   (earlier.next_back() is some('«' | '‹') and is_edge(earlier.next_back()))
@@ -179,55 +181,57 @@ fn boundary_within_line(before: Str, gap: Str, after: Str) -> Boundary {
 
   // The punctuation goes on, as in `?!`, `. . .` or `。」`.
   next = after.chars.first() else return plain
-  if is_in(next, stops) or (not is_spaced and is_in(next, closing_marks)) { return plain }
+  if is_in(next, stops) or (not is_spaced and is_in(next, closers)) { return plain }
 
   ends_word = not gap.is_empty() or is_end_of_word(after)
-  var words = without_closing_marks(before, ends_word, is_spaced)
-  mark = words.next_back() else return plain
-  if not is_spaced and not is_in(mark, unspaced_marks) { return plain }
+  var words = without_closers(before, ends_word, is_spaced)
+  punctuation = words.next_back() else return plain
+  if not is_spaced and not is_in(punctuation, unspaced_punctuation) { return plain }
   if gap.is_empty() and closes_the_word(after) { return plain }
 
-  if is_in(mark, pauses) { return :clause }
-  if not is_in(mark, stops) or (mark == '.' and ends_in_abbreviation(words)) { return plain }
+  if is_in(punctuation, pauses) { return :clause }
+  if not is_in(punctuation, stops) or (punctuation == '.' and ends_in_abbreviation(words)) {
+    return plain
+  }
 
   // `"Why?" she asked.` is one sentence.
   if unicode.is_lower(next) { :clause } else { :sentence }
 }
 
-// Only marks are left of the word, so they close it, as after the dash in `„Warte—“ Sie`.
+// Only closers are left of the word, so they close it, as after the dash in `„Warte—“ Sie`.
 fn closes_the_word(text: Str) -> Bool {
-  (_, rest) = unicode.split_prefix_where(text, c => may_close(c) or is_in(c, mark_padding))
+  (_, rest) = unicode.split_prefix_where(text, c => may_close(c) or is_in(c, closer_padding))
   is_edge(rest.chars.first())
 }
 
-fn may_close(c: Char) -> Bool { is_in(c, closing_marks) or is_in(c, german_marks) }
+fn may_close(c: Char) -> Bool { is_in(c, closers) or is_in(c, german_quotes) }
 
-// Each pass removes a run of marks, and the padding before it. A French mark has to end its word,
-// and a German one needs a space after it.
-fn without_closing_marks(text: Str, ends_word: Bool, is_spaced: Bool) -> Str {
+// Each pass removes a run of closers, and the padding before it. A French quote has to end its
+// word, and a German one needs a space after it.
+fn without_closers(text: Str, ends_word: Bool, is_spaced: Bool) -> Str {
   var rest = text
   loop {
     decreases rest.size
 
-    (unmarked, marks) = unicode.split_suffix_where(rest, c => {
-      if is_spaced { may_close(c) } else { is_in(c, closing_marks) }
+    (unclosed, closing) = unicode.split_suffix_where(rest, c => {
+      if is_spaced { may_close(c) } else { is_in(c, closers) }
     })
 
-    is_french = marks is "»" | "›" and (ends_word or rest.size < text.size)
-    (unpadded, padding) = unicode.split_suffix_where(unmarked, c => {
-      if is_french { is_blank(c) and c != '\n' } else { is_in(c, mark_padding) }
+    is_french = closing is "»" | "›" and (ends_word or rest.size < text.size)
+    (unpadded, padding) = unicode.split_suffix_where(unclosed, c => {
+      if is_french { is_blank(c) and c != '\n' } else { is_in(c, closer_padding) }
     })
 
-    if padding.is_empty() { return unmarked }
-    if opens_after_padding(marks) { return rest }
+    if padding.is_empty() { return unclosed }
+    if opens_after_padding(closing) { return rest }
     rest = unpadded
   }
 }
 
-// A no-break space parts a German mark from the punctuation, as in `dit : « Oui`, unless it pads a
-// French mark between them, as in `Oui. »“`.
-fn opens_after_padding(marks: Str) -> Bool {
-  marks.chars.any(c => is_in(c, german_marks)) and marks.chars.first() is not some('»' | '›')
+// A no-break space parts a German quote from the punctuation, as in `dit : « Oui`, unless it pads
+// a French quote between them, as in `Oui. »“`.
+fn opens_after_padding(closing: Str) -> Bool {
+  closing.chars.any(c => is_in(c, german_quotes)) and closing.chars.first() is not some('»' | '›')
 }
 
 // A single letter is taken for an initial, unless it's the word "I".

@@ -1,6 +1,6 @@
-// Judges the point that's marked with a `¦`, which comes before any whitespace there.
-fn judge(marked: Str) -> Boundary {
-  (before, some(rest)) = marked.cut_text("¦") else panic("there's no mark")
+// Judges the point that has a `¦`, which comes before any whitespace there.
+fn judge(example: Str) -> Boundary {
+  (before, some(rest)) = example.cut_text("¦") else panic("there's no ¦")
   (gap, _) = unicode.split_prefix_where(rest, c => c.is_space())
   text = before + rest
   var origins = List<Origin>()
@@ -90,7 +90,7 @@ test "a guillemet is only French if it's a word of its own" {
   expect judge("so — »¦Geh") == :character
 }
 
-test "a French mark isn't tied to another line" {
+test "a French quote isn't tied to another line" {
   expect judge("« Oui.¦\n» Non") == :line
   expect judge("«¦\nOui") == :clause
   expect judge("«¦\n\nOui") == :paragraph
@@ -101,8 +101,8 @@ test "a period in a French quotation doesn't always end a sentence" {
   expect judge("« J. »¦ Dupont") == :word
 }
 
-test "a German mark closes just as an English one does" {
-  mark = each("“", "‘", "«", "‹", "‘“", ")“", "«*")
+test "a German quote closes just as an English one does" {
+  quote = each("“", "‘", "«", "‹", "‘“", ")“", "«*")
   text = each(
     "Geh.”¦ Sie",
     "Geh.”¦\nSie",
@@ -113,15 +113,15 @@ test "a German mark closes just as an English one does" {
     "Geh—¦”",
     "Oui.\u{a0}»”¦ Sie",
   )
-  expect judge(text.replace("”", mark)) == judge(text)
+  expect judge(text.replace("”", quote)) == judge(text)
 }
 
-test "a German mark doesn't close without punctuation before it and whitespace after it" {
-  mark = each("“", "‘", "«", "‹")
-  expect judge("Geh{mark}¦ Sie") == :word
-  expect judge("Fin.{each(" ", "\u{a0}", "\u{a0}*", " »\u{a0}")}{mark}¦\nOui") == :clause
-  expect judge("了。¦{mark}你") == :sentence
-  expect judge("了。{mark}¦你") == :character
-  expect judge("mot—¦{mark}\u{a0}Oui") == :clause
-  expect judge("mot—{mark}¦\u{a0}Oui") == :character
+test "a German quote doesn't close without punctuation before it and whitespace after it" {
+  quote = each("“", "‘", "«", "‹")
+  expect judge("Geh{quote}¦ Sie") == :word
+  expect judge("Fin.{each(" ", "\u{a0}", "\u{a0}*", " »\u{a0}")}{quote}¦\nOui") == :clause
+  expect judge("了。¦{quote}你") == :sentence
+  expect judge("了。{quote}¦你") == :character
+  expect judge("mot—¦{quote}\u{a0}Oui") == :clause
+  expect judge("mot—{quote}¦\u{a0}Oui") == :character
 }

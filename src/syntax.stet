@@ -128,15 +128,15 @@ fn values_end(text: [u8], from: Size) -> Size? {
   none
 }
 
-// Returns the position after the quote mark that closes the one at `from`. A stray mark can't be
+// Returns the position after the quote that closes the one at `from`. A stray quote can't be
 // ignored, since it could find a partner in the story when its tag is reopened in a later post.
 fn quoted_end(text: [u8], from: Size) -> Size? {
   require from < text.size
   claim result == tag_spelling.after_quoted(text, from)
 
-  mark = text[from]
-  last = from + 1 + (try text[from + 1..].find_where(byte => byte == mark or byte is '\n' | '\r'))
-  if text[last] != mark { return none }
+  quote = text[from]
+  last = from + 1 + (try text[from + 1..].find_where(byte => byte == quote or byte is '\n' | '\r'))
+  if text[last] != quote { return none }
 
   // Quotes only protect a bracket if they surround the whole value.
   has_bracket = text[from..last].any(byte => byte is '[' | ']')

@@ -16,7 +16,7 @@ table Wrapping | style: Style    | is_block: Bool {
 }
 
 // A `¦` is where the word could be divided.
-table Word      | marked: Str {
+table Word      | divided: Str {
   plain         | "R¦a¦i¦n"
   wide          | "E\u{301}¦語¦🦊"
   image         | "[img]A b. Png[/img]"
@@ -34,15 +34,15 @@ table RuleKind | kind: TagKind? {
   embed        | :embed
 }
 
-table Pause | mark: Str | space: Str | boundary: Boundary {
-  unspaced  | ""        | ""         | :character
-  word      | ""        | " "        | :word
-  comma     | ","       | " "        | :clause
-  wrapped   | ""        | "\n"       | :clause
-  sentence  | "!"       | "  "       | :sentence
-  line      | "."       | "\r\n"     | :line
-  paragraph | "."       | "\n\n"     | :paragraph
-  scene     | "."       | "\n"       | :scene
+table Pause | punctuation: Str | space: Str | boundary: Boundary {
+  unspaced  | ""               | ""         | :character
+  word      | ""               | " "        | :word
+  comma     | ","              | " "        | :clause
+  wrapped   | ""               | "\n"       | :clause
+  sentence  | "!"              | "  "       | :sentence
+  line      | "."              | "\r\n"     | :line
+  paragraph | "."              | "\n\n"     | :paragraph
+  scene     | "."              | "\n"       | :scene
 }
 
 data Passage { opens: Wrapping?, word: Word, closes: Bool, pause: Pause }
@@ -68,7 +68,7 @@ fn pieces_of(passages: [Passage]) -> List<Piece> {
   for index, passage in passages {
     first = pieces.size
     if passage.opens is some(wrapping) { open.push(wrapping) }
-    for source in "{passage.word.marked}¦{passage.pause.mark}".split_text("¦") {
+    for source in "{passage.word.divided}¦{passage.pause.punctuation}".split_text("¦") {
       if not source.is_empty() { pieces.push(Piece { source, open: open.map(w => w.style) }) }
     }
 

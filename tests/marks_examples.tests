@@ -136,7 +136,7 @@ test "what's before a marked break is only divided if it doesn't fit" {
     == [("It rained.\n\n***", :scene), ("Dawn came", :author), ("late.", :chapter)]
 }
 
-test "a marked break outranks the rules for words and French marks" {
+test "a marked break outranks what keeps words and French quotes together" {
   expect parts("« [split]Ou[split]i »", 1_000, own_marks)
     == [("«", :author), ("Ou", :author), ("i »", :chapter)]
 }

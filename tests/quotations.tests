@@ -6,14 +6,14 @@ import ../src/markup { parse }
 import ../src/prose { Boundary }
 import ./helpers { in_italics, parts, without_italics }
 
-test "a French quotation keeps its closing mark" {
+test "a French quotation keeps its closing quote" {
   expect parts("Il dit : « Oui. » Elle partit sans un mot de plus.", 45)
     == [("Il dit : « Oui. »", :sentence), ("Elle partit sans un mot de plus.", :chapter)]
   expect parts("« Tu viens ? », demanda-t-il sans la regarder.", 42)
     == [("« Tu viens ? »,", :clause), ("demanda-t-il sans la regarder.", :chapter)]
 }
 
-test "a French quotation keeps its opening mark" {
+test "a French quotation keeps its opening quote" {
   expect parts("Elle lut le mot « demain » sur le mur.", 32)
     == [("Elle lut le mot", :word), ("« demain » sur le mur.", :chapter)]
 }
@@ -24,14 +24,14 @@ test "a German quotation ends its sentence" {
     == [(copy speech, :sentence), ("Sie blieb an der Tür stehen.", :chapter)]
 }
 
-test "opening marks still open" {
+test "opening quotes still open" {
   expect parts("Sie blieb stehen. »Geh jetzt nach Hause.«", 40)
     == [("Sie blieb stehen.", :sentence), ("»Geh jetzt nach Hause.«", :chapter)]
   expect parts("他走了。“你好吗我的朋友”", 20)
     == [("他走了。", :sentence), ("“你好吗我的朋友”", :chapter)]
 }
 
-// These go outside any others, so that each mark is a word of its own.
+// These go outside any others, so that each quote is a word of its own.
 table SpacedQuotes | opening: Str | closing: Str {
   double           | "« "         | " »"
   single           | "‹ "         | " ›"
@@ -52,7 +52,7 @@ table TightQuotes | opening: Str | closing: Str {
   inward_single   | "›"          | "‹"
 }
 
-// The punctuation that's inside a phrase's closing marks, and outside them.
+// The punctuation that's inside a phrase's closing quotes, and outside them.
 table Ending | inside: Str | outside: Str | boundary: Boundary {
   bare       | ""          | ""           | :word
   stop       | "."         | ""           | :sentence
@@ -99,7 +99,7 @@ fn phrases_in(chapter: Str) -> List<(Text, Boundary)> {
   phrases
 }
 
-test "a quotation keeps its marks, and its pause comes after them" (
+test "a quotation keeps its quotes, and its pause comes after them" (
   phrases: List<Phrase>,
   last: Phrase,
   italics: List<Bool>,

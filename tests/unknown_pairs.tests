@@ -95,7 +95,7 @@ test "no post starts inside an unknown pair" (steps: List<Step>, limit: u8) {
 
 // Each is as much as can't be divided. `tag` is its first pair, which last closes at the `¦`.
 // A `#` stands for the piece's index, since a mistyped pair would hold later ones of its name.
-table Piece    | marked: Str                                 | tag: Str? {
+table Piece    | pattern: Str                                | tag: Str? {
   image        | "[img]a long name.png[/img]"                | none
   in_address   | "[img][blur]a[/blur][/img]"                 | none
   lone_tag     | "[lone=a long value]"                       | none
@@ -114,7 +114,7 @@ table Piece    | marked: Str                                 | tag: Str? {
   in_value     | `[lone="[blur]"] and so on, and on¦[/blur]` | "blur"
 }
 
-fn Piece.typed(self, index: Int) -> Text { @marked.replace("¦", "").replace("#", "{index}") }
+fn Piece.typed(self, index: Int) -> Text { @pattern.replace("¦", "").replace("#", "{index}") }
 
 table Gap   | typed: Str {
   unspaced  | ""
@@ -137,7 +137,7 @@ test "a refusal names the first pair in its piece, and no other" (pieces: Pieces
       var expected =
         "what's at {place_after(before)} can't be divided, and needs a post of {needed}"
       if piece.tag?.replace("#", "{index}") is some(tag) {
-        closing = place_after(before + piece.marked.cut_text("¦").0)
+        closing = place_after(before + piece.pattern.cut_text("¦").0)
         expected.add("; it holds the undeclared tag [{tag}], which closes at {closing}")
       }
 

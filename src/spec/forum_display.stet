@@ -68,7 +68,7 @@ pub proof fn spoiler_hides(text: [u8], rules: [TagRule], start: Int, end: Int) {
   decreases end
 
   claim reader_at(text, rules, end).open.has("[spoiler]")
-  claim every mark in shown_between(text, rules, start, end) { mark.inside.has("[spoiler]") }
+  claim every seen in shown_between(text, rules, start, end) { seen.inside.has("[spoiler]") }
 
   if end > start + 1 {
     spoiler_hides(text, rules, start, end - 1)

@@ -100,7 +100,7 @@ pub spec fn after_quoted(text: [u8], from: Int) -> Int? {
   require 0 <= from < text.size
   claim if result is some(end) { from < end <= text.size }
 
-  last = next_mark(text, from + 1, text[from])
+  last = next_quote(text, from + 1, text[from])
   if text.get(last) != text[from] { return none }
   is_plain = every at in from..last { text[at] != '[' and text[at] != ']' }
   if is_plain or text.get(last + 1) == ']' or has_attribute(text, last + 1) {
@@ -110,16 +110,16 @@ pub spec fn after_quoted(text: [u8], from: Int) -> Int? {
   }
 }
 
-// Returns where the mark comes next, or else where the line ends.
-pub spec fn next_mark(text: [u8], from: Int, mark: u8) -> Int {
+// Returns where the quote comes next, or else where the line ends.
+pub spec fn next_quote(text: [u8], from: Int, quote: u8) -> Int {
   require 0 <= from <= text.size
   decreases text.size - from
   claim from <= result <= text.size
-  claim every at in from..result { text[at] != mark and text[at] is not '\n' | '\r' }
-  claim result == text.size or text[result] == mark or text[result] is '\n' | '\r'
+  claim every at in from..result { text[at] != quote and text[at] is not '\n' | '\r' }
+  claim result == text.size or text[result] == quote or text[result] is '\n' | '\r'
 
-  is_found = from == text.size or text[from] == mark or text[from] is '\n' | '\r'
-  if is_found { from } else { next_mark(text, from + 1, mark) }
+  is_found = from == text.size or text[from] == quote or text[from] is '\n' | '\r'
+  if is_found { from } else { next_quote(text, from + 1, quote) }
 }
 
 // Whether two texts have the same first `size` bytes.
