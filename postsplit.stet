@@ -158,14 +158,14 @@ export fn split(chapter: Str, options: Options) -> List<Post> fails Problem {
     is_well_divided(unmarked, options, plan.breaks, parts_of(result, chapter, rules))
   }
 
-  // A title is the first whole words of its own post's part, up to 40 code points or a spoiler.
+  // A title is the first whole words of its own post's part, up to 40 code points or hidden text.
   claim if succeeds {
     every post in result {
       counted(post.title, :characters) <= 40 and post.has_its_title(chapter, rules)
     }
   }
 
-  // A title gives nothing away. A reader of that part sees all of it, without opening a spoiler.
+  // A title gives nothing away. That part shows all of it, outside any tag that may hide text.
   claim if succeeds {
     every post in result { post.has_an_open_title(chapter, rules) }
   }

@@ -2,7 +2,7 @@
 
 import unicode
 import ./spec/tag_spelling { after_name, is_valid_name, name_in }
-import ./spec/title_words { is_rule_or_item, is_spoiler }
+import ./spec/title_words { is_rule_or_item, may_hide }
 import ./syntax
 
 // How a tag treats its contents.
@@ -110,7 +110,7 @@ pub fn Dialect.kind_of(self, name: Str) -> TagKind? {
 // A forum's own spoiler is declared just as its own styles are, so any of those may be one.
 pub fn Dialect.may_hide(self, opening_tag: Str) -> Bool {
   require opening_tag.starts_with("[")
-  claim result == is_spoiler(opening_tag, @rules)
+  claim result == may_hide(opening_tag, @rules)
 
   name = syntax.read_name(opening_tag)
   key = name_key(name)

@@ -11,7 +11,7 @@ import ./spec/forum_reading {
 }
 import ./spec/tag_spelling { name_in }
 import ./spec/title_words {
-  ended, has_spoiler, is_hidden_letter, is_spoiler, is_title, is_title_for, is_title_up_to,
+  ended, any_may_hide, is_hidden_letter, may_hide, is_title, is_title_for, is_title_up_to,
   parts_words, role_at, separator_end, words_before,
 }
 import ./syntax
@@ -33,12 +33,12 @@ pub fn title_of(post: Markup, dialect: Dialect) -> Text {
   proof lists_every_tag(post.tags, text, post.rules, text.size)
   prove is_unbroken(text, post.rules, text.size)
   first_pair = first_unknown_pair(post) else text.size
-  var words = "", open = List<Tag>(), spoilers = 0, next_tag = 0, at = 0
+  var words = "", open = List<Tag>(), hiding_tags = 0, next_tag = 0, at = 0
   while at < text.size {
     decreases text.size - at
     invariant is_at(post, open, words, first_pair, at) and text.is_boundary(at) and fits(words)
     invariant every tag in open { tag.is_described(post.rules) and tag.source.starts_with("[") }
-    invariant spoilers == open.count(tag => is_spoiler(tag.source, post.rules))
+    invariant hiding_tags == open.count(tag => may_hide(tag.source, post.rules))
     invariant next_tag <= post.tags.size
     invariant every index, tag in post.tags { (index < next_tag) == (tag.start < at) }
 
@@ -47,9 +47,9 @@ pub fn title_of(post: Markup, dialect: Dialect) -> Text {
       proof reads_tag(post, open, words, first_pair, tag)
       if tag.is_opening {
         open.push(tag)
-        if dialect.may_hide(tag.source) { spoilers += 1 }
+        if dialect.may_hide(tag.source) { hiding_tags += 1 }
       } else if open.pop() is some(closed) and dialect.may_hide(closed.source) {
-        spoilers -= 1
+        hiding_tags -= 1
       }
 
       if tag.kind is :block | :embed or needs_no_closing(tag.name) { end_word(edit words) }
@@ -67,11 +67,13 @@ pub fn title_of(post: Markup, dialect: Dialect) -> Text {
       proof is_one_character(text[at..], character)
       prove token_at(text, post.rules, at) is :text
       prove separator_end(text, post.rules, at) == at
-      prove (spoilers > 0) == has_spoiler(sources(open), post.rules)
+      prove (hiding_tags > 0) == any_may_hide(sources(open), post.rules)
       proof reads_character(post, open, words, first_pair, at, at + character.size)
       if inside is some(:embed) or text[at].is_space() {
         end_word(edit words)
-      } else if spoilers > 0 or at >= first_pair or length_of(words, :characters) >= longest_title {
+      } else if hiding_tags > 0
+          or at >= first_pair
+          or length_of(words, :characters) >= longest_title {
         prove is_title_up_to(whole_words(words), text, post.rules, first_pair, at)
         return whole_words(words)
       } else {

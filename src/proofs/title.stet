@@ -76,7 +76,7 @@ proof fn reads_character(post: Markup, open: [Tag], words: [u8], pair: Int, star
   claim role_at(text, rules, start) == if is_space { :space } else { :letter }
   claim every at in start..end { token_at(text, rules, at) is :text }
   claim if is_space { is_at(post, open, ended(words), pair, end) }
-  claim if not is_space and end <= pair and not has_spoiler(sources(open), rules) {
+  claim if not is_space and end <= pair and not any_may_hide(sources(open), rules) {
     is_at(post, open, words + text[start..end], pair, end)
   }
 

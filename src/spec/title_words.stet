@@ -68,16 +68,16 @@ pub spec fn ended(words: [u8]) -> [u8] {
   if words.is_empty() or words.last() == ' ' { words } else { words + [' '] }
 }
 
-// This goes by the whole opening tag, since a value can make it hide its text.
-pub spec fn is_spoiler(tag: [u8], rules: [TagRule]) -> Bool {
+// It opens a spoiler, transparent text, or a style that may be the forum's own spoiler.
+pub spec fn may_hide(tag: [u8], rules: [TagRule]) -> Bool {
   name = name_in(tag)
   unicode.folded(name) is "spoiler" | "spoilers" | "ispoiler" | "hide"
     or (unicode.folded(name) == "color" and unicode.folded(value_word_in(tag)) == "transparent")
     or (is_own_style(rules, name) and not is_rule_or_item(name))
 }
 
-pub spec fn has_spoiler(open: [List<u8>], rules: [TagRule]) -> Bool {
-  open.any(tag => is_spoiler(tag, rules))
+pub spec fn any_may_hide(open: [List<u8>], rules: [TagRule]) -> Bool {
+  open.any(tag => may_hide(tag, rules))
 }
 
 // `pair` is where the post's first unknown pair opens.
@@ -85,7 +85,7 @@ pub spec fn is_hidden_letter(text: [u8], rules: [TagRule], pair: Int, at: Int) -
   require 0 <= at < text.size
 
   role_at(text, rules, at) is :letter
-    and (at >= pair or has_spoiler(reader_at(text, rules, at).open, rules))
+    and (at >= pair or any_may_hide(reader_at(text, rules, at).open, rules))
 }
 
 // The title is the whole words before `stop`, and nothing is hidden before that. It's the post's
@@ -122,7 +122,7 @@ pub spec fn is_title(title: [u8], text: [u8], rules: [TagRule]) -> Bool {
   }
 }
 
-// These bytes are among those shown, in the same order, and none is taken from inside a spoiler.
+// These bytes are among those shown, in the same order, and none of them may be hidden.
 pub spec fn are_shown_openly(bytes: [u8], shown: [ShownByte], rules: [TagRule]) -> Bool {
   decreases shown.size
 
@@ -131,7 +131,7 @@ pub spec fn are_shown_openly(bytes: [u8], shown: [ShownByte], rules: [TagRule]) 
   earlier = shown[..shown.size - 1]
   are_shown_openly(bytes, earlier, rules)
     or (bytes.last() == last.byte
-      and not has_spoiler(last.inside, rules)
+      and not any_may_hide(last.inside, rules)
       and are_shown_openly(bytes[..bytes.size - 1], earlier, rules))
 }
 
