@@ -1,8 +1,8 @@
 // Lists every point where a story could be divided.
 //
 // Between two visible characters there's a gap, of any whitespace and tags. A gap has at most one
-// break, so every post has something to show, and no break is ever inside a tag. A declared rule
-// is something to show, so it has a gap on each side.
+// break, so every post has something to show, and no break is ever inside a tag. A declared
+// `[hr]` is something to show, so it has a gap on each side.
 
 part proofs/breaks
 
@@ -74,7 +74,7 @@ fn breaks_in_gaps(markup: Markup) -> List<Break> {
   seen = Seen { text: visible, origins }
   starts = character_starts(visible)
   var breaks = List<Break>()
-  var visible_gap_start: Size? = none  // This is none at the start of the story or of a rule.
+  var visible_gap_start: Size? = none  // This is none at the start of the story or of an `[hr]`.
   var best_cut: Cut? = none
   var is_indentation = false  // Whether the gap had a line break in an earlier run.
 
@@ -126,13 +126,13 @@ fn breaks_in_gaps(markup: Markup) -> List<Break> {
     }
 
     last_cut = better_cut(best_cut, run.cut(gap_start, at, is_indentation))
-    if markup.tags.get(index) is some(tag) and tag.is_rule() {
+    if markup.tags.get(index) is some(tag) and tag.is_hr() {
       if tag.is_opening and visible_gap_start is some(start) {
         boundary = boundary_between(seen, start, run.visible_start + run.text.size)
         breaks.push(Break { at: last_cut.at, boundary })
       }
 
-      // No break comes just inside either tag, since that would draw the rule in both posts.
+      // No break comes just inside either tag, since that would draw the line in both posts.
       best_cut = none
       is_indentation = false
       visible_gap_start = if tag.is_opening { none } else { runs[index + 1].visible_start }
@@ -164,7 +164,7 @@ fn character_starts(text: Str) -> List<Bool> {
 }
 
 // Returns the text as a reader sees it, its runs, and the origin of each of its bytes. A block's
-// tags are paragraph breaks there, and a declared rule is spelled as an undeclared one is.
+// tags are paragraph breaks there, and a declared `[hr]` is spelled as an undeclared one is.
 fn strip_tags(markup: Markup) -> (Text, List<Run>, List<Origin>) {
   claim result.1.size == markup.tags.size + 1 and result.2.size == result.0.size
   claim every index, run in result.1 { run.comes_before_tag(markup, index) and run.is_in(result.0) }
@@ -182,7 +182,7 @@ fn strip_tags(markup: Markup) -> (Text, List<Run>, List<Origin>) {
     runs.push(Run { text, start, visible_start: visible.size, depth })
     visible.add(text)
     add_origins(edit origins, text, opened_by, markup.dialect)
-    if tag.is_rule() {
+    if tag.is_hr() {
       visible.add(if tag.is_opening { "[hr]" } else { "[/hr]" })
       origins.grow_to(visible.size, :separator)
     } else if tag.kind is :block {

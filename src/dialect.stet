@@ -2,7 +2,7 @@
 
 import unicode
 import ./spec/tag_spelling { after_name, is_valid_name, name_in }
-import ./spec/title_words { is_rule_or_item, may_hide }
+import ./spec/title_words { is_hr_or_bullet, may_hide }
 import ./syntax
 
 // How a tag treats its contents.
@@ -129,7 +129,7 @@ pub fn Dialect.separator_size(self, text: Str) -> Size? {
   claim (result is not none)
     == (text.starts_with("[")
       and text.get(after_name(text)) == ']'
-      and is_rule_or_item(name_in(text))
+      and is_hr_or_bullet(name_in(text))
       and meaning(@rules, name_in(text)) is none)
   claim if result is some(size) { size == after_name(text) + 1 }
 
@@ -143,7 +143,7 @@ pub fn Dialect.separator_size(self, text: Str) -> Size? {
 // A link that has no value, as in `[url]https://…[/url]`, holds its address.
 pub fn is_link(name: Str) -> Bool { name_key(name) is "url" | "email" }
 
-// A horizontal rule and a list's item are closed on some forums, and not on others.
+// An `[hr]` and a list's item are closed on some forums, and not on others.
 pub fn needs_no_closing(name: Str) -> Bool { name_key(name) is "hr" | "*" }
 
 // Two names are the same tag if they have the same key.

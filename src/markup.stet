@@ -27,7 +27,7 @@ pub data Tag { start: Size, source: Str, name: Str, kind: TagKind, is_opening: B
 pub fn Tag.end(self) -> Size { @start + @source.size }
 
 // A declared `hr` draws a line across the page, unless it's declared as code.
-pub fn Tag.is_rule(self) -> Bool {
+pub fn Tag.is_hr(self) -> Bool {
   @kind is :block | :span | :embed and @name.equals_no_case_ascii("hr")
 }
 

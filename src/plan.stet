@@ -155,8 +155,8 @@ pub spec fn Plan.is_first_kept(self, kept: Place?, chapter: [u8], start: Int, en
   }
 }
 
-// Says for each byte whether it starts a character that's neither blank nor in a tag. A rule's
-// opening tag counts as text, since a reader sees its line.
+// Says for each byte whether it starts a character that's neither blank nor in a tag. The opening
+// tag of an `[hr]` counts as text, since a reader sees its line.
 fn visible_starts(markup: Markup) -> List<Bool> {
   claim result.size == markup.text.size
   claim every at, starts in result { starts == is_visible(markup, at) }
@@ -166,7 +166,7 @@ fn visible_starts(markup: Markup) -> List<Bool> {
   })
 
   for tag in markup.tags {
-    if not (tag.is_opening and tag.is_rule()) { starts[tag.start..tag.end()].fill(false) }
+    if not (tag.is_opening and tag.is_hr()) { starts[tag.start..tag.end()].fill(false) }
   }
 
   starts

@@ -85,10 +85,10 @@ pub fn boundary_between(seen: Seen, start: Size, end: Size) -> Boundary {
 
 // Both sides of a divider count, so that a post can end at one that it has no room for.
 fn is_scene_change(before: Seen, line_breaks: Int, after: Seen) -> Bool {
-  is_at_rule =
+  is_at_hr =
     before.ends_with_tag("[hr]") or before.ends_with_tag("[/hr]") or after.starts_with_tag("[hr]")
 
-  is_at_rule
+  is_at_hr
     or (line_breaks > 0 and (is_divider(before.last_line()) or is_divider(after.first_line())))
 }
 

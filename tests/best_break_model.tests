@@ -21,17 +21,17 @@ table Word      | divided: Str {
   wide          | "E\u{301}¦語¦🦊"
   image         | "[img]A b. Png[/img]"
   unknown_pair  | "[blur]No. [i]Yes.[/i][/blur]"
-  rule          | "[hr][/hr]"
-  spaced_rule   | "[HR] [/Hr]"
-  false_rule    | "[url][hr][/url]"
+  hr            | "[hr][/hr]"
+  spaced_hr     | "[HR] [/Hr]"
+  false_hr      | "[url][hr][/url]"
   false_divider | "[code]#[/code]"
 }
 
-table RuleKind | kind: TagKind? {
-  undeclared   | none
-  block        | :block
-  span         | :span
-  embed        | :embed
+table HrKind | kind: TagKind? {
+  undeclared | none
+  block      | :block
+  span       | :span
+  embed      | :embed
 }
 
 table Pause | punctuation: Str | space: Str | boundary: Boundary {
@@ -86,7 +86,7 @@ fn pieces_of(passages: [Passage]) -> List<Piece> {
       if wrapping.is_block { last.end_paragraph() }
     }
 
-    if passage.word is :rule | :spaced_rule {
+    if passage.word is :hr | :spaced_hr {
       for edit piece in pieces[max(first - 1, 0)..first + 1] { piece.boundary = :scene }
     }
 
@@ -226,9 +226,9 @@ fn modeled(pieces: [Piece], limit: Int, unit: Unit, planned_total: Int = 1) -> O
   :posts(bodies)
 }
 
-fn actual(chapter: Str, limit: Size, unit: Unit, rule: RuleKind) -> Outcome {
+fn actual(chapter: Str, limit: Size, unit: Unit, hr_kind: HrKind) -> Outcome {
   var tags = own_tags + own_marks
-  if rule.kind is some(kind) { tags.push(TagRule { name: "hr", kind }) }
+  if hr_kind.kind is some(kind) { tags.push(TagRule { name: "hr", kind }) }
   posts = split(chapter, Options { limit, unit, tags }) catch problem {
     return match problem {
       :no_room(place, length, _, kept) => :no_room(place, length, kept)
@@ -246,7 +246,7 @@ test "posts and refusals are exactly the model's" (
   marks: Marks,
   first_limit: u8,
   unit: Unit,
-  rule: RuleKind,
+  hr_kind: HrKind,
 ) {
   var pieces = pieces_of(passages)
   if each(false, true) { add_marks(edit pieces, marks) }
@@ -255,7 +255,7 @@ test "posts and refusals are exactly the model's" (
   var limit: Size = first_limit
   loop {
     expected = modeled(pieces, limit, unit)
-    expect actual(typed(pieces), limit, unit, rule) == expected
+    expect actual(typed(pieces), limit, unit, hr_kind) == expected
     limit = match expected {
       :posts(_) | :impossible_break(_) => break
       :no_room(_, length, _) => length

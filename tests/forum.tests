@@ -44,7 +44,7 @@ pub table Widget | source: Str {
   email          | "[email='']a@b.org[/email]"
   video          | "[video=640]x1, y2[/video]"
   bullet         | "[*]"
-  rule           | "[hr]"
+  hr             | "[hr]"
 }
 
 table Phrase | words: Str {

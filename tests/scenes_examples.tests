@@ -55,7 +55,7 @@ test "a [*] that's only text doesn't start an item" {
 }
 
 // `hr` is undeclared, or declared in each way that makes it a tag on the forum.
-fn each_rule() -> List<TagRule> {
+fn each_hr_declaration() -> List<TagRule> {
   kind: TagKind? = each(none, :block, :span, :embed)
   if kind is some(declared) {
     own_marks + [TagRule { name: "hr", kind: declared }]
@@ -64,21 +64,22 @@ fn each_rule() -> List<TagRule> {
   }
 }
 
-test "a rule ends the earlier post if it fits" {
+test "an [hr] ends the earlier post if it fits" {
   chapter = "She came home late.\n\n[hr][/hr]\n\nMorning came.\n\nNobody was there at all."
-  expect parts(chapter, 62, each_rule()) == [
+  expect parts(chapter, 62, each_hr_declaration()) == [
     ("She came home late.\n\n[hr][/hr]", :scene),
     ("Morning came.\n\nNobody was there at all.", :chapter),
   ]
 }
 
-test "a rule starts the next post if it doesn't fit" {
+test "an [hr] starts the next post if it doesn't fit" {
   earlier = "She came home.\n\nIt was very late at night."
   later = "[hr][/hr]\n\nMorning came."
-  expect parts("{earlier}\n\n{later}", 55, each_rule()) == [(earlier, :scene), (later, :chapter)]
+  expect parts("{earlier}\n\n{later}", 55, each_hr_declaration())
+    == [(earlier, :scene), (later, :chapter)]
 }
 
-test "a declared rule still has to be closed" {
+test "a declared [hr] still has to be closed" {
   tags = [TagRule { name: "hr", kind: each(:block, :span, :embed) }]
   expect parts("One.[hr]Two.", 55, tags) fails :broken_chapter(MarkupError {
     flaw: :never_closed,
@@ -86,17 +87,17 @@ test "a declared rule still has to be closed" {
   })
 }
 
-test "a declared rule may have a value, and stays with any text inside it" {
+test "a declared [hr] may have a value, and stays with any text inside it" {
   tags = [TagRule { name: "hr", kind: each(:block, :span, :embed) }]
-  rule = each("[hr=50%][/hr]", "[hr] Day[/hr]")
-  expect parts("She came home.{rule}Dawn.", 37, tags)
-    == [("She came home.{rule}", :scene), ("Dawn.", :chapter)]
-  expect parts("She came home.{rule}Dawn.", 36, tags)
-    == [("She came home.", :scene), ("{rule}Dawn.", :chapter)]
+  hr = each("[hr=50%][/hr]", "[hr] Day[/hr]")
+  expect parts("She came home.{hr}Dawn.", 37, tags)
+    == [("She came home.{hr}", :scene), ("Dawn.", :chapter)]
+  expect parts("She came home.{hr}Dawn.", 36, tags)
+    == [("She came home.", :scene), ("{hr}Dawn.", :chapter)]
 }
 
-test "the author's marks say which post a rule is in" {
-  tags = each_rule()
+test "the author's marks say which post an [hr] is in" {
+  tags = each_hr_declaration()
   expect parts("One.[hr][/hr][split]Two.", 25, tags)[0] == ("One.[hr][/hr]", :author)
   expect parts("One.[split][hr][/hr]Two.", 25, tags)[0] == ("One.", :author)
   expect parts("One.[keep][hr][/hr]Two.[/keep]", 25, tags)[0] == ("One.", :scene)

@@ -121,9 +121,9 @@ test "one dash and a period make speech, and any more or less makes a divider" (
 
 // `other` is a name of the same size that means nothing.
 table Separator | typed: Str | other: Str {
-  rule          | "hr"       | "br"
-  shouted_rule  | "HR"       | "BR"
-  rule_end      | "/hr"      | "/br"
+  hr            | "hr"       | "br"
+  shouted_hr    | "HR"       | "BR"
+  hr_end        | "/hr"      | "/br"
   item          | "*"        | "7"
   item_end      | "/*"       | "/7"
 }

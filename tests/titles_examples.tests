@@ -51,14 +51,14 @@ test "an embed is a space, other tags are left out, and the story's brackets sta
     == ["a c e"]
 }
 
-test "a block's edge, a rule and a list's item are spaces" {
+test "a block's edge, an [hr] and a list's item are spaces" {
   expect titles("[list][*]Eggs[*]Milk[/list]Tea[hr]Type [code][b][/code] here.")
     == ["Eggs Milk Tea Type [b] here."]
   expect titles("[*]Eggs[/*]Milk[HR]Tea[/Hr]Jam[/*]") == ["Eggs Milk Tea Jam"]
   expect titles("[*]Eggs[/*][*]Milk[/*]", declaring("*", each(:span, :block))) == ["Eggs Milk"]
 }
 
-test "a rule that's only text stays" {
+test "an [hr] that's only text stays" {
   expect titles("a[hr]b[hr=2]c") == ["a b[hr=2]c"]
   expect titles("a[hr]b", declaring("hr", :plain_text)) == ["a[hr]b"]
   expect titles("[code]One [*]. Two [hr] [b].[/code]", Options { limit: 36 })

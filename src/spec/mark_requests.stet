@@ -8,7 +8,7 @@ import ./best_break { Part }
 import ./forum_reading { asks_for_break }
 import ./mark_removal { story_position }
 
-// A character starts here that's neither blank nor in a tag, other than one that opens a rule.
+// A character starts here that's neither blank nor in a tag, other than one that opens an `[hr]`.
 pub spec fn is_visible(markup: Markup, at: Int) -> Bool {
   opaque
 
@@ -16,11 +16,11 @@ pub spec fn is_visible(markup: Markup, at: Int) -> Bool {
     and markup.text.bytes.decode_char(at) is some((c, _))
     and not is_blank_char(Int(c))
     and every tag in markup.tags {
-      opens_rule(tag) or not tag.start <= at < tag.start + tag.source.size
+      opens_hr(tag) or not tag.start <= at < tag.start + tag.source.size
     }
 }
 
-spec fn opens_rule(tag: Tag) -> Bool {
+spec fn opens_hr(tag: Tag) -> Bool {
   tag.is_opening
     and tag.name.bytes is ['h' | 'H', 'r' | 'R']
     and tag.kind is :block | :span | :embed

@@ -31,10 +31,10 @@ pub spec fn role_at(text: [u8], rules: [TagRule], at: Int) -> Role {
 }
 
 pub spec fn parts_words(tag: [u8], rules: [TagRule]) -> Bool {
-  kind_of(tag, rules) is some(:block | :embed) or is_rule_or_item(name_in(tag))
+  kind_of(tag, rules) is some(:block | :embed) or is_hr_or_bullet(name_in(tag))
 }
 
-pub spec fn is_rule_or_item(name: [u8]) -> Bool { unicode.folded(name) is "hr" | "*" }
+pub spec fn is_hr_or_bullet(name: [u8]) -> Bool { unicode.folded(name) is "hr" | "*" }
 
 // Where the undeclared `[hr]`, `[*]`, `[/hr]` or `[/*]` that starts here ends, or else `start`.
 pub spec fn separator_end(text: [u8], rules: [TagRule], start: Int) -> Int {
@@ -43,7 +43,7 @@ pub spec fn separator_end(text: [u8], rules: [TagRule], start: Int) -> Int {
   rest = text[start..]
   is_separator = rest.starts_with("[")
     and rest.get(after_name(rest)) == ']'
-    and is_rule_or_item(name_in(rest))
+    and is_hr_or_bullet(name_in(rest))
     and meaning(rules, name_in(rest)) is none
     and token_at(text, rules, start) is :text
     and not is_verbatim(reader_at(text, rules, start).open, rules)
@@ -73,7 +73,7 @@ pub spec fn may_hide(tag: [u8], rules: [TagRule]) -> Bool {
   name = name_in(tag)
   unicode.folded(name) is "spoiler" | "spoilers" | "ispoiler" | "hide"
     or (unicode.folded(name) == "color" and unicode.folded(value_word_in(tag)) == "transparent")
-    or (is_own_style(rules, name) and not is_rule_or_item(name))
+    or (is_own_style(rules, name) and not is_hr_or_bullet(name))
 }
 
 pub spec fn any_may_hide(open: [List<u8>], rules: [TagRule]) -> Bool {
