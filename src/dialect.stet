@@ -135,7 +135,7 @@ pub fn Dialect.separator_size(self, text: Str) -> Size? {
 
   if not text.starts_with("[") { return none }
   name = syntax.read_name(text)
-  last = name.size + if text.starts_with("[/") { 2 } else { 1 }
+  last = syntax.name_start(text) + name.size
   is_separator = text.get(last) == ']' and needs_no_closing(name) and @kind_of(name) is none
   if is_separator { last + 1 } else { none }
 }

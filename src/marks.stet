@@ -138,7 +138,7 @@ fn mark_at(text: Str, start: Size, dialect: Dialect) -> Tag? {
   name = syntax.read_name(text[start..])
   kind = try dialect.kind_of(name)
   is_opening = text.get(start + 1) != '/'
-  last = start + name.size + if is_opening { 1 } else { 2 }
+  last = start + syntax.name_start(text[start..]) + name.size
   if not kind.is_mark() or name.is_empty() or text.get(last) != ']' { return none }
   Tag { start, source: text[start..last + 1], name, kind, is_opening }
 }

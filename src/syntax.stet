@@ -29,7 +29,7 @@ pub fn read_bracket(text: Str) -> Bracket {
 
   is_closing = text.starts_with("[/")
   name = read_name(text)
-  after = name.size + if is_closing { 2 } else { 1 }
+  after = name_start(text) + name.size
   if name.is_empty() { return Bracket { name, shape: :prose } }
 
   if text.get(after) == ']' {
@@ -52,8 +52,13 @@ pub fn read_name(text: Str) -> Str {
   require text.starts_with("[")
   claim result == tag_spelling.name_in(text)
 
-  start = if text.starts_with("[/") { 2 } else { 1 }
+  start = name_start(text)
   text[start..name_end(text, start)]
+}
+
+// Steps past the `[` or `[/` that the text starts with.
+pub fn name_start(text: Str) -> Size {
+  if text.starts_with("[/") { 2 } else { 1 }
 }
 
 // Reads the first word of a tag's own value, such as the `red` of `[color="red"]`.
@@ -61,7 +66,7 @@ pub fn read_value_word(tag: Str) -> Str {
   require tag.starts_with("[")
   claim result == tag_spelling.value_word_in(tag)
 
-  after = name_end(tag, if tag.starts_with("[/") { 2 } else { 1 })
+  after = name_end(tag, name_start(tag))
   value = tag[after..].strip_prefix("=") else return ""
   start = value.bytes.skip(0, value_padding)
   value[start..name_end(value, start)]
