@@ -10,6 +10,7 @@ import unicode
 import ./dialect { TagKind }
 import ./markup { Markup, Span, Tag, can_break_between, is_between, is_outside, lists_every_tag }
 import ./prose { Boundary, Origin, Seen, add_origins, boundary_between }
+import ./separators { is_hr }
 import ./spec/forum_reading { can_break_at }
 
 // `at` is the byte where the next post would start.
@@ -126,7 +127,7 @@ fn breaks_in_gaps(markup: Markup) -> List<Break> {
     }
 
     last_cut = better_cut(best_cut, run.cut(gap_start, at, is_indentation))
-    if markup.tags.get(index) is some(tag) and tag.is_hr() {
+    if markup.tags.get(index) is some(tag) and is_hr(tag) {
       if tag.is_opening and visible_gap_start is some(start) {
         boundary = boundary_between(seen, start, run.visible_start + run.text.size)
         breaks.push(Break { at: last_cut.at, boundary })
@@ -182,7 +183,7 @@ fn strip_tags(markup: Markup) -> (Text, List<Run>, List<Origin>) {
     runs.push(Run { text, start, visible_start: visible.size, depth })
     visible.add(text)
     add_origins(edit origins, text, opened_by, markup.dialect)
-    if tag.is_hr() {
+    if is_hr(tag) {
       visible.add(if tag.is_opening { "[hr]" } else { "[/hr]" })
       origins.grow_to(visible.size, :separator)
     } else if tag.kind is :block {

@@ -1,8 +1,9 @@
 // Which names are tags on a forum, and what each does to the text inside it.
 
 import unicode
-import ./spec/tag_spelling { after_name, is_valid_name, name_in }
-import ./spec/title_words { is_hr_or_bullet, may_hide }
+import ./separators { is_separator }
+import ./spec/tag_spelling { is_valid_name }
+import ./spec/title_words { may_hide }
 import ./syntax
 
 // How a tag treats its contents.
@@ -121,30 +122,14 @@ pub fn Dialect.may_hide(self, opening_tag: Str) -> Bool {
 
   standard_kind(key) is none
     and @overrides.get(key) is some(:span | :block)
-    and not needs_no_closing(name)
-}
-
-// Returns the size of the undeclared `[hr]`, `[*]`, `[/hr]` or `[/*]` that starts the text, if any.
-pub fn Dialect.separator_size(self, text: Str) -> Size? {
-  claim (result is not none)
-    == (text.starts_with("[")
-      and text.get(after_name(text)) == ']'
-      and is_hr_or_bullet(name_in(text))
-      and meaning(@rules, name_in(text)) is none)
-  claim if result is some(size) { size == after_name(text) + 1 }
-
-  if not text.starts_with("[") { return none }
-  name = syntax.read_name(text)
-  last = syntax.name_start(text) + name.size
-  is_separator = text.get(last) == ']' and needs_no_closing(name) and @kind_of(name) is none
-  if is_separator { last + 1 } else { none }
+    and not is_separator(name)
 }
 
 // A link that has no value, as in `[url]https://…[/url]`, holds its address.
 pub fn is_link(name: Str) -> Bool { name_key(name) is "url" | "email" }
 
-// An `[hr]` and a list's item are closed on some forums, and not on others.
-pub fn needs_no_closing(name: Str) -> Bool { name_key(name) is "hr" | "*" }
-
 // Two names are the same tag if they have the same key.
 pub fn name_key(name: Str) -> Text { unicode.fold_simple(name) }
+
+// This saves making the keys.
+pub fn is_same_name(one: Str, other: Str) -> Bool { unicode.equals_no_case(one, other) }

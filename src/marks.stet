@@ -119,7 +119,7 @@ fn nest(edit passages: List<OpenPassage>, chapter: Str, mark: Tag, open: [Tag]) 
     return
   }
 
-  index = passages.find_last_where(passage => name_key(passage.opening.name) == name_key(mark.name))
+  index = passages.find_last_where(passage => is_same_name(passage.opening.name, mark.name))
     else fail error_at(chapter, mark.start, mark.name, :never_opened)
   if (passages.get(index + 1)?.opening else open.get(passages[index].depth)) is some(inner) {
     fail error_at(chapter, mark.start, mark.name, :crosses(inner.name))

@@ -3,9 +3,10 @@
 part marks, proofs/markup
 
 import unicode
-import ./dialect { Dialect, TagKind, TagRule, is_link, meaning, name_key, needs_no_closing }
+import ./dialect { Dialect, TagKind, TagRule, is_link, is_same_name, meaning, name_key }
 import ./pairs { Pairing, opens_at }
 import ./place { Place, place_of }
+import ./separators { is_separator }
 import ./spec/forum_reading {
   Reader, can_break_at, closes, divides_name, first_token, is_in_address, is_known, is_unbroken,
   is_valid, is_verbatim, kind_of, passes_tag, passes_text, reader_at, token_at,
@@ -25,11 +26,6 @@ pub data Span { start: Size, end: Size }
 pub data Tag { start: Size, source: Str, name: Str, kind: TagKind, is_opening: Bool }
 
 pub fn Tag.end(self) -> Size { @start + @source.size }
-
-// A declared `hr` draws a line across the page, unless it's declared as code.
-pub fn Tag.is_hr(self) -> Bool {
-  @kind is :block | :span | :embed and @name.equals_no_case_ascii("hr")
-}
 
 pub type Markup {
   pub readonly text: Str,
@@ -326,7 +322,7 @@ fn Parser.close_tag(edit self, tag: Tag, rules: ProofOnly<List<TagRule>>) -> Siz
 
   claim if succeeds { are_passed_over(@text, rules, tag.start + 1, result) }
 
-  depth = @open.find_last_where(opening => name_key(opening.name) == name_key(tag.name))
+  depth = @open.find_last_where(opening => is_same_name(opening.name, tag.name))
     else fail error_at(@text, tag.start, tag.name, :never_opened)
   innermost = @open.remove(@open.size - 1)
   if depth != @open.size {
@@ -378,7 +374,7 @@ fn Parser.keep_unknown_whole(edit self, start: Size, bracket: Bracket) {
 
   // Any of them could be the one that this closes, so the earliest is the safe choice. But that
   // would join all of a list's items if only the last was closed.
-  opening = if needs_no_closing(bracket.name) { starts.last() } else { starts.first() }
+  opening = if is_separator(bracket.name) { starts.last() } else { starts.first() }
   if syntax.loose_closing_size(@text[start..]) is some(size) and opening is some(first) {
     @unbreakable.push(Span { start: first, end: start + size })
     @pairings.push(Pairing { opening: first, closing: start })
@@ -417,7 +413,7 @@ fn raw_contents_end(text: Str, opening: Tag) -> Size {
     }
 
     bracket = syntax.read_bracket(text[at + distance..])
-    if bracket.shape is :tag(_, _) and name_key(bracket.name) == name_key(opening.name) {
+    if bracket.shape is :tag(_, _) and is_same_name(bracket.name, opening.name) {
       return at + distance
     }
 

@@ -6,6 +6,7 @@ import ./breaks { Break, are_breaks_of, find_breaks, outside_of }
 import ./markup { Markup, Span, Tag, is_outside, passages_open }
 import ./place { Place, place_of }
 import ./prose { is_blank }
+import ./separators { is_hr }
 import ./spec/mark_requests {
   are_as_asked, are_together, has_visible, is_first_impossible, is_kept, is_passage, is_visible,
   is_wanted, opens_passage, position_of, wants_break,
@@ -166,7 +167,7 @@ fn visible_starts(markup: Markup) -> List<Bool> {
   })
 
   for tag in markup.tags {
-    if not (tag.is_opening and tag.is_hr()) { starts[tag.start..tag.end()].fill(false) }
+    if not (tag.is_opening and is_hr(tag)) { starts[tag.start..tag.end()].fill(false) }
   }
 
   starts

@@ -2,6 +2,7 @@
 
 import unicode
 import ./dialect { Dialect, TagKind }
+import ./separators { read_separator }
 
 // What a break falls between, from the worst place to end a post to the best.
 pub type Boundary =
@@ -56,7 +57,7 @@ pub fn add_origins(edit origins: List<Origin>, text: Str, opened_by: TagKind?, d
   if opened_by is some(:literal | :embed) { return }
 
   for at, byte in text.bytes {
-    if byte == '[' and dialect.separator_size(text[at..]) is some(size) {
+    if byte == '[' and read_separator(text[at..], dialect)?.size is some(size) {
       origins[start + at..start + at + size].fill(:separator)
     }
   }

@@ -3,9 +3,10 @@
 part proofs/title
 
 import unicode
-import ./dialect { Dialect, TagRule, needs_no_closing }
+import ./dialect { Dialect, TagRule }
 import ./length { counted, length_of }
 import ./markup { Markup, Tag, lists_every_tag, sources }
+import ./separators { is_separator, read_separator }
 import ./spec/forum_reading {
   Reader, is_in_address, is_unbroken, is_verbatim, passes_tag, passes_text, reader_at, token_at,
 }
@@ -52,16 +53,16 @@ pub fn title_of(post: Markup, dialect: Dialect) -> Text {
         hiding_tags -= 1
       }
 
-      if tag.kind is :block | :embed or needs_no_closing(tag.name) { end_word(edit words) }
+      if tag.kind is :block | :embed or is_separator(tag.name) { end_word(edit words) }
       next_tag += 1
       at = tag.end()
     } else if inside is not some(:literal | :embed)
-        and dialect.separator_size(text[at..]) is some(size) {
+        and read_separator(text[at..], dialect) is some(separator) {
       prove token_at(text, post.rules, at) is :text
-      prove separator_end(text, post.rules, at) == at + size
+      prove separator_end(text, post.rules, at) == at + separator.size
       proof reads_separator(post, open, words, first_pair, at)
       end_word(edit words)
-      at += size
+      at += separator.size
     } else {
       character = text[at..].first_chars(1)
       proof is_one_character(text[at..], character)
@@ -112,6 +113,6 @@ fn first_unknown_pair(post: Markup) -> Size? {
 
   post.pairings
     .map(pairing => pairing.opening)
-    .filter(opening => not needs_no_closing(syntax.read_name(post.text[opening..])))
+    .filter(opening => not is_separator(syntax.read_name(post.text[opening..])))
     .min()
 }

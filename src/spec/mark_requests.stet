@@ -1,5 +1,6 @@
 // Defines what the author's marks ask. It checks plan.stet, and shares no code with it.
 
+import unicode
 import ../breaks { Break }
 import ../markup { Markup, Tag, passages_open }
 import ../place { Place }
@@ -16,14 +17,14 @@ pub spec fn is_visible(markup: Markup, at: Int) -> Bool {
     and markup.text.bytes.decode_char(at) is some((c, _))
     and not is_blank_char(Int(c))
     and every tag in markup.tags {
-      opens_hr(tag) or not tag.start <= at < tag.start + tag.source.size
+      (tag.is_opening and draws_a_line(tag)) or not tag.start <= at < tag.start + tag.source.size
     }
 }
 
-spec fn opens_hr(tag: Tag) -> Bool {
-  tag.is_opening
-    and tag.name.bytes is ['h' | 'H', 'r' | 'R']
-    and tag.kind is :block | :span | :embed
+pub spec fn draws_a_line(tag: Tag) -> Bool {
+  opaque
+
+  unicode.folded(tag.name) == "hr" and tag.kind is :block | :span | :embed
 }
 
 pub spec fn has_visible(markup: Markup, start: Int, end: Int) -> Bool {
