@@ -1,3 +1,4 @@
+import unicode
 import ../tests/helpers { in_italics, without_italics }
 import ./dialect { Dialect }
 import ./markup { parse }

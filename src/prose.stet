@@ -1,8 +1,7 @@
 // Judges how natural it is to pause at a point in a story's visible text.
 
 import unicode
-import ./dialect { Dialect, TagKind }
-import ./separators { read_separator }
+import ./visible { Seen, is_unseen }
 
 // What a break falls between, from the worst place to end a post to the best.
 pub type Boundary =
@@ -15,15 +14,6 @@ pub type Boundary =
   | scene
   | chapter
   | author  // The author marked it, so a post has to end here.
-
-// What a byte of the visible text comes from, which can't be told once the tags are gone.
-pub type Origin =
-  | prose
-  | code
-  | separator  // It's an `[hr]`, a `[*]` or the closing tag of one, and not just spelled like it.
-
-// Some visible text, and the origin of each of its bytes.
-pub data Seen { text: Str, origins: [Origin] } where origins.size == text.size
 
 const stops = ".!?…‽؟।。！？"
 const pauses = ",;:—–،、，；："
@@ -47,37 +37,21 @@ const abbreviations: List<Text> = [
   "Rev", "vs",
 ]
 
-// Adds the origins of some text that has no known tags. `opened_by` is the kind of the tag that
-// opens just before it, if any. That's enough, since code and addresses have no tags inside them.
-pub fn add_origins(edit origins: List<Origin>, text: Str, opened_by: TagKind?, dialect: Dialect) {
-  claim origins.size == old origins.size + text.size
-
-  start = origins.size
-  origins.grow_by(text.size, if opened_by is some(:literal) { :code } else { :prose })
-  if opened_by is some(:literal | :embed) { return }
-
-  for at, byte in text.bytes {
-    if byte == '[' and read_separator(text[at..], dialect)?.size is some(size) {
-      origins[start + at..start + at + size].fill(:separator)
-    }
-  }
-}
-
 // The gap from `start` up to `end` is all of the whitespace at this point, and may be empty.
 pub fn boundary_between(seen: Seen, start: Size, end: Size) -> Boundary {
   require start <= end and seen.text.is_boundary(start) and seen.text.is_boundary(end)
   claim result is not :chapter | :author
 
-  before = Seen { text: seen.text[..start], origins: seen.origins[..start] }
-  after = Seen { text: seen.text[end..], origins: seen.origins[end..] }
+  before = seen.before(start)
+  after = seen.after(end)
   gap = seen.text[start..end]
   line_breaks = gap.count("\n")
 
   // A list's bullet belongs with its item.
-  if before.ends_with_tag("[*]") { return :character }
+  if before.ends_with_bullet() { return :character }
   if is_scene_change(before, line_breaks, after) { return :scene }
   if line_breaks >= 2 { return :paragraph }
-  if after.starts_with_tag("[*]") { return :line }
+  if after.starts_with_bullet() { return :line }
 
   if line_breaks == 0 and pads_french_quote(before.text, gap, after.text) { return :character }
   within_line = boundary_within_line(before.text, gap, after.text)
@@ -86,39 +60,9 @@ pub fn boundary_between(seen: Seen, start: Size, end: Size) -> Boundary {
 
 // Both sides of a divider count, so that a post can end at one that it has no room for.
 fn is_scene_change(before: Seen, line_breaks: Int, after: Seen) -> Bool {
-  is_at_hr =
-    before.ends_with_tag("[hr]") or before.ends_with_tag("[/hr]") or after.starts_with_tag("[hr]")
-
-  is_at_hr
+  before.ends_with_hr()
+    or after.starts_with_hr()
     or (line_breaks > 0 and (is_divider(before.last_line()) or is_divider(after.first_line())))
-}
-
-fn Seen.starts_with_tag(self, tag: Str) -> Bool {
-  @origins.first() is some(:separator) and @text.first_bytes(tag.size).equals_no_case_ascii(tag)
-}
-
-fn Seen.ends_with_tag(self, tag: Str) -> Bool {
-  @origins.last() is some(:separator) and @text.last_bytes(tag.size).equals_no_case_ascii(tag)
-}
-
-fn Seen.first_line(self) -> Seen {
-  line = @text.cut('\n').0
-  Seen { text: line, origins: @origins.first_items(line.size) }
-}
-
-fn Seen.last_line(self) -> Seen {
-  line = @text.cut_last('\n').1 else @text
-  Seen { text: line, origins: @origins.last_items(line.size) }
-}
-
-fn Seen.shows_code(self) -> Bool {
-  for at, origin in @origins {
-    if origin is :code and @text.bytes.decode_char(at) is some((c, _)) and not is_unseen(c) {
-      return true
-    }
-  }
-
-  false
 }
 
 // A divider is a line of ornaments, such as `* * *`, `-x-x-` or `oOo`. In code, such a line may be
@@ -141,9 +85,6 @@ fn is_speech(line: Str) -> Bool {
 }
 
 fn is_filler(c: Char) -> Bool { is_unseen(c) or c is 'o' | 'O' | '0' | 'x' | 'X' | '.' }
-
-// Besides spaces, there are characters such as the one that turns `❄` into an emoji.
-fn is_unseen(c: Char) -> Bool { c.is_space() or unicode.is_default_ignorable(c) }
 
 // The range has Unicode's box drawing, shapes, symbols and dingbats.
 fn is_ornament(c: Char) -> Bool {

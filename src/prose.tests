@@ -1,11 +1,14 @@
+import ./dialect { Dialect }
+import ./markup { parse }
+import ./visible { strip_tags }
+
 // Judges the point that has a `¦`, which comes before any whitespace there.
 fn judge(example: Str) -> Boundary {
   (before, some(rest)) = example.cut_text("¦") else panic("there's no ¦")
   (gap, _) = unicode.split_prefix_where(rest, c => c.is_space())
   text = before + rest
-  var origins = List<Origin>()
-  add_origins(edit origins, text, none, Dialect([]))
-  boundary_between(Seen { text, origins }, before.size, before.size + gap.size)
+  visible = strip_tags(parse(text, Dialect([])))
+  boundary_between(visible.seen(), before.size, before.size + gap.size)
 }
 
 test "both sides of a divider are a scene change" {

@@ -16,8 +16,6 @@ spec fn earliest(pending: Cut?, gap_start: Int) -> Int {
   if pending is some(cut) { cut.at } else { gap_start }
 }
 
-spec fn Run.end(self) -> Int { @start + @text.size }
-
 proof fn is_past_margin(text: [u8], start: Int, character: Str) {
   spec end = start + character.size
 
