@@ -10,10 +10,18 @@ import ./markup { Markup, Span, can_break_between, is_between, is_outside, lists
 import ./prose { Boundary, boundary_between }
 import ./separators { is_hr }
 import ./spec/forum_reading { can_break_at }
-import ./visible { Run, character_starts, strip_tags }
+import ./visible { Run, Seen, character_starts, strip_tags }
 
 // `at` is the byte where the next post would start.
 pub data Break { at: Size, boundary: Boundary }
+
+// The whitespace and tags that have been passed since something was last shown.
+data Gap {
+  visible_start: Size,
+  // These two are about its earlier runs, and not the one that's being read.
+  best_cut: Cut? = none,
+  has_line_break: Bool = false,
+}
 
 // One way to divide a gap, at some whitespace that has `depth` tags around it.
 data Cut { at: Size, depth: Int, whitespace_size: Size }
@@ -72,34 +80,22 @@ fn breaks_in_gaps(markup: Markup) -> List<Break> {
   seen = visible.seen()
   starts = character_starts(visible.text)
   var breaks = List<Break>()
-  var visible_gap_start: Size? = none  // This is none at the start of the story or of an `[hr]`.
-  var best_cut: Cut? = none
-  var is_indentation = false  // Whether the gap had a line break in an earlier run.
+  var gap: Gap? = none  // There's none at the start of the story, or of an `[hr]`.
 
   prove every tag in markup.tags { margin_of(markup.text) < tag.start + tag.source.size } by {
     lists_every_tag(markup.tags, markup.text, markup.rules, markup.text.size)
   }
 
   for index, run in runs {
-    invariant are_before(breaks, best_cut, markup, runs.get(index)?.start else markup.text.size)
-    invariant if visible_gap_start is some(start) and runs.get(index) is some(next) {
-      margin_of(markup.text) < earliest(best_cut, next.start)
-        and start <= next.visible_start
-        and visible.text.is_boundary(start)
-    }
+    invariant are_before(breaks, gap, markup, runs.get(index)?.start else markup.text.size)
+    invariant if runs.get(index) is some(next) { starts_by(gap, visible.text, next.visible_start) }
 
     prove every position in run.start..=run.end() { is_between(markup.tags, position) }
     var gap_start = 0, at = 0
     while at < run.text.size {
       invariant 0 <= gap_start <= at <= run.text.size
-      invariant are_before(breaks, best_cut, markup, run.start + gap_start)
-      invariant if visible_gap_start is some(start) {
-        start <= run.visible_start + at and visible.text.is_boundary(start)
-      }
-
-      invariant if visible_gap_start is not none {
-        margin_of(markup.text) < earliest(best_cut, run.start + gap_start)
-      }
+      invariant are_before(breaks, gap, markup, run.start + gap_start)
+      invariant starts_by(gap, visible.text, run.visible_start + at)
 
       // A tag may come in the middle of a character, and then this run has only a piece of it.
       here = run.visible_start + at
@@ -107,53 +103,64 @@ fn breaks_in_gaps(markup: Markup) -> List<Break> {
       piece = run.text[at..at + 1 + (later.find(true) else later.size)]
       if not piece.is_blank() {
         proof is_past_margin(markup.text, run.start + at, piece)
-        if visible_gap_start is some(start) and starts[start..here + 1].has(true) {
-          breaks.push(Break {
-            at: better_cut(best_cut, cut_in(run, gap_start, at, is_indentation)).at,
-            boundary: boundary_between(seen, start, here),
-          })
+        if gap is some(passed) and starts[passed.visible_start..here + 1].has(true) {
+          breaks.push(passed.end_at(run, gap_start, at, seen))
         }
 
-        best_cut = none
-        is_indentation = false
+        gap = Gap { visible_start: here + piece.size }
         gap_start = at + piece.size
-        visible_gap_start = here + piece.size
       }
 
       at += piece.size
     }
 
-    last_cut = better_cut(best_cut, cut_in(run, gap_start, at, is_indentation))
+    // No break comes just inside either tag of an `[hr]`, since both posts would draw its line.
     if markup.tags.get(index) is some(tag) and is_hr(tag) {
-      if tag.is_opening and visible_gap_start is some(start) {
-        boundary = boundary_between(seen, start, run.visible_start + run.text.size)
-        breaks.push(Break { at: last_cut.at, boundary })
+      if tag.is_opening and gap is some(passed) {
+        breaks.push(passed.end_at(run, gap_start, at, seen))
       }
 
-      // No break comes just inside either tag, since that would draw the line in both posts.
-      best_cut = none
-      is_indentation = false
-      visible_gap_start = if tag.is_opening { none } else { runs[index + 1].visible_start }
-    } else {
-      best_cut = last_cut
-      if run.text[gap_start..].has('\n') { is_indentation = true }
+      gap = if tag.is_opening { none } else { Gap { visible_start: runs[index + 1].visible_start } }
+    } else if gap is some(passed) {
+      gap = passed.past(run, gap_start)
     }
   }
 
   breaks
 }
 
-fn cut_in(run: Run, gap_start: Size, gap_end: Size, is_indentation: Bool) -> Cut {
-  proved require gap_start <= gap_end
-    and run.text.is_boundary(gap_start)
-    and run.text.is_boundary(gap_end)
-  proved require run.end() <= Size.max_items()
-  claim run.start + gap_start <= result.at <= run.start + gap_end
-    and run.text.is_boundary(result.at - run.start)
+// Returns the gap's break, if its last whitespace is the run's from `start` up to `end`.
+inline fn Gap.end_at(self, run: Run, start: Size, end: Size, seen: Seen) -> Break {
+  proved require is_range_in(run, start, end)
 
-  whitespace = run.text[gap_start..gap_end]
-  skipped = blank_lines_size(whitespace) else if is_indentation { 0 } else { whitespace.size }
-  Cut { at: run.start + gap_start + skipped, depth: run.depth, whitespace_size: whitespace.size }
+  Break {
+    at: @cut(run, start, end).at,
+    boundary: boundary_between(seen, @visible_start, run.visible_start + end),
+  }
+}
+
+// Returns the gap once it has taken in the rest of a run, which is blank from `start` on.
+fn Gap.past(self, run: Run, start: Size) -> Gap {
+  proved require is_range_in(run, start, run.text.size)
+
+  Gap {
+    ..self,
+    best_cut: @cut(run, start, run.text.size),
+    has_line_break: @has_line_break or run.text[start..].has('\n'),
+  }
+}
+
+// Returns the best cut so far. Whitespace after a line break is kept, as indentation.
+inline fn Gap.cut(self, run: Run, start: Size, end: Size) -> Cut {
+  proved require is_range_in(run, start, end)
+
+  whitespace = run.text[start..end]
+  skipped = blank_lines_size(whitespace) else if @has_line_break { 0 } else { whitespace.size }
+  better_cut(@best_cut, Cut {
+    at: run.start + start + skipped,
+    depth: run.depth,
+    whitespace_size: whitespace.size,
+  })
 }
 
 // Cutting where the fewest tags are open never leaves an empty spoiler or quote at a post's edge.

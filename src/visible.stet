@@ -108,9 +108,13 @@ pub fn Visible.seen(self) -> Seen {
   Seen { text: @text, origins: @origins }
 }
 
-pub fn Seen.before(self, at: Size) -> Seen { Seen { text: @text[..at], origins: @origins[..at] } }
+pub inline fn Seen.before(self, at: Size) -> Seen {
+  Seen { text: @text[..at], origins: @origins[..at] }
+}
 
-pub fn Seen.after(self, at: Size) -> Seen { Seen { text: @text[at..], origins: @origins[at..] } }
+pub inline fn Seen.after(self, at: Size) -> Seen {
+  Seen { text: @text[at..], origins: @origins[at..] }
+}
 
 pub fn Seen.starts_with_hr(self) -> Bool { @origins.first() is some(:hr_opening) }
 

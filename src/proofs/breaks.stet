@@ -3,17 +3,27 @@
 part of breaks
 
 // What has been found so far is between tags and in order, and ends by `until`.
-spec fn are_before(breaks: [Break], pending: Cut?, markup: Markup, until: Int) -> Bool {
-  next = earliest(pending, until)
+spec fn are_before(breaks: [Break], gap: Gap?, markup: Markup, until: Int) -> Bool {
+  pending = if gap is some(passed) { passed.best_cut } else { none }
+  next = if pending is some(cut) { cut.at } else { until }
   are_in_order(breaks)
     and next <= until
+    and (gap is none or margin_of(markup.text) < next)
     and (pending is none or (is_between(markup.tags, next) and markup.text.is_boundary(next)))
     and every found in breaks { found.at < next and found.is_in_gap_of(markup) }
 }
 
-// Where the next break could be.
-spec fn earliest(pending: Cut?, gap_start: Int) -> Int {
-  if pending is some(cut) { cut.at } else { gap_start }
+// Any gap starts between two characters of the visible text, and no later than `until`.
+spec fn starts_by(gap: Gap?, text: Str, until: Int) -> Bool {
+  passed = gap else return true
+  passed.visible_start <= until and text.is_boundary(passed.visible_start)
+}
+
+spec fn is_range_in(run: Run, start: Int, end: Int) -> Bool {
+  start <= end
+    and run.text.is_boundary(start)
+    and run.text.is_boundary(end)
+    and run.end() <= Size.max_items()
 }
 
 proof fn is_past_margin(text: [u8], start: Int, character: Str) {
