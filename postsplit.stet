@@ -6,7 +6,8 @@ import ./src/breaks { Break, find_breaks, spreads_out }
 import ./src/dialect { Dialect, TagRule }
 import ./src/layout { Excerpt, between, joined, parts_in, shown_in, without_whitespace }
 import ./src/length { Unit, counted, length_of }
-import ./src/markup { Markup, MarkupError, parse }
+import ./src/markup { Markup, parse }
+import ./src/markup_error { MarkupError }
 import ./src/pairs { Pairing, UnknownPair, first_pair, is_first_pair }
 import ./src/place { Place }
 import ./src/plan { Plan, are_granted, plan_breaks }

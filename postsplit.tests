@@ -1,3 +1,4 @@
+import ./src/markup_error { MarkupError }
 import ./tests/helpers { refusal, texts }
 
 expect texts("Hello.\n", Options { limit: 16 }) == ["Part 1/1\n\nHello."]

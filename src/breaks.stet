@@ -6,10 +6,11 @@
 
 part proofs/breaks
 
-import ./markup { Markup, Span, can_break_between, is_between, is_outside, lists_every_tag }
+import ./markup { Markup, Span, can_break_between, lists_every_tag }
 import ./prose { Boundary, boundary_between }
 import ./separators { is_hr }
 import ./spec/forum_reading { can_break_at }
+import ./spec/parsed_tags { is_between, is_outside }
 import ./visible { Run, Seen, character_starts, strip_tags }
 
 // `at` is the byte where the next post would start.

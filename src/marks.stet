@@ -5,38 +5,6 @@ part of markup
 // A kept passage that hasn't been closed yet, and how many of the forum's tags are around it.
 data OpenPassage { opening: Tag, depth: Size }
 
-// These are just the marks that start before `until`, in order.
-pub spec fn are_all_marks(marks: [Tag], text: [u8], rules: [TagRule], until: Int) -> Bool {
-  is_in_order(marks, until)
-    and (every mark in marks {
-      has_mark_at(text, rules, mark.start) and mark.is_mark_in(text, rules)
-    })
-    and every at in 0..until {
-      if has_mark_at(text, rules, at) {
-        any mark in marks { mark.start == at }
-      }
-    }
-}
-
-pub spec fn Tag.is_mark_in(self, text: [u8], rules: [TagRule]) -> Bool {
-  spells_mark(text, rules, @start)
-    and @start + @source.size == mark_end(text, @start)
-    and @name == name_in(text[@start..])
-    and meaning(rules, @name) == @kind
-    and @is_opening != is_closing(text[@start..])
-}
-
-// How many kept passages are open after the first `count` marks.
-pub spec fn passages_open(marks: [Tag], count: Int) -> Int {
-  require 0 <= count <= marks.size
-
-  marks[..count].sum(mark => mark.passages_opened())
-}
-
-pub spec fn Tag.passages_opened(self) -> Int {
-  if @kind is not :keep { 0 } else if @is_opening { 1 } else { -1 }
-}
-
 // This checks the other tags too, so that each mistake's place is in the chapter as it was typed.
 pub fn find_marks(chapter: Str, dialect: Dialect) -> List<Tag> fails MarkupError {
   from chapter
@@ -63,7 +31,7 @@ pub fn find_marks(chapter: Str, dialect: Dialect) -> List<Tag> fails MarkupError
     invariant passages.size == passages_open(marks, marks.size)
     invariant every passage in passages {
       passage.opening.kind is :keep
-        and passage.opening.is_mark_in(chapter, rules)
+        and is_mark_in(passage.opening, chapter, rules)
         and has_mark_at(chapter, rules, passage.opening.start)
     }
 
@@ -109,7 +77,7 @@ fn nest(edit passages: List<OpenPassage>, chapter: Str, mark: Tag, open: [Tag]) 
     if unicode.folded(passage.opening.name) == unicode.folded(mark.name) { mark.kind is :keep }
   }
 
-  claim if succeeds { passages.size == old passages.size + mark.passages_opened() }
+  claim if succeeds { passages.size == old passages.size + passages_opened(mark) }
 
   if mark.is_opening {
     if mark.kind is :keep {
@@ -132,7 +100,9 @@ fn nest(edit passages: List<OpenPassage>, chapter: Str, mark: Tag, open: [Tag]) 
 fn mark_at(text: Str, start: Size, dialect: Dialect) -> Tag? {
   from text
   claim (result is not none) == spells_mark(text, dialect.rules, start)
-  claim if result is some(mark) { mark.start == start and mark.is_mark_in(text, dialect.rules) }
+  claim if result is some(mark) {
+    mark.start == start and is_mark_in(mark, text, dialect.rules)
+  }
 
   if text.get(start) != '[' { return none }
   name = syntax.read_name(text[start..])
@@ -148,7 +118,7 @@ fn mark_in_tag(text: Str, start: Size, dialect: Dialect) -> Tag? {
   spec rules = dialect.rules
   proved require text.get(start) == '['
   claim if result is some(mark) {
-    mark.is_mark_in(text, rules) and may_hold_mark(text, rules, start)
+    is_mark_in(mark, text, rules) and may_hold_mark(text, rules, start)
   }
 
   claim if result is none and would_be_tag(text, rules, start) {
@@ -167,7 +137,7 @@ fn mark_in_tag(text: Str, start: Size, dialect: Dialect) -> Tag? {
 // If marks are all that's wrong with a tag, as in `[/b[keep]]`, returns the first of them.
 fn mark_in_unfinished_tag(text: Str, start: Size, dialect: Dialect) -> Tag? {
   proved require text.get(start) == '['
-  claim if result is some(mark) { mark.is_mark_in(text, dialect.rules) }
+  claim if result is some(mark) { is_mark_in(mark, text, dialect.rules) }
 
   var line = unmarked_bracket(text, start, dialect), first: Tag? = none
   for at in start + 1..start + text.bytes[start..].find_or_end('\n') {

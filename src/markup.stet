@@ -3,20 +3,22 @@
 part marks, proofs/markup
 
 import unicode
-import ./dialect { Dialect, TagKind, TagRule, is_link, is_same_name, meaning, name_key }
+import ./dialect { Dialect, TagKind, TagRule, is_link, is_same_name, name_key }
+import ./markup_error { MarkupError, error_at }
 import ./pairs { Pairing, opens_at }
-import ./place { Place, place_of }
 import ./separators { is_separator }
 import ./spec/forum_reading {
-  Reader, can_break_at, closes, divides_name, first_token, is_in_address, is_known, is_unbroken,
-  is_valid, is_verbatim, kind_of, passes_tag, passes_text, reader_at, token_at,
+  Reader, can_break_at, closes, first_token, is_known, is_unbroken, is_valid, is_verbatim,
+  passes_tag, passes_text, reader_at, token_at,
 }
 import ./spec/mark_removal {
   can_unmark, has_mark_at, is_sound_at, mark_end, run_end, spells_mark, unmarked_run, would_be_tag,
 }
-import ./spec/tag_spelling {
-  after_name, is_closing, name_in, starts_like_tag, tag_ignores_what_follows,
+import ./spec/parsed_tags {
+  are_all_marks, are_all_tags, is_between, is_described, is_in_order, is_mark_in, is_outside,
+  is_read_from, keeps_addresses_whole, keeps_names_whole, passages_open, passages_opened, sources,
 }
+import ./spec/tag_spelling { after_name, name_in, starts_like_tag, tag_ignores_what_follows }
 import ./syntax { Bracket }
 
 // The bytes from `start` up to `end`.
@@ -41,7 +43,7 @@ pub type Markup {
   // No spoiler is missed, and nothing else is taken for a tag.
   claim are_all_tags(@tags, @text, @rules, @text.size)
   claim is_in_order(@tags, @text.size)
-  claim every tag in @tags { tag.is_described(@rules) }
+  claim every tag in @tags { is_described(tag, @rules) }
   claim every tag in @tags {
     @text.is_boundary(tag.start) and @text.is_boundary(tag.start + tag.source.size)
   }
@@ -51,122 +53,6 @@ pub type Markup {
   claim keeps_names_whole(@unbreakable, @text, @rules, @text.size)
   claim keeps_addresses_whole(@unbreakable, @text, @rules, @text.size)
   claim every pairing in @pairings { pairing.is_in(@text) }
-
-pub spec fn is_outside(spans: [Span], position: Int) -> Bool {
-  every span in spans { position <= span.start or position >= span.end }
-}
-
-pub spec fn keeps_names_whole(spans: [Span], text: [u8], rules: [TagRule], until: Int) -> Bool {
-  require 0 <= until <= text.size
-
-  every bracket in 0..until {
-    every position in 0..=text.size {
-      if divides_name(text, rules, bracket, position) { not is_outside(spans, position) }
-    }
-  }
-}
-
-pub spec fn keeps_addresses_whole(spans: [Span], text: [u8], rules: [TagRule], until: Int) -> Bool {
-  require 0 <= until <= text.size
-
-  every position in 0..=until {
-    if is_in_address(text, rules, position) { not is_outside(spans, position) }
-  }
-}
-
-// These are just the tags that a forum meets before it gets to `until`.
-pub spec fn are_all_tags(tags: [Tag], text: [u8], rules: [TagRule], until: Int) -> Bool {
-  require 0 <= until <= text.size
-  decreases until
-
-  if until == 0 { return tags.is_empty() }
-  at = until - 1
-  if token_at(text, rules, at) is not :opening(_) | :closing(_) {
-    return are_all_tags(tags, text, rules, at)
-  }
-
-  last = tags.last() else return false
-  last.start == at
-    and last.is_read_from(text, rules)
-    and are_all_tags(tags[..tags.size - 1], text, rules, at)
-}
-
-pub spec fn Tag.is_read_from(self, text: [u8], rules: [TagRule]) -> Bool {
-  end = @start + @source.size
-  end <= text.size
-    and @source == text[@start..end]
-    and @name == name_in(@source)
-    and match token_at(text, rules, @start) {
-      :opening(size) => @is_opening and size == @source.size
-      :closing(size) => not @is_opening and size == @source.size
-      else => false
-    }
-}
-
-pub spec fn is_in_order(tags: [Tag], until: Int) -> Bool {
-  every index, tag in tags {
-    tag.start + tag.source.size <= until
-      and every earlier in 0..index { tags[earlier].start + tags[earlier].source.size <= tag.start }
-  }
-}
-
-pub spec fn is_between(tags: [Tag], position: Int) -> Bool {
-  every tag in tags {
-    position <= tag.start or position >= tag.start + tag.source.size
-  }
-}
-
-pub spec fn sources(tags: [Tag]) -> [List<u8>] { tags.map(tag => tag.source.bytes) }
-
-// What's wrong with a tag.
-pub type Flaw =
-  | unfinished  // Its `]` is missing or out of place, or its value has a stray quote or `[`.
-  | never_closed
-  | never_opened
-  | crosses(Text)     // It closes while this other tag, which was opened inside it, is still open.
-  | crossed_by(Text)  // It opens a kept passage, and this other tag closes inside that.
-  | misplaced_mark    // It's a mark, in the note or the label.
-  | mark_with_value
-  | mark_in_tag  // It's a mark, and taking it out would make or change a tag.
-
-// A mistake in the markup, with the name of the tag and where that is.
-pub data MarkupError { flaw: Flaw, tag: Text, place: Place }
-
-// The error points to a broken tag or a mark, or else to a tag that's still open at the end.
-pub spec fn MarkupError.is_true_of(self, text: [u8], rules: [TagRule]) -> Bool {
-  any at in 0..text.size { @points_to(text, rules, at) }
-}
-
-pub spec fn MarkupError.points_to(self, text: [u8], rules: [TagRule], at: Int) -> Bool {
-  require 0 <= at <= text.size
-
-  @place.is_of(text, at)
-    and @tag == name_in(text[at..])
-    and if @flaw is :mark_in_tag {
-      spells_mark(text, rules, at)
-    } else if @flaw is :never_closed and not has_mark_at(text, rules, at) {
-      token_at(text, rules, at) is :opening(size)
-        and reader_at(text, rules, text.size).open.last() == text[at..at + size]
-    } else {
-      token_at(text, rules, at) is :broken | :mark
-    }
-}
-
-pub MarkupError is Shown {
-  fn text(self) -> Text {
-    match @flaw {
-      :unfinished =>
-        "{@place}: this {@tag} tag doesn't end properly, so check its brackets and quotes"
-      :never_closed => "{@place}: [{@tag}] is never closed"
-      :never_opened => "{@place}: [/{@tag}] has nothing to close"
-      :crosses(inner) => "{@place}: [/{inner}] has to come before [/{@tag}]"
-      :crossed_by(outer) => "{@place}: this [{@tag}] has to be closed before [/{outer}]"
-      :misplaced_mark => "{@place}: [{@tag}] is a mark, which only a chapter can have"
-      :mark_with_value => "{@place}: [{@tag}] is a mark, so it can't have a value"
-      :mark_in_tag => "{@place}: taking out this {@tag} mark would make or change a tag"
-    }
-  }
-}
 
 // Broken markup is refused, since forums repair it in different ways, and a wrong guess about
 // where a spoiler ends would give it away. A mark is refused too, since this text is posted.
@@ -287,7 +173,7 @@ fn Parser.read(edit self, start: Size, dialect: Dialect) -> Size {
 fn Parser.open_tag(edit self, tag: Tag, rules: ProofOnly<List<TagRule>>) -> Size {
   from tag
   proved require @is_at(rules, tag.start) and not is_verbatim(sources(@open), rules)
-  proved require tag.is_opening and tag.is_read_from(@text, rules) and tag.is_described(rules)
+  proved require tag.is_opening and is_read_from(tag, @text, rules) and is_described(tag, rules)
   claim @text == old @text
   claim result > tag.start and @is_at(rules, result) and @is_past_verbatim(rules, result)
   claim are_passed_over(@text, rules, tag.start + 1, result)
@@ -307,7 +193,7 @@ fn Parser.close_tag(edit self, tag: Tag, rules: ProofOnly<List<TagRule>>) -> Siz
   spec is_expected =
     (old @open).last() is some(last) and unicode.folded(last.name) == unicode.folded(tag.name)
   proved require @is_at(rules, tag.start) and not tag.is_opening and @text.is_boundary(tag.start)
-  proved require if is_expected { tag.is_read_from(@text, rules) and tag.is_described(rules) }
+  proved require if is_expected { is_read_from(tag, @text, rules) and is_described(tag, rules) }
   claim @text == old @text
   claim succeeds == is_expected
   claim if fails error {
@@ -425,10 +311,4 @@ fn raw_contents_end(text: Str, opening: Tag) -> Size {
   }
 
   text.size
-}
-
-fn error_at(text: Str, offset: Size, name: Str, take flaw: Flaw) -> MarkupError {
-  proved require text.is_boundary(offset)
-
-  MarkupError { flaw, tag: name, place: place_of(text, offset) }
 }

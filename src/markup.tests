@@ -1,4 +1,5 @@
 import ./dialect { TagRule }
+import ./markup_error { MarkupError }
 
 fn tags_in(text: Str) -> Text {
   parse(text, Dialect([])).tags.map(tag => tag.source).join(" ")

@@ -4,9 +4,10 @@ part proofs/nesting
 
 import ./dialect { TagRule }
 import ./length { Unit, counted, counted_is_bounded, length_of, lengths_add }
-import ./markup { Markup, Tag, are_all_tags, sources }
+import ./markup { Markup, Tag }
 import ./spec/forum_display { closing_all, opening_all }
 import ./spec/forum_reading { reader_at, token_at }
+import ./spec/parsed_tags { are_all_tags, sources }
 import ./spec/tag_spelling { name_in }
 
 // The tags that are open at a position in the story, with the outermost first.

@@ -3,7 +3,7 @@
 part proofs/plan
 
 import ./breaks { Break, are_breaks_of, find_breaks, outside_of }
-import ./markup { Markup, Span, Tag, is_outside, passages_open }
+import ./markup { Markup, Span, Tag }
 import ./place { Place, place_of }
 import ./prose { is_blank }
 import ./separators { is_hr }
@@ -11,6 +11,7 @@ import ./spec/mark_requests {
   are_as_asked, are_together, has_visible, is_first_impossible, is_kept, is_passage, is_visible,
   is_wanted, opens_passage, position_of, wants_break,
 }
+import ./spec/parsed_tags { is_outside, passages_open }
 import ./story { Story }
 
 pub data Plan {

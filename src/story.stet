@@ -3,13 +3,15 @@
 part proofs/story
 
 import ./dialect { Dialect, TagRule }
-import ./markup { MarkupError, Span, Tag, are_all_marks, find_marks, passages_open }
+import ./markup { Span, Tag, find_marks }
+import ./markup_error { MarkupError }
 import ./place { Place, place_of }
 import ./spec/forum_reading { is_valid }
 import ./spec/mark_removal {
   can_unmark, is_in_mark, is_its_own_story, is_omitted, is_origin, is_typed_place, is_typed_span,
   positions_follow, story_before, story_of, story_position,
 }
+import ./spec/parsed_tags { are_all_marks, passages_open }
 
 // A chapter as it would be if its marks had never been typed.
 pub type Story {

@@ -5,11 +5,12 @@ part proofs/title
 import unicode
 import ./dialect { Dialect, TagRule }
 import ./length { counted, length_of }
-import ./markup { Markup, Tag, lists_every_tag, sources }
+import ./markup { Markup, Tag, lists_every_tag }
 import ./separators { is_separator, read_separator }
 import ./spec/forum_reading {
-  Reader, is_in_address, is_unbroken, is_verbatim, passes_tag, passes_text, reader_at, token_at,
+  Reader, is_in_address, is_unbroken, passes_tag, passes_text, reader_at, token_at,
 }
+import ./spec/parsed_tags { is_described, is_read_from, sources }
 import ./spec/tag_spelling { name_in }
 import ./spec/title_words {
   ended, any_may_hide, is_hidden_letter, may_hide, is_title, is_title_for, is_title_up_to,
@@ -38,7 +39,10 @@ pub fn title_of(post: Markup, dialect: Dialect) -> Text {
   while at < text.size {
     decreases text.size - at
     invariant is_at(post, open, words, first_pair, at) and text.is_boundary(at) and fits(words)
-    invariant every tag in open { tag.is_described(post.rules) and tag.source.starts_with("[") }
+    invariant every tag in open {
+      is_described(tag, post.rules) and tag.source.starts_with("[")
+    }
+
     invariant hiding_tags == open.count(tag => may_hide(tag.source, post.rules))
     invariant next_tag <= post.tags.size
     invariant every index, tag in post.tags { (index < next_tag) == (tag.start < at) }

@@ -2,7 +2,8 @@
 
 import ../postsplit { Options, Post, Problem, split }
 import ../src/dialect { Dialect, TagRule }
-import ../src/markup { MarkupError, parse }
+import ../src/markup { parse }
+import ../src/markup_error { MarkupError }
 import ../src/place { place_of }
 import ./forum { Sight, Step, chapter_of, own_marks, own_tags, shown, split_raising_limit }
 import ./helpers { problem_with, without_heading }
@@ -63,6 +64,7 @@ test "marks that ask nothing change nothing, unless they're in a tag" (picks: Fe
     // The `[/i` of `[/ix` is a broken tag until its mark is taken out.
     if is_in_tag or ["[/i", "[/code"].any(part => chapter[..at].ends_with(part)) {
       error = MarkupError { flaw: :mark_in_tag, tag: "keep", place: place_of(chapter, at) }
+
       expect problem_with(marked, options) == Problem.broken_chapter(error)
     } else {
       expect split(marked, options) == expected.map(post => Post {

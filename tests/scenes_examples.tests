@@ -1,7 +1,7 @@
 // Examples of what's a scene change, and of what only looks like one.
 
 import ../src/dialect { TagKind, TagRule }
-import ../src/markup { MarkupError }
+import ../src/markup_error { MarkupError }
 import ./forum { own_marks }
 import ./helpers { parts }
 

@@ -11,15 +11,15 @@ spec fn Parser.is_at(self, rules: [TagRule], at: Int) -> Bool {
     and (every tag in @tags {
       @text.is_boundary(tag.start)
         and @text.is_boundary(tag.start + tag.source.size)
-        and tag.is_described(rules)
+        and is_described(tag, rules)
     })
     and keeps_names_whole(@unbreakable, @text, rules, at)
     and @settled(at) <= at
     and keeps_addresses_whole(@unbreakable, @text, rules, @settled(at))
     and every depth, tag in @open {
       tag.is_opening
-        and tag.is_read_from(@text, rules)
-        and tag.is_described(rules)
+        and is_read_from(tag, @text, rules)
+        and is_described(tag, rules)
         and (depth == @open.size - 1 or tag.kind is not :literal | :embed)
     }
 }
@@ -37,10 +37,6 @@ spec fn Parser.is_past_verbatim(self, rules: [TagRule], at: Int) -> Bool {
     } else {
       true
     }
-}
-
-pub spec fn Tag.is_described(self, rules: [TagRule]) -> Bool {
-  @name == name_in(@source) and is_known(@source, rules) and kind_of(@source, rules) == @kind
 }
 
 proof fn skips_text(parser: Parser, rules: [TagRule], from: Int, to: Int) {
@@ -88,8 +84,8 @@ proof fn skips_mark(parser: Parser, rules: [TagRule], start: Int) {
 }
 
 proof fn takes_tag(before: Parser, after: Parser, rules: [TagRule], tag: Tag) {
-  require before.is_at(rules, tag.start), tag.is_read_from(before.text, rules)
-  require after.text == before.text, after.tags == before.tags + [tag], tag.is_described(rules)
+  require before.is_at(rules, tag.start), is_read_from(tag, before.text, rules)
+  require after.text == before.text, after.tags == before.tags + [tag], is_described(tag, rules)
   require if tag.is_opening {
     after.open == before.open + [tag] and not is_verbatim(sources(before.open), rules)
   } else {
@@ -140,7 +136,7 @@ proof fn no_more_tags(tags: [Tag], text: [u8], rules: [TagRule], from: Int, to: 
 pub proof fn lists_every_tag(tags: [Tag], text: [u8], rules: [TagRule], until: Int) {
   require 0 <= until <= text.size, are_all_tags(tags, text, rules, until)
   decreases until
-  claim every tag in tags { tag.is_read_from(text, rules) }
+  claim every tag in tags { is_read_from(tag, text, rules) }
   claim every at in 0..until {
     if token_at(text, rules, at) is :opening(_) | :closing(_) {
       any tag in tags { tag.start == at }

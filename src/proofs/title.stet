@@ -31,7 +31,7 @@ proof fn passes_no_letters(text: [u8], rules: [TagRule], from: Int, to: Int) {
 }
 
 proof fn reads_tag(post: Markup, open: [Tag], words: [u8], pair: Int, tag: Tag) {
-  require is_at(post, open, words, pair, tag.start), tag.is_read_from(post.text, post.rules)
+  require is_at(post, open, words, pair, tag.start), is_read_from(tag, post.text, post.rules)
 
   spec end = tag.start + tag.source.size
   claim tag.is_opening or not open.is_empty()

@@ -2,12 +2,13 @@
 
 import unicode
 import ../breaks { Break }
-import ../markup { Markup, Tag, passages_open }
+import ../markup { Markup, Tag }
 import ../place { Place }
 import ../story { Story }
 import ./best_break { Part }
 import ./forum_reading { asks_for_break }
 import ./mark_removal { story_position }
+import ./parsed_tags { passages_open }
 
 // A character starts here that's neither blank nor in a tag, other than one that opens an `[hr]`.
 pub spec fn is_visible(markup: Markup, at: Int) -> Bool {
