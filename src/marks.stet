@@ -20,7 +20,7 @@ pub fn find_marks(chapter: Str, dialect: Dialect) -> List<Tag> fails MarkupError
     not is_valid(chapter, rules) and error.is_true_of(chapter, rules)
   }
 
-  var parser = Parser { text: chapter }, at = 0
+  var parser = Parser(chapter), at = 0
   var marks = List<Tag>(), passages = List<OpenPassage>()
   while chapter.bytes[at..].find('[') is some(distance) {
     invariant parser.text == chapter

@@ -3,10 +3,9 @@
 part marks, proofs/markup
 
 import unicode
-import ./dialect { Dialect, TagKind, TagRule, is_link, is_same_name, name_key }
+import ./dialect { Dialect, TagKind, TagRule, is_link, is_same_name }
 import ./markup_error { MarkupError, error_at }
-import ./pairs { Pairing, opens_at }
-import ./separators { is_separator }
+import ./pairs { PairFinder, Pairing }
 import ./spec/forum_reading {
   Reader, can_break_at, closes, first_token, is_known, is_unbroken, is_valid, is_verbatim,
   passes_tag, passes_text, reader_at, token_at,
@@ -19,7 +18,7 @@ import ./spec/parsed_tags {
   is_read_from, keeps_addresses_whole, keeps_names_whole, passages_open, passages_opened, sources,
 }
 import ./spec/tag_spelling { after_name, name_in, starts_like_tag, tag_ignores_what_follows }
-import ./syntax { Bracket }
+import ./syntax
 
 // The bytes from `start` up to `end`.
 pub data Span { start: Size, end: Size }
@@ -62,7 +61,7 @@ pub fn parse(text: Str, dialect: Dialect) -> Markup fails MarkupError {
   claim if succeeds { result.text == text and result.rules == dialect.rules }
   claim if fails error { error.is_true_of(text, dialect.rules) }
 
-  var parser = Parser { text }, at = 0
+  var parser = Parser(text), at = 0
   while text.bytes[at..].find('[') is some(distance) {
     invariant parser.is_at(dialect.rules, at) and parser.is_past_verbatim(dialect.rules, at)
     invariant is_unbroken(text, dialect.rules, at)
@@ -84,7 +83,7 @@ pub fn parse(text: Str, dialect: Dialect) -> Markup fails MarkupError {
     text,
     tags: parser.tags,
     unbreakable: parser.unbreakable,
-    pairings: parser.pairings,
+    pairings: parser.unknown.pairings,
     dialect,
     rules: dialect.rules,
   }
@@ -94,17 +93,12 @@ type Parser {
   text: Str,
   tags: List<Tag> = [],
   unbreakable: List<Span> = [],
-  pairings: List<Pairing> = [],
   open: List<Tag> = [],
-  // For each unknown name, where it has appeared without being closed.
-  unknown_starts: Map<Text, List<Size>> = Map(),
-  // How far the quoted values of unknown tags may reach.
-  values_read_to: Size = 0,
+  unknown: PairFinder,
 }
-  claim every pairing in @pairings { pairing.is_in(@text) }
-  claim every key, starts in @unknown_starts {
-    every start in starts { opens_at(@text, start, key) }
-  }
+  claim @unknown.text == @text
+
+fn Parser.new(text: Str) -> Parser { Parser { text, unknown: PairFinder(text) } }
 
 // Reads the bracket at `start`, and returns where to look for the next one.
 fn Parser.read(edit self, start: Size, dialect: Dialect) -> Size {
@@ -127,8 +121,9 @@ fn Parser.read(edit self, start: Size, dialect: Dialect) -> Size {
 
   name = syntax.read_name(@text[start..])
   kind = dialect.kind_of(name) else {
-    bracket = @read_unknown(start)
-    @keep_unknown_whole(start, bracket)
+    if @unknown.read(start) is some(span) { @unbreakable.push(span) }
+
+    // It may be story text, as `[sic]` is, which closing and reopening it would repeat.
     :plain_text
   }
 
@@ -222,61 +217,6 @@ fn Parser.close_tag(edit self, tag: Tag, rules: ProofOnly<List<TagRule>>) -> Siz
   @tags.push(tag)
   proof takes_tag(old self, self, rules, tag)
   tag.end()
-}
-
-// The parser goes on from inside an unknown tag, whose quoted values may hold many more. Reading
-// each of those to its end would take quadratic time, so they're only read up to the next `[`.
-fn Parser.read_unknown(edit self, start: Size) -> Bracket {
-  proved require @text.is_boundary(start) and @text[start..].starts_with("[")
-  claim identical(self, Parser { ..old self, values_read_to: @values_read_to })
-  claim result.name == name_in(@text.bytes[start..])
-  claim if result.shape is :tag(_, size) { start + size <= @text.size }
-
-  rest = @text[start..]
-  until_next = rest[..1 + rest.bytes[1..].find_or_end('[')]
-  may_go_further = not rest.starts_with("[/") and (until_next.has('"') or until_next.has('\''))
-  if start < @values_read_to or not may_go_further { return syntax.read_bracket(until_next) }
-
-  bracket = syntax.read_bracket(rest)
-  @values_read_to = start + match bracket.shape {
-    :prose => 0
-    :tag(_, size) => size
-    :unfinished => rest.bytes.find_or_end('\n')
-  }
-
-  bracket
-}
-
-// `[blur]…[/blur]` may be this forum's spoiler, which a break would expose, or it may be visible
-// text, which reopening would repeat. Keeping it in one post is right either way.
-fn Parser.keep_unknown_whole(edit self, start: Size, bracket: Bracket) {
-  proved require @text.is_boundary(start) and @text[start..].starts_with("[")
-  proved require bracket.name == name_in(@text.bytes[start..])
-  proved require if bracket.shape is :tag(_, size) { start + size <= @text.size }
-  claim @text == old @text and @tags == old @tags and @open == old @open
-  claim every span in old @unbreakable { @unbreakable.has(span) }
-
-  edit starts = @unknown_starts.get_or_insert(name_key(bracket.name), [])
-
-  // Any of them could be the one that this closes, so the earliest is the safe choice. But that
-  // would join all of a list's items if only the last was closed.
-  opening = if is_separator(bracket.name) { starts.last() } else { starts.first() }
-  if syntax.loose_closing_size(@text[start..]) is some(size) and opening is some(first) {
-    @unbreakable.push(Span { start: first, end: start + size })
-    @pairings.push(Pairing { opening: first, closing: start })
-
-    // If a forum might take this for text, a later tag could still close the pair.
-    if bracket.shape is :tag(_, _) and start >= @values_read_to { _ = starts.pop() }
-    return
-  }
-
-  if not @text[start..].starts_with("[/") { starts.push(start) }
-
-  // This may be a tag by itself, like `[hr]`. But in a script without spaces, a whole bracketed
-  // sentence looks like a name.
-  if bracket.shape is :tag(_, size) and bracket.name.bytes.is_ascii() {
-    @unbreakable.push(Span { start, end: start + size })
-  }
 }
 
 // Returns where the tag's first closing tag starts, or the text's size if it has none.
