@@ -4,8 +4,9 @@ part src/proofs/postsplit
 
 import ./src/breaks { Break, find_breaks, spreads_out }
 import ./src/dialect { Dialect, TagRule }
+import ./src/headings { check_labels, heading, longest_heading }
 import ./src/layout { Excerpt, between, joined, parts_in, shown_in, without_whitespace }
-import ./src/length { Unit, counted, length_of }
+import ./src/length { Unit, counted }
 import ./src/markup { Markup, parse }
 import ./src/markup_error { MarkupError }
 import ./src/pairs { Pairing, UnknownPair, first_pair, is_first_pair }
@@ -13,10 +14,11 @@ import ./src/place { Place }
 import ./src/plan { Plan, are_granted, plan_breaks }
 import ./src/prose { Boundary }
 import ./src/spec/best_break { Part, Task }
-import ./src/spec/forum_display {
-  ShownByte, lines_stand_alone, shown, shown_between, standalone, stands_alone, trims_alike,
-}
+import ./src/spec/forum_display { ShownByte, shown, shown_between, standalone, stands_alone }
 import ./src/spec/forum_reading { asks_for_break, can_break_at, is_valid }
+import ./src/spec/heading_text {
+  has_valid_labels, heading_length, heading_of, heading_stands_apart, label_of, longest_of,
+}
 import ./src/spec/mark_removal {
   can_unmark, is_its_own_story, is_typed_place, is_typed_span, keeps_its_tags, shown_around_marks,
   story_of, story_position,
@@ -336,45 +338,6 @@ fn excerpts_under_headings(story: Story, markup: Markup, options: Options) -> Li
   }
 }
 
-fn longest_heading(options: Options, total: Size) -> Int {
-  claim every index in 0..total { heading_length(options, index + 1, total) <= result }
-  claim result == longest_of(options, total, total)
-
-  var longest = 0
-  for index in 0..total {
-    invariant longest == longest_of(options, index, total)
-
-    longest = max(longest, length_of(heading(options, index + 1, total), options.unit))
-  }
-
-  longest
-}
-
-// A label is checked with its numbers in it, since those could be part of a tag.
-fn check_labels(options: Options, total: Size, dialect: Dialect) fails Problem {
-  proved require dialect.rules == options.tags
-  claim succeeds == has_valid_labels(options, total)
-  claim if fails problem { problem is :broken_label(_) }
-
-  for part in 1..=total {
-    _ = parse(label(options, part, total), dialect) catch error { fail :broken_label(error) }
-  }
-}
-
-fn heading(options: Options, part: Int, total: Int) -> Text {
-  claim result == heading_of(options, part, total)
-
-  note = options.note.trim()
-  note_line = if note.is_empty() { "" } else { "{note}\n" }
-  "{note_line}{label(options, part, total)}\n\n"
-}
-
-fn label(options: Options, part: Int, total: Int) -> Text {
-  claim result == label_of(options, part, total)
-
-  options.label.replace(`{part}`, "{part}").replace(`{total}`, "{total}")
-}
-
 // The rest of this file defines the words that the claims use.
 
 // What the post has of the story, which is the chapter without its marks.
@@ -448,10 +411,6 @@ spec fn is_well_formed(story: [u8], options: Options) -> Bool {
     and is_valid(story, options.tags)
 }
 
-spec fn has_valid_labels(options: Options, total: Int) -> Bool {
-  every part in 1..=total { is_valid(label_of(options, part, total), options.tags) }
-}
-
 // There can't be more posts than there are breaks.
 spec fn has_room(story: [u8], options: Options, breaks: [Break]) -> Bool {
   every total in 1..=breaks.size {
@@ -502,29 +461,4 @@ spec fn Problem.is_true_of(self, chapter: [u8], options: Options) -> Bool {
 
 spec fn story_in(story: [u8], parts: [Part]) -> [u8] {
   parts.flat_map(part => between(story, part.start, part.end))
-}
-
-// The length of the longest among the first `count` headings.
-spec fn longest_of(options: Options, count: Int, total: Int) -> Int {
-  decreases max(count, 0)
-  claim result >= 0
-
-  if count <= 0 { return 0 }
-  max(longest_of(options, count - 1, total), heading_length(options, count, total))
-}
-
-spec fn heading_length(options: Options, part: Int, total: Int) -> Int {
-  counted(heading_of(options, part, total), options.unit)
-}
-
-// The note comes first, on a line of its own, and then the label and a blank line.
-spec fn heading_of(options: Options, part: Int, total: Int) -> [u8] {
-  note = options.note.bytes.trim()
-  (if note.is_empty() { [] } else { note + ['\n'] }) + label_of(options, part, total) + ['\n', '\n']
-}
-
-spec fn label_of(options: Options, part: Int, total: Int) -> [u8] {
-  options.label.bytes
-    .replace(`{part}`, signed_decimal(part))
-    .replace(`{total}`, signed_decimal(total))
 }

@@ -30,26 +30,6 @@ proof fn title_is_open(post: Post, chapter: [u8], options: Options, total: Int) 
   gives_nothing_away(post.title, standalone(story, rules, part.start, part.end), rules)
 }
 
-// No tag reaches from the note or the label into what follows.
-proof fn heading_stands_apart(options: Options, part: Int, total: Int, body: [u8]) {
-  spec rules = options.tags
-  spec numbered = label_of(options, part, total)
-  spec post = heading_of(options, part, total) + body
-
-  require is_valid(options.note, rules), is_valid(numbered, rules), is_valid(body, rules)
-
-  claim is_valid(post, rules)
-  claim shown(post, rules)
-    == shown(options.note, rules) + shown(numbered, rules) + shown(body, rules)
-
-  note = options.note.bytes.trim()
-  trims_alike(options.note, rules)
-  lines_stand_alone([], body, rules)
-  lines_stand_alone(numbered, ['\n'] + body, rules)
-  rest = numbered + ['\n'] + (['\n'] + body)
-  lines_stand_alone(note, rest, rules)
-}
-
 // Either the story is the chapter itself, or it's valid and shows the same apart from the marks.
 proof fn reads_as_typed(story: Story) {
   spec chapter = story.chapter
