@@ -5,29 +5,31 @@ part src/proofs/postsplit
 import ./src/breaks { Break, find_breaks, spreads_out }
 import ./src/dialect { Dialect, TagRule }
 import ./src/headings { check_labels, heading, longest_heading }
-import ./src/layout { Excerpt, between, joined, parts_in, shown_in, without_whitespace }
+import ./src/layout { Excerpt, joined, parts_in, shown_in, without_whitespace }
 import ./src/length { Unit, counted }
 import ./src/markup { Markup, parse }
 import ./src/markup_error { MarkupError }
-import ./src/pairs { Pairing, UnknownPair, first_pair, is_first_pair }
+import ./src/pairs { UnknownPair, first_pair }
 import ./src/place { Place }
-import ./src/plan { Plan, are_granted, plan_breaks }
+import ./src/plan { are_granted, plan_breaks }
 import ./src/prose { Boundary }
-import ./src/spec/best_break { Part, Task }
-import ./src/spec/forum_display { ShownByte, shown, shown_between, standalone, stands_alone }
-import ./src/spec/forum_reading { asks_for_break, can_break_at, is_valid }
+import ./src/spec/best_break { Part }
+import ./src/spec/forum_display { shown, standalone, stands_alone }
+import ./src/spec/forum_reading { is_valid }
 import ./src/spec/heading_text {
-  has_valid_labels, heading_length, heading_of, heading_stands_apart, label_of, longest_of,
+  has_valid_labels, heading_length, heading_of, heading_stands_apart, longest_of,
 }
 import ./src/spec/mark_removal {
-  can_unmark, is_its_own_story, is_typed_place, is_typed_span, keeps_its_tags, shown_around_marks,
-  story_of, story_position,
+  can_unmark, is_its_own_story, keeps_its_tags, shown_around_marks, story_of,
 }
 import ./src/spec/mark_requests {
   follow_marks, ignores_whitespace, is_first_impossible, is_kept, is_wanted,
 }
-import ./src/spec/tag_spelling { is_valid_name }
-import ./src/spec/title_words { are_shown_openly, gives_nothing_away, is_title }
+import ./src/spec/posts {
+  has_an_open_title, has_its_title, has_room, is_cut_from, is_stuck_at, is_true_of, is_well_divided,
+  is_well_formed, part_of, parts_of, shows_its_part, story_in, story_shown, task_for,
+}
+import ./src/spec/title_words { gives_nothing_away }
 import ./src/story { Story }
 import ./src/title { title_of }
 
@@ -121,7 +123,7 @@ export fn split(chapter: Str, options: Options) -> List<Post> fails Problem {
   // A post is just its heading and its part, inside all of the tags that a forum has open there.
   claim if succeeds {
     every index, post in result {
-      post.number == index + 1 and post.is_cut_from(chapter, options, result.size)
+      post.number == index + 1 and is_cut_from(post, chapter, options, result.size)
     }
   }
 
@@ -129,7 +131,7 @@ export fn split(chapter: Str, options: Options) -> List<Post> fails Problem {
   // every byte inside just the tags that its author put around it. So a spoiler hides all that it
   // did, and no more.
   claim if succeeds {
-    every post in result { post.shows_its_part(chapter, options, result.size) }
+    every post in result { shows_its_part(post, chapter, options, result.size) }
   }
 
   // Together, those parts show all that the chapter would have as it was typed, but for its marks.
@@ -164,13 +166,13 @@ export fn split(chapter: Str, options: Options) -> List<Post> fails Problem {
   // A title is the first whole words of its own post's part, up to 40 code points or hidden text.
   claim if succeeds {
     every post in result {
-      counted(post.title, :characters) <= 40 and post.has_its_title(chapter, rules)
+      counted(post.title, :characters) <= 40 and has_its_title(post, chapter, rules)
     }
   }
 
   // A title gives nothing away. That part shows all of it, outside any tag that may hide text.
   claim if succeeds {
-    every post in result { post.has_an_open_title(chapter, rules) }
+    every post in result { has_an_open_title(post, chapter, rules) }
   }
 
   // Broken markup is always refused, and every refusal is true of what was given.
@@ -178,7 +180,7 @@ export fn split(chapter: Str, options: Options) -> List<Post> fails Problem {
     is_well_formed(unmarked, options) and (is_valid(chapter, rules) or can_unmark(chapter, rules))
   }
 
-  claim if fails problem { problem.is_true_of(chapter, options) }
+  claim if fails problem { is_true_of(problem, chapter, options) }
 
   // A valid chapter that has no marks and fits in one post is accepted, and isn't divided.
   claim if is_well_formed(chapter, options)
@@ -220,12 +222,12 @@ export fn split(chapter: Str, options: Options) -> List<Post> fails Problem {
     invariant posts.size == index and parts_of(posts, chapter, rules) == parts_in(excerpts[..index])
     invariant every done, post in posts {
       post.number == done + 1
-        and post.is_cut_from(chapter, options, excerpts.size)
+        and is_cut_from(post, chapter, options, excerpts.size)
         and post.text == heading_of(options, done + 1, excerpts.size) + excerpts[done].text
     }
 
     invariant every post in posts {
-      counted(post.title, :characters) <= 40 and post.has_its_title(chapter, rules)
+      counted(post.title, :characters) <= 40 and has_its_title(post, chapter, rules)
     }
 
     typed = story.typed_span(excerpt.start, excerpt.end)
@@ -241,11 +243,11 @@ export fn split(chapter: Str, options: Options) -> List<Post> fails Problem {
     })
   }
 
-  prove every post in posts { post.shows_its_part(chapter, options, posts.size) } by {
+  prove every post in posts { shows_its_part(post, chapter, options, posts.size) } by {
     post_stands_alone(post, chapter, options, posts.size)
   }
 
-  prove every post in posts { post.has_an_open_title(chapter, rules) } by {
+  prove every post in posts { has_an_open_title(post, chapter, rules) } by {
     title_is_open(post, chapter, options, posts.size)
   }
 
@@ -267,7 +269,7 @@ fn excerpts_under_headings(story: Story, markup: Markup, options: Options) -> Li
 
   claim if succeeds { result.size <= markup.text.size + 1 }
   claim if succeeds { follow_marks(parts_in(result), story, markup) }
-  claim if fails problem { problem.is_true_of(chapter, options) }
+  claim if fails problem { is_true_of(problem, chapter, options) }
   claim if fails :impossible_break(place) and find_breaks(markup) returns found {
     is_first_impossible(place, story, markup, found)
   }
@@ -336,129 +338,4 @@ fn excerpts_under_headings(story: Story, markup: Markup, options: Options) -> Li
     reserved = needed
     spec planned = excerpts.size
   }
-}
-
-// The rest of this file defines the words that the claims use.
-
-// What the post has of the story, which is the chapter without its marks.
-spec fn Post.part(self, chapter: [u8], rules: [TagRule]) -> Part {
-  Part {
-    start: story_position(chapter, rules, @start),
-    end: story_position(chapter, rules, @end),
-    ends_at: @ends_at,
-  }
-}
-
-spec fn Post.shows_its_part(self, chapter: [u8], options: Options, total: Int) -> Bool {
-  rules = options.tags
-  part = @part(chapter, rules)
-  is_valid(@text, rules)
-    and shown(@text, rules)
-      == shown(options.note, rules)
-        + shown(label_of(options, @number, total), rules)
-        + shown_between(story_of(chapter, rules), rules, part.start, part.end)
-}
-
-spec fn Post.is_cut_from(self, chapter: [u8], options: Options, total: Int) -> Bool {
-  rules = options.tags
-  story = story_of(chapter, rules)
-  part = @part(chapter, rules)
-  is_typed_span(chapter, rules, @start, @end)
-    and part.start <= part.end <= story.size
-    and can_break_at(story, rules, part.start)
-    and can_break_at(story, rules, part.end)
-    and @text
-      == heading_of(options, @number, total) + standalone(story, rules, part.start, part.end)
-}
-
-spec fn Post.has_its_title(self, chapter: [u8], rules: [TagRule]) -> Bool {
-  story = story_of(chapter, rules)
-  part = @part(chapter, rules)
-  part.start <= part.end <= story.size
-    and is_title(@title, standalone(story, rules, part.start, part.end), rules)
-}
-
-spec fn Post.has_an_open_title(self, chapter: [u8], rules: [TagRule]) -> Bool {
-  part = @part(chapter, rules)
-  seen = shown_between(story_of(chapter, rules), rules, part.start, part.end)
-  are_shown_openly(without_whitespace(@title), seen, rules)
-}
-
-spec fn story_shown(story: [u8], rules: [TagRule], parts: [Part]) -> [ShownByte] {
-  parts.flat_map(part => shown_between(story, rules, part.start, part.end))
-}
-
-spec fn parts_of(posts: [Post], chapter: [u8], rules: [TagRule]) -> [Part] {
-  posts.map(post => post.part(chapter, rules))
-}
-
-// The room is what's left by the longest heading of as many posts as were planned.
-spec fn task_for(story: [u8], options: Options, breaks: [Break], planned: Int) -> Task {
-  room = options.limit - longest_of(options, planned, planned)
-  Task { story, rules: options.tags, breaks, unit: options.unit, room }
-}
-
-spec fn is_well_divided(story: [u8], options: Options, breaks: [Break], parts: [Part]) -> Bool {
-  any planned in 1..=breaks.size {
-    task_for(story, options, breaks, planned).is_followed(parts, story.size)
-  }
-}
-
-spec fn is_well_formed(story: [u8], options: Options) -> Bool {
-  (every rule in options.tags { is_valid_name(rule.name) })
-    and options.label.contains(`{part}`)
-    and is_valid(options.note, options.tags)
-    and is_valid(story, options.tags)
-}
-
-// There can't be more posts than there are breaks.
-spec fn has_room(story: [u8], options: Options, breaks: [Break]) -> Bool {
-  every total in 1..=breaks.size {
-    has_valid_labels(options, total) and task_for(story, options, breaks, total).has_room()
-  }
-}
-
-spec fn is_stuck_at(
-  chapter: [u8],
-  options: Options,
-  plan: Plan,
-  pairings: [Pairing],
-  place: Place,
-  length: Int,
-  pair: UnknownPair?,
-  kept: Place?,
-) -> Bool {
-  story = story_of(chapter, options.tags)
-  any planned in 1..=plan.breaks.size {
-    any start in 0..story.size {
-      is_typed_place(place, chapter, options.tags, start) and any end in 0..=story.size {
-        is_first_pair(pair, chapter, options.tags, pairings, start, end)
-          and plan.is_first_kept(kept, chapter, start, end)
-          and task_for(story, options, plan.breaks, planned)
-            .is_stuck(start, end, length - longest_of(options, planned, planned))
-      }
-    }
-  }
-}
-
-spec fn Problem.is_true_of(self, chapter: [u8], options: Options) -> Bool {
-  rules = options.tags
-  match self {
-    :broken_chapter(error) => not is_valid(chapter, rules) and error.is_true_of(chapter, rules)
-    :broken_note(error) =>
-      not is_valid(options.note, rules) and error.is_true_of(options.note, rules)
-    :broken_label(_) => any total in 1..=chapter.size + 1 { not has_valid_labels(options, total) }
-    :label_without_part => not options.label.contains(`{part}`)
-    :invalid_tag_name(name) => not is_valid_name(name) and rules.any(rule => rule.name == name)
-    :heading_too_long(length) => length >= options.limit
-      and any total in 1..=chapter.size + 1 { length == longest_of(options, total, total) }
-    :no_room(_, length, _, _) => length > options.limit
-    :impossible_break(place) => any at in 0..chapter.size {
-      place.is_of(chapter, at) and asks_for_break(chapter, rules, at)
-    }
-  }
-}
-
-spec fn story_in(story: [u8], parts: [Part]) -> [u8] {
-  parts.flat_map(part => between(story, part.start, part.end))
 }

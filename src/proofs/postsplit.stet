@@ -6,11 +6,11 @@ proof fn post_stands_alone(post: Post, chapter: [u8], options: Options, total: I
   spec story = story_of(chapter, options.tags)
 
   require is_well_formed(story, options), has_valid_labels(options, total)
-  require 1 <= post.number <= total, post.is_cut_from(chapter, options, total)
+  require 1 <= post.number <= total, is_cut_from(post, chapter, options, total)
 
-  claim post.shows_its_part(chapter, options, total)
+  claim shows_its_part(post, chapter, options, total)
 
-  part = post.part(chapter, options.tags)
+  part = part_of(post, chapter, options.tags)
   body = standalone(story, options.tags, part.start, part.end)
   stands_alone(story, options.tags, part.start, part.end)
   heading_stands_apart(options, post.number, total, body)
@@ -20,12 +20,12 @@ proof fn title_is_open(post: Post, chapter: [u8], options: Options, total: Int) 
   spec rules = options.tags
   spec story = story_of(chapter, rules)
 
-  require is_valid(story, rules), post.is_cut_from(chapter, options, total)
-  require post.has_its_title(chapter, rules)
+  require is_valid(story, rules), is_cut_from(post, chapter, options, total)
+  require has_its_title(post, chapter, rules)
 
-  claim post.has_an_open_title(chapter, rules)
+  claim has_an_open_title(post, chapter, rules)
 
-  part = post.part(chapter, rules)
+  part = part_of(post, chapter, rules)
   stands_alone(story, rules, part.start, part.end)
   gives_nothing_away(post.title, standalone(story, rules, part.start, part.end), rules)
 }
