@@ -2,32 +2,31 @@
 
 part src/proofs/postsplit
 
-import ./src/breaks { Break, find_breaks, spreads_out }
+import ./src/breaks { find_breaks }
 import ./src/dialect { Dialect, TagRule }
-import ./src/headings { check_labels, heading, longest_heading }
+import ./src/fitting { excerpts_under_headings }
+import ./src/headings { check_labels, heading }
 import ./src/layout { Excerpt, joined, parts_in, shown_in, without_whitespace }
 import ./src/length { Unit, counted }
 import ./src/markup { Markup, parse }
 import ./src/markup_error { MarkupError }
-import ./src/pairs { UnknownPair, first_pair }
+import ./src/pairs { UnknownPair }
 import ./src/place { Place }
-import ./src/plan { are_granted, plan_breaks }
+import ./src/plan { plan_breaks }
 import ./src/prose { Boundary }
 import ./src/spec/best_break { Part }
 import ./src/spec/forum_display { shown, standalone, stands_alone }
 import ./src/spec/forum_reading { is_valid }
 import ./src/spec/heading_text {
-  has_valid_labels, heading_length, heading_of, heading_stands_apart, longest_of,
+  has_valid_labels, heading_length, heading_of, heading_stands_apart,
 }
 import ./src/spec/mark_removal {
   can_unmark, is_its_own_story, keeps_its_tags, shown_around_marks, story_of,
 }
-import ./src/spec/mark_requests {
-  follow_marks, ignores_whitespace, is_first_impossible, is_kept, is_wanted,
-}
+import ./src/spec/mark_requests { follow_marks, is_first_impossible }
 import ./src/spec/posts {
   has_an_open_title, has_its_title, has_room, is_cut_from, is_stuck_at, is_true_of, is_well_divided,
-  is_well_formed, part_of, parts_of, shows_its_part, story_in, story_shown, task_for,
+  is_well_formed, part_of, parts_of, shows_its_part, story_in, story_shown,
 }
 import ./src/spec/title_words { gives_nothing_away }
 import ./src/story { Story }
@@ -252,90 +251,4 @@ export fn split(chapter: Str, options: Options) -> List<Post> fails Problem {
   }
 
   posts
-}
-
-// The headings' lengths depend on the number of posts, and that depends on the room that they
-// leave. So this starts by assuming one post, and tries again whenever the numbers need more
-// digits.
-fn excerpts_under_headings(story: Story, markup: Markup, options: Options) -> List<Excerpt>
-    fails Problem {
-  spec chapter = story.chapter
-  proved require markup.rules == options.tags and story.rules == options.tags
-  proved require markup.text == story.text()
-  claim if succeeds and plan_breaks(story, markup) returns plan {
-    is_well_divided(markup.text, options, plan.breaks, parts_in(result))
-      and result.size <= plan.breaks.size
-  }
-
-  claim if succeeds { result.size <= markup.text.size + 1 }
-  claim if succeeds { follow_marks(parts_in(result), story, markup) }
-  claim if fails problem { is_true_of(problem, chapter, options) }
-  claim if fails :impossible_break(place) and find_breaks(markup) returns found {
-    is_first_impossible(place, story, markup, found)
-  }
-
-  claim if fails problem and plan_breaks(story, markup) returns plan {
-    not has_room(markup.text, options, plan.breaks)
-      and if problem is :no_room(place, length, pair, kept) {
-        is_stuck_at(chapter, options, plan, markup.pairings, place, length, pair, kept)
-      } else {
-        true
-      }
-  }
-
-  claim if story.marks.is_empty()
-      and heading_length(options, 1, 1) + max(counted(markup.text, options.unit), 1)
-        <= options.limit {
-    succeeds and result.size <= 1
-  }
-
-  claim if succeeds {
-    every index, excerpt in result {
-      excerpt.is_cut_from(markup)
-        and heading_length(options, index + 1, result.size) + counted(excerpt.text, options.unit)
-          <= options.limit
-    }
-  }
-
-  claim if succeeds {
-    without_whitespace(joined(markup.text, result)) == without_whitespace(markup.text)
-      and shown_in(markup, result) == shown(markup.text, markup.rules)
-  }
-
-  plan = plan_breaks(story, markup) catch error { fail :impossible_break(error.place) }
-  prove if plan_breaks(story, markup) returns same { same == plan }
-  breaks = plan.breaks
-  prove if story.marks.is_empty() {
-    every found in breaks { found.boundary is not :author }
-  }
-
-  var reserved = longest_heading(options, 1)
-  spec var planned = 1
-  proof spreads_out(breaks, breaks.size - 1)
-  loop {
-    invariant 1 <= planned <= breaks.size and reserved == longest_of(options, planned, planned)
-    invariant planned == 1
-      or not story.marks.is_empty()
-      or heading_length(options, 1, 1) + counted(markup.text, options.unit) > options.limit
-
-    prove if has_room(markup.text, options, breaks) {
-      task_for(markup.text, options, breaks, planned).has_room()
-    }
-
-    if reserved >= options.limit { fail :heading_too_long(reserved) }
-    excerpts = layout.divide(markup, breaks, options.limit - reserved, options.unit) catch error {
-      pair = first_pair(story, markup.pairings, error.start, error.end)
-      kept = plan.first_kept(story, error.start, error.end)
-      prove not task_for(markup.text, options, breaks, planned).has_room()
-      fail :no_room(story.place_of(error.start), reserved + error.length, pair, kept)
-    }
-
-    prove task_for(markup.text, options, breaks, planned)
-      .is_followed(parts_in(excerpts), markup.text.size)
-    needed = longest_heading(options, excerpts.size)
-    proof ends_as_marked(story, markup, breaks, excerpts)
-    if needed <= reserved { return excerpts }
-    reserved = needed
-    spec planned = excerpts.size
-  }
 }

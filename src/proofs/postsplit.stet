@@ -1,4 +1,4 @@
-// Shows that a post's heading and its excerpt don't affect each other.
+// Shows that what's proved of a story's excerpts is true of the chapter's posts.
 
 part of postsplit
 
@@ -54,39 +54,4 @@ proof fn reads_as_typed(story: Story) {
 proof fn parts_add_up(markup: Markup, excerpts: [Excerpt]) {
   claim story_in(markup.text, parts_in(excerpts)) == joined(markup.text, excerpts)
   claim story_shown(markup.text, markup.rules, parts_in(excerpts)) == shown_in(markup, excerpts)
-}
-
-proof fn ends_as_marked(story: Story, markup: Markup, breaks: [Break], excerpts: [Excerpt]) {
-  require are_granted(breaks, story, markup, story.chapter.size)
-  require every planned in breaks {
-    not is_kept(story, markup, planned.at)
-      and (planned.boundary is not :author or is_wanted(story, markup, planned.at))
-  }
-
-  require every found in breaks {
-    if found.boundary is :author {
-      any excerpt in excerpts { excerpt.ends_before(found, markup.text) }
-    }
-  }
-
-  require every excerpt in excerpts {
-    any found in breaks { excerpt.ends_before(found, markup.text) }
-  }
-
-  claim follow_marks(parts_in(excerpts), story, markup)
-
-  prove every excerpt in excerpts {
-    every found in breaks {
-      if excerpt.ends_before(found, markup.text) {
-        is_kept(story, markup, excerpt.end) == is_kept(story, markup, found.at)
-          and is_wanted(story, markup, excerpt.end) == is_wanted(story, markup, found.at)
-          and every other in 0..=story.chapter.size {
-            mark_requests.are_together(markup, other, excerpt.end)
-              == mark_requests.are_together(markup, other, found.at)
-          }
-      }
-    }
-  } by {
-    ignores_whitespace(story, markup, excerpt.end, found.at)
-  }
 }

@@ -1,4 +1,4 @@
-// Defines what's promised of each post and each refusal. It checks `split`, in postsplit.stet.
+// Defines what's promised of each post and each refusal. It checks postsplit.stet and fitting.stet.
 
 import ../../postsplit { Options, Post, Problem }
 import ../breaks { Break }
