@@ -103,7 +103,12 @@ pub Problem is Shown {
 // Divides a chapter into numbered posts that each stand alone. An empty chapter has no posts.
 export fn split(chapter: Str, options: Options) -> List<Post> fails Problem {
   spec rules = options.tags
-  spec unmarked = story_of(chapter, rules)  // With no marks, this is the chapter itself.
+  spec story_text = story_of(chapter, rules)  // With no marks, this is the chapter itself.
+  spec parts = parts_of(result, chapter, rules)
+
+  // The claims about breaks go by those that the library finds in this markup.
+  spec story = Story(chapter, Dialect(rules))
+  spec markup = parse(story.text(), Dialect(rules))
 
   claim terminates
   claim never panics
@@ -115,8 +120,7 @@ export fn split(chapter: Str, options: Options) -> List<Post> fails Problem {
 
   // The posts' parts add up to all of the chapter, in order, apart from marks and whitespace.
   claim if succeeds {
-    without_whitespace(story_in(unmarked, parts_of(result, chapter, rules)))
-      == without_whitespace(unmarked)
+    without_whitespace(story_in(story_text, parts)) == without_whitespace(story_text)
   }
 
   // A post is just its heading and its part, inside all of the tags that a forum has open there.
@@ -135,31 +139,20 @@ export fn split(chapter: Str, options: Options) -> List<Post> fails Problem {
 
   // Together, those parts show all that the chapter would have as it was typed, but for its marks.
   claim if succeeds {
-    story_shown(unmarked, rules, parts_of(result, chapter, rules))
-      == shown_around_marks(chapter, rules, chapter.size)
+    story_shown(story_text, rules, parts) == shown_around_marks(chapter, rules, chapter.size)
   }
 
   // A post ends at each break that's marked between visible text, and never in a kept passage.
-  claim if succeeds
-      and Story(chapter, Dialect(rules)) returns found
-      and parse(found.text(), Dialect(rules)) returns parsed {
-    follow_marks(parts_of(result, chapter, rules), found, parsed)
-  }
+  claim if succeeds { follow_marks(parts, story, markup) }
 
   // A marked break is only refused if it's the first that has nowhere to fall.
-  claim if fails :impossible_break(place)
-      and Story(chapter, Dialect(rules)) returns found
-      and parse(found.text(), Dialect(rules)) returns parsed
-      and find_breaks(parsed) returns breaks {
-    is_first_impossible(place, found, parsed, breaks)
+  claim if fails :impossible_break(place) and find_breaks(markup) returns breaks {
+    is_first_impossible(place, story, markup, breaks)
   }
 
   // Each post ends at the latest of the best breaks that fit, and `ends_at` is that break's kind.
-  claim if succeeds
-      and Story(chapter, Dialect(rules)) returns found
-      and parse(found.text(), Dialect(rules)) returns parsed
-      and plan_breaks(found, parsed) returns plan {
-    is_well_divided(unmarked, options, plan.breaks, parts_of(result, chapter, rules))
+  claim if succeeds and plan_breaks(story, markup) returns plan {
+    is_well_divided(story_text, options, plan.breaks, parts)
   }
 
   // A title is the first whole words of its own post's part, up to 40 code points or hidden text.
@@ -176,7 +169,7 @@ export fn split(chapter: Str, options: Options) -> List<Post> fails Problem {
 
   // Broken markup is always refused, and every refusal is true of what was given.
   claim if succeeds {
-    is_well_formed(unmarked, options) and (is_valid(chapter, rules) or can_unmark(chapter, rules))
+    is_well_formed(story_text, options) and (is_valid(chapter, rules) or can_unmark(chapter, rules))
   }
 
   claim if fails problem { is_true_of(problem, chapter, options) }
@@ -189,33 +182,29 @@ export fn split(chapter: Str, options: Options) -> List<Post> fails Problem {
   }
 
   // Any other is accepted if there's room to get from each of its breaks to another.
-  claim if is_well_formed(unmarked, options)
-      and Story(chapter, Dialect(rules)) returns found
-      and parse(found.text(), Dialect(rules)) returns parsed
-      and plan_breaks(found, parsed) returns plan {
-    if has_room(unmarked, options, plan.breaks) { succeeds }
+  claim if is_well_formed(story_text, options)
+      and Story(chapter, Dialect(rules)) succeeds
+      and plan_breaks(story, markup) returns plan {
+    if has_room(story_text, options, plan.breaks) { succeeds }
   }
 
   // It's only said that there's no room at a place from which no break fits. The refusal gives the
   // first unknown pair and the first kept passage between there and the nearest break, if any.
-  claim if fails :no_room(place, length, pair, kept)
-      and Story(chapter, Dialect(rules)) returns found
-      and parse(found.text(), Dialect(rules)) returns parsed
-      and plan_breaks(found, parsed) returns plan {
-    is_stuck_at(chapter, options, plan, parsed.pairings, place, length, pair, kept)
+  claim if fails :no_room(place, length, pair, kept) and plan_breaks(story, markup) returns plan {
+    is_stuck_at(chapter, options, plan, markup.pairings, place, length, pair, kept)
   }
 
   dialect = Dialect(options.tags) catch error { fail :invalid_tag_name(error.name) }
   if not options.label.contains(`{part}`) { fail :label_without_part }
   _ = parse(options.note, dialect) catch error { fail :broken_note(error) }
-  story = Story(chapter, dialect) catch error { fail :broken_chapter(error) }
-  proof reads_as_typed(story)
-  markup = parse(story.text(), dialect) catch error { fail :broken_chapter(error) }
+  unmarked = Story(chapter, dialect) catch error { fail :broken_chapter(error) }
+  proof reads_as_typed(unmarked)
+  parsed = parse(unmarked.text(), dialect) catch error { fail :broken_chapter(error) }
 
-  excerpts = excerpts_under_headings(story, markup, options)
+  excerpts = excerpts_under_headings(unmarked, parsed, options)
   check_labels(options, excerpts.size, dialect)
 
-  proof parts_add_up(markup, excerpts)
+  proof parts_add_up(parsed, excerpts)
   var posts = List<Post>()
   for index, excerpt in excerpts {
     invariant posts.size == index and parts_of(posts, chapter, rules) == parts_in(excerpts[..index])
@@ -229,8 +218,8 @@ export fn split(chapter: Str, options: Options) -> List<Post> fails Problem {
       counted(post.title, :characters) <= 40 and has_its_title(post, chapter, rules)
     }
 
-    typed = story.typed_span(excerpt.start, excerpt.end)
-    proof stands_alone(markup.text, rules, excerpt.start, excerpt.end)
+    typed = unmarked.typed_span(excerpt.start, excerpt.end)
+    proof stands_alone(parsed.text, rules, excerpt.start, excerpt.end)
     body = parse(excerpt.text, dialect) catch _ { panic("an excerpt stands alone") }
     posts.push(Post {
       number: index + 1,
