@@ -33,10 +33,8 @@ None.
 - ASCII whitespace is dropped at a break and at the chapter's ends, and a chapter of only that has no posts. Other spaces stay, and count toward the limit.
 - A line keeps its indentation, apart from any that's inside a tag which closes before the line's text.
 - A break has visible text on both sides. So a run of empty tags, of indentation, or of whitespace just inside a tag, is refused if it's longer than a post.
-- A lone post is still labeled "Part 1/1". Every post leaves room for the longest label, and the number of posts has no limit.
-- A post is measured as it's sent. A forum that counts after escaping HTML, or after turning LF into CR LF, needs a lower limit.
-- Tags' names ignore case. A tag is reopened as it was typed, so a spoiler's title and a quote's author are repeated.
-- A divided numbered list starts counting again, and the rest of a divided item has no bullet.
+- A lone post is still labeled "Part 1/1", and the number of posts has no limit.
+- Tags' names ignore case, and a tag is reopened just as it was typed.
 - A tag has to end on its line. A value needs quotes around it if it has a bracket or starts with a stray quote, as in `[spoiler="'Tis the season"]`.
 - A link with only attributes or an empty value, such as `[url unfurl="true"]` or `[url=""]`, has no value, so its text is its address.
 - An unknown tag that's never closed hides nothing, since it can't be told from `[sic]`.
@@ -48,7 +46,7 @@ None.
 ### The author's marks
 Here `split` is a `Break`, and `keep` is a `Keep`.
 - Breaks and unknown pairs are found in the chapter with its marks taken out. A line that goes with its marks takes its line feed too.
-- Visible text is anything but known tags and whitespace, which here includes no-break and zero-width spaces. An image's address and an unknown tag's brackets are visible.
+- Visible text is anything but known tags and whitespace, which here includes no-break and zero-width spaces. An unknown tag's brackets are visible, and so is the address between an image's tags.
 - A `[split]` between a declared `[hr]` that's a scene change and any text inside it is refused.
 - A `[split]` before a kept passage's first visible character, or after its last, is at its edge and not inside it. One between a letter and its accent, or inside an emoji, is refused.
 - A kept passage with no visible text does nothing, and no refusal names it. Of nested ones, a refusal names the outermost.
