@@ -229,7 +229,6 @@ fn raw_contents_end(text: Str, opening: Tag) -> Size {
 
   var at = opening.end()
   while text.bytes[at..].find_bytes("[/") is some(distance) {
-    invariant first <= at <= text.size
     invariant every earlier in first..at { not closes(text.bytes[earlier..], opening.source) }
 
     prove every earlier in at..at + distance {

@@ -25,6 +25,7 @@ proof fn counts_omissions(story: Story, typed: Int, count: Int) {
   claim story_position(story.chapter, story.rules, typed) == typed - count
   claim typed - count <= story.text().size
 
+  // Nothing is left out between here and the next omission.
   later = story.omissions.get(count)?.typed else story.chapter.size
   positions_follow(story.chapter, story.rules, typed, later)
 }

@@ -103,6 +103,8 @@ proof fn reads_alike(
   reader = reader_at(one, rules, from + at)
   if reader.next == from + at {
     ends_by(one, rules, from + done, from + size)
+
+    // The copy doesn't end in the `[/i` of a longer word, which would then read as a tag.
     prove not divides_name(one, rules, from + at, from + size)
     same_token(one[from + at..], other[to + at..], size - at, rules, reader.open)
   }
