@@ -154,6 +154,9 @@ fn Gap.past(self, run: Run, start: Size) -> Gap {
 // Returns the best cut so far. Whitespace after a line break is kept, as indentation.
 inline fn Gap.cut(self, run: Run, start: Size, end: Size) -> Cut {
   proved require is_range_in(run, start, end)
+  claim @best_cut == result
+    or (run.start + start <= result.at <= run.start + end
+      and run.text.is_boundary(result.at - run.start))
 
   whitespace = run.text[start..end]
   skipped = blank_lines_size(whitespace) else if @has_line_break { 0 } else { whitespace.size }
